@@ -1,0 +1,134 @@
+// A flowchart's boxes and arrows. Where the boxes are drawn is no part of a Chart, so nothing
+// that's worked out from one can depend on that.
+
+// A box's position in `Chart.shapes`.
+pub type Id = Size
+
+pub const start_id: Id = 0
+
+pub type Exit = next | yes | no
+
+pub table Kind | exits: [Exit] {
+  start        | [:next]
+  action       | [:next]
+  diamond      | [:yes, :no]
+  end          | []
+}
+
+// A box, with the arrows that leave it. Only the exits that its kind has mean anything.
+pub data Shape { kind: Kind, label: Text = "", next: Id? = none, yes: Id? = none, no: Id? = none }
+
+// An arrow is known by where it starts.
+pub data Arrow { from: Id, exit: Exit }
+
+pub type Chart { pub readonly shapes: List<Shape> }
+  claim @shapes.size > 0 and @shapes[0].kind is :start, "the first box has to be Start"
+  claim every id in 1..@shapes.size { @shapes[id].kind is not :start }, "there's a second Start"
+  claim every shape in @shapes { shape.points_within(@shapes.size) }, "an arrow leads nowhere"
+
+pub fn exit_for(answer: Bool) -> Exit {
+  if answer { :yes } else { :no }
+}
+
+pub fn Shape.target(self, exit: Exit) -> Id? {
+  match exit {
+    :next => @next
+    :yes => @yes
+    :no => @no
+  }
+}
+
+// What to call the box on the screen.
+pub fn Shape.title(self) -> Str {
+  match @kind {
+    :start => "Start"
+    :end => "End"
+    :action | :diamond => if @label.is_empty() { "(blank)" } else { @label }
+  }
+}
+
+// An arrow may lead to any box but Start.
+fn is_within(target: Id?, count: Size) -> Bool {
+  if target is some(id) { start_id < id < count } else { true }
+}
+
+pub fn Shape.points_within(self, count: Size) -> Bool {
+  is_within(@next, count) and is_within(@yes, count) and is_within(@no, count)
+}
+
+pub fn Chart.new() -> Chart { Chart { shapes: [Shape { kind: :start }] } }
+
+// Returns none unless Start is first and alone, and every arrow leads to another box.
+pub fn Chart.of(take shapes: List<Shape>) -> Chart? {
+  claim if result is some(chart) { chart.shapes == old shapes }
+
+  if shapes.is_empty() or shapes[0].kind is not :start { return none }
+  if shapes[1..].any(shape => shape.kind is :start) { return none }
+  if not shapes.all(shape => shape.points_within(shapes.size)) { return none }
+  Chart { shapes }
+}
+
+pub fn Chart.size(self) -> Size { @shapes.size }
+
+pub fn Chart.target(self, arrow: Arrow) -> Id? { @shapes[arrow.from].target(arrow.exit) }
+
+// Returns every arrow that has been drawn, and the box that it leads to.
+pub fn Chart.arrows(self) -> List<(Arrow, Id)> {
+  var arrows = List<(Arrow, Id)>()
+  for from, shape in @shapes {
+    for exit in shape.kind.exits {
+      if shape.target(exit) is some(to) { arrows.push((Arrow { from, exit }, to)) }
+    }
+  }
+
+  arrows
+}
+
+pub fn Chart.add(edit self, kind: Kind, label: Str) -> Id {
+  require kind is not :start
+  claim result == (old @shapes).size and @shapes.size == result + 1
+
+  @shapes.push(Shape { kind, label })
+  @shapes.size - 1
+}
+
+pub fn Chart.relabel(edit self, id: Id, label: Str) {
+  claim @shapes.size == (old @shapes).size
+
+  @shapes[id].label = label
+}
+
+// Points the arrow at a box, or erases it if `to` is none.
+pub fn Chart.connect(edit self, arrow: Arrow, to: Id?) {
+  require is_within(to, @shapes.size)
+  claim @shapes.size == (old @shapes).size
+
+  match arrow.exit {
+    :next => @shapes[arrow.from].next = to
+    :yes => @shapes[arrow.from].yes = to
+    :no => @shapes[arrow.from].no = to
+  }
+}
+
+// Removes a box, and renumbers those after it. If it's an action, the arrows that led to it go on
+// to the box that followed it. Otherwise they're erased.
+pub fn Chart.remove(edit self, id: Id) {
+  require start_id < id < @shapes.size
+  claim @shapes.size == (old @shapes).size - 1
+
+  heir = if @shapes[id].kind is :action { @shapes[id].next } else { none }
+  var shapes = @shapes.map(shape => Shape {
+    ..shape,
+    next: after_removal(shape.next, id, heir),
+    yes: after_removal(shape.yes, id, heir),
+    no: after_removal(shape.no, id, heir),
+  })
+
+  _ = shapes.remove(id)
+  @shapes = shapes
+}
+
+fn after_removal(target: Id?, removed: Id, heir: Id?) -> Id? {
+  id = try if target == removed { heir } else { target }
+  if id == removed { none } else if id > removed { id - 1 } else { id }
+}

@@ -1,0 +1,57 @@
+// Short ways for tests to make charts.
+import ./chart { Arrow, Chart, Kind }
+
+// Reads a chart such as "A>Q Q?A,. " in which the action A leads to the diamond Q, whose yes leads
+// back to A and whose no leads to an End box, which is written as a dot. A missing arrow is a dash.
+// Start leads to the first box, and the boxes are numbered from 1.
+pub fn sketch(text: Str) -> Chart {
+  var chart = Chart.new(), ids = Map<Text, Size>(), wanted = List<(Arrow, Text)>()
+  for word in text.words() {
+    kind: Kind = if word.has('?') { :diamond } else { :action }
+    (name, targets) = word.cut(if kind is :diamond { '?' } else { '>' })
+    from = chart.add(kind, name)
+    ids[name] = from
+    for at, target in (targets else "-").split(',').list() {
+      if target != "-" { wanted.push((Arrow { from, exit: kind.exits[at] }, target)) }
+    }
+  }
+
+  if chart.size() > 1 { chart.connect(Arrow { from: 0, exit: :next }, 1) }
+  if text.has('.') { ids["."] = chart.add(:end, "") }
+  for (arrow, name) in wanted {
+    chart.connect(arrow, ids.get(name) else panic("no box is {name}"))
+  }
+
+  chart
+}
+
+pub data Scribble { kind: u8, first: u8, second: u8 }
+
+// Makes any chart at all from generated values. A box's first arrow often leads to the next box, so
+// that most boxes can be reached.
+pub fn scribbled(scribbles: [Scribble]) -> Chart {
+  var chart = Chart.new()
+  for at, scribble in scribbles {
+    kind: Kind = match scribble.kind % 8 {
+      0..=3 => :diamond
+      4..=6 => :action
+      else => :end
+    }
+
+    _ = chart.add(kind, if kind is :end { "" } else { "b{at + 1}" })
+  }
+
+  count = scribbles.size
+  if count > 0 { chart.connect(Arrow { from: 0, exit: :next }, 1) }
+  for at, scribble in scribbles {
+    first = if scribble.first % 2 == 0 { at + 2 } else { Int(scribble.first / 2) }
+    targets = [first % (count + 1), Int(scribble.second) % (count + 1)]
+    var exits = copy chart.shapes[at + 1].kind.exits
+    if scribble.kind >= 128 { exits.reverse() }
+    for index, exit in exits {
+      if targets[index] > 0 { chart.connect(Arrow { from: at + 1, exit }, targets[index]) }
+    }
+  }
+
+  chart
+}
