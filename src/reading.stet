@@ -1,0 +1,141 @@
+// What written steps mean. This follows them as a person would, by their keywords and indentation
+// alone, and draws the chart that they describe. It shares nothing with the code that writes them.
+import ./behavior { behave_alike, is_unfolding }
+import ./chart { Chart, Id, Shape, start_id }
+import ./steps { Line, Test, parents }
+
+// Returns whether the lines do just what the chart does.
+pub fn is_faithful(lines: [Line], chart: Chart) -> Bool {
+  claim if result {
+    described_chart(lines, chart) is some(described) and behave_alike(described, chart)
+  }
+
+  described = described_chart(lines, chart) else return false
+  var origins: List<Id?> = [start_id]
+  for line in lines { origins.push(line.step.box()) }
+  origins.push(none)
+  is_unfolding(described, chart, origins)
+}
+
+// Returns a chart that has Start, then a box for each line, and then an End. Only labels are taken
+// from `source`. It's none if the lines make no sense, as when one leaves a loop that it isn't in.
+pub fn described_chart(lines: [Line], source: Chart) -> Chart? {
+  if not is_well_indented(lines) { return none }
+  reader = Reader.new(lines)
+  var shapes: List<Shape> = [Shape { kind: :start, next: try reader.next_box(:at(0)) }]
+  for at in 0..lines.size { shapes.push(try reader.shape_of(at, source)) }
+  shapes.push(Shape { kind: :end })
+  Chart.of(shapes)
+}
+
+// A block is indented one level further than the line that opens it, and is never empty.
+fn is_well_indented(lines: [Line]) -> Bool {
+  var deepest = 0, must_indent = false
+  for line in lines {
+    if line.depth > deepest or (must_indent and line.depth < deepest) { return false }
+    must_indent = line.step.opens_block()
+    deepest = line.depth + if must_indent { 1 } else { 0 }
+  }
+
+  not must_indent
+}
+
+// Where a reader's finger is: on a line, or done with a line and with the block under it.
+type Place = at(Size) | after(Size)
+
+type Arrival = box(Id) | stuck
+
+// `siblings` has the next line of the same block, for each line.
+type Reader { lines: [Line], parents: List<Size?>, siblings: List<Size?> }
+
+fn Reader.new(lines: [Line]) -> Reader {
+  var siblings = List<Size?>.filled(lines.size, none), latest = List<Size>()
+  for at, line in lines {
+    if latest.get(line.depth) is some(previous) { siblings[previous] = at }
+    latest.truncate(line.depth)
+    latest.push(at)
+  }
+
+  Reader { lines, parents: parents(lines), siblings }
+}
+
+// A line that neither acts nor asks gets an End, which no arrow leads to.
+fn Reader.shape_of(self, at: Size, source: Chart) -> Shape? {
+  match @lines[at].step {
+    :act(id) => Shape {
+      kind: :action,
+      label: (try source.shapes.get(id)).label,
+      next: try @next_box(:after(at)),
+    }
+    :if_so(test) => {
+      has_otherwise = @siblings[at] is some(next) and @lines[next].step is :otherwise
+      if_not: Place = if has_otherwise { :at((try @siblings[at]) + 1) } else { :after(at) }
+      @diamond(test, :at(at + 1), if_not, source)
+    }
+    :while_so(test) => @diamond(test, :at(at + 1), :after(at), source)
+    :until(test) => {
+      opening = try @siblings[..at].find_last_where(sibling => sibling == at)
+      if @lines[opening].step is not :repeat { return none }
+      @diamond(test, :after(at), :at(opening), source)
+    }
+    else => Shape { kind: :end }
+  }
+}
+
+fn Reader.diamond(self, test: Test, if_so: Place, if_not: Place, source: Chart) -> Shape? {
+  label = (try source.shapes.get(test.diamond)).label
+  yes = try @arrival(if test.answer { if_so } else { if_not })
+  no = try @arrival(if test.answer { if_not } else { if_so })
+  Shape { kind: :diamond, label, yes: yes.target(), no: no.target() }
+}
+
+fn Arrival.target(self) -> Id? {
+  if self is :box(id) { id } else { none }
+}
+
+fn Reader.next_box(self, from: Place) -> Id? { (try @arrival(from)).target() }
+
+// Reads on to the next line that acts, asks or ends the steps.
+fn Reader.arrival(self, from: Place) -> Arrival? {
+  end = Arrival.box(@lines.size + 1)
+  var place = from
+
+  // A reader who takes more turns than there are places is going round in a circle.
+  for _ in 0..=2 * @lines.size {
+    place = match place {
+      :at(at) if at == @lines.size => return end
+      :at(at) => match (try @lines.get(at)).step {
+        :act(_) | :if_so(_) | :while_so(_) | :until(_) => return :box(at + 1)
+        :stop => return end
+        :missing(_) => return :stuck
+        :otherwise | :nothing => :after(at)
+        :repeat | :forever => :at(at + 1)
+        :restart_loop => :at(try @loop_around(at))
+        :leave_loop => :after(try @last_of_loop(try @loop_around(at)))
+        :go_to(line, _) => :at(line)
+      }
+      :after(at) => try @place_after(at)
+    }
+  }
+
+  none
+}
+
+fn Reader.place_after(self, at: Size) -> Place? {
+  if @siblings[at] is some(next) { return :at(next) }
+  parent = @parents[at] else return :at(@lines.size)
+  if @lines[parent].step.opens_loop() { :at(try @last_of_loop(parent)) } else { :after(parent) }
+}
+
+fn Reader.loop_around(self, at: Size) -> Size? {
+  var parent = try @parents[at]
+  while not @lines[parent].step.opens_loop() { parent = try @parents[parent] }
+  parent
+}
+
+// Returns a `repeat`'s `until`, or for any other loop, the line that opens it.
+fn Reader.last_of_loop(self, opening: Size) -> Size? {
+  if @lines[opening].step is not :repeat { return opening }
+  until = try @siblings[opening]
+  if @lines[until].step is :until(_) { until } else { none }
+}

@@ -1,0 +1,63 @@
+import ./chart { Arrow }
+import ./sketches { sketch }
+import ./steps { Step }
+
+fn indented(steps: [(Size, Step)]) -> List<Line> {
+  steps.map(((depth, step)) => Line { depth, step })
+}
+
+fn yes(diamond: Id) -> Test { Test { diamond, answer: true } }
+
+test "no lines describe an empty chart" {
+  expect is_faithful([], sketch("")) and not is_faithful([], sketch("A"))
+}
+
+test "both branches of a choice carry on below it" {
+  lines = indented([(0, :if_so(yes(1))), (1, :act(2)), (0, :otherwise), (1, :act(3)), (0, :act(4))])
+  expect is_faithful(lines, sketch("Q?A,B A>C B>C C"))
+  expect not is_faithful(lines, sketch(each("Q?B,A A>C B>C C", "Q?A,B A>B B>C C")))
+}
+
+test "while asks first, and until asks last" {
+  asks_first = indented([(0, :while_so(yes(1))), (1, :act(2))])
+  expect is_faithful(asks_first, sketch("Q?A,. A>Q"))
+  expect not is_faithful(asks_first, sketch("Q?A,. A"))
+
+  asks_last = indented([(0, :repeat), (1, :act(1)), (0, :until(yes(2)))])
+  expect is_faithful(asks_last, sketch("A>Q Q?.,A"))
+  expect not is_faithful(asks_last, sketch("A>Q Q?A,."))
+}
+
+test "each kind of jump lands where its words say" {
+  (jump, lands_on) = each(
+    (Step.leave_loop, "B"),
+    (Step.restart_loop, "A"),
+    (Step.nothing, "Q"),
+    (Step.stop, "."),
+    (Step.go_to(2, Arrow { from: 2, exit: :yes }), "P"),
+    (Step.missing(Arrow { from: 2, exit: :yes }), "-"),
+  )
+
+  lines = indented([
+    (0, :repeat),
+    (1, :act(1)),
+    (1, :if_so(yes(2))),
+    (2, jump),
+    (0, :until(yes(3))),
+    (0, :act(4)),
+  ])
+
+  for target in ["A", "P", "Q", "B", ".", "-"] {
+    expect is_faithful(lines, sketch("A>P P?{target},Q Q?B,A B")) == (target == lands_on)
+  }
+}
+
+test "lines that make no sense describe no chart" {
+  source = sketch("A>Q Q?.,A")
+  expect described_chart(indented([(1, :act(1))]), source) is none
+  expect described_chart(indented([(0, :if_so(yes(2)))]), source) is none
+  expect described_chart(indented([(0, :leave_loop)]), source) is none
+  expect described_chart(indented([(0, :repeat), (1, :act(1))]), source) is none
+  expect described_chart(indented([(0, :act(1)), (0, :until(yes(2)))]), source) is none
+  expect described_chart(indented([(0, :forever), (1, :nothing)]), source) is none
+}
