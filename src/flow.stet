@@ -1,0 +1,204 @@
+// Finds a chart's loops, and sorts its arrows into those that go forward, those that go back to the
+// top of a loop, and those that jump into the middle of one. The forward ones never form a cycle.
+import graph
+import ./chart { Arrow, Chart, Id, start_id }
+import ./problems
+
+// A box's id, or past those, the top of a loop. A top comes just before the loop's first box, so
+// that two loops which begin with the same box can be told apart.
+pub type Node = Size
+
+pub type Link =
+  | to(Node)
+  | back(Node)
+  | into_middle(box: Id, head: Id)  // `head` is the box that the loop is meant to be entered by.
+  | stop
+  | missing
+
+pub data Edge { arrow: Arrow, link: Link }
+
+// `members` has every box that lies on the loop, even those of the loops inside it.
+pub data Loop { head: Id, members: Set<Id> }
+
+pub type Flow {
+  box_count: Size,
+
+  // What leaves each node. A diamond's yes comes before its no. Unreachable boxes have nothing.
+  pub readonly edges: List<List<Edge>>,
+  pub readonly loops: List<Loop> = [],
+
+  // Every forward link leads to a node of a higher rank.
+  pub readonly ranks: List<Size> = [],
+}
+
+pub fn Flow.of(chart: Chart) -> Flow {
+  is_reached = problems.reached(chart)
+  edges =
+    List.filled_by(chart.size(), id => if is_reached[id] { edges_from(chart, id) } else { [] })
+  var flow = Flow { box_count: chart.size(), edges }
+  flow.find_loops(Set.of(List.filled_by(chart.size(), id => Id(id))))
+  flow.rank_nodes()
+  flow
+}
+
+pub fn Flow.first_edge(self) -> Edge { @edges[start_id][0] }
+
+// Returns the loop that this node is the top of.
+pub fn Flow.loop_at(self, node: Node) -> read Loop? { @loops.get(node - @box_count) }
+
+// Returns the box that's done first on arriving at a node.
+pub fn Flow.first_box(self, node: Node) -> Id { @loop_at(node)?.head else node }
+
+// Returns the box that a link leads to, unless it ends the chart.
+pub fn Flow.box_after(self, link: Link) -> Id? {
+  match link {
+    :to(node) | :back(node) => @first_box(node)
+    :into_middle(box, _) => box
+    :stop | :missing => none
+  }
+}
+
+// Returns the edges that lead out of a loop. A missing exit leads nowhere, so it isn't one.
+pub fn Flow.exits(self, top: Node) -> List<Edge> {
+  members = (@loop_at(top) else panic("the node is the top of a loop")).members
+  members.keys().sorted().flat_map(id => @edges[id].filter(edge => {
+    // The top of an enclosing loop has a lower number.
+    if edge.link is :back(other) { other < top } else { @leaves(edge.link, members) }
+  }))
+}
+
+pub fn Flow.successors(self, node: Node) -> List<Node> {
+  @edges[node].filter_map(edge => if edge.link is :to(next) { next } else { none })
+}
+
+fn edges_from(chart: Chart, from: Id) -> List<Edge> {
+  shape = chart.shapes[from]
+  shape.kind.exits.map(exit => {
+    link: Link = match shape.target(exit) {
+      some(id) => if chart.shapes[id].kind is :end { :stop } else { :to(id) }
+      none => if shape.kind is :diamond { :missing } else { :stop }
+    }
+
+    Edge { arrow: Arrow { from, exit }, link }
+  })
+}
+
+fn Flow.leaves(self, link: Link, members: Set<Id>) -> Bool {
+  if @box_after(link) is some(id) { not members.has(id) } else { link is :stop }
+}
+
+fn Flow.has_exit(self, id: Id, members: Set<Id>) -> Bool {
+  @edges[id].any(edge => edge.link is :back(_) or @leaves(edge.link, members))
+}
+
+fn Flow.successors_in(self, id: Id, region: Set<Id>) -> List<Id> {
+  @successors(id).filter(next => region.has(next))
+}
+
+// Each group of boxes that can all reach each other is a loop. Once the arrows back to its head are
+// set aside, the groups that remain are the loops inside it.
+fn Flow.find_loops(edit self, region: Set<Id>) {
+  pairs = region.keys().flat_map(id => @successors_in(id, region).map(next => (id, next)))
+  for group in graph.strongly_connected_components(region.keys(), pairs) {
+    if group.size == 1 and not @successors(group[0]).has(group[0]) { continue }
+    members = Set.of(group.sorted())
+    head = @choose_head(members)
+    top = @add_loop(head, members)
+    for id in 0..@box_count {
+      if members.has(id) { continue }
+      for edit edge in @edges[id] {
+        :to(entry) = edge.link else continue
+        if not members.has(entry) { continue }
+        edge.link = if entry == head { :to(top) } else { :into_middle(entry, head) }
+      }
+    }
+
+    @find_loops(members)
+  }
+}
+
+// Of the boxes by which a loop is entered, this picks the one that leaves the fewest arrows jumping
+// into its middle, then one that puts its question at the top or the bottom, and then the oldest.
+fn Flow.choose_head(self, members: Set<Id>) -> Id {
+  var entries = Map<Id, Int>()
+  for id in 0..@box_count {
+    if members.has(id) { continue }
+    for entry in @successors_in(id, members) { entries.increment(entry) }
+  }
+
+  var is_neat = Set<Id>()
+  for id in members {
+    if @has_exit(id, members) { is_neat.extend([id] + @successors(id)) }
+  }
+
+  head = entries.keys().min_by(id => (-entries[id], not is_neat.has(id), id))
+  head else panic("a loop of reachable boxes has a way in")
+}
+
+// Returns the new loop's top.
+fn Flow.add_loop(edit self, head: Id, members: Set<Id>) -> Node {
+  inner = @inner_loop_at(head, members)
+  top = @edges.size
+  @loops.push(Loop { head, members })
+  @edges.push([])
+  for id in members {
+    if inner is some(inside) and inside.has(id) { continue }
+    for edit edge in @edges[id] {
+      if edge.link == :to(head) { edge.link = :back(top) }
+    }
+  }
+
+  first = if inner is some(inside) { @add_loop(head, inside) } else { head }
+
+  // No arrow was drawn here, and this edge is never written as a jump.
+  @edges[top].push(Edge { arrow: Arrow { from: head, exit: :next }, link: :to(first) })
+  top
+}
+
+// A loop may begin with another loop, as when a game begins by asking until the reply is valid. It
+// does if there's a gate, a box that has to be passed on the way to any exit, and some arrows go
+// back to the head before the gate. This returns the largest such inner loop.
+fn Flow.inner_loop_at(self, head: Id, members: Set<Id>) -> Set<Id>? {
+  returning = members.keys().filter(id => @successors(id).has(head))
+  exiting = Set.of(members.keys().filter(id => @has_exit(id, members)))
+  if returning.size < 2 or exiting.is_empty() or exiting.has(head) { return none }
+
+  var largest = Set<Id>()
+  for gate in members {
+    if gate == head { continue }
+    before = @boxes_before(gate, head, members, exiting) else continue
+    if before.size <= largest.size or not returning.any(id => before.has(id)) { continue }
+    after = graph.reachable([gate], id => @successors_in(id, members).filter(next => next != head))
+    if not after.has_any(before) { largest = before }
+  }
+
+  latches = returning.filter(id => largest.has(id))
+  if latches.is_empty() { return none }
+  graph.reachable(latches, id => largest.keys().filter(earlier => @successors(earlier).has(id)))
+}
+
+// Returns the boxes that the head leads to without passing the gate, unless one of them has an
+// exit.
+fn Flow.boxes_before(self, gate: Id, head: Id, members: Set<Id>, exiting: Set<Id>) -> Set<Id>? {
+  var before = Set.of([head]), waiting: List<Id> = [head]
+  while waiting.pop() is some(id) {
+    if exiting.has(id) { return none }
+    for next in @successors_in(id, members) {
+      if next == gate or before.has(next) { continue }
+      _ = before.add(next)
+      waiting.push(next)
+    }
+  }
+
+  before
+}
+
+fn Flow.rank_nodes(edit self) {
+  forward = graph.Graph.filled_by(@edges.size, (edit links, node) => {
+    for next in @successors(Node(node)) { links.add(next) }
+  })
+
+  order = forward.reverse_toposort() catch _ { panic("every cycle has a link that goes back") }
+  @ranks = List.filled(@edges.size, 0)
+  for at, node in order { @ranks[node] = order.size - at }
+}
