@@ -79,3 +79,9 @@ pub fn parents(lines: [Line]) -> List<Size?> {
 
   found
 }
+
+pub fn Step.words(self, chart: Chart) -> Text {
+  var words = ""
+  for phrase in @phrases(chart) { words.add(phrase.words()) }
+  words
+}

@@ -1,0 +1,145 @@
+// Arranges a chart's boxes as nested choices and loops, with each box in one place.
+//
+// It follows the arrows from Start. At a diamond it picks the node where the branches meet again,
+// and at a loop the node that comes after it. That node, and all that it leads to, are reserved
+// while the branches or the loop are arranged. An arrow to a node that's reserved or already placed
+// becomes a jump.
+import graph
+import ./chart { Arrow, Id }
+import ./flow { Edge, Flow, Link, Node }
+import ./steps { Test }
+
+pub type Part =
+  | act(Id)
+  | choice(Test, if_so: List<Part>, if_not: List<Part>)
+  | repetition(top: Node, body: List<Part>)
+  | jump(Jump)
+  | missing(Arrow)
+
+pub type Jump = leave_loop | restart_loop | stop | go_to(Node, Arrow)
+
+pub fn outline(flow: Flow) -> List<Part> {
+  var builder = Builder { flow, is_taken: List.filled(flow.edges.size, false) }
+  builder.block(flow.first_edge(), Scope { follow: :stop })
+}
+
+// `is_taken` marks the nodes that are placed or reserved.
+type Builder { flow: read Flow, is_taken: List<Bool> }
+
+// Where a block's steps can go with no "go to": off its end, back to the top of the innermost loop,
+// or out of that loop.
+data Scope { follow: Link, top: Link? = none, exit: Link? = none }
+
+fn Builder.block(edit self, first: Edge, scope: Scope) -> List<Part> {
+  var parts = List<Part>(), next: Edge? = first
+  while next is some(edge) and edge.link != scope.follow {
+    if @jump_along(edge, scope) is some(jump) {
+      parts.push(jump)
+      break
+    }
+
+    :to(node) = edge.link else panic("any other link is a jump")
+    @is_taken[node] = true
+    next = if @flow.loop_at(node) is not none {
+      @add_loop(edit parts, node)
+    } else if @flow.edges[node] is [yes, no] {
+      @add_choice(edit parts, yes, no, scope)
+    } else {
+      parts.push(:act(node))
+      @flow.edges[node][0]
+    }
+  }
+
+  parts
+}
+
+// Returns none if the edge's node can be placed right here.
+fn Builder.jump_along(self, edge: Edge, scope: Scope) -> Part? {
+  if edge.link == scope.exit { return :jump(:leave_loop) }
+  if edge.link == scope.top { return :jump(:restart_loop) }
+  match edge.link {
+    :to(node) => if @is_taken[node] { :jump(:go_to(node, edge.arrow)) } else { none }
+    :back(node) | :into_middle(node, _) => :jump(:go_to(node, edge.arrow))
+    :stop => :jump(:stop)
+    :missing => :missing(edge.arrow)
+  }
+}
+
+// Returns the edge to carry on along, or none if the choice ends its block.
+fn Builder.add_choice(
+  edit self,
+  edit parts: List<Part>,
+  yes: Edge,
+  no: Edge,
+  scope: Scope,
+) -> Edge? {
+  join = @join_of(yes.link, no.link)
+  reserved = @reserve(join)
+  inner = Scope { ..scope, follow: join else scope.follow }
+  if_yes = @block(yes, inner)
+  if_no = @block(no, inner)
+  @release(reserved)
+  parts.append(choice_parts(yes.arrow.from, if_yes, if_no))
+  Edge { ..yes, link: try join }
+}
+
+// Returns the first free node that both branches lead to.
+fn Builder.join_of(self, yes: Link, no: Link) -> Link? {
+  shared = @free_after(yes).intersection(@free_after(no))
+  :to(try shared.keys().min_by(node => @flow.ranks[node]))
+}
+
+// Returns the edge to carry on along, or none if the loop is never left.
+fn Builder.add_loop(edit self, edit parts: List<Part>, top: Node) -> Edge? {
+  exit = @way_out(top)
+  reserved = @reserve(exit?.link)
+  body =
+    @block(@flow.edges[top][0], Scope { follow: :back(top), top: :back(top), exit: exit?.link })
+  @release(reserved)
+  parts.push(:repetition(top, body))
+  exit
+}
+
+fn Builder.way_out(self, top: Node) -> Edge? { @flow.exits(top).first() }
+
+// Returns the nodes that a link leads on to, as far as those that are taken.
+fn Builder.free_after(self, link: Link) -> Set<Node> {
+  :to(first) = link else return Set()
+  if @is_taken[first] { return Set() }
+  graph.reachable([first], node => @flow.successors(node).filter(next => not @is_taken[next]))
+}
+
+fn Builder.reserve(edit self, link: Link?) -> Set<Node> {
+  nodes = @free_after(link else return Set())
+  for node in nodes { @is_taken[node] = true }
+  nodes
+}
+
+fn Builder.release(edit self, nodes: Set<Node>) {
+  for node in nodes { @is_taken[node] = false }
+}
+
+// A branch that ends in a jump needs no "otherwise", since the other can simply come after it.
+fn choice_parts(diamond: Id, take if_yes: List<Part>, take if_no: List<Part>) -> List<Part> {
+  yes = Test { diamond, answer: true }
+  no = Test { diamond, answer: false }
+  if if_yes is [:missing(_)] or if_no is [:missing(_)] { return [:choice(yes, if_yes, if_no)] }
+
+  match (guard_rank(if_yes), guard_rank(if_no)) {
+    (some(a), some(b)) if b < a => [Part.choice(no, if_no, [])] + if_yes
+    (some(_), _) => [Part.choice(yes, if_yes, [])] + if_no
+    (none, some(_)) => [Part.choice(no, if_no, [])] + if_yes
+    (none, none) if if_yes.is_empty() and not if_no.is_empty() => [:choice(no, if_no, [])]
+    (none, none) => [:choice(yes, if_yes, if_no)]
+  }
+}
+
+// If both branches end in jumps, the one with the lower rank is indented. That's the shorter one,
+// or one that only leaves the loop, which may then be written as "while" or "until".
+fn guard_rank(branch: [Part]) -> Size? {
+  match branch {
+    [:jump(:leave_loop)] => 0
+    [.., :jump(_)] => branch.size
+    else => none
+  }
+}

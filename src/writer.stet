@@ -1,0 +1,75 @@
+// Rewrites a chart as indented steps.
+import ./behavior { behave_alike }
+import ./chart { Chart }
+import ./flow { Flow, Node }
+import ./outline { Part }
+import ./reading { described_chart, is_faithful }
+import ./steps { Line, Step, Test }
+
+pub fn write_steps(chart: Chart) -> List<Line> {
+  claim described_chart(result, chart) is some(described) and behave_alike(described, chart)
+
+  lines = lines_of(outline.outline(Flow.of(chart)))
+  if not is_faithful(lines, chart) { panic("the steps don't do what the chart does") }
+  lines
+}
+
+// `line_of` has the line on which each node was written.
+type Page { lines: List<Line> = [], line_of: Map<Node, Size> = Map() }
+
+fn lines_of(parts: [Part]) -> List<Line> {
+  var page = Page {}
+  for part in parts { page.add_part(part, 0) }
+
+  // Until now a "go to" has held its node, since that may be written further down.
+  page.lines.map(line => match line.step {
+    :go_to(node, arrow) => Line { ..line, step: :go_to(page.line_of[node], arrow) }
+    else => line
+  })
+}
+
+fn Page.add(edit self, step: Step, depth: Size) {
+  if step.box() is some(id) { @line_of[id] = @lines.size }
+  @lines.push(Line { depth, step })
+}
+
+fn Page.add_block(edit self, opening: Step, parts: [Part], depth: Size) {
+  @add(opening, depth)
+  if parts.is_empty() { @add(:nothing, depth + 1) }
+  for part in parts { @add_part(part, depth + 1) }
+}
+
+fn Page.add_part(edit self, part: Part, depth: Size) {
+  match part {
+    :act(id) => @add(:act(id), depth)
+    :choice(test, if_so, if_not) => {
+      @add_block(:if_so(test), if_so, depth)
+      if not if_not.is_empty() { @add_block(:otherwise, if_not, depth) }
+    }
+    :repetition(top, body) => {
+      @line_of[top] = @lines.size
+      @add_loop(body, depth)
+    }
+    :jump(:leave_loop) => @add(:leave_loop, depth)
+    :jump(:restart_loop) => @add(:restart_loop, depth)
+    :jump(:stop) => @add(:stop, depth)
+    :jump(:go_to(node, arrow)) => @add(:go_to(node, arrow), depth)
+    :missing(arrow) => @add(:missing(arrow), depth)
+  }
+}
+
+fn Page.add_loop(edit self, body: [Part], depth: Size) {
+  if body is [first, ..] and leaving_test(first) is some(test) {
+    @add_block(:while_so(Test { ..test, answer: not test.answer }), body[1..], depth)
+  } else if body is [.., last] and leaving_test(last) is some(test) {
+    @add_block(:repeat, body[..body.size - 1], depth)
+    @add(:until(test), depth)
+  } else {
+    @add_block(:forever, body, depth)
+  }
+}
+
+// Returns the test of a choice that does nothing but leave the loop.
+fn leaving_test(part: Part) -> Test? {
+  if part is :choice(test, [:jump(:leave_loop)], []) { test } else { none }
+}

@@ -1,0 +1,52 @@
+import ./sketches { sketch }
+
+pub fn text_of(chart: Chart) -> Text {
+  write_steps(chart).map(line => "  ".repeat(line.depth) + line.step.words(chart)).join("\n")
+}
+
+fn written(drawn: Str) -> Text { text_of(sketch(drawn)) }
+
+test "actions are written in the order of their arrows, and unreachable ones are left out" {
+  expect written("") == ""
+  expect written("A>C B>. C>B D>A") == "• A\n• C\n• B"
+}
+
+test "a choice's branches are indented, and what they share comes after them" {
+  expect written("Q?A,B A>C B>C C") == "if “Q” is yes:\n  • A\notherwise:\n  • B\n• C"
+  expect written("Q?C,B B>C C") == "if “Q” is no:\n  • B\n• C"
+  expect written("Q?C,C C") == "if “Q” is yes:\n  do nothing\n• C"
+}
+
+test "a loop is worded by where its question is" {
+  expect written("Q?B,A A>Q B") == "while “Q” is no:\n  • A\n• B"
+  expect written("A>Q Q?B,A B") == "repeat:\n  • A\nuntil “Q” is yes\n• B"
+  expect written("A>Q Q?C,B B>A C")
+    == "keep repeating:\n  • A\n  if “Q” is yes:\n    leave the loop\n  • B\n• C"
+  expect written("A>A") == "keep repeating:\n  • A"
+  expect written("Q?Q,.") == "while “Q” is yes:\n  do nothing"
+}
+
+test "a loop that begins with another is written as two" {
+  expect written("A>P P?B,A B>Q Q?A,.")
+    == "repeat:\n  repeat:\n    • A\n  until “P” is yes\n  • B\nuntil “Q” is no"
+}
+
+test "a branch may stop early, or go back to the top of its loop" {
+  expect written("P?Q,B Q?.,A A>B B") == "if “P” is yes:\n  if “Q” is yes:\n    stop\n  • A\n• B"
+  expect written("W?P,. P?Q,B Q?W,B B>W") == """
+    while “W” is yes:
+      if “P” is yes:
+        if “Q” is yes:
+          go back to the top of the loop
+      • B
+    """
+}
+
+test "a missing exit is written where it would be met" {
+  expect written("Q?A,- A") == "if “Q” is yes:\n  • A\notherwise:\n  stuck: no arrow for no"
+}
+
+test "a jump into the middle of a loop is a go to" {
+  expect written("P?A,B A>B B>Q Q?A,.")
+    == "if “P” is no:\n  go to step 5\nrepeat:\n  • A\n  • B\nuntil “Q” is no"
+}
