@@ -55,3 +55,32 @@ pub fn scribbled(scribbles: [Scribble]) -> Chart {
 
   chart
 }
+
+// Calls `visit` with every chart of so many actions and diamonds, and an End.
+pub fn each_chart(count: Size, visit: fn(Chart)) {
+  // An arrow leads to one of the boxes or to End, and a diamond's may be missing.
+  targets = count + 1
+  shapes = targets + (targets + 1) * (targets + 1)
+  for number in 0..shapes.pow(count) {
+    var chart = Chart.new()
+    forms = List.filled_by(count, at => number / shapes.pow(at) % shapes)
+    for at, form in forms {
+      _ = chart.add(if form < targets { :action } else { :diamond }, "b{at}")
+    }
+
+    _ = chart.add(:end, "")
+    chart.connect(Arrow { from: 0, exit: :next }, 1)
+    for at, form in forms {
+      if form < targets {
+        chart.connect(Arrow { from: at + 1, exit: :next }, form + 1)
+        continue
+      }
+
+      (yes, no) = ((form - targets) / (targets + 1), (form - targets) % (targets + 1))
+      if yes > 0 { chart.connect(Arrow { from: at + 1, exit: :yes }, yes) }
+      if no > 0 { chart.connect(Arrow { from: at + 1, exit: :no }, no) }
+    }
+
+    visit(chart)
+  }
+}

@@ -1,4 +1,7 @@
-import ./sketches { sketch }
+import random
+import ./problems
+import ./models { follow_chart, follow_text }
+import ./sketches { Scribble, each_chart, scribbled, sketch }
 
 pub fn text_of(chart: Chart) -> Text {
   write_steps(chart).map(line => "  ".repeat(line.depth) + line.step.words(chart)).join("\n")
@@ -49,4 +52,32 @@ test "a missing exit is written where it would be met" {
 test "a jump into the middle of a loop is a go to" {
   expect written("P?A,B A>B B>Q Q?A,.")
     == "if “P” is no:\n  go to step 5\nrepeat:\n  • A\n  • B\nuntil “Q” is no"
+}
+
+fn expect_same_actions(chart: Chart, seed: u64, runs: Size) {
+  text = text_of(chart)
+  var rng = random.new(seed)
+  for _ in 0..runs {
+    answers = List.filled_by(25, _ => rng.below(2) == 0)
+    expect follow_text(text, answers) == follow_chart(chart, answers)
+  }
+}
+
+test "the text does what the chart does" (scribbles: List<Scribble>, seed: u64) {
+  expect_same_actions(scribbled(scribbles), seed, 10)
+}
+
+test "the text does what the chart does, for every chart of three boxes" {
+  set_time_limit(120s)
+  each_chart(3, chart => expect_same_actions(chart, 1, 2))
+}
+
+test "each box that can be reached is written once" (scribbles: List<Scribble>) {
+  chart = scribbled(scribbles)
+  lost = problems.unreachable_boxes(chart)
+  boxes = write_steps(chart).filter_map(line => line.step.box())
+  for id, shape in chart.shapes {
+    is_written = shape.kind is :action | :diamond and not lost.has(id)
+    expect boxes.count(box => box == id) == if is_written { 1 } else { 0 }
+  }
 }

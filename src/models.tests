@@ -1,0 +1,105 @@
+// Plain ways to follow a chart, and the text of its steps, written from SPEC.md. Each returns the
+// labels that it passed, until it ended, ran out of answers or had passed `limit` of them.
+import ./chart { Chart }
+
+const limit = 60
+
+pub fn follow_chart(chart: Chart, answers: [Bool]) -> List<Text> {
+  var seen = List<Text>(), at = chart.shapes[0].next, asked = 0
+  while seen.size < limit {
+    shape = chart.shapes[at else return seen + ["stop"]]
+    if shape.kind is :end { return seen + ["stop"] }
+    seen.push(shape.label)
+    at = shape.next
+    if shape.kind is :diamond {
+      at = if (answers.get(asked) else return seen) { shape.yes } else { shape.no }
+      asked += 1
+      if at is none and seen.size < limit { return seen + ["stuck"] }
+    }
+  }
+
+  seen
+}
+
+// This knows only the words and the indentation, two spaces to a level.
+pub fn follow_text(text: Str, answers: [Bool]) -> List<Text> {
+  lines = text.lines()
+  var seen = List<Text>(), at = 0, asked = 0
+  while seen.size < limit {
+    words = (lines.get(at) else return seen + ["stop"]).trim()
+    if words.strip_prefix("• ") is some(label) {
+      seen.push(label)
+      at = line_after(lines, at)
+    } else if words.cut_text("“") is (keyword, some(rest))
+        and rest.cut_text("” is ") is (label, some(answer)) {
+      seen.push(label)
+      holds = (answers.get(asked) else return seen) == answer.starts_with("yes")
+      asked += 1
+      at = line_after_test(lines, at, keyword.trim(), holds)
+    } else if words.strip_prefix("go to step ") is some(number) {
+      at = (number.to_int() else panic("{number} isn't a number")) - 1
+    } else if words.starts_with("stuck") {
+      return seen + ["stuck"]
+    } else {
+      at = match words {
+        "stop" => lines.size
+        "repeat:" | "keep repeating:" => at + 1
+        "otherwise:" | "do nothing" => line_after(lines, at)
+        "go back to the top of the loop" => loop_above(lines, at)
+        "leave the loop" => {
+          top = loop_above(lines, at)
+          line_after(
+            lines,
+            if lines[top].trim() == "repeat:" { block_end(lines, top) } else { top },
+          )
+        }
+        else => panic("{words} isn't a step")
+      }
+    }
+  }
+
+  seen
+}
+
+fn indent(line: Str) -> Int { line.size - line.trim_start().size }
+
+fn is_loop(line: Str) -> Bool {
+  ["while", "repeat", "keep"].any(word => line.trim().starts_with(word))
+}
+
+fn block_end(lines: [Str], at: Int) -> Int {
+  var end = at + 1
+  while end < lines.size and indent(lines[end]) > indent(lines[at]) { end += 1 }
+  end
+}
+
+fn line_above(lines: [Str], at: Int) -> Int? {
+  lines[..at].find_last_where(line => indent(line) < indent(lines[at]))
+}
+
+fn loop_above(lines: [Str], at: Int) -> Int {
+  above = line_above(lines, at) else panic("line {at} isn't in a loop")
+  if is_loop(lines[above]) { above } else { loop_above(lines, above) }
+}
+
+fn line_after(lines: [Str], at: Int) -> Int {
+  end = block_end(lines, at)
+  above = line_above(lines, at) else return end
+  if end < block_end(lines, above) or lines[above].trim() == "repeat:" { return end }
+  if is_loop(lines[above]) { above } else { line_after(lines, above) }
+}
+
+fn line_after_test(lines: [Str], at: Int, keyword: Str, holds: Bool) -> Int {
+  if keyword == "until" {
+    return if holds {
+      line_after(lines, at)
+    } else {
+      lines[..at].find_last_where(line => indent(line) == indent(lines[at])) else panic("no repeat")
+    }
+  }
+
+  if holds { return at + 1 }
+  end = block_end(lines, at)
+  has_otherwise = lines.get(end) == " ".repeat(indent(lines[at])) + "otherwise:"
+  if keyword == "if" and has_otherwise { end + 1 } else { line_after(lines, at) }
+}
