@@ -22,6 +22,7 @@ pub data Loop { head: Id, members: Set<Id> }
 
 pub type Flow {
   box_count: Size,
+  gates: Set<Id>,
 
   // What leaves each node. A diamond's yes comes before its no. Unreachable boxes have nothing.
   pub readonly edges: List<List<Edge>>,
@@ -31,11 +32,12 @@ pub type Flow {
   pub readonly ranks: List<Size> = [],
 }
 
-pub fn Flow.of(chart: Chart) -> Flow {
+// A loop that holds one of `gates` is split in two there, if it can be. See `inner_loop_at`.
+pub fn Flow.of(chart: Chart, gates: Set<Id> = Set()) -> Flow {
   is_reached = problems.reached(chart)
   edges =
     List.filled_by(chart.size(), id => if is_reached[id] { edges_from(chart, id) } else { [] })
-  var flow = Flow { box_count: chart.size(), edges }
+  var flow = Flow { box_count: chart.size(), gates, edges }
   flow.find_loops(Set.of(List.filled_by(chart.size(), id => Id(id))))
   flow.rank_nodes()
   flow
@@ -65,6 +67,11 @@ pub fn Flow.exits(self, top: Node) -> List<Edge> {
     // The top of an enclosing loop has a lower number.
     if edge.link is :back(other) { other < top } else { @leaves(edge.link, members) }
   }))
+}
+
+// Returns whether a box of this loop also lies on a loop inside it.
+pub fn Flow.is_in_inner_loop(self, id: Id, top: Node) -> Bool {
+  @loops[top - @box_count + 1..].any(later => later.members.has(id))
 }
 
 pub fn Flow.successors(self, node: Node) -> List<Node> {
@@ -155,26 +162,38 @@ fn Flow.add_loop(edit self, head: Id, members: Set<Id>) -> Node {
   top
 }
 
-// A loop may begin with another loop, as when a game begins by asking until the reply is valid. It
-// does if there's a gate, a box that has to be passed on the way to any exit, and some arrows go
-// back to the head before the gate. This returns the largest such inner loop.
+// A loop may begin with another loop, as when a game begins by asking until the reply is valid. The
+// arrows that go back to the head before some box, the gate, then belong to the inner loop. This
+// returns the largest inner loop that any gate makes.
 fn Flow.inner_loop_at(self, head: Id, members: Set<Id>) -> Set<Id>? {
   returning = members.keys().filter(id => @successors(id).has(head))
-  exiting = Set.of(members.keys().filter(id => @has_exit(id, members)))
-  if returning.size < 2 or exiting.is_empty() or exiting.has(head) { return none }
+  if returning.size < 2 { return none }
 
-  var largest = Set<Id>()
+  exiting = Set.of(members.keys().filter(id => @has_exit(id, members)))
+  var latches = List<Id>()
   for gate in members {
     if gate == head { continue }
-    before = @boxes_before(gate, head, members, exiting) else continue
-    if before.size <= largest.size or not returning.any(id => before.has(id)) { continue }
+    before = if @gates.has(gate) {
+      Set<Id>()
+    } else if exiting.is_empty() {
+      continue
+    } else {
+      @boxes_before(gate, head, members, exiting) else continue
+    }
+
     after = graph.reachable([gate], id => @successors_in(id, members).filter(next => next != head))
-    if not after.has_any(before) { largest = before }
+    early = returning.filter(id => not after.has(id))
+    if early.size > latches.size and not after.has_any(before) { latches = early }
   }
 
-  latches = returning.filter(id => largest.has(id))
   if latches.is_empty() { return none }
-  graph.reachable(latches, id => largest.keys().filter(earlier => @successors(earlier).has(id)))
+  graph.reachable(latches, id => {
+    if id == head {
+      []
+    } else {
+      members.keys().filter(earlier => @successors(earlier).has(id))
+    }
+  })
 }
 
 // Returns the boxes that the head leads to without passing the gate, unless one of them has an

@@ -4,8 +4,10 @@
 // and at a loop the node that comes after it. That node, and all that it leads to, are reserved
 // while the branches or the loop are arranged. An arrow to a node that's reserved or already placed
 // becomes a jump.
+part way_out
+
 import graph
-import ./chart { Arrow, Id }
+import ./chart { Arrow, Chart, Id }
 import ./flow { Edge, Flow, Link, Node }
 import ./steps { Test }
 
@@ -18,7 +20,27 @@ pub type Part =
 
 pub type Jump = leave_loop | restart_loop | stop | go_to(Node, Arrow)
 
-pub fn outline(flow: Flow) -> List<Part> {
+pub fn outline(chart: Chart) -> List<Part> {
+  flow = Flow.of(chart)
+  first = arrange(flow)
+  targets = go_to_targets(first)
+  if targets.is_empty() { return first }
+
+  // A "go to" may be how an inner loop is left, if that begins with the same box as the outer one.
+  second = arrange(Flow.of(chart, gates: Set.of(targets.map(node => flow.first_box(node)))))
+  if go_to_targets(second).size < targets.size { second } else { first }
+}
+
+fn go_to_targets(parts: [Part]) -> List<Node> {
+  parts.flat_map(part => match part {
+    :choice(_, if_so, if_not) => go_to_targets(if_so) + go_to_targets(if_not)
+    :repetition(_, body) => go_to_targets(body)
+    :jump(:go_to(node, _)) => [node]
+    :act(_) | :jump(_) | :missing(_) => []
+  })
+}
+
+fn arrange(flow: Flow) -> List<Part> {
   var builder = Builder { flow, is_taken: List.filled(flow.edges.size, false) }
   builder.block(flow.first_edge(), Scope { follow: :stop })
 }
@@ -41,7 +63,7 @@ fn Builder.block(edit self, first: Edge, scope: Scope) -> List<Part> {
     :to(node) = edge.link else panic("any other link is a jump")
     @is_taken[node] = true
     next = if @flow.loop_at(node) is not none {
-      @add_loop(edit parts, node)
+      @add_loop(edit parts, node, scope)
     } else if @flow.edges[node] is [yes, no] {
       @add_choice(edit parts, yes, no, scope)
     } else {
@@ -90,8 +112,8 @@ fn Builder.join_of(self, yes: Link, no: Link) -> Link? {
 }
 
 // Returns the edge to carry on along, or none if the loop is never left.
-fn Builder.add_loop(edit self, edit parts: List<Part>, top: Node) -> Edge? {
-  exit = @way_out(top)
+fn Builder.add_loop(edit self, edit parts: List<Part>, top: Node, scope: Scope) -> Edge? {
+  exit = @way_out(top, scope)
   reserved = @reserve(exit?.link)
   body =
     @block(@flow.edges[top][0], Scope { follow: :back(top), top: :back(top), exit: exit?.link })
@@ -99,8 +121,6 @@ fn Builder.add_loop(edit self, edit parts: List<Part>, top: Node) -> Edge? {
   parts.push(:repetition(top, body))
   exit
 }
-
-fn Builder.way_out(self, top: Node) -> Edge? { @flow.exits(top).first() }
 
 // Returns the nodes that a link leads on to, as far as those that are taken.
 fn Builder.free_after(self, link: Link) -> Set<Node> {

@@ -1,7 +1,7 @@
 // Rewrites a chart as indented steps.
 import ./behavior { behave_alike }
 import ./chart { Chart }
-import ./flow { Flow, Node }
+import ./flow { Node }
 import ./outline { Part }
 import ./reading { described_chart, is_faithful }
 import ./steps { Line, Step, Test }
@@ -9,7 +9,7 @@ import ./steps { Line, Step, Test }
 pub fn write_steps(chart: Chart) -> List<Line> {
   claim described_chart(result, chart) is some(described) and behave_alike(described, chart)
 
-  lines = lines_of(outline.outline(Flow.of(chart)))
+  lines = lines_of(outline.outline(chart))
   if not is_faithful(lines, chart) { panic("the steps don't do what the chart does") }
   lines
 }
