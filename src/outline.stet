@@ -95,7 +95,7 @@ fn Builder.add_choice(
   no: Edge,
   scope: Scope,
 ) -> Edge? {
-  join = @join_of(yes.link, no.link)
+  join = @join_of(yes, no, scope)
   reserved = @reserve(join)
   inner = Scope { ..scope, follow: join else scope.follow }
   if_yes = @block(yes, inner)
@@ -105,10 +105,30 @@ fn Builder.add_choice(
   Edge { ..yes, link: try join }
 }
 
-// Returns the first free node that both branches lead to.
-fn Builder.join_of(self, yes: Link, no: Link) -> Link? {
-  shared = @free_after(yes).intersection(@free_after(no))
-  :to(try shared.keys().min_by(node => @flow.ranks[node]))
+// Returns the first free node that both branches lead to, unless it begins a run of actions that
+// they only sometimes share, as in "if P and Q, do A, and otherwise B". Joining after such a run
+// puts the blame on an arrow into B, and not on the harmless one that leads on from A.
+fn Builder.join_of(self, yes: Edge, no: Edge, scope: Scope) -> Link? {
+  (after_yes, after_no) = (@free_after(yes.link), @free_after(no.link))
+  first = try after_yes.intersection(after_no).keys().min_by(node => @flow.ranks[node])
+  before = after_yes.union(after_no).difference(@free_after(:to(first)))
+  links = ([yes, no] + before.keys().flat_map(node => @flow.edges[node])).map(edge => edge.link)
+  arrivals = links.count(link => link == :to(first))
+
+  var node = first
+  while @flow.loop_at(node) is none and @flow.edges[node] is [edge] {
+    jump = @jump_along(edge, scope)
+    is_worth_it = links.count(link => link == edge.link) >= arrivals - 1
+    if edge.link == scope.follow and jump is some(:jump(:go_to(_, _))) and is_worth_it {
+      return none
+    }
+
+    (none, :to(next)) = (jump, edge.link) else break
+    if is_worth_it { return edge.link }
+    node = next
+  }
+
+  :to(first)
 }
 
 // Returns the edge to carry on along, or none if the loop is never left.

@@ -41,16 +41,18 @@ fn cost(clashes: [Clash]) -> Int {
 fn Builder.clashes(edit self, top: Node, exits: [Edge], after: Link?) -> List<Clash> {
   reserved = @reserve(after)
   var found = List<Clash>(), owners = Map<Node, Size>()
+
+  // "Leave the loop" only leaves the innermost one.
+  can_leave = exits.map(exit => not @flow.is_in_inner_loop(exit.arrow.from, top))
   for owner, exit in exits {
-    // "Leave the loop" only leaves the innermost one.
-    can_leave = not @flow.is_in_inner_loop(exit.arrow.from, top)
     var waiting: List<Edge> = [exit]
     while waiting.pop() is some(edge) {
-      if edge.link == after and can_leave { continue }
+      if edge.link == after and can_leave[owner] { continue }
       match edge.link {
         :to(node) if @is_taken[node] => found.push(Clash { edge, is_certain: true })
         :to(node) if owners.get(node) is some(first) => {
-          if first != owner { found.push(Clash { edge, is_certain: false }) }
+          is_certain = not (can_leave[first] and can_leave[owner])
+          if first != owner { found.push(Clash { edge, is_certain }) }
         }
         :to(node) => {
           owners[node] = owner

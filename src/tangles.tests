@@ -1,0 +1,34 @@
+import ./sketches { sketch }
+import ./writer { write_steps }
+
+// Returns each tangle as "box exit", with its fault.
+fn tangles_of(drawn: Str) -> List<(Text, Fault)> {
+  chart = sketch(drawn)
+  find_tangles(write_steps(chart)).map(tangle => {
+    ("{chart.shapes[tangle.arrow.from].label} {tangle.arrow.exit.name}", tangle.fault)
+  })
+}
+
+test "a tidy chart has no tangles" { expect tangles_of("P?A,Q A>Q Q?P,.") == [] }
+
+test "an arrow into the middle of a loop is picked out" {
+  expect tangles_of("P?A,B A>B B>Q Q?A,.") == [("P no", :enters_loop(2))]
+  expect tangles_of("P?A,Q A>B B>Q Q?A,.") == [("P no", :enters_loop(2))]
+}
+
+test "an arrow out of two loops at once is picked out" {
+  expect tangles_of("P?Q,Z Q?R,B R?Z,A A>Q B>P Z") == [("R yes", :leaves_loop(1))]
+}
+
+test "where two branches share some actions, an arrow into those is blamed" {
+  expect tangles_of("P?Q,B Q?A,B A>Z B>Z Z") == [("P no", :crosses_branches)]
+  expect tangles_of("P?A,Q Q?A,B A>C C>Z B>Z Z") == [("Q yes", :crosses_branches)]
+}
+
+test "an arrow that skips over a choice is blamed itself" {
+  expect tangles_of("P?Q,R Q?Z,R R?A,B A>Z B>Z Z") == [("Q yes", :crosses_branches)]
+}
+
+test "a loop's boxes begin with its first" {
+  expect boxes_of_loop(write_steps(sketch("A>B B>Q Q?B,C C")), 1) == [2, 3]
+}
