@@ -110,6 +110,61 @@ pub fn Chart.connect(edit self, arrow: Arrow, to: Id?) {
   }
 }
 
+// Adds a twin of a box, with the same label and exits, and moves these arrows from the box to it.
+pub fn Chart.copy_box(edit self, id: Id, arrows: [Arrow]) {
+  require start_id < id < @shapes.size
+  claim has_twin(self, old self, id)
+
+  twin = @shapes.size
+  var shapes = List<Shape>()
+  for from, shape in @shapes {
+    invariant shapes.size == from
+    invariant every done in 0..from { is_alike(shapes[done], @shapes[done], id, twin) }
+
+    shapes.push(Shape {
+      ..shape,
+      next: if shape.next == id and arrows.has(Arrow { from, exit: :next }) {
+        twin
+      } else {
+        shape.next
+      },
+      yes: if shape.yes == id and arrows.has(Arrow { from, exit: :yes }) {
+        twin
+      } else {
+        shape.yes
+      },
+      no: if shape.no == id and arrows.has(Arrow { from, exit: :no }) { twin } else { shape.no },
+    })
+  }
+
+  shapes.push(@shapes[id])
+  @shapes = shapes
+}
+
+// Says that `after` is `before` with one more box, a twin of `id`, which some arrows lead to
+// instead.
+pub spec fn has_twin(after: Chart, before: Chart, id: Int) -> Bool {
+  twin = before.shapes.size
+  0 < id < twin
+    and after.shapes.size == twin + 1
+    and after.shapes[twin] == before.shapes[id]
+    and every other in 0..twin {
+      is_alike(after.shapes[other], before.shapes[other], id, twin)
+    }
+}
+
+spec fn is_alike(after: Shape, before: Shape, id: Int, twin: Int) -> Bool {
+  after.kind == before.kind
+    and after.label == before.label
+    and is_same_or_twin(after.next, before.next, id, twin)
+    and is_same_or_twin(after.yes, before.yes, id, twin)
+    and is_same_or_twin(after.no, before.no, id, twin)
+}
+
+pub spec fn is_same_or_twin(after: Id?, before: Id?, id: Int, twin: Int) -> Bool {
+  after == before or (after is some(to) and to == twin and before is some(was) and was == id)
+}
+
 // Removes a box, and renumbers those after it. If it's an action, the arrows that led to it go on
 // to the box that followed it. Otherwise they're erased.
 pub fn Chart.remove(edit self, id: Id) {

@@ -60,6 +60,13 @@ pub fn Flow.box_after(self, link: Link) -> Id? {
   }
 }
 
+// Returns the outermost loop that this arrow jumps into the middle of.
+pub fn Flow.loop_jumped_into(self, arrow: Arrow) -> read Loop? {
+  edge = try @edges[arrow.from].first_where(edge => edge.arrow == arrow)
+  :into_middle(_, head) = edge.link else return none
+  @loops.first_where(found => found.head == head)
+}
+
 // Returns the edges that lead out of a loop. A missing exit leads nowhere, so it isn't one.
 pub fn Flow.exits(self, top: Node) -> List<Edge> {
   members = (@loop_at(top) else panic("the node is the top of a loop")).members

@@ -4,7 +4,7 @@ import ./writer { write_steps }
 // Returns each tangle as "box exit", with its fault.
 fn tangles_of(drawn: Str) -> List<(Text, Fault)> {
   chart = sketch(drawn)
-  find_tangles(write_steps(chart)).map(tangle => {
+  find_tangles(chart, write_steps(chart)).map(tangle => {
     ("{chart.shapes[tangle.arrow.from].label} {tangle.arrow.exit.name}", tangle.fault)
   })
 }
@@ -12,12 +12,13 @@ fn tangles_of(drawn: Str) -> List<(Text, Fault)> {
 test "a tidy chart has no tangles" { expect tangles_of("P?A,Q A>Q Q?P,.") == [] }
 
 test "an arrow into the middle of a loop is picked out" {
-  expect tangles_of("P?A,B A>B B>Q Q?A,.") == [("P no", :enters_loop(2))]
-  expect tangles_of("P?A,Q A>B B>Q Q?A,.") == [("P no", :enters_loop(2))]
+  entered = Loop { head: 2, members: Set.of([2, 3, 4]) }
+  expect tangles_of("P?A,B A>B B>Q Q?A,.") == [("P no", :enters_loop(entered))]
+  expect tangles_of("P?A,Q A>B B>Q Q?A,.") == [("P no", :enters_loop(entered))]
 }
 
 test "an arrow out of two loops at once is picked out" {
-  expect tangles_of("P?Q,Z Q?R,B R?Z,A A>Q B>P Z") == [("R yes", :leaves_loop(1))]
+  expect tangles_of("P?Q,Z Q?R,B R?Z,A A>Q B>P Z") == [("R yes", :leaves_loop)]
 }
 
 test "where two branches share some actions, an arrow into those is blamed" {
@@ -27,8 +28,4 @@ test "where two branches share some actions, an arrow into those is blamed" {
 
 test "an arrow that skips over a choice is blamed itself" {
   expect tangles_of("P?Q,R Q?Z,R R?A,B A>Z B>Z Z") == [("Q yes", :crosses_branches)]
-}
-
-test "a loop's boxes begin with its first" {
-  expect boxes_of_loop(write_steps(sketch("A>B B>Q Q?B,C C")), 1) == [2, 3]
 }
