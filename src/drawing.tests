@@ -1,10 +1,4 @@
-import ./sketches { sketch }
-
-fn at(column: Coordinate, row: Coordinate) -> Spot { Spot { column, row } }
-
-fn drawn(text: Str, take spots: List<Spot>) -> Drawing {
-  Drawing.of(sketch(text), spots) else panic("each box needs a spot")
-}
+import ./sketches { at, drawn, sketch }
 
 test "every box needs a spot of its own" {
   expect Drawing.of(sketch("A"), [at(0, 0)]) is none

@@ -1,5 +1,6 @@
 // Short ways for tests to make charts.
 import ./chart { Arrow, Chart, Kind }
+import ./drawing { Coordinate, Drawing, Spot }
 
 // Reads a chart such as "A>Q Q?A,. " in which the action A leads to the diamond Q, whose yes leads
 // back to A and whose no leads to an End box, which is written as a dot. A missing arrow is a dash.
@@ -83,4 +84,10 @@ pub fn each_chart(count: Size, visit: fn(Chart)) {
 
     visit(chart)
   }
+}
+
+pub fn at(column: Coordinate, row: Coordinate) -> Spot { Spot { column, row } }
+
+pub fn drawn(text: Str, take spots: List<Spot>) -> Drawing {
+  Drawing.of(sketch(text), spots) else panic("each box needs a spot")
 }
