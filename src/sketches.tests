@@ -1,4 +1,5 @@
 // Short ways for tests to make charts.
+import random
 import ./chart { Arrow, Chart, Kind }
 import ./drawing { Coordinate, Drawing, Spot }
 
@@ -90,4 +91,14 @@ pub fn at(column: Coordinate, row: Coordinate) -> Spot { Spot { column, row } }
 
 pub fn drawn(text: Str, take spots: List<Spot>) -> Drawing {
   Drawing.of(sketch(text), spots) else panic("each box needs a spot")
+}
+
+// Scatters a chart's boxes over a grid that's only a little larger than they need.
+pub fn scattered(take chart: Chart, seed: u64) -> Drawing {
+  var rng = random.new(seed)
+  side = chart.size().isqrt() + 1 + rng.below(3)
+  var spots = List.filled_by(side * side, index => at(index % side - 1, index / side - 1))
+  rng.shuffle(edit spots)
+  spots.truncate(chart.size())
+  Drawing.of(chart, spots) else panic("the spots differ")
 }

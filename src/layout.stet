@@ -1,0 +1,210 @@
+// Works out the cells that each box and each arrow is drawn on.
+import extra/tui
+import ./axis { Axis, Span, Stretch, assign_lanes, span_between }
+import ./chart { Arrow, Id, Shape }
+import ./drawing { Drawing, Spot }
+import ./routes { Route, Side, plan_routes }
+
+const box_width = 19
+const terminal_width = 11  // of Start and End
+const label_width = box_width - 4
+const max_label_rows = 3
+const margin = 2  // on each side of a box
+const lane_width = 2
+
+// A row has an arrowhead, and a box with one row of text.
+const row_pitch = 4
+
+pub data Point { x: Int, y: Int }
+
+// `right` and `bottom` are its last cells.
+pub data Rect { left: Int, top: Int, right: Int, bottom: Int }
+
+// An arrow's line. It begins on its box's border, turns at each point, and ends at its head.
+pub data Wire { arrow: Arrow, target: Id, points: List<Point> }
+
+pub type Layout {
+  columns: Axis,
+  rows: Axis,
+  pub readonly labels: List<List<Text>>,
+  pub readonly boxes: List<Rect> = [],
+  pub readonly wires: List<Wire> = [],
+}
+
+// The arrows to one box share a lane beside each column, and one in the gap above that box.
+type SideLanes = Map<(Int, Side, Id), Size>
+type GapLanes = Map<Id, Size>
+
+pub fn Layout.of(drawing: Drawing) -> Layout {
+  routes = plan_routes(drawing)
+  labels = drawing.chart.shapes.map(shape => wrap_label(shape))
+  side_lanes = assign_side_lanes(routes)
+  columns = column_axis(side_lanes)
+  gap_lanes = assign_gap_lanes(routes, columns, side_lanes)
+  var layout = Layout { columns, rows: row_axis(drawing, labels, routes, gap_lanes), labels }
+  layout.boxes = List.filled_by(labels.size, id => {
+    is_terminal = drawing.chart.shapes[id].kind is :start | :end
+    layout.box_at(drawing.spots[id])
+      .inset(if is_terminal { (box_width - terminal_width) / 2 } else { 0 })
+  })
+
+  layout.wires = routes.map(route => {
+    Wire {
+      arrow: route.arrow,
+      target: route.target,
+      points: layout.trace_route(route, side_lanes, gap_lanes),
+    }
+  })
+
+  layout
+}
+
+// The cells of a spot, with the lanes beside it and the gap above it.
+pub fn Layout.area_at(self, spot: Spot) -> Rect {
+  Rect {
+    left: @columns.start(spot.column),
+    top: @rows.start(spot.row),
+    right: @columns.start(spot.column + 1) - 1,
+    bottom: @rows.start(spot.row + 1) - 1,
+  }
+}
+
+// The cells that an action would have at a spot.
+pub fn Layout.box_at(self, spot: Spot) -> Rect {
+  left = @columns.inner_start(spot.column) + margin
+  Rect { ..@area_at(spot), left, top: @rows.inner_start(spot.row) + 1, right: left + box_width - 1 }
+}
+
+pub fn Rect.middle(self) -> Point {
+  Point { x: @left + (@right - @left) / 2, y: @top + (@bottom - @top) / 2 }
+}
+
+// Makes it narrower by so many cells on each side.
+pub fn Rect.inset(self, cells: Int) -> Rect {
+  Rect { ..self, left: @left + cells, right: @right - cells }
+}
+
+fn Rect.edge(self, side: Side) -> Int {
+  if side is :left { @left } else { @right }
+}
+
+fn wrap_label(shape: Shape) -> List<Text> {
+  wrapped = tui.wrap([tui.Run { text: shape.title() }], label_width)
+  var rows = wrapped.map(runs => runs.map(run => run.text).join(""))
+  if rows.size > max_label_rows { rows.push(rows.split_off(max_label_rows - 1).join("")) }
+  rows.map(row => tui.truncate(row.trim(), label_width))
+}
+
+// Takes the spans that each target needs in each channel, and returns its lane there.
+fn share_lanes<C: Key + Copy + Owned>(needs: [(C, Id, Span)]) -> List<(C, Id, Size)> {
+  var channels = Map<C, Map<Id, Span>>(), lanes = List<(C, Id, Size)>()
+  for (channel, target, span) in needs {
+    edit shared = channels.get_or_insert(channel, Map()).get_or_insert(target, span)
+    shared = shared.with_span(span)
+  }
+
+  for channel, spans in channels {
+    targets = spans.keys()
+    for at, lane in assign_lanes(spans.values()) { lanes.push((channel, targets[at], lane)) }
+  }
+
+  lanes
+}
+
+fn assign_side_lanes(routes: [Route]) -> SideLanes {
+  // These spans count each row twice, first for the gap above it and then for its boxes.
+  needs = routes.filter_map(route => {
+    :around(side) = route.course else return none
+    (
+      (Int(route.from.column), side),
+      route.target,
+      span_between(2 * route.from.row + 1, 2 * route.to.row),
+    )
+  })
+
+  Map.of(share_lanes(needs), (((column, side), target, lane)) => ((column, side, target), lane))
+}
+
+fn assign_gap_lanes(routes: [Route], columns: Axis, side_lanes: SideLanes) -> GapLanes {
+  needs = routes.filter_map(route => {
+    (from, to) = (try gap_entry(route, columns, side_lanes), middle_of(route.to.column, columns))
+    (Int(route.to.row), route.target, span_between(from, to))
+  })
+
+  Map.of(share_lanes(needs), ((_, target, lane)) => (target, lane))
+}
+
+// Returns where a route enters the gap above its target, if it has to run along that.
+fn gap_entry(route: Route, columns: Axis, side_lanes: SideLanes) -> Int? {
+  middle = middle_of(route.from.column, columns)
+  match route.course {
+    :down => if route.from.column == route.to.column { none } else { middle }
+    :around(side) => {
+      lane = side_lanes[(route.from.column, side, route.target)]
+      middle + side.sign * (box_width / 2 + margin + 1 + lane * lane_width)
+    }
+    :across(_) | :corner(_) => none
+  }
+}
+
+fn middle_of(column: Int, columns: Axis) -> Int {
+  columns.inner_start(column) + margin + box_width / 2
+}
+
+fn column_axis(side_lanes: SideLanes) -> Axis {
+  var stretches = Map<Int, Stretch>()
+  for (column, side, _), lane in side_lanes {
+    edit stretch = stretches.get_or_insert(column, Stretch {})
+    edit room = if side is :left { stretch.before } else { stretch.after }
+    room = max(room, (lane + 1) * lane_width)
+  }
+
+  Axis.new(box_width + 2 * margin, stretches)
+}
+
+fn row_axis(drawing: Drawing, labels: [List<Text>], routes: [Route], gap_lanes: GapLanes) -> Axis {
+  // A "yes" or a "no" below a diamond needs a row that no lane runs along.
+  answered = Set.of(routes.filter_map(route => {
+    if route.course is :down and route.arrow.exit is not :next { route.from.row + 1 } else { none }
+  }))
+
+  var stretches = Map<Int, Stretch>()
+  for id, spot in drawing.spots {
+    edit stretch = stretches.get_or_insert(spot.row, Stretch {})
+    stretch.after = max(stretch.after, labels[id].size - 1)
+    lane = gap_lanes.get(id) else continue
+    stretch.before = max(stretch.before, lane + if answered.has(spot.row) { 2 } else { 1 })
+  }
+
+  Axis.new(row_pitch, stretches)
+}
+
+fn Layout.trace_route(
+  self,
+  route: Route,
+  side_lanes: SideLanes,
+  gap_lanes: GapLanes,
+) -> List<Point> {
+  (source, target) = (@boxes[route.arrow.from], @boxes[route.target])
+  start = match route.side() {
+    some(side) => Point { ..source.middle(), x: source.edge(side) }
+    none => Point { ..source.middle(), y: source.bottom }
+  }
+
+  if route.course is :across(side) {
+    return [start, Point { ..start, x: target.edge(side.opposite()) - side.sign }]
+  }
+
+  head = Point { ..target.middle(), y: target.top - 1 }
+  var points: List<Point> = [start]
+  if gap_entry(route, @columns, side_lanes) is some(x) {
+    y = head.y - 1 - gap_lanes[route.target]
+    points.extend([Point { ..start, x }, Point { x, y }, Point { ..head, y }])
+  } else {
+    points.push(Point { ..start, x: head.x })
+  }
+
+  points.push(head)
+  points.dedup()
+  points
+}
