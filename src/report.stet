@@ -1,0 +1,121 @@
+// All that the program works out from a chart: its steps, its shading and what's wrong with it.
+import ./behavior { behave_alike }
+import ./blocks { blocks_around }
+import ./chart { Arrow, Chart, Id }
+import ./problems { is_reachable, missing_exits, unreachable_boxes }
+import ./reading { described_chart }
+import ./steps { Line }
+import ./tangles { Tangle, find_tangles }
+import ./writer { write_steps }
+
+pub type LoopTone = Int where 0 <= it < 3
+
+// A block's color. One block inside another of the same kind has a different tone.
+pub type Shade = of_loop(LoopTone) | of_branch(answer: Bool, is_light: Bool)
+
+pub type Note = tangle(Tangle) | missing_exit(Arrow) | unreachable(Id)
+
+pub data Report {
+  lines: List<Line>,
+  tangles: List<Tangle>,
+  missing: List<Arrow>,
+  unreachable: List<Id>,
+
+  // The blocks around each line, and the shade of each line that opens one.
+  blocks: List<List<Size>>,
+  shades: Map<Size, Shade>,
+
+  // The line on which each box is written.
+  line_of: Map<Id, Size>,
+}
+
+pub fn Report.of(chart: Chart) -> Report {
+  claim described_chart(result.lines, chart) is some(described) and behave_alike(described, chart)
+  claim every id in 0..chart.shapes.size {
+    result.unreachable.has(id) == not is_reachable(chart, id)
+  }
+
+  claim result.missing == missing_exits(chart)
+
+  lines = write_steps(chart)
+  blocks = blocks_around(lines)
+  Report {
+    lines,
+    tangles: find_tangles(chart, lines),
+    missing: missing_exits(chart),
+    unreachable: unreachable_boxes(chart),
+    blocks,
+    shades: choose_shades(lines, blocks),
+    line_of: lines_by_box(lines),
+  }
+}
+
+pub fn Report.notes(self) -> List<Note> {
+  @tangles.map(tangle => Note.tangle(tangle))
+    + @missing.map(arrow => Note.missing_exit(arrow))
+    + @unreachable.map(id => Note.unreachable(id))
+}
+
+// The box that a note is about.
+pub fn Note.box(self) -> Id {
+  match self {
+    :tangle(tangle) => tangle.arrow.from
+    :missing_exit(arrow) => arrow.from
+    :unreachable(id) => id
+  }
+}
+
+// Returns the loops that a box is written in, the outermost first.
+pub fn Report.loops_of(self, id: Id) -> List<Size> {
+  @blocks[@line_of.get(id) else return []].filter(block => @lines[block].step.opens_loop())
+}
+
+pub fn Report.branches_of(self, id: Id) -> List<Size> {
+  @blocks[@line_of.get(id) else return []].filter(block => not @lines[block].step.opens_loop())
+}
+
+// The space around a box has its innermost loop's shade, and the box itself has its innermost
+// branch's. The rim of that space shows the loops further out, which may have no box of their own.
+pub fn Report.shade_around(self, id: Id) -> Shade? {
+  @shades[try (@loops_of(id).last() else @branches_of(id).first())]
+}
+
+// The shades of the loops further out, the outermost first.
+pub fn Report.rim_shades(self, id: Id) -> List<Shade> {
+  loops = @loops_of(id)
+  if loops.is_empty() { [] } else { loops[..loops.size - 1].map(block => @shades[block]) }
+}
+
+pub fn Report.shade_inside(self, id: Id) -> Shade? {
+  @shades[try (@branches_of(id).last() else @loops_of(id).last())]
+}
+
+fn lines_by_box(lines: [Line]) -> Map<Id, Size> {
+  var found = Map<Id, Size>()
+  for at, line in lines {
+    if line.step.box() is some(id) { found[id] = at }
+  }
+
+  found
+}
+
+fn choose_shades(lines: [Line], blocks: [List<Size>]) -> Map<Size, Shade> {
+  var shades = Map<Size, Shade>(), tone: LoopTone = 0
+  for at, line in lines {
+    outer = blocks[at].filter_map(block => shades.get(block))
+    if line.step.opens_loop() {
+      // Taking the tones in turn also tells apart two loops that are side by side.
+      if outer.last_where(shade => shade is :of_loop(_)) == Shade.of_loop(tone) {
+        tone = (tone + 1) % 3
+      }
+
+      shades[at] = :of_loop(tone)
+      tone = (tone + 1) % 3
+    } else if line.step.opens_block() {
+      answer = line.step is :if_so(test) and test.answer
+      shades[at] = :of_branch(answer, outer.count(shade => shade is :of_branch(_, _)) % 2 == 1)
+    }
+  }
+
+  shades
+}

@@ -1,0 +1,42 @@
+import ./sketches { Scribble, scribbled, sketch }
+
+test "tangles come first among the notes, then missing exits, then unreachable boxes" {
+  notes = Report.of(sketch("P?A,B A>B B>Q Q?A,- Lost")).notes()
+  expect notes is [:tangle(_), :missing_exit(_), :unreachable(_)]
+  expect notes.map(note => note.box()) == [1, 4, 5]
+}
+
+test "a branch inside a loop shows both shades" {
+  report = Report.of(sketch("W?Q,Z Q?A,B A>W B>W Z"))
+  expect [1, 2, 3, 4].all(id => report.shade_around(id) == :of_loop(0))
+  expect report.shade_inside(3) == :of_branch(true, false)
+  expect report.shade_inside(4) == :of_branch(false, false)
+  expect report.shade_around(5) is none and report.shade_inside(5) is none
+}
+
+test "an until's diamond is shaded with its loop" {
+  expect Report.of(sketch("A>Q Q?A,.")).shade_around(2) == :of_loop(0)
+}
+
+test "an inner loop has the outer one's shade on its rim" {
+  report = Report.of(sketch("P?Q,. Q?A,P A>Q"))
+  expect report.shade_around(3) == :of_loop(1) and report.rim_shades(3) == [:of_loop(0)]
+  expect report.rim_shades(1) == []
+}
+
+test "every loop is shaded around some box or on its rim, and unlike the loop around it" (
+  scribbles: List<Scribble>,
+) {
+  report = Report.of(scribbled(scribbles))
+  for at, line in report.lines {
+    if not line.step.opens_loop() { continue }
+    expect report.line_of.keys().any(id => {
+      level = report.loops_of(id).find(at) else return false
+      (report.rim_shades(id).get(level) else report.shade_around(id)) == report.shades[at]
+    })
+
+    outer =
+      report.blocks[at].last_where(block => block != at and report.lines[block].step.opens_loop())
+    if outer is some(block) { expect report.shades[block] != report.shades[at] }
+  }
+}
