@@ -75,6 +75,19 @@ pub fn Layout.box_at(self, spot: Spot) -> Rect {
   Rect { ..@area_at(spot), left, top: @rows.inner_start(spot.row) + 1, right: left + box_width - 1 }
 }
 
+pub fn Rect.between(one: Point, other: Point) -> Rect {
+  Rect {
+    left: min(one.x, other.x),
+    top: min(one.y, other.y),
+    right: max(one.x, other.x),
+    bottom: max(one.y, other.y),
+  }
+}
+
+pub fn Rect.overlaps(self, other: Rect) -> Bool {
+  @left <= other.right and other.left <= @right and @top <= other.bottom and other.top <= @bottom
+}
+
 pub fn Rect.middle(self) -> Point {
   Point { x: @left + (@right - @left) / 2, y: @top + (@bottom - @top) / 2 }
 }

@@ -1,0 +1,27 @@
+// The colors that the chart and the steps share.
+import extra/tui { Color, Style }
+import ./report { Shade }
+
+pub const tangle_style = Style { color: :numbered(203), bold: true }
+pub const warning_style = Style { color: :numbered(214), bold: true }
+pub const muted_style = Style { dim: true }
+
+table shade_color(shade: Shade) -> u8 {
+  :of_loop(0)              => 18
+  :of_loop(1)              => 54
+  :of_loop(_)              => 24
+  :of_branch(true, false)  => 22
+  :of_branch(true, true)   => 29
+  :of_branch(false, false) => 58
+  :of_branch(false, true)  => 94
+}
+
+// Shades are dark, so plain text on one is white, whatever the terminal's own colors are.
+pub fn shaded(style: Style, shade: Shade?) -> Style {
+  background = Color.numbered(shade_color(shade else return style))
+  Style {
+    ..style,
+    background,
+    color: if style.color is :usual { :numbered(231) } else { style.color },
+  }
+}
