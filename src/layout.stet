@@ -84,6 +84,16 @@ pub fn Rect.between(one: Point, other: Point) -> Rect {
   }
 }
 
+// Returns the smallest rectangle that holds both.
+pub fn Rect.with_rect(self, other: Rect) -> Rect {
+  Rect {
+    left: min(@left, other.left),
+    top: min(@top, other.top),
+    right: max(@right, other.right),
+    bottom: max(@bottom, other.bottom),
+  }
+}
+
 pub fn Rect.overlaps(self, other: Rect) -> Bool {
   @left <= other.right and other.left <= @right and @top <= other.bottom and other.top <= @bottom
 }

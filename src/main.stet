@@ -7,7 +7,8 @@ import screen_io { ScreenIo }
 import terminal
 import extra/term_ui as ui
 import ./app { App }
-import ./view
+import ./drawing { Drawing }
+import ./view { Screen }
 
 // Draws a flowchart, and rewrites it as indented steps.
 data Options is cli.Cli {}
@@ -16,9 +17,11 @@ data Options is cli.Cli {}
 const time_to_stop = 5s
 
 // Takes over the terminal, runs the view until it ends, and then puts the terminal back.
-fn run_on_screen(edit app: App) -> ui.Ending {
+fn run_on_screen(edit state: Screen) -> ui.Ending {
+  // With the mouse off, the steps can be selected and copied.
+  ui_options = ui.Options { uses_mouse: false, uses_alt: false }
   (ending, received) = terminal.full_screen(time_to_stop, screen => with ScreenIo = screen.io() {
-    ui.run(edit app, (edit draft, edit provider) => with ui.View = edit provider {
+    ui.run(edit state, ui_options, (edit draft, edit provider) => with ui.View = edit provider {
       view.show(edit draft)
     })
   })
@@ -30,8 +33,8 @@ fn run_on_screen(edit app: App) -> ui.Ending {
 
 fn main() -> u8 {
   _ = cli.read<Options>("flowsteps") catch e { return cli.report(e) }
-  var app = App.new()
-  ending = run_on_screen(edit app) catch e {
+  var state = Screen { app: App.new(Drawing.new()) }
+  ending = run_on_screen(edit state) catch e {
     return io.report(1, "flowsteps: can't use the terminal: {e}")
   }
 

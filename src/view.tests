@@ -1,11 +1,63 @@
 // A Session runs the view with no terminal.
+import extra/tui
+import ./drawing { Drawing }
+import ./sketches { at, drawn }
 
-// Returns the text on the screen after these keys are typed.
-fn screen_after(keys: Str) -> Text {
-  var app = App.new(), session = ui.Session.new((40, 10))
-  session.send_keys(keys)
-  frame = session.render((edit provider) => with ui.View = edit provider { show(edit app) })
-  frame.text()
+const up = "\x1b[A"
+const down = "\x1b[B"
+const right = "\x1b[C"
+const left = "\x1b[D"
+
+type Student { screen: Screen, session: ui.Session }
+
+fn Student.new(take drawing: Drawing = Drawing.new(), size: (Int, Int) = (100, 36)) -> Student {
+  Student { screen: Screen { app: App.new(drawing) }, session: ui.Session.new(size) }
 }
 
-test "a new chart has only Start" { expect screen_after("").contains("Start") }
+fn Student.frame_after(edit self, keys: Str) -> tui.Frame {
+  @session.send_keys(keys, uses_alt: false)
+  @session.render((edit provider) => with ui.View = edit provider { show(edit @screen) })
+}
+
+// Returns the text on the screen after these keys are typed.
+fn Student.press(edit self, keys: Str) -> Text { @frame_after(keys).text() }
+
+fn a_loop() -> Drawing { drawn("Q?A,. A>Q", [at(0, 0), at(0, 1), at(0, 2), at(1, 1)]) }
+
+// A column of so many actions.
+fn a_column(count: Size) -> Drawing {
+  names = List.filled_by(count, id => "b{id + 1}>{if id + 1 < count { "b{id + 2}" } else { "-" }}")
+  drawn(names.join(" "), List.filled_by(count + 1, row => at(0, row)))
+}
+
+test "a new chart has only Start" {
+  var student = Student.new()
+  screen = student.press("")
+  expect screen.contains("Start") and screen.contains("The steps will appear here")
+}
+
+test "the steps are beside the chart, and the cursor's box is picked out in both" {
+  var student = Student.new(a_loop())
+  frame = student.frame_after(down)
+  expect frame.text().contains("1 while “Q” is yes:") and frame.text().contains("2 │ • A")
+  expect ui.highlighted_text(frame).words().list().sorted() == ["Q", "is", "while", "yes:", "“Q”"]
+}
+
+test "both panels follow the cursor down a long chart" {
+  var student = Student.new(a_column(80))
+  expect student.press("").contains("more ↓")
+  screen = student.press(down.repeat(70))
+  expect screen.contains("70 • b70") and screen.contains("─ 70 ─") and screen.contains("more ↑↓")
+  expect student.press("\x1b[H").contains("Start")
+}
+
+test "Page Down scrolls the steps, and Tab gives them the whole screen" {
+  var student = Student.new(a_column(80))
+  expect not student.press("").contains("• b50") and student.press("\x1b[6~").contains("• b50")
+  expect not student.press("\t").contains("Chart") and student.press("\t").contains("Chart")
+}
+
+test "any size of screen will do" {
+  var student = Student.new(a_loop(), (each(0, 1, 5, 20, 300), each(0, 1, 4, 100)))
+  expect student.press(down + right + left + up) succeeds
+}
