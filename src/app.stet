@@ -1,32 +1,148 @@
 // The editor's state, and what each command does to it. This module knows nothing about keys.
-import ./chart { Id, start_id }
+import ./chart { Arrow, Id, Kind, Shape, start_id }
 import ./document { Document }
 import ./drawing { Drawing, OffTheCanvas, Spot }
 
-pub type Command = step(columns: Int, rows: Int) | go_to_start
+pub type Command =
+  | step(columns: Int, rows: Int)
+  | go_to_start
+  | add(Kind)
+  | relabel
+  | type_label(Text)
+  | delete
+  | undo
+  | redo
+  | confirm
+  | cancel
 
-// `message` answers the last command, if that couldn't be done.
+// Every mode but `browsing` is in the middle of an edit, which ends by `confirm` or `cancel`.
+pub type Mode = browsing | labeling(Id)
+
 pub type App {
   pub readonly document: Document,
   pub readonly cursor: Spot,
+  pub readonly mode: Mode = :browsing,
+
+  // Says why the last command couldn't be done.
   pub readonly message: Text = "",
+
+  // Where the cursor goes back to if the edit is canceled.
+  cursor_before: Spot,
 }
 
+data Refusal { reason: Text }
+
 pub fn App.new(take drawing: Drawing) -> App {
-  App { cursor: drawing.spots[start_id], document: Document.new(drawing) }
+  cursor = drawing.spots[start_id]
+  App { document: Document.new(drawing), cursor, cursor_before: cursor }
 }
 
 // The box under the cursor.
 pub fn App.selected(self) -> Id? { @document.drawing.box_at(@cursor) }
 
+pub fn App.shape(self, id: Id) -> read Shape { @document.drawing.chart.shapes[id] }
+
 pub fn App.run(edit self, command: Command) {
   @message = ""
-  @perform(command) catch OffTheCanvas {} { @message = "That's the edge of the canvas." }
+  if @mode is :browsing { @cursor_before = @cursor }
+  @perform(command) catch e {
+    @message = match e {
+      Refusal(refusal) => refusal.reason
+      OffTheCanvas(_) => "That's the edge of the canvas."
+    }
+  }
+
+  if @mode is :browsing { @document.keep() }
 }
 
 fn App.perform(edit self, command: Command) {
   match command {
     :step(columns, rows) => @cursor = @cursor.shifted(columns, rows)
     :go_to_start => @cursor = @document.drawing.spots[start_id]
+    :add(kind) => @add(kind)
+    :relabel => @begin_labeling()
+    :type_label(label) => if @mode is :labeling(id) {
+      @change(drawing => drawing.relabel(id, label.trim()))
+    }
+    :delete => @delete()
+    :undo => if not @document.undo() { refuse("There's nothing to undo.") }
+    :redo => if not @document.redo() { refuse("There's nothing to redo.") }
+    :confirm => @mode = :browsing
+    :cancel => {
+      @document.discard()
+      (@mode, @cursor) = (:browsing, @cursor_before)
+    }
   }
+}
+
+fn refuse(reason: Str) { fail Refusal { reason } }
+
+fn App.change(edit self, change: fn(edit Drawing)) {
+  var drawing = copy @document.drawing.value
+  change(edit drawing)
+  @document.show(drawing)
+}
+
+// On an empty spot, the new box goes there. On a box, it goes below and is joined to that box.
+fn App.add(edit self, kind: Kind) {
+  var drawing = copy @document.drawing.value
+  id = if @selected() is some(from) {
+    add_after(edit drawing, @exit_for_new_box(from, kind), kind)
+  } else {
+    drawing.add(kind, @cursor)
+  }
+
+  @cursor = drawing.spots[id]
+  @mode = if kind is :end { :browsing } else { :labeling(id) }
+  @document.show(drawing)
+}
+
+fn App.exit_for_new_box(self, from: Id, kind: Kind) -> Arrow {
+  shape = @shape(from)
+  if shape.kind is :end {
+    refuse("Nothing comes after an End. Move to an empty spot first.")
+  }
+
+  if shape.kind.exits.first_where(exit => shape.target(exit) is none) is some(exit) {
+    return Arrow { from, exit }
+  }
+
+  if shape.kind is :diamond or kind is :end {
+    refuse("This box already leads on. Move to an empty spot first.")
+  }
+
+  Arrow { from, exit: :next }
+}
+
+// If the arrow already led somewhere, the new box leads there instead.
+fn add_after(edit drawing: Drawing, arrow: Arrow, kind: Kind) -> Id {
+  from = drawing.spots[arrow.from]
+  shape = drawing.chart.shapes[arrow.from]
+  is_below_in_use = shape.kind is :diamond
+    and (shape.yes else shape.no) is some(other)
+    and drawing.spots[other].column == from.column
+    and drawing.spots[other].row > from.row
+  spot = from.shifted(if is_below_in_use { 1 } else { 0 }, 1)
+  drawing.make_room(spot)
+
+  id = drawing.add(kind, spot)
+  if drawing.chart.target(arrow) is some(after) {
+    drawing.connect(Arrow { from: id, exit: kind.exits[0] }, after)
+  }
+
+  drawing.connect(arrow, id)
+  id
+}
+
+fn App.begin_labeling(edit self) {
+  id = @selected()
+    else return refuse("There's no box here. Press a for an action, or d for a diamond.")
+  if @shape(id).kind is :start | :end { refuse("Start and End have no label.") }
+  @mode = :labeling(id)
+}
+
+fn App.delete(edit self) {
+  id = @selected() else return refuse("There's no box here to delete.")
+  if id == start_id { refuse("Every chart needs its Start.") }
+  @change(drawing => drawing.remove(id))
 }

@@ -1,14 +1,16 @@
 // The whole screen: the chart, its steps beside it, and the keys.
 import extra/term_ui as ui
-import ./app { App }
+import ./app { App, Command }
 import ./chart_panel
 import ./keys { bindings }
 import ./layout { Point }
+import ./palette { warning_style }
 import ./picture { Marks }
 import ./steps_panel
 
-// The editor, and how it's being looked at.
-pub data Screen { app: App, origin: Point? = none, hides_chart: Bool = false }
+// The editor, and how it's being looked at. `draft` is a label as it's typed, with any spaces at
+// its ends.
+pub data Screen { app: App, origin: Point? = none, hides_chart: Bool = false, draft: Text = "" }
 
 // This runs again after every key, so it changes the editor only inside a handler.
 pub fn show(edit screen: Screen) {
@@ -26,13 +28,29 @@ pub fn show(edit screen: Screen) {
     ui.panel("Steps", width: :weighted(2), () => show_steps(screen.app))
   })
 
+  show_prompt(edit screen.app, edit screen.draft)
   for binding in bindings(screen.app) {
-    if ui.is_pressed(binding.key, help: binding.hint) { screen.app.run(binding.command) }
+    if ui.is_pressed(binding.key, help: binding.hint) { screen.run(binding.command) }
   }
 
   if ui.is_pressed(:tab) { screen.hides_chart = not screen.hides_chart }
-  if ui.is_pressed(:char('q'), help: "quit") { ui.quit() }
+  if screen.app.mode is :browsing and ui.is_pressed(:char('q'), help: "quit") { ui.quit() }
   ui.key_help()
+}
+
+fn Screen.run(edit self, command: Command) {
+  @app.run(command)
+  if @app.mode is :labeling(id) { @draft = @app.shape(id).label }
+}
+
+fn show_prompt(edit app: App, edit draft: Text) {
+  :labeling(id) = app.mode else return ui.label(app.message, style: warning_style)
+  ui.row(gap: 1, () => {
+    ui.label(if app.shape(id).kind is :diamond { "Yes-or-no question:" } else { "What to do:" })
+    is_done = ui.text_input("label", edit draft, placeholder: "type, and then press Enter")
+    if ui.has_changed("draft", draft) { app.run(:type_label(draft)) }
+    if is_done { app.run(:confirm) }
+  })
 }
 
 fn show_steps(app: App) {

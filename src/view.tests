@@ -61,3 +61,50 @@ test "any size of screen will do" {
   var student = Student.new(a_loop(), (each(0, 1, 5, 20, 300), each(0, 1, 4, 100)))
   expect student.press(down + right + left + up) succeeds
 }
+
+fn Student.drawing(self) -> Drawing { @screen.app.document.drawing.value }
+
+test "a box that's added to another is joined to it, and its label shows as it's typed" {
+  var student = Student.new()
+  expect student.press("aquit x").contains("1 • quit x") and not student.session.has_quit()
+  screen = student.press("\r" + "dmore?\r" + "ayes box\r" + up + "ano box\r")
+  expect screen.contains("2 if “more?” is yes:") and screen.contains("5 │ • no box")
+  expect student.drawing().spots[3..] == [at(0, 3), at(1, 3)]
+}
+
+test "a box that's added in the middle takes over the arrow, and deleting it gives that back" {
+  var student = Student.new(a_column(2))
+  screen = student.press(down + "anew\r")
+  expect screen.contains("2 • new") and screen.contains("3 • b2")
+  expect student.press("x").contains("2 • b2")
+}
+
+test "Enter edits a label, and Escape puts it back" {
+  var student = Student.new(a_column(1))
+  expect student.press(down + "\rxy").contains("• b1xy")
+    and not student.press("\x1b").contains("xy")
+  expect student.press("\r\x7f\x7f\r").contains("• (blank)")
+}
+
+test "Escape takes a new box away, and undo takes a box and its label together" {
+  var student = Student.new()
+  _ = student.press("aone\x1b")
+  expect student.drawing() == Drawing.new() and student.screen.app.selected() == 0
+  _ = student.press("atwo\rz")
+  expect student.drawing() == Drawing.new() and student.press("Z").contains("• two")
+}
+
+test "a key that can't be used says why, and changes nothing" {
+  (keys, reason) = each(
+    ("x", "needs its Start"),
+    ("\r", "have no label"),
+    ("z", "nothing to undo"),
+    ("e", "already leads on"),
+    (down + "a", "already leads on"),
+    (down + right + "d", "Nothing comes after"),
+    (left + "x", "no box here"),
+  )
+
+  var student = Student.new(a_loop())
+  expect student.press(keys).contains(reason) and student.drawing() == a_loop()
+}
