@@ -1,5 +1,5 @@
 // The editor's state, and what each command does to it. This module knows nothing about keys.
-import ./chart { Arrow, Id, Kind, Shape, start_id }
+import ./chart { Arrow, Exit, Id, Kind, Shape, start_id }
 import ./document { Document }
 import ./drawing { Drawing, OffTheCanvas, Spot }
 
@@ -9,6 +9,9 @@ pub type Command =
   | add(Kind)
   | relabel
   | type_label(Text)
+  | link(Exit)
+  | erase_arrow
+  | pick_up
   | delete
   | undo
   | redo
@@ -16,7 +19,7 @@ pub type Command =
   | cancel
 
 // Every mode but `browsing` is in the middle of an edit, which ends by `confirm` or `cancel`.
-pub type Mode = browsing | labeling(Id)
+pub type Mode = browsing | labeling(Id) | linking(Arrow) | moving(Id)
 
 pub type App {
   pub readonly document: Document,
@@ -57,17 +60,20 @@ pub fn App.run(edit self, command: Command) {
 
 fn App.perform(edit self, command: Command) {
   match command {
-    :step(columns, rows) => @cursor = @cursor.shifted(columns, rows)
+    :step(columns, rows) => @step(columns, rows)
     :go_to_start => @cursor = @document.drawing.spots[start_id]
     :add(kind) => @add(kind)
     :relabel => @begin_labeling()
     :type_label(label) => if @mode is :labeling(id) {
       @change(drawing => drawing.relabel(id, label.trim()))
     }
+    :link(exit) => @begin_linking(exit)
+    :erase_arrow => @finish_linking(none)
+    :pick_up => @mode = :moving(@selected() else return refuse("There's no box here to move."))
     :delete => @delete()
     :undo => if not @document.undo() { refuse("There's nothing to undo.") }
     :redo => if not @document.redo() { refuse("There's nothing to redo.") }
-    :confirm => @mode = :browsing
+    :confirm => @confirm()
     :cancel => {
       @document.discard()
       (@mode, @cursor) = (:browsing, @cursor_before)
@@ -83,8 +89,33 @@ fn App.change(edit self, change: fn(edit Drawing)) {
   @document.show(drawing)
 }
 
-// On an empty spot, the new box goes there. On a box, it goes below and is joined to that box.
+// A box that's being moved hops over any that are in its way.
+fn App.step(edit self, columns: Int, rows: Int) {
+  if @mode is :moving(id) {
+    @cursor = @document.drawing.free_spot(@cursor, columns, rows)
+    @document.show_moved(id, @cursor)
+  } else {
+    @cursor = @cursor.shifted(columns, rows)
+  }
+}
+
+fn App.confirm(edit self) {
+  if @mode is :linking(_) {
+    to = @selected() else return refuse("Move to a box, or press a, d or e to put a new one here.")
+    if to == start_id { refuse("No arrow can lead to Start. Pick the box after it.") }
+    @finish_linking(to)
+  }
+
+  @mode = :browsing
+}
+
+// On an empty spot, the new box goes there, and takes any arrow that's being drawn. On a box, it
+// goes below and is joined to that box.
 fn App.add(edit self, kind: Kind) {
+  if @mode is :linking(_) and @selected() is not none {
+    refuse("Move to an empty spot for a new box, or press Enter to use this one.")
+  }
+
   var drawing = copy @document.drawing.value
   id = if @selected() is some(from) {
     add_after(edit drawing, @exit_for_new_box(from, kind), kind)
@@ -92,6 +123,7 @@ fn App.add(edit self, kind: Kind) {
     drawing.add(kind, @cursor)
   }
 
+  if @mode is :linking(arrow) { drawing.connect(arrow, id) }
   @cursor = drawing.spots[id]
   @mode = if kind is :end { :browsing } else { :labeling(id) }
   @document.show(drawing)
@@ -139,6 +171,27 @@ fn App.begin_labeling(edit self) {
     else return refuse("There's no box here. Press a for an action, or d for a diamond.")
   if @shape(id).kind is :start | :end { refuse("Start and End have no label.") }
   @mode = :labeling(id)
+}
+
+fn App.begin_linking(edit self, exit: Exit) {
+  from = @selected() else return refuse("Move to the box that the arrow starts from.")
+  kind = @shape(from).kind
+  if kind.exits.has(exit) {
+    @mode = :linking(Arrow { from, exit })
+    return
+  }
+
+  refuse(match kind {
+    :start | :action => "Only a diamond has yes and no. Press c to draw this box's arrow."
+    :diamond => "A diamond has two arrows. Press y for its yes, or n for its no."
+    :end => "Nothing comes after an End."
+  })
+}
+
+fn App.finish_linking(edit self, to: Id?) {
+  :linking(arrow) = @mode else return
+  @change(drawing => drawing.connect(arrow, to))
+  @mode = :browsing
 }
 
 fn App.delete(edit self) {

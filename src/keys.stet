@@ -12,12 +12,28 @@ const movement: List<Binding> = [
   Binding { key: :down, command: :step(0, 1) },
 ]
 
+const new_boxes: List<Binding> = [
+  letter('a', :add(:action), "action"),
+  letter('d', :add(:diamond), "diamond"),
+  letter('e', :add(:end), "end"),
+]
+
 const cancel = Binding { key: :escape, command: :cancel, hint: "cancel" }
 
 pub fn bindings(app: App) -> List<Binding> {
   match app.mode {
-    :browsing => movement + browsing(app)
+    :browsing => movement + new_boxes + browsing(app)
     :labeling(_) => [cancel]
+    :linking(_) => movement + new_boxes + [
+      Binding { key: :enter, command: :confirm, hint: "join" },
+      letter('x', :erase_arrow, "erase the arrow"),
+      cancel,
+    ]
+    :moving(_) => movement + [
+      Binding { key: :enter, command: :confirm, hint: "drop" },
+      letter('m', :confirm, ""),
+      cancel,
+    ]
   }
 }
 
@@ -26,9 +42,10 @@ pub fn bindings(app: App) -> List<Binding> {
 fn browsing(app: App) -> List<Binding> {
   kind = app.selected().map(id => app.shape(id).kind)
   [
-    letter('a', :add(:action), "action"),
-    letter('d', :add(:diamond), "diamond"),
-    letter('e', :add(:end), "end"),
+    letter('c', :link(:next), hint_if(kind is some(:start | :action), "connect")),
+    letter('y', :link(:yes), hint_if(kind == :diamond, "yes")),
+    letter('n', :link(:no), hint_if(kind == :diamond, "no")),
+    letter('m', :pick_up, hint_if(kind is not none, "move")),
     Binding {
       key: :enter,
       command: :relabel,

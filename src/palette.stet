@@ -4,6 +4,7 @@ import ./report { Shade }
 
 pub const tangle_style = Style { color: :numbered(203), bold: true }
 pub const warning_style = Style { color: :numbered(214), bold: true }
+pub const accent_style = Style { color: :cyan, bold: true }
 pub const muted_style = Style { dim: true }
 
 table shade_color(shade: Shade) -> u8 {

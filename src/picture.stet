@@ -3,13 +3,13 @@ import extra/tui { Style }
 import ./chart { Arrow, Id, Kind }
 import ./drawing { Drawing, Spot }
 import ./layout { Layout, Rect, Wire }
-import ./palette { muted_style, tangle_style, warning_style }
+import ./palette { accent_style, tangle_style, warning_style }
 import ./report { Report }
 import ./sheet { Pen, Sheet }
 
-// `hint` is shown on the cursor's spot if that's empty. `source` is a box that an arrow is being
-// drawn from, and `to_copy` is one that's offered for copying.
-pub data Marks { cursor: Spot, hint: Text = "", source: Id? = none, to_copy: Id? = none }
+// `source` is a box that an arrow is being drawn from, and `to_copy` is one that's offered for
+// copying.
+pub data Marks { cursor: Spot, source: Id? = none, to_copy: Id? = none }
 
 pub data Picture { drawing: read Drawing, layout: read Layout, report: read Report, marks: Marks }
 
@@ -17,7 +17,6 @@ const rising = "\u{2571}"
 const falling = "\u{2572}"
 
 const selected_style = Style { bold: true, reverse: true }
-const accent_style = Style { color: :numbered(45), bold: true }
 
 pub fn Picture.draw(self, edit sheet: Sheet) {
   for wire in @layout.wires { @shade_wire(edit sheet, wire) }
@@ -72,7 +71,6 @@ fn Picture.draw_cursor(self, edit sheet: Sheet) {
   sheet.put(rect.right - 1, rect.top, "╺┓", accent_style)
   sheet.put(rect.left, rect.bottom, "┗╸", accent_style)
   sheet.put(rect.right - 1, rect.bottom, "╺┛", accent_style)
-  put_centered(edit sheet, rect, rect.bottom, @marks.hint, muted_style)
 }
 
 fn Picture.draw_box(self, edit sheet: Sheet, id: Id, rect: Rect) {

@@ -1,12 +1,14 @@
 // The whole screen: the chart, its steps beside it, and the keys.
 import extra/term_ui as ui
 import ./app { App, Command }
+import ./chart { Id }
 import ./chart_panel
 import ./keys { bindings }
 import ./layout { Point }
-import ./palette { warning_style }
+import ./palette { accent_style, warning_style }
 import ./picture { Marks }
 import ./steps_panel
+import ./wording { arrow_name }
 
 // The editor, and how it's being looked at. `draft` is a label as it's typed, with any spaces at
 // its ends.
@@ -17,11 +19,7 @@ pub fn show(edit screen: Screen) {
   ui.row(height: :fill, () => {
     if not screen.hides_chart {
       ui.panel("Chart", width: :weighted(3), () => {
-        chart_panel.show(
-          screen.app.document,
-          Marks { cursor: screen.app.cursor },
-          edit screen.origin,
-        )
+        chart_panel.show(screen.app.document, marks_of(screen.app), edit screen.origin)
       })
     }
 
@@ -43,8 +41,25 @@ fn Screen.run(edit self, command: Command) {
   if @app.mode is :labeling(id) { @draft = @app.shape(id).label }
 }
 
+fn marks_of(app: App) -> Marks {
+  Marks { cursor: app.cursor, source: if app.mode is :linking(arrow) { arrow.from } else { none } }
+}
+
 fn show_prompt(edit app: App, edit draft: Text) {
-  :labeling(id) = app.mode else return ui.label(app.message, style: warning_style)
+  if not app.message.is_empty() { return ui.label(app.message, style: warning_style) }
+  match app.mode {
+    :browsing => ui.label("")
+    :labeling(id) => label_input(edit app, id, edit draft)
+    :linking(arrow) => ui.label(
+      "Move to the box that {arrow_name(app.document.drawing.chart, arrow)} leads to.",
+      style: accent_style,
+    )
+    :moving(_) =>
+      ui.label("Carry the box with the arrow keys. The steps won't change.", style: accent_style)
+  }
+}
+
+fn label_input(edit app: App, id: Id, edit draft: Text) {
   ui.row(gap: 1, () => {
     ui.label(if app.shape(id).kind is :diamond { "Yes-or-no question:" } else { "What to do:" })
     is_done = ui.text_input("label", edit draft, placeholder: "type, and then press Enter")

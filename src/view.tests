@@ -1,7 +1,7 @@
 // A Session runs the view with no terminal.
 import extra/tui
 import ./drawing { Drawing }
-import ./sketches { at, drawn }
+import ./sketches { Scribble, at, drawn, scattered, scribbled }
 
 const up = "\x1b[A"
 const down = "\x1b[B"
@@ -107,4 +107,41 @@ test "a key that can't be used says why, and changes nothing" {
 
   var student = Student.new(a_loop())
   expect student.press(keys).contains(reason) and student.drawing() == a_loop()
+}
+
+test "a loop is drawn by joining a box back to a diamond" {
+  var student = Student.new()
+  _ = student.press("dhot?\r" + "await\r")
+  expect student.press("c").contains("the arrow from “wait” leads to")
+  screen = student.press(up + "\r" + "n" + right + "adrink\r")
+  expect screen.contains("1 while “hot?” is yes:") and screen.contains("3 • drink")
+}
+
+test "an arrow can be erased, but can't lead to Start or to an empty spot" {
+  var student = Student.new(a_loop())
+  expect student.press(down + "y" + up + "\r").contains("No arrow can lead to Start")
+  expect student.press(left + "\r").contains("Move to a box") and student.drawing() == a_loop()
+  expect student.press("x").contains("stuck: no arrow for yes")
+}
+
+test "a box hops over others as it's moved, and Escape puts it back" {
+  var student = Student.new(a_loop())
+  _ = student.press(down + "m" + down)
+  expect student.drawing().spots[1] == at(0, 3)
+  _ = student.press("\x1b")
+  expect student.drawing() == a_loop() and student.screen.app.cursor == at(0, 1)
+}
+
+test "moving boxes never changes the steps on the screen" (
+  scribbles: List<Scribble>,
+  seed: u64,
+  moves: List<u8>,
+) {
+  var student = Student.new(scattered(scribbled(scribbles.first_items(8)), seed), (80, 40))
+  before = student.press("\t").lines()[..30].join("\n")
+  for choice in moves.first_items(30) {
+    _ = student.press([up, down, left, right, "m"][choice % 5])
+  }
+
+  expect student.press("").lines()[..30].join("\n") == before
 }
