@@ -2,6 +2,7 @@
 import ./chart { Arrow, Exit, Id, Kind, Shape, start_id }
 import ./document { Document }
 import ./drawing { Drawing, OffTheCanvas, Spot }
+import ./focus { Focus, focus_on, refocus }
 
 pub type Command =
   | step(columns: Int, rows: Int)
@@ -13,6 +14,8 @@ pub type Command =
   | erase_arrow
   | pick_up
   | delete
+  | next_note
+  | untie
   | undo
   | redo
   | confirm
@@ -26,6 +29,9 @@ pub type App {
   pub readonly cursor: Spot,
   pub readonly mode: Mode = :browsing,
 
+  // The note that's spelled out. It stands still in the middle of an edit.
+  pub readonly focus: Focus? = none,
+
   // Says why the last command couldn't be done.
   pub readonly message: Text = "",
 
@@ -37,7 +43,9 @@ data Refusal { reason: Text }
 
 pub fn App.new(take drawing: Drawing) -> App {
   cursor = drawing.spots[start_id]
-  App { document: Document.new(drawing), cursor, cursor_before: cursor }
+  var app = App { document: Document.new(drawing), cursor, cursor_before: cursor }
+  app.settle()
+  app
 }
 
 // The box under the cursor.
@@ -55,7 +63,12 @@ pub fn App.run(edit self, command: Command) {
     }
   }
 
-  if @mode is :browsing { @document.keep() }
+  if @mode is :browsing { @settle() }
+}
+
+fn App.settle(edit self) {
+  @document.keep()
+  @focus = refocus(@focus, @document.drawing.chart, @document.report.value, @selected())
 }
 
 fn App.perform(edit self, command: Command) {
@@ -71,6 +84,8 @@ fn App.perform(edit self, command: Command) {
     :erase_arrow => @finish_linking(none)
     :pick_up => @mode = :moving(@selected() else return refuse("There's no box here to move."))
     :delete => @delete()
+    :next_note => @go_to_next_note()
+    :untie => @untie()
     :undo => if not @document.undo() { refuse("There's nothing to undo.") }
     :redo => if not @document.redo() { refuse("There's nothing to redo.") }
     :confirm => @confirm()
@@ -198,4 +213,24 @@ fn App.delete(edit self) {
   id = @selected() else return refuse("There's no box here to delete.")
   if id == start_id { refuse("Every chart needs its Start.") }
   @change(drawing => drawing.remove(id))
+}
+
+// Goes to the box of the note that's showing, or if the cursor is already there, to the next one's.
+fn App.go_to_next_note(edit self) {
+  focus = @focus else return refuse("Nothing is wrong with this chart.")
+  report = @document.report.value
+  position =
+    (focus.position + if focus.note.box() == @selected() { 1 } else { 0 }) % report.notes().size
+  next = focus_on(@document.drawing.chart, report, position)
+  @cursor = @document.drawing.spots[next.note.box()]
+  @focus = next
+}
+
+fn App.untie(edit self) {
+  if @document.report.tangles.is_empty() { refuse("There's no tangle to untie.") }
+  offer = @focus?.offer else return refuse("No copy is on offer here. Press t for the next note.")
+  var drawing = copy @document.drawing.value
+  twin = drawing.untie(offer)
+  @cursor = drawing.spots[twin]
+  @document.show(drawing)
 }

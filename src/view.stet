@@ -1,14 +1,15 @@
-// The whole screen: the chart, its steps beside it, and the keys.
+// The whole screen: the chart, its steps beside it, what's wrong with it, and the keys.
 import extra/term_ui as ui
+import extra/tui { Run }
 import ./app { App, Command }
 import ./chart { Id }
 import ./chart_panel
 import ./keys { bindings }
 import ./layout { Point }
-import ./palette { accent_style, warning_style }
+import ./palette { accent_style, muted_style, tangle_style, warning_style }
 import ./picture { Marks }
 import ./steps_panel
-import ./wording { arrow_name }
+import ./wording { arrow_name, summary, what_is_wrong, what_to_do }
 
 // The editor, and how it's being looked at. `draft` is a label as it's typed, with any spaces at
 // its ends.
@@ -26,6 +27,7 @@ pub fn show(edit screen: Screen) {
     ui.panel("Steps", width: :weighted(2), () => show_steps(screen.app))
   })
 
+  show_notes(screen.app)
   show_prompt(edit screen.app, edit screen.draft)
   for binding in bindings(screen.app) {
     if ui.is_pressed(binding.key, help: binding.hint) { screen.run(binding.command) }
@@ -42,7 +44,37 @@ fn Screen.run(edit self, command: Command) {
 }
 
 fn marks_of(app: App) -> Marks {
-  Marks { cursor: app.cursor, source: if app.mode is :linking(arrow) { arrow.from } else { none } }
+  Marks {
+    cursor: app.cursor,
+    to_copy: app.focus?.offer?.box,
+    source: if app.mode is :linking(arrow) { arrow.from } else { none },
+  }
+}
+
+fn show_notes(app: App) {
+  report = app.document.report.value
+  count = report.notes().size
+  is_one_of_several = app.mode is :browsing and count > 1
+  place = if is_one_of_several and app.focus is some(focus) {
+    " (note {focus.position + 1} of {count})"
+  } else {
+    ""
+  }
+
+  ui.panel(summary(report) + place, height: :fixed(5), padding: (1, 0), () => {
+    focus = app.focus else return ui.text(welcome(app), style: muted_style)
+    style = if focus.note is :tangle(_) { tangle_style } else { warning_style }
+    ui.styled_text([Run { text: what_is_wrong(focus), style }])
+    ui.text(what_to_do(focus))
+  })
+}
+
+fn welcome(app: App) -> Str {
+  if app.document.kept.spots.size > 1 {
+    return "Every box can be reached, and every arrow fits a loop or a choice."
+  }
+
+  "Press a to add an action after Start, or d to add a yes-or-no diamond."
 }
 
 fn show_prompt(edit app: App, edit draft: Text) {

@@ -1,6 +1,7 @@
 // A Session runs the view with no terminal.
 import extra/tui
 import ./drawing { Drawing }
+import ./problems
 import ./sketches { Scribble, at, drawn, scattered, scribbled }
 
 const up = "\x1b[A"
@@ -144,4 +145,82 @@ test "moving boxes never changes the steps on the screen" (
   }
 
   expect student.press("").lines()[..30].join("\n") == before
+}
+
+fn a_tangle() -> Drawing {
+  drawn("P?Q,B Q?A,. A>B B>Q", [at(0, 0), at(0, 1), at(0, 2), at(0, 3), at(0, 4), at(-1, 2)])
+}
+
+test "a jump into a loop is explained, and u unties it" {
+  var student = Student.new(a_tangle())
+  tangled = student.press("")
+  expect tangled.contains("the no arrow from “P” jumps into the middle of a loop, at “B”.")
+  expect tangled.contains("Press u to untie it by copying “B”.") and tangled.contains("copy?")
+  expect tangled.contains("go to step 5") and tangled.contains("5▸│ • B")
+
+  untied = student.press("u")
+  expect untied.contains("Tidy") and untied.count("• B") == 2 and not untied.contains("go to")
+  expect student.press("z").contains("1 tangle") and student.drawing() == a_tangle()
+}
+
+test "u does nothing where one copy isn't enough" {
+  knot = drawn("P?A,C A>B B>C C>D D>Q Q?A,.", List.filled_by(8, row => at(0, row)))
+  var student = Student.new(knot)
+  expect student.press("").contains("No single copy")
+  expect student.press("u").contains("No copy is on offer") and student.drawing() == knot
+}
+
+test "problems that are out of sight are counted, and t visits each in turn" {
+  var student = Student.new(drawn("Q?-,- Lost", [at(0, 0), at(0, 50), at(90, 0)]))
+  expect student.press("").contains("2 missing exits, 1 unreachable box")
+  expect student.press("t").contains("“Q” has no arrow for yes")
+    and student.press("").contains("yes→?")
+  expect student.press("t").contains("“Q” has no arrow for no")
+  expect student.press("t").contains("no path from Start leads to “Lost”")
+  expect student.screen.app.selected() == 2 and student.press("t").contains("(note 1 of 3)")
+}
+
+test "whatever keys are pressed, the screen counts what's wrong, and undo leads back" (
+  choices: List<u8>,
+) {
+  keys = [
+    up,
+    down,
+    left,
+    right,
+    "\r",
+    "\r",
+    "\x1b",
+    "a",
+    "d",
+    "e",
+    "c",
+    "y",
+    "n",
+    "m",
+    "x",
+    "t",
+    "u",
+    "z",
+    "Z",
+    "é",
+  ]
+  var student = Student.new(a_tangle(), (80, 24))
+  for choice in choices.first_items(60) {
+    screen = student.press(keys[choice % keys.size])
+    chart = student.drawing().chart
+    gaps = chart.shapes.sum(shape => if shape.kind is :diamond {
+      [shape.yes, shape.no].count(to => to is none)
+    } else {
+      0
+    })
+
+    lost = problems.unreachable_boxes(chart).size
+    expect gaps == 0 or screen.contains("{gaps} missing exit")
+    expect lost == 0 or screen.contains("{lost} unreachable box")
+  }
+
+  _ = student.press("\x1b")
+  expect student.press("z".repeat(61)).contains("nothing to undo")
+    and student.drawing() == a_tangle()
 }

@@ -1,6 +1,8 @@
-// Sentences about a chart's boxes and arrows.
+// Sentences about a chart's boxes and arrows, and about what's wrong with them.
 import extra/tui
 import ./chart { Arrow, Chart, Id }
+import ./focus { Focus }
+import ./report { Report }
 
 // A longer label is cut short, so that the rest of its sentence stays on the screen.
 const max_name_width = 24
@@ -12,4 +14,51 @@ pub fn box_name(chart: Chart, id: Id) -> Text {
 pub fn arrow_name(chart: Chart, arrow: Arrow) -> Text {
   kind = if arrow.exit is :next { "arrow" } else { "{arrow.exit.name} arrow" }
   "the {kind} from {box_name(chart, arrow.from)}"
+}
+
+// Counts each kind of note, so that none is overlooked while another is spelled out.
+pub fn summary(report: Report) -> Text {
+  counts = [
+    (report.tangles.size, "tangle", "tangles"),
+    (report.missing.size, "missing exit", "missing exits"),
+    (report.unreachable.size, "unreachable box", "unreachable boxes"),
+  ]
+
+  found = counts.filter_map(((count, one, many)) => if count > 0 {
+    count.with_noun(one, many)
+  } else {
+    none
+  })
+
+  if found.is_empty() { "Tidy" } else { found.join(", ") }
+}
+
+pub fn what_is_wrong(focus: Focus) -> Text {
+  chart = focus.chart.value
+  match focus.note {
+    :tangle(tangle) => {
+      to = box_name(chart, chart.target(tangle.arrow) else panic("a tangled arrow leads somewhere"))
+      fault = match tangle.fault {
+        :enters_loop(_) => "jumps into the middle of a loop, at {to}"
+        :leaves_loop => "jumps out of a loop to {to}, which isn't what comes after that loop"
+        :crosses_branches => "cuts across to {to}, which belongs to another branch"
+      }
+
+      "Tangle: {arrow_name(chart, tangle.arrow)} {fault}."
+    }
+    :missing_exit(arrow) =>
+      "Missing exit: {box_name(chart, arrow.from)} has no arrow for {arrow.exit.name}."
+    :unreachable(id) => "Unreachable: no path from Start leads to {box_name(chart, id)}."
+  }
+}
+
+pub fn what_to_do(focus: Focus) -> Text {
+  match (focus.note, focus.offer) {
+    (_, some(offer)) => "Press u to untie it by copying {box_name(focus.chart.value, offer.box)}."
+    (:tangle(_), none) => "No single copy was found that unties it, so it's written as a “go to”."
+    (:missing_exit(arrow), none) =>
+      "Press {if arrow.exit is :yes { "y" } else { "n" }} on that diamond to draw one."
+    (:unreachable(_), none) =>
+      "Draw an arrow to it, or delete it. Until then it isn't in the steps."
+  }
 }

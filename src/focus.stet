@@ -1,0 +1,26 @@
+// Chooses the one note that's spelled out on the screen.
+import ./chart { Chart, Id }
+import ./report { Note, Report }
+import ./untie { Offer, offer_for }
+
+// Looking for an offer rewrites the chart several times, so it's done for this note alone, and kept
+// for as long as `chart` is the same.
+pub data Focus { chart: Frozen<Chart>, note: Note, position: Size, offer: Offer? }
+
+// Prefers a note about the selected box, then the note that was already showing, and then the
+// first.
+pub fn refocus(earlier: Focus?, chart: Chart, report: Report, selected: Id?) -> Focus? {
+  notes = report.notes()
+  if notes.is_empty() { return none }
+
+  same = if earlier is some(focus) and focus.chart.value == chart { focus } else { none }
+  here = notes.find_where(note => note.box() == selected)
+  if same is some(focus) and (here is none or focus.note.box() == selected) { return focus }
+  focus_on(chart, report, here else 0)
+}
+
+pub fn focus_on(chart: Chart, report: Report, position: Size) -> Focus {
+  note = report.notes()[position]
+  offer = if note is :tangle(tangle) { offer_for(chart, report.lines, tangle) } else { none }
+  Focus { chart: Frozen.of(chart), note, position, offer }
+}
