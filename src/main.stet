@@ -1,28 +1,46 @@
-// flowsteps
+// flowsteps [FILE]
 //
-// Shows a screen on the terminal until the user quits.
+// Lets a student draw a flowchart, and rewrites it as indented steps.
 import cli
 import io
 import screen_io { ScreenIo }
 import terminal
 import extra/term_ui as ui
 import ./app { App }
+import ./chart_file { ChartFile }
 import ./drawing { Drawing }
 import ./view { Screen }
 
-// Draws a flowchart, and rewrites it as indented steps.
-data Options is cli.Cli {}
+// Draws a flowchart, and rewrites it as indented steps. With a FILE, the chart is kept there.
+data Options { file: cli.File? }
+
+Options is cli.Cli { file as "FILE" }
 
 // How long the program has to finish after a signal such as SIGTERM.
 const time_to_stop = 5s
+const save_interval = 250ms
+
+type State { screen: Screen, file: ChartFile? }
+
+// After a failure the student can go on drawing, and the save is tried again.
+fn autosave(edit state: State) {
+  edit file = state.file else return
+  kept = state.screen.app.document.kept
+  if file.saved == kept {
+    state.screen.saving = :saved
+  } else if ui.every("save", save_interval) {
+    file.save(kept) catch e { state.screen.saving = :failed("{e}") }
+  }
+}
 
 // Takes over the terminal, runs the view until it ends, and then puts the terminal back.
-fn run_on_screen(edit state: Screen) -> ui.Ending {
+fn run_on_screen(edit state: State) -> ui.Ending {
   // With the mouse off, the steps can be selected and copied.
   ui_options = ui.Options { uses_mouse: false, uses_alt: false }
   (ending, received) = terminal.full_screen(time_to_stop, screen => with ScreenIo = screen.io() {
     ui.run(edit state, ui_options, (edit draft, edit provider) => with ui.View = edit provider {
-      view.show(edit draft)
+      autosave(edit draft)
+      view.show(edit draft.screen)
     })
   })
 
@@ -31,16 +49,36 @@ fn run_on_screen(edit state: Screen) -> ui.Ending {
   ending
 }
 
-fn main() -> u8 {
-  _ = cli.read<Options>("flowsteps") catch e { return cli.report(e) }
-  var state = Screen { app: App.new(Drawing.new()) }
-  ending = run_on_screen(edit state) catch e {
-    return io.report(1, "flowsteps: can't use the terminal: {e}")
-  }
-
-  // Save the user's work however it ended, but act on what they chose only after a quit.
+fn exit_code(ending: ui.Ending) -> u8 {
   match ending {
     :quit => 0
     :interrupted => 130  // as a shell reports Ctrl-C
   }
+}
+
+fn main() -> u8 {
+  options = cli.read<Options>("flowsteps") catch e { return cli.report(e) }
+  var file: ChartFile? = none
+  if options.file is some(named) {
+    file = ChartFile.open(named.path()) catch e {
+      return io.report(1, "flowsteps: can't open the chart: {e}")
+    }
+  }
+
+  drawing = if file is some(opened) { opened.saved.value } else { Drawing.new() }
+  var state = State { screen: Screen { app: App.new(drawing) }, file }
+  var code = (exit_code(run_on_screen(edit state))) catch e {
+    io.report(1, "flowsteps: can't use the terminal: {e}")
+  }
+
+  // The student's work is saved however the screen ended.
+  last = state.screen.app.document.drawing
+  if edit state.file is some(opened) {
+    opened.save(last) catch e {
+      Console.print(chart_file.encode(last.value))
+      code = io.report(1, "flowsteps: can't save the chart, so it's printed above: {e}")
+    }
+  }
+
+  code
 }

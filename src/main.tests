@@ -1,9 +1,11 @@
 // These tests run the real main on a fake terminal. Time is simulated, so waiting takes no time.
 import sockets { FakeSignals }
-import system { FakeEnv, FakeLog, FakeStdin, FakeStdout }
+import system { FakeDisk, FakeEnv, FakeLog, FakeStdin, FakeStdout }
+import tasks
 import unix { FakeTerminal }
 
-with Env = FakeEnv.new(),
+with Env = FakeEnv { vars: Map(), arguments: ["chart.json"] },
+  Fs, Disk, FileInfo, FileControl = FakeDisk.new(),
   Log = FakeLog.new(),
   Signals = FakeSignals.new(),
   Stdin = FakeStdin { input: [], stays_open: true },
@@ -34,4 +36,73 @@ test "the terminal is put back after SIGTERM" {
 test "it says so if there's no terminal" {
   Terminal.attached = false
   expect main() == 1 and Log.lines.any(line => line.contains("can't use the terminal"))
+}
+
+fn saved_labels() -> List<Text> {
+  ChartFile.open("chart.json").saved.chart.shapes[1..].map(shape => shape.label)
+}
+
+test "a chart is saved, and opens again" {
+  run_as_written()
+  Stdin.after(1s, "aone\rq")
+  expect main() == 0 and saved_labels() == ["one"]
+
+  Stdin.after(1s, "atwo\rq")
+  expect main() == 0 and saved_labels() == ["one", "two"]
+}
+
+test "a label that's half typed is saved at SIGTERM" {
+  run_as_written()
+  Stdin.after(1s, "ahal")
+  Signals.after(2s, :term)
+  _ = main()
+  expect saved_labels() == ["hal"]
+}
+
+test "a chart that can't be saved is printed at the end" {
+  run_as_written()
+  Fs.free_bytes = 0
+  Stdin.after(1s, "aone\r")
+  Stdin.after(2s, "q")
+  expect main() == 1
+  expect Stdout.out.contains("Not saved") and Stdout.out.contains(`"label":"one"`)
+}
+
+test "a file that isn't a chart is left alone" {
+  run_as_written()
+  Fs.files["chart.json"] = copy "shopping list".bytes
+  expect main() == 1 and Fs.files["chart.json"] == "shopping list"
+  expect Log.lines.any(line => line.contains("can't open the chart"))
+}
+
+// Returns whether it was saved.
+fn add_and_save(take file: ChartFile, label: Str) -> Bool {
+  var drawing = Drawing.new(), mine = file
+  drawing.relabel(drawing.add(:action, drawing.spots[0].shifted(0, 1)), label)
+  mine.save(Frozen.of(drawing)) catch _ { return false }
+  true
+}
+
+test "of two programs that save one file at once, one is refused" {
+  run_as_written()
+  file = ChartFile.open("chart.json")
+  labels = ["one", "two"]
+  are_saved = tasks.map(labels, label => add_and_save(file, label))
+  expect are_saved.count(is_saved => is_saved) == 1
+  expect saved_labels() == [labels[if are_saved[0] { 0 } else { 1 }]]
+}
+
+test "a save that's tried again after a failing disk isn't taken for someone else's" {
+  var file = ChartFile.open("chart.json"), drawing = Drawing.new()
+  id = drawing.add(:action, drawing.spots[0].shifted(0, 1))
+  simulate(
+    () => for label in ["one", "two"] {
+      drawing.relabel(id, label)
+      file.save(Frozen.of(drawing)) catch io.Error(_) {}
+    }
+  )
+
+  drawing.relabel(id, "three")
+  file.save(Frozen.of(drawing))
+  expect saved_labels() == ["three"]
 }

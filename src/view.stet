@@ -13,29 +13,65 @@ import ./wording { arrow_name, summary, what_is_wrong, what_to_do }
 
 // The editor, and how it's being looked at. `draft` is a label as it's typed, with any spaces at
 // its ends.
-pub data Screen { app: App, origin: Point? = none, hides_chart: Bool = false, draft: Text = "" }
+pub data Screen {
+  app: App,
+  origin: Point? = none,
+  hides_chart: Bool = false,
+  draft: Text = "",
+  saving: Saving = :off,
+  is_leaving: Bool = false,
+}
+
+pub type Saving = off | saved | failed(Text)
 
 // This runs again after every key, so it changes the editor only inside a handler.
 pub fn show(edit screen: Screen) {
   ui.row(height: :fill, () => {
     if not screen.hides_chart {
-      ui.panel("Chart", width: :weighted(3), () => {
-        chart_panel.show(screen.app.document, marks_of(screen.app), edit screen.origin)
-      })
+      ui.panel(
+        if screen.saving is :off { "Chart (not being saved)" } else { "Chart" },
+        width: :weighted(3),
+        () => {
+          chart_panel.show(screen.app.document, marks_of(screen.app), edit screen.origin)
+        },
+      )
     }
 
     ui.panel("Steps", width: :weighted(2), () => show_steps(screen.app))
   })
 
   show_notes(screen.app)
+  if screen.saving is :failed(reason) { ui.label("Not saved: {reason}", style: tangle_style) }
   show_prompt(edit screen.app, edit screen.draft)
   for binding in bindings(screen.app) {
     if ui.is_pressed(binding.key, help: binding.hint) { screen.run(binding.command) }
   }
 
   if ui.is_pressed(:tab) { screen.hides_chart = not screen.hides_chart }
-  if screen.app.mode is :browsing and ui.is_pressed(:char('q'), help: "quit") { ui.quit() }
+  if screen.app.mode is :browsing and ui.is_pressed(:char('q'), help: "quit") {
+    if screen.saving is :off and screen.app.document.kept.spots.size > 1 {
+      screen.is_leaving = true
+    } else {
+      ui.quit()
+    }
+  }
+
   ui.key_help()
+  if screen.is_leaving { ask_before_leaving(edit screen) }
+}
+
+fn ask_before_leaving(edit screen: Screen) {
+  ui.dialog("leave", "Quit?", () => {
+    ui.text(
+      "This chart will be lost. To keep a chart, give a file's name when you start flowsteps."
+    )
+    if ui.is_pressed(:char('y'), help: "quit") { ui.quit() }
+    if ui.is_pressed(:char('n'), help: "keep drawing") or ui.is_pressed(:escape) {
+      screen.is_leaving = false
+    }
+
+    ui.key_help()
+  })
 }
 
 fn Screen.run(edit self, command: Command) {

@@ -224,3 +224,12 @@ test "whatever keys are pressed, the screen counts what's wrong, and undo leads 
   expect student.press("z".repeat(61)).contains("nothing to undo")
     and student.drawing() == a_tangle()
 }
+
+test "q asks first if a chart would be lost" {
+  var student = Student.new(a_loop())
+  expect student.press("q").contains("will be lost")
+    and not student.press("n").contains("will be lost")
+  expect not student.session.has_quit()
+  _ = student.press("qy")
+  expect student.session.has_quit()
+}
