@@ -2,6 +2,7 @@
 import ./chart { Arrow, Exit, Id, Kind, Shape, start_id }
 import ./document { Document }
 import ./drawing { Drawing, OffTheCanvas, Spot }
+import ./examples { Example, is_replaceable }
 import ./focus { Focus, focus_on, refocus }
 
 pub type Command =
@@ -16,6 +17,7 @@ pub type Command =
   | delete
   | next_note
   | untie
+  | open(Example)
   | undo
   | redo
   | confirm
@@ -86,6 +88,7 @@ fn App.perform(edit self, command: Command) {
     :delete => @delete()
     :next_note => @go_to_next_note()
     :untie => @untie()
+    :open(example) => @open(example)
     :undo => if not @document.undo() { refuse("There's nothing to undo.") }
     :redo => if not @document.redo() { refuse("There's nothing to redo.") }
     :confirm => @confirm()
@@ -135,6 +138,7 @@ fn App.add(edit self, kind: Kind) {
   id = if @selected() is some(from) {
     add_after(edit drawing, @exit_for_new_box(from, kind), kind)
   } else {
+    // allow(slow-guard): it looks at each spot once for each new box
     drawing.add(kind, @cursor)
   }
 
@@ -233,4 +237,13 @@ fn App.untie(edit self) {
   twin = drawing.untie(offer)
   @cursor = drawing.spots[twin]
   @document.show(drawing)
+}
+
+fn App.open(edit self, example: Example) {
+  if not is_replaceable(@document.drawing.value) {
+    refuse("An example can only be opened in an empty chart.")
+  }
+
+  @document.show(example.drawing())
+  @cursor = @document.drawing.spots[start_id]
 }

@@ -1,6 +1,7 @@
 // What each key does.
 import extra/tui { Key }
 import ./app { App, Command }
+import ./examples { Example }
 
 // A key with a `hint` is listed at the foot of the screen.
 pub data Binding { key: Key, command: Command, hint: Text = "" }
@@ -58,7 +59,7 @@ fn browsing(app: App) -> List<Binding> {
     letter('z', :undo, "undo"),
     letter('Z', :redo, ""),
     Binding { key: :home, command: :go_to_start },
-  ]
+  ] + Example.all.map(example => letter(example.key, :open(example), ""))
 }
 
 fn letter(char: Char, take command: Command, hint: Str) -> Binding {

@@ -4,6 +4,8 @@ import extra/tui { Run }
 import ./app { App, Command }
 import ./chart { Id }
 import ./chart_panel
+import ./examples { Example, is_replaceable }
+import ./help
 import ./keys { bindings }
 import ./layout { Point }
 import ./palette { accent_style, muted_style, tangle_style, warning_style }
@@ -20,6 +22,7 @@ pub data Screen {
   draft: Text = "",
   saving: Saving = :off,
   is_leaving: Bool = false,
+  shows_help: Bool = false,
 }
 
 pub type Saving = off | saved | failed(Text)
@@ -43,20 +46,26 @@ pub fn show(edit screen: Screen) {
   show_notes(screen.app)
   if screen.saving is :failed(reason) { ui.label("Not saved: {reason}", style: tangle_style) }
   show_prompt(edit screen.app, edit screen.draft)
+  if screen.app.mode is :browsing and ui.is_pressed(:char('?'), help: "help") {
+    screen.shows_help = true
+  }
+
   for binding in bindings(screen.app) {
     if ui.is_pressed(binding.key, help: binding.hint) { screen.run(binding.command) }
   }
 
   if ui.is_pressed(:tab) { screen.hides_chart = not screen.hides_chart }
   if screen.app.mode is :browsing and ui.is_pressed(:char('q'), help: "quit") {
-    if screen.saving is :off and screen.app.document.kept.spots.size > 1 {
+    if screen.saving is :off and not is_replaceable(screen.app.document.kept.value) {
       screen.is_leaving = true
     } else {
       ui.quit()
     }
   }
 
-  ui.key_help()
+  // The keys on offer change with the cursor, and a fixed height keeps the panels from jumping.
+  ui.column(height: :fixed(2), () => ui.key_help())
+  if screen.shows_help and help.show() { screen.shows_help = false }
   if screen.is_leaving { ask_before_leaving(edit screen) }
 }
 
@@ -105,12 +114,13 @@ fn show_notes(app: App) {
   })
 }
 
-fn welcome(app: App) -> Str {
+fn welcome(app: App) -> Text {
   if app.document.kept.spots.size > 1 {
     return "Every box can be reached, and every arrow fits a loop or a choice."
   }
 
-  "Press a to add an action after Start, or d to add a yes-or-no diamond."
+  examples = Example.all.map(example => "{example.key} for {example.title}").join(", ")
+  "Press a to add an action after Start, or d to add a yes-or-no diamond.\nOr open an example: {examples}."
 }
 
 fn show_prompt(edit app: App, edit draft: Text) {

@@ -233,3 +233,21 @@ test "q asks first if a chart would be lost" {
   _ = student.press("qy")
   expect student.session.has_quit()
 }
+
+test "the examples open one after another, but never over the student's own work" {
+  var student = Student.new()
+  expect student.press("1").contains("while “too hot?” is yes:")
+    and student.press("").contains("Tidy")
+  expect student.press("2").contains("until “play again?” is no")
+    and student.press("").contains("Tidy")
+  expect student.press("3").contains("1 tangle") and student.press("u").contains("Tidy")
+  expect student.press("1").contains("only be opened in an empty chart")
+}
+
+test "help fits a small screen, and other keys do nothing while it's open" {
+  var student = Student.new(Drawing.new(), (80, 24))
+  screen = student.press("?a")
+  expect screen.contains("move the cursor") and screen.contains("its line in the steps")
+  expect not student.press("\x1b").contains("move the cursor")
+    and student.drawing() == Drawing.new()
+}
