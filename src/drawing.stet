@@ -87,16 +87,16 @@ pub fn Drawing.remove(edit self, id: Id) {
   _ = @spots.remove(id)
 }
 
-// Puts the copy beside the original, on the side that its arrows come from, and returns it.
+// Puts the copy beside the box that leads to it, on the side toward the original, and returns it.
 pub fn Drawing.untie(edit self, offer: Offer) -> Id {
-  require start_id < offer.box < @spots.size
+  require start_id < offer.box < @spots.size, not offer.arrows.is_empty()
   claim if succeeds {
     behave_alike(@chart, old @chart) and @spots.size == (old @spots).size + 1
   }
 
   original = @spots[offer.box]
-  is_from_left = offer.arrows.any(arrow => @spots[arrow.from].column < original.column)
-  spot = @free_spot(original, if is_from_left { -1 } else { 1 }, 0)
+  source = @spots[offer.arrows[0].from]
+  spot = @free_spot(source, if original.column < source.column { -1 } else { 1 }, 0)
   @chart = untied(@chart, offer)
   @spots.push(spot)
   @spots.size - 1

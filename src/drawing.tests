@@ -29,8 +29,8 @@ test "a removed box takes its spot with it" {
   expect drawing == drawn("B", [at(0, 0), at(0, 2)])
 }
 
-test "a copy goes beside the original, toward the arrow that it takes over" {
+test "a copy goes beside the box that leads to it, toward the original" {
   var drawing = drawn("Q?A,A A", [at(0, 0), at(0, 1), at(1, 2)])
   twin = drawing.untie(Offer { box: 2, arrows: [Arrow { from: 1, exit: :no }] })
-  expect drawing.spots[twin] == at(0, 2) and drawing.chart.shapes[1].no == twin
+  expect drawing.spots[twin] == at(1, 1) and drawing.chart.shapes[1].no == twin
 }

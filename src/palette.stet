@@ -7,6 +7,10 @@ pub const warning_style = Style { color: :numbered(214), bold: true }
 pub const accent_style = Style { color: :cyan, bold: true }
 pub const muted_style = Style { dim: true }
 
+// These have backgrounds of their own, so that they can be read on any shade.
+pub const tangle_badge = Style { color: :numbered(231), background: :numbered(160), bold: true }
+pub const warning_badge = Style { color: :numbered(16), background: :numbered(214) }
+
 table shade_color(shade: Shade) -> u8 {
   :of_loop(0)              => 18
   :of_loop(1)              => 54
@@ -19,6 +23,7 @@ table shade_color(shade: Shade) -> u8 {
 
 // Shades are dark, so plain text on one is white, whatever the terminal's own colors are.
 pub fn shaded(style: Style, shade: Shade?) -> Style {
+  if style.background is not :usual { return style }
   background = Color.numbered(shade_color(shade else return style))
   Style {
     ..style,

@@ -3,7 +3,7 @@ import extra/tui { Style }
 import ./chart { Arrow, Id, Kind }
 import ./drawing { Drawing, Spot }
 import ./layout { Layout, Rect, Wire }
-import ./palette { accent_style, tangle_style, warning_style }
+import ./palette { accent_style, shaded, tangle_badge, tangle_style, warning_badge }
 import ./report { Report }
 import ./sheet { Pen, Sheet }
 
@@ -120,16 +120,16 @@ fn Picture.draw_tags(self, edit sheet: Sheet, id: Id, rect: Rect) {
   }
 
   if @report.unreachable.has(id) {
-    put_centered(edit sheet, rect, rect.top, "unreachable", warning_style)
+    put_centered(edit sheet, rect, rect.top, "unreachable", warning_badge)
   }
 
-  if @marks.to_copy == id { sheet.put(rect.right - 8, rect.top, " copy? ", tangle_style) }
+  if @marks.to_copy == id { sheet.put(rect.right - 8, rect.top, " copy? ", tangle_badge) }
   if @report.missing.has(Arrow { from: id, exit: :yes }) {
-    sheet.put(rect.left + 2, rect.bottom, " yes→? ", warning_style)
+    sheet.put(rect.left + 2, rect.bottom, " yes→? ", warning_badge)
   }
 
   if @report.missing.has(Arrow { from: id, exit: :no }) {
-    sheet.put(rect.right - 7, rect.bottom, " no→? ", warning_style)
+    sheet.put(rect.right - 7, rect.bottom, " no→? ", warning_badge)
   }
 }
 
@@ -158,7 +158,14 @@ fn Picture.draw_wire(self, edit sheet: Sheet, wire: Wire, is_tangled: Bool) {
     else => (start.x + 1 - answer.size, top)
   }
 
-  sheet.put(x, y, answer, style)
+  // This shows a branch's shade even if it has no box, as when it only leaves a loop.
+  label_style = if is_tangled {
+    tangle_badge
+  } else {
+    shaded(style, @report.shade_of_answer(wire.arrow))
+  }
+
+  sheet.put(x, y, answer, label_style)
 }
 
 fn put_centered(edit sheet: Sheet, rect: Rect, y: Int, text: Str, style: Style) {

@@ -1,7 +1,7 @@
 // All that the program works out from a chart: its steps, its shading and what's wrong with it.
 import ./behavior { behave_alike }
 import ./blocks { blocks_around }
-import ./chart { Arrow, Chart, Id }
+import ./chart { Arrow, Chart, Id, exit_for }
 import ./problems { is_reachable, missing_exits, unreachable_boxes }
 import ./reading { described_chart }
 import ./steps { Line }
@@ -88,6 +88,15 @@ pub fn Report.rim_shades(self, id: Id) -> List<Shade> {
 
 pub fn Report.shade_inside(self, id: Id) -> Shade? {
   @shades[try (@branches_of(id).last() else @loops_of(id).last())]
+}
+
+// Returns the shade of the branch that a diamond's arrow leads into, if it leads into one.
+pub fn Report.shade_of_answer(self, arrow: Arrow) -> Shade? {
+  at = try @line_of.get(arrow.from)
+  :if_so(test) = @lines[at].step else return none
+  if exit_for(test.answer) == arrow.exit { return @shades[at] }
+  next = at + 1 + (try @lines[at + 1..].find_where(line => line.depth <= @lines[at].depth))
+  if @lines[next] == Line { ..@lines[at], step: :otherwise } { @shades[next] } else { none }
 }
 
 fn lines_by_box(lines: [Line]) -> Map<Id, Size> {

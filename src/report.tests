@@ -40,3 +40,18 @@ test "every loop is shaded around some box or on its rim, and unlike the loop ar
     if outer is some(block) { expect report.shades[block] != report.shades[at] }
   }
 }
+
+test "an answer has its branch's shade, even if that branch has no box" {
+  report = Report.of(sketch("A>P P?.,Q Q?B,C B>A C>A"))
+  shades = [2, 3].flat_map(from => [true, false].map(answer => report.shade_of_answer(Arrow {
+    from,
+    exit: exit_for(answer),
+  })))
+
+  expect shades == [
+    Shade.of_branch(true, false),
+    none,
+    Shade.of_branch(true, false),
+    Shade.of_branch(false, false),
+  ]
+}

@@ -2,7 +2,7 @@
 import extra/term_ui as ui
 import extra/tui { Run, Style }
 import ./chart { Chart }
-import ./palette { muted_style, shaded, tangle_style, warning_style }
+import ./palette { muted_style, shaded, tangle_badge, tangle_style, warning_badge }
 import ./report { Report }
 
 const indent_width = 2
@@ -87,7 +87,7 @@ fn words_of(chart: Chart, report: Report, at: Size) -> List<Run> {
     :label(text) => Run { text }
     :warning(text) => Run {
       text,
-      style: if step is :missing(_) { warning_style } else { tangle_style },
+      style: if step is :missing(_) { warning_badge } else { tangle_badge },
     }
   })
 }

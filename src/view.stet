@@ -115,7 +115,8 @@ fn show_notes(app: App) {
 }
 
 fn welcome(app: App) -> Text {
-  if app.document.kept.spots.size > 1 {
+  if app.mode is not :browsing { return "" }
+  if app.document.drawing.spots.size > 1 {
     return "Every box can be reached, and every arrow fits a loop or a choice."
   }
 
