@@ -171,36 +171,48 @@ fn Flow.add_loop(edit self, head: Id, members: Set<Id>) -> Node {
 
 // A loop may begin with another loop, as when a game begins by asking until the reply is valid. The
 // arrows that go back to the head before some box, the gate, then belong to the inner loop. This
-// returns the largest inner loop that any gate makes.
+// returns the boxes of that inner loop.
 fn Flow.inner_loop_at(self, head: Id, members: Set<Id>) -> Set<Id>? {
   returning = members.keys().filter(id => @successors(id).has(head))
   if returning.size < 2 { return none }
 
-  exiting = Set.of(members.keys().filter(id => @has_exit(id, members)))
+  // Only the last of the given gates is tried, since trying each takes cubic time on a tangled
+  // chart.
+  nearest_first = @boxes_after(head, head, members).keys().filter(id => id != head)
+  given = nearest_first.last_where(id => @gates.has(id))
   var latches = List<Id>()
-  for gate in members {
-    if gate == head { continue }
-    before = if @gates.has(gate) {
-      Set<Id>()
-    } else if exiting.is_empty() {
-      continue
-    } else {
-      @boxes_before(gate, head, members, exiting) else continue
-    }
-
-    after = graph.reachable([gate], id => @successors_in(id, members).filter(next => next != head))
+  for gate in [given, @last_gate(head, members, nearest_first)].filter_map(gate => gate) {
+    after = @boxes_after(gate, head, members)
     early = returning.filter(id => not after.has(id))
-    if early.size > latches.size and not after.has_any(before) { latches = early }
+    if early.size > latches.size { latches = early }
   }
 
   if latches.is_empty() { return none }
-  graph.reachable(latches, id => {
-    if id == head {
-      []
-    } else {
-      members.keys().filter(earlier => @successors(earlier).has(id))
+  var earlier = Map.of(members.keys(), id => (id, List<Id>()))
+  for id in members {
+    for next in @successors_in(id, members) {
+      if next != head { earlier[next].push(id) }
     }
+  }
+
+  graph.reachable(latches, id => earlier[id])
+}
+
+// Returns the last box that's on every way from the head to an exit, and that parts the loop in
+// two, so that no box can be reached both before it and after it.
+fn Flow.last_gate(self, head: Id, members: Set<Id>, nearest_first: [Id]) -> Id? {
+  exiting = Set.of(members.keys().filter(id => @has_exit(id, members)))
+  if exiting.is_empty() { return none }
+
+  nearest_first.last_where(gate => {
+    before = @boxes_before(gate, head, members, exiting) else return false
+    not @boxes_after(gate, head, members).has_any(before)
   })
+}
+
+// Returns the gate, and the boxes that it leads to without going back to the head.
+fn Flow.boxes_after(self, gate: Id, head: Id, members: Set<Id>) -> Set<Id> {
+  graph.reachable([gate], id => @successors_in(id, members).filter(next => next != head))
 }
 
 // Returns the boxes that the head leads to without passing the gate, unless one of them has an

@@ -1,0 +1,77 @@
+#!/usr/bin/env python3
+"""Opens large charts in the built program, makes an edit in each, and checks that it's saved."""
+import fcntl, json, os, pty, random, select, struct, subprocess, sys, termios, time
+
+BOXES = int(sys.argv[1]) if len(sys.argv) > 1 else 500
+TIME_LIMIT = 50  # seconds for each chart
+
+
+def diamond(yes, no):
+    return {"kind": "diamond", "yes": yes, "no": no}
+
+
+def action(after):
+    return {"kind": "action", "next": after}
+
+
+def loops_in_a_row(at):
+    return diamond(at + 1, min(at + 2, BOXES + 1)) if at % 2 else action(at - 1)
+
+
+def nested_loops(at):
+    return diamond(min(at + 1, BOXES), at - 1 if at > 1 else BOXES + 1)
+
+
+def loops_with_one_head(at):
+    return diamond(at + 1, 1)
+
+
+def spaghetti(at):
+    return diamond(at + 1, random.randint(1, BOXES)) if at % 3 else action(at + 1)
+
+
+def write_chart(path, box_at):
+    boxes = [{"kind": "start", "next": 1}]
+    boxes += [dict(box_at(at), label=f"box {at}") for at in range(1, BOXES + 1)]
+    boxes.append({"kind": "end"})
+    for at, box in enumerate(boxes):
+        box.update(column=at // 50, row=at % 50)
+    with open(path, "w") as file:
+        json.dump({"boxes": boxes}, file)
+
+
+def read_until(terminal, words, deadline):
+    output = b""
+    while words not in output:
+        assert select.select([terminal], [], [], max(deadline - time.time(), 0))[0], "too slow"
+        output += os.read(terminal, 65536)
+
+
+def edit_chart(path):
+    terminal, child_end = pty.openpty()
+    fcntl.ioctl(terminal, termios.TIOCSWINSZ, struct.pack("HHHH", 50, 160, 0, 0))
+    child = subprocess.Popen([os.environ["PROGRAM"], path], stdin=child_end, stdout=child_end)
+    try:
+        start = time.time()
+        read_until(terminal, b"Start", start + TIME_LIMIT)
+        opened = time.time()
+        os.write(terminal, b"a@")
+        read_until(terminal, b"@", start + TIME_LIMIT)
+        print(f"{path}: opened in {opened - start:.2f}s, two keys in {time.time() - opened:.2f}s")
+        os.write(terminal, b"\rq")
+        while child.poll() is None:
+            assert time.time() < start + TIME_LIMIT, "it didn't quit"
+            if select.select([terminal], [], [], 0.05)[0]:
+                os.read(terminal, 65536)
+        assert child.returncode == 0
+    finally:
+        child.kill()
+
+
+random.seed(1)
+for shape in [loops_in_a_row, nested_loops, loops_with_one_head, spaghetti]:
+    path = f"{shape.__name__}.json"
+    write_chart(path, shape)
+    edit_chart(path)
+    with open(path) as file:
+        assert json.load(file)["boxes"][-1]["label"] == "@"
