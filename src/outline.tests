@@ -71,14 +71,19 @@ fn tidy_chart(seed: u64, size: Int, uses_jumps: Bool) -> Chart {
   author.chart
 }
 
+// A loop's own test becomes its "while" or its "until", so it doesn't count as a jump.
+fn without_loop_test(body: [Part]) -> [Part] {
+  match body {
+    [:choice(_, [:jump(:leave_loop)], []), ..] => body[1..]
+    [.., :choice(_, [:jump(:leave_loop)], [])] => body[..body.size - 1]
+    else => body
+  }
+}
+
 fn jumps_in(parts: [Part]) -> List<Jump> {
   parts.flat_map(part => match part {
     :choice(_, if_so, if_not) => jumps_in(if_so) + jumps_in(if_not)
-    :repetition(_, [:choice(_, [:jump(:leave_loop)], []), ..]) if part is :repetition(_, body) =>
-      jumps_in(body[1..])
-    :repetition(_, [.., :choice(_, [:jump(:leave_loop)], [])]) if part is :repetition(_, body) =>
-      jumps_in(body[..body.size - 1])
-    :repetition(_, body) => jumps_in(body)
+    :repetition(_, body) => jumps_in(without_loop_test(body))
     :jump(jump) => [jump]
     :act(_) | :missing(_) => []
   })

@@ -251,3 +251,17 @@ test "help fits a small screen, and other keys do nothing while it's open" {
   expect not student.press("\x1b").contains("move the cursor")
     and student.drawing() == Drawing.new()
 }
+
+test "a line that's nested too deeply to indent shows its depth" {
+  names = List.filled_by(30, id => "q{id}?{if id < 29 { "q{id + 1}" } else { "deepest" }},.")
+  var student =
+    Student.new(drawn(names.join(" ") + " deepest", List.filled_by(33, row => at(0, row))))
+  expect student.press(down.repeat(31)).contains("30» • deepest")
+}
+
+test "any label can be shown" (label: Text) {
+  var drawing = a_loop()
+  drawing.relabel(1, label)
+  var student = Student.new(drawing, (60, 20))
+  expect student.press(down + "\r\r").contains("Tidy")
+}
