@@ -121,20 +121,11 @@ pub fn Chart.copy_box(edit self, id: Id, arrows: [Arrow]) {
     invariant shapes.size == from
     invariant every done in 0..from { is_alike(shapes[done], @shapes[done], id, twin) }
 
-    shapes.push(Shape {
-      ..shape,
-      next: if shape.next == id and arrows.has(Arrow { from, exit: :next }) {
-        twin
-      } else {
-        shape.next
-      },
-      yes: if shape.yes == id and arrows.has(Arrow { from, exit: :yes }) {
-        twin
-      } else {
-        shape.yes
-      },
-      no: if shape.no == id and arrows.has(Arrow { from, exit: :no }) { twin } else { shape.no },
-    })
+    var moved = copy shape
+    if shape.next == id and arrows.has(Arrow { from, exit: :next }) { moved.next = twin }
+    if shape.yes == id and arrows.has(Arrow { from, exit: :yes }) { moved.yes = twin }
+    if shape.no == id and arrows.has(Arrow { from, exit: :no }) { moved.no = twin }
+    shapes.push(moved)
   }
 
   shapes.push(@shapes[id])

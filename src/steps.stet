@@ -62,12 +62,6 @@ fn Test.phrases(self, chart: Chart, opening: Str, closing: Str) -> List<Phrase> 
   [:keyword("{opening} "), :label("“{question}”"), :keyword(" is {answer}{closing}")]
 }
 
-pub fn Phrase.words(self) -> Str {
-  match self {
-    :keyword(words) | :label(words) | :warning(words) => words
-  }
-}
-
 // Returns, for each line, the line that opens the block that it's indented under.
 pub fn parents(lines: [Line]) -> List<Size?> {
   var found = List<Size?>(), open = List<Size>()
@@ -78,10 +72,4 @@ pub fn parents(lines: [Line]) -> List<Size?> {
   }
 
   found
-}
-
-pub fn Step.words(self, chart: Chart) -> Text {
-  var words = ""
-  for phrase in @phrases(chart) { words.add(phrase.words()) }
-  words
 }

@@ -3,7 +3,15 @@ import ./problems
 import ./models { follow_chart, follow_text }
 import ./sketches { Scribble, each_chart, scribbled, sketch }
 
-pub fn text_of(chart: Chart) -> Text {
+fn Step.words(self, chart: Chart) -> Text {
+  @phrases(chart)
+    .map(phrase => match phrase {
+      :keyword(words) | :label(words) | :warning(words) => words
+    })
+    .join("")
+}
+
+fn text_of(chart: Chart) -> Text {
   write_steps(chart).map(line => "  ".repeat(line.depth) + line.step.words(chart)).join("\n")
 }
 
