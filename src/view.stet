@@ -33,14 +33,14 @@ pub fn show(edit screen: Screen) {
     if not screen.hides_chart {
       ui.panel(
         if screen.saving is :off { "Chart (not being saved)" } else { "Chart" },
-        width: :weighted(3),
+        width: :weighted(5),
         () => {
           chart_panel.show(screen.app.document, marks_of(screen.app), edit screen.origin)
         },
       )
     }
 
-    ui.panel("Steps", width: :weighted(2), () => show_steps(screen.app))
+    ui.panel("Steps", width: :weighted(3), () => show_steps(screen.app))
   })
 
   show_notes(screen.app)

@@ -265,3 +265,10 @@ test "any label can be shown" (label: Text) {
   var student = Student.new(drawing, (60, 20))
   expect student.press(down + "\r\r").contains("Tidy")
 }
+
+test "the README's first chart fits a screen of 80 by 24" {
+  var student = Student.new(Drawing.new(), (80, 24))
+  screen = student.press("dtoo hot?\rablow on it\rc" + up + "\rn" + right + "adrink it\r")
+  expect screen.contains("1 while “too hot?” is yes:") and screen.contains("3 • drink it")
+  expect screen.contains("└──┤   blow on it") and screen.contains("drink it     │")
+}
