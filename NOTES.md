@@ -3,7 +3,10 @@
 ## Open questions
 - **What counts as tidy?** SPEC.md doesn't say. Here it means choices, loops, leaving or restarting
   the innermost loop, and stopping early, with every box written once. Any arrow that needs a
-  "go to" is a tangle, whether or not it enters a loop.
+  "go to" is a tangle, whether or not it enters a loop. So "if P and Q, do A, and otherwise B" is a
+  tangle when more steps follow it, and is untied by copying B.
+- **Should charts be saved?** SPEC.md doesn't mention it. The program touches a file only if one is
+  named on its command line.
 
 ## Rules that must always hold
 1. The written steps do the same things as my chart, in the same order, whatever I answer.
@@ -14,3 +17,21 @@
    and choices has none.
 5. Untying copies one box, leaves fewer tangles, and never changes what my chart does.
 6. An arrow on the screen leads to the box that I joined it to, and no box hides another.
+
+## Other rules
+- A chart has one Start, which can't be deleted, and which no arrow may lead to.
+- An action with no arrow ends the procedure, as an End does. A diamond's missing exit is written as
+  "stuck". An unreachable box isn't written at all.
+- The loop's first box is the one that the most arrows enter it by. In a tie it's one that gives a
+  "while" or an "until", and then the one that was drawn first. Arrows to its other boxes are blamed.
+- A copy is offered for any kind of tangle, if it undoes that tangle and leaves fewer in all.
+- A box that's added on an action takes over that action's arrow, and pushes the rows below down if
+  it needs their room. On a diamond it takes the first exit that's missing.
+- Deleting an action passes the arrows that led to it on to the next box. Deleting any other box
+  erases them.
+- A box shows three rows of its label, and the steps show all of it. An empty label reads "(blank)".
+- A box that's being moved hops over other boxes.
+- With no file, `q` asks before it loses a chart, and Ctrl-C doesn't.
+- A file is saved soon after each finished edit, and at the end. It's left alone if it isn't a chart,
+  or if another program has changed it. A chart that can't be saved at the end is printed as JSON,
+  and the exit code is 1.

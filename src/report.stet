@@ -36,6 +36,7 @@ pub fn Report.of(chart: Chart) -> Report {
   }
 
   claim result.missing == missing_exits(chart)
+  claim identical(result.tangles, find_tangles(chart, result.lines))
 
   lines = write_steps(chart)
   blocks = blocks_around(lines)
