@@ -44,8 +44,6 @@ pub fn is_unfolding(unfolded: Chart, original: Chart, origins: [Id?]) -> Bool {
   pairing = Pairing { unfolded, original, origins }
   if origins.size != unfolded.size() or origins[0] != 0 { return false }
   for id in 0..unfolded.size() {
-    invariant every done in 0..id { pairing.matches(done) }
-
     if not pairing.matches(id) { return false }
   }
 
@@ -114,7 +112,6 @@ proof fn paired_events_match(pairing: Pairing, at: Id?, origin: Id?, answers: [B
 
   if limit <= 0 or (is_stop(pairing.unfolded, at) and is_stop(pairing.original, origin)) { return }
   (some(id), some(origin_id)) = (at, origin) else return
-  prove pairing.matches(id)
   shape = pairing.unfolded.shapes[id]
   other = pairing.original.shapes[origin_id]
   if shape.kind is :start | :action {

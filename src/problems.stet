@@ -37,15 +37,14 @@ pub fn reached(chart: Chart) -> List<Bool> {
   claim every id in 0..result.size { result[id] == is_reachable(chart, id) }
 
   var is_reached = List.filled(chart.size(), false), waiting: List<Id> = [start_id]
-  proof start_is_reachable(chart)
   while waiting.pop() is some(id) {
-    invariant is_reached.size == chart.shapes.size
-    invariant is_reached[0] or waiting.has(0)
-    invariant every other in waiting { other < is_reached.size and is_reachable(chart, other) }
+    // Nothing is marked wrongly.
     invariant every other in 0..is_reached.size {
       if is_reached[other] { is_reachable(chart, other) }
     }
 
+    // Nothing is overlooked: Start, and whatever a marked box leads to, is marked or waiting.
+    invariant is_reached[0] or waiting.has(0)
     invariant every from in 0..is_reached.size {
       every to in 0..is_reached.size {
         if is_reached[from] and leads_to(chart.shapes[from], to) {
@@ -99,12 +98,6 @@ spec fn leads_to(shape: Shape, id: Int) -> Bool {
 proof fn path_shows_reachable(chart: Chart, id: Int, length: PathLength) {
   require is_reached_in(chart, id, length.arrows)
   claim is_reachable(chart, id)
-}
-
-proof fn start_is_reachable(chart: Chart) {
-  claim is_reachable(chart, 0)
-
-  path_shows_reachable(chart, 0, PathLength { arrows: 0 })
 }
 
 proof fn targets_are_reachable(chart: Chart, from: Int) {
