@@ -1,4 +1,5 @@
 import random
+import ./examples { Example }
 import ./models { follow_chart }
 import ./sketches { Scribble, scribbled, sketch }
 
@@ -79,4 +80,40 @@ test "a lone jump into a loop gets an offer whenever any one copy would make the
   }
 
   expect tried > 500
+}
+
+fn loops_in(chart: Chart) -> Int { write_steps(chart).count(line => line.step.opens_loop()) }
+
+test "a cash machine with a cancel, or a game that can be restarted, is tidy and has two loops" {
+  chart = sketch(
+    each(
+      "Menu>Ask Ask>Cancel Cancel?Menu,Enough Enough?Pay,Ask Pay>Done Done?Card,Menu Card>.",
+      "Menu>Ask Ask>Cancel Cancel?Menu,Enough Enough?Pay,Ask Pay>Done Done?.,Menu",
+      "Menu>Ask Ask>Cancel Cancel?Say,Enough Say>Menu Enough?Pay,Ask Pay>Done Done?Card,Menu Card>.",
+      "Pick>Ask Ask>New New?Pick,Right Right?Cheer,Ask Cheer>Again Again?Pick,.",
+    )
+  )
+
+  expect (tangles_in(chart).size, loops_in(chart)) == (0, 2)
+}
+
+test "a cash machine that may also refuse the card has one tangle, which isn't its ordinary exit" {
+  drawn = "Ok?Menu,Card Menu>Ask Ask>Cancel Cancel?Menu,Enough Enough?Pay,Ask Pay>Done "
+    + "Done?Card,Menu Card>."
+  chart = sketch(drawn)
+  expect tangles_in(chart).map(tangle => chart.shapes[tangle.arrow.from].label) == ["Cancel"]
+  expect loops_in(chart) == 2 and offered(drawn) == "Menu"
+}
+
+test "no loop is made up to avoid a tangle" {
+  drawn = "Rain?Have,Coat Have?Take,Coat Take>Out Coat>Out Out>."
+  expect tangles_in(sketch(drawn)).size == 1 and loops_in(sketch(drawn)) == 0
+  expect offered(drawn) == "Coat"
+}
+
+test "the third example has one tangle, which a copy unties" {
+  chart = Example.dishes.drawing().chart
+  [tangle] = tangles_in(chart) else panic("it should have one tangle")
+  offer = offer_for(chart, write_steps(chart), tangle) else panic("it should have an offer")
+  expect chart.shapes[offer.box].label == "wash it" and tangles_in(untied(chart, offer)) == []
 }

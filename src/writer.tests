@@ -1,5 +1,6 @@
 import random
 import ./problems
+import ./examples { Example }
 import ./models { follow_chart, follow_text }
 import ./sketches { Scribble, each_chart, scribbled, sketch }
 
@@ -88,4 +89,50 @@ test "each box that can be reached is written once" (scribbles: List<Scribble>) 
     is_written = shape.kind is :action | :diamond and not lost.has(id)
     expect boxes.count(box => box == id) == if is_written { 1 } else { 0 }
   }
+}
+
+test "an inner loop may be left for the top of the loop around it" {
+  expect written(
+    "Menu>Ask Ask>Cancel Cancel?Menu,Enough Enough?Pay,Ask Pay>Done Done?Card,Menu Card>."
+  ) == """
+    keep repeating:
+      • Menu
+      keep repeating:
+        • Ask
+        if “Cancel” is yes:
+          leave the loop
+        if “Enough” is yes:
+          • Pay
+          if “Done” is yes:
+            • Card
+            stop
+          leave the loop
+    """
+}
+
+test "the steps of the tidy examples" {
+  expect text_of(Example.tea.drawing().chart) == """
+    • brew the tea
+    if “want milk?” is yes:
+      • add milk
+    otherwise:
+      • add lemon
+    while “too hot?” is yes:
+      • blow on it
+    • drink it
+    """
+  expect text_of(Example.guessing.drawing().chart) == """
+    repeat:
+      • pick a number
+      keep repeating:
+        • ask for a guess
+        if “is it right?” is yes:
+          leave the loop
+        if “too high?” is yes:
+          • say lower
+        otherwise:
+          • say higher
+      • cheer
+    until “play again?” is no
+    """
 }
