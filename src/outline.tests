@@ -1,6 +1,7 @@
 // Draws the charts of random tidy programs, and expects to get tidy programs back.
 import random
-import ./sketches { sketch }
+import ./programs { any_tidy_chart, redrawn, with_knot, with_stray_arrow }
+import ./sketches { Scribble, scribbled, sketch }
 
 data Targets { end: Id, top: Id? = none, exit: Id? = none }
 
@@ -106,4 +107,99 @@ test "a chart that also leaves loops, restarts them and stops early needs no go 
 test "the exit that carries on is written after the loop, even if it isn't the first" {
   expect not has_go_to(sketch("O?P,Z P?Fail,Q Q?P,Z Fail Z"))
   expect not has_go_to(sketch("O?P,Z P?A,Q Q?P,B A>Z B>Z Z"))
+}
+
+test "the chart of any tidy program needs no go to" {
+  set_time_limit(120s)
+  for seed in 0..6000 { expect not has_go_to(any_tidy_chart(u64(seed), seed % 30)) }
+}
+
+test "a knot in any tidy program costs at most its own go to" {
+  set_time_limit(120s)
+  for seed in 0..3000 {
+    chart = with_knot(any_tidy_chart(u64(seed), seed % 20), u64(seed))
+    expect go_to_targets(outline(chart)).size <= 1
+  }
+}
+
+// Returns each loop's top and body.
+fn loops_in(parts: [Part]) -> List<(Node, List<Part>)> {
+  parts.flat_map(part => match part {
+    :choice(_, if_so, if_not) => loops_in(if_so) + loops_in(if_not)
+    :repetition(top, body) => [(top, body)] + loops_in(body)
+    :act(_) | :jump(_) | :missing(_) => []
+  })
+}
+
+// The cancel is asked about first, last, or at the inner loop's top. In the last two, the inner
+// loop has two cancels, or is in a third loop.
+test "an inner loop may lead back to the top of the outer one, however it's drawn" {
+  (loops, drawn) = each(
+    (2, "Menu>Ask Ask>Cancel Cancel?Menu,Enough Enough?Done,Ask Done?.,Menu"),
+    (2, "Menu>Ask Ask>Enough Enough?Done,Cancel Cancel?Menu,Ask Done?.,Menu"),
+    (2, "Menu>Cancel Cancel?Menu,Enough Enough?Done,Cancel Done?.,Menu"),
+    (2, "Menu>Cancel Cancel?Menu,Help Help?Menu,Enough Enough?Done,Cancel Done?.,Menu"),
+    (3, "On?Menu,. Menu>Cancel Cancel?Back,Enough Enough?Done,Cancel Done?.,Back Back?On,Menu"),
+  )
+
+  for seed in 0..200 {
+    parts = outline(redrawn(sketch(drawn), u64(seed)))
+    expect go_to_targets(parts) == [] and loops_in(parts).size == loops
+  }
+}
+
+// The box after the outer loop is also reached from before it, or leads round to the beginning.
+test "where such a chart needs a go to, that's the only one, and it's the way back" {
+  (loops, drawn) = each(
+    (
+      2,
+      "Ok?Menu,Card Menu>Ask Ask>Cancel Cancel?Menu,Enough Enough?Done,Ask Done?Card,Menu Card>.",
+    ),
+    (
+      2,
+      "Ok?Menu,Card Menu>Ask Ask>Enough Enough?Done,Cancel Cancel?Menu,Ask Done?Card,Menu Card>.",
+    ),
+    (3, "Wait>Menu Menu>Cancel Cancel?Menu,Enough Enough?Done,Cancel Done?Card,Menu Card>Wait"),
+  )
+
+  for seed in 0..200 {
+    parts = outline(redrawn(sketch(drawn), u64(seed)))
+    [target] = go_to_targets(parts) else panic("seed {seed} doesn't have one go to")
+    expect loops_in(parts).size == loops and loops_in(parts).any(((top, _)) => top == target)
+  }
+}
+
+// Returns whether these steps take the jump, other than in a loop of their own.
+fn takes(parts: [Part], jump: Jump) -> Bool {
+  parts.any(
+    part => part is :choice(_, if_so, if_not) and (takes(if_so, jump) or takes(if_not, jump))
+  ) or (parts.last() == Part.jump(jump) and can_finish(parts[..parts.size - 1]))
+}
+
+fn can_finish(parts: [Part]) -> Bool {
+  match parts {
+    [] | [.., :act(_)] => true
+    [.., :choice(_, if_so, if_not)] => can_finish(if_so) or can_finish(if_not)
+    [.., :repetition(_, body)] => takes(body, :leave_loop)
+    else => false
+  }
+}
+
+fn expect_loops_go_round(chart: Chart) {
+  for (top, body) in loops_in(outline(chart)) {
+    expect can_finish(body) or takes(body, :restart_loop) or go_to_targets(body).has(top)
+  }
+}
+
+test "every loop can go round" (scribbles: List<Scribble>) {
+  expect_loops_go_round(scribbled(scribbles))
+}
+
+test "every loop can go round, in a chart that's nearly tidy" {
+  set_time_limit(120s)
+  for seed in 0..2000 {
+    tidy = any_tidy_chart(u64(seed), 1 + seed % 20)
+    expect_loops_go_round(with_knot(tidy, u64(seed)))
+    expect_loops_go_round(with_stray_arrow(tidy, u64(seed)))
+  }
 }

@@ -2,6 +2,7 @@ import random
 import ./problems
 import ./examples { Example }
 import ./models { follow_chart, follow_text }
+import ./programs { any_tidy_chart, with_knot, with_stray_arrow }
 import ./sketches { Scribble, each_chart, scribbled, sketch }
 
 fn Step.words(self, chart: Chart) -> Text {
@@ -81,13 +82,27 @@ test "the text does what the chart does, for every chart of three boxes" {
   each_chart(3, chart => expect_same_actions(chart, 1, 2))
 }
 
-test "each box that can be reached is written once" (scribbles: List<Scribble>) {
-  chart = scribbled(scribbles)
+fn expect_each_box_once(chart: Chart) {
   lost = problems.unreachable_boxes(chart)
   boxes = write_steps(chart).filter_map(line => line.step.box())
   for id, shape in chart.shapes {
     is_written = shape.kind is :action | :diamond and not lost.has(id)
     expect boxes.count(box => box == id) == if is_written { 1 } else { 0 }
+  }
+}
+
+test "each box that can be reached is written once" (scribbles: List<Scribble>) {
+  expect_each_box_once(scribbled(scribbles))
+}
+
+test "the text of a nearly tidy chart does what the chart does, and has each box once" {
+  set_time_limit(120s)
+  for seed in 0..500 {
+    tidy = any_tidy_chart(u64(seed), 1 + seed % 20)
+    for chart in [with_knot(tidy, u64(seed)), with_stray_arrow(tidy, u64(seed))] {
+      expect_same_actions(chart, u64(seed), 2)
+      expect_each_box_once(chart)
+    }
   }
 }
 

@@ -1,0 +1,134 @@
+// Draws the charts of random tidy programs, of every form that NOTES.md allows: any block may end
+// by leaving its loop, restarting it or stopping. A while or an until is a case of that.
+import random
+import ./chart { Arrow, Chart, Id, exit_for, start_id }
+
+// Where a block can lead: on to what follows it, to its loop's top, and out of that loop.
+data Targets { next: Id, top: Id? = none, exit: Id? = none }
+
+// `tops` are blank boxes that stand for the tops of loops, until the chart is finished.
+type Programmer { chart: Chart, rng: random.Rng, end: Id, tops: List<Id> = [] }
+
+// The boxes are numbered in a random order.
+pub fn any_tidy_chart(seed: u64, size: Int) -> Chart {
+  var chart = Chart.new()
+  end = chart.add(:end, "")
+  var programmer = Programmer { chart, rng: random.new(seed), end }
+  first = programmer.block(size, Targets { next: end }, [])
+  programmer.chart.connect(Arrow { from: start_id, exit: :next }, first)
+  for top in reverse programmer.tops.sorted() { programmer.chart.remove(top) }
+  shuffled(programmer.chart, edit programmer.rng)
+}
+
+// Returns a chart of the same shape, with other lengths of paths, other sides for yes and no, and
+// another order of drawing.
+pub fn redrawn(original: Chart, seed: u64) -> Chart {
+  var chart = copy original, rng = random.new(seed)
+  for from, shape in original.shapes {
+    if shape.kind is not :diamond or rng.below(2) == 0 { continue }
+    chart.connect(Arrow { from, exit: :yes }, shape.no)
+    chart.connect(Arrow { from, exit: :no }, shape.yes)
+  }
+
+  for _ in 0..rng.below(12) {
+    (arrow, to) = rng.choice(chart.arrows()) else panic("Start has an arrow")
+    from = chart.add(:action, "b{chart.size()}")
+    chart.connect(arrow, from)
+    chart.connect(Arrow { from, exit: :next }, to)
+  }
+
+  shuffled(chart, edit rng)
+}
+
+// Puts "if P and Q, do A, and otherwise B; then do Z" on one of a chart's arrows. One "go to" is
+// enough to write that.
+pub fn with_knot(original: Chart, seed: u64) -> Chart {
+  var chart = copy original, rng = random.new(seed)
+  (arrow, to) = rng.choice(original.arrows()) else panic("Start has an arrow")
+  (p, q) = (chart.add(:diamond, "P"), chart.add(:diamond, "Q"))
+  (a, b, z) = (chart.add(:action, "A"), chart.add(:action, "B"), chart.add(:action, "Z"))
+  chart.connect(arrow, p)
+  for (from, yes) in [(p, q), (q, a)] {
+    chart.connect(Arrow { from, exit: :yes }, yes)
+    chart.connect(Arrow { from, exit: :no }, b)
+  }
+
+  for (from, next) in [(a, z), (b, z), (z, to)] { chart.connect(Arrow { from, exit: :next }, next) }
+  chart
+}
+
+// Points one of a chart's arrows at any box.
+pub fn with_stray_arrow(original: Chart, seed: u64) -> Chart {
+  var chart = copy original, rng = random.new(seed)
+  (arrow, _) = rng.choice(original.arrows()) else panic("Start has an arrow")
+  chart.connect(arrow, 1 + rng.below(chart.size() - 1))
+  chart
+}
+
+fn shuffled(chart: Chart, edit rng: random.Rng) -> Chart {
+  var ids = List.filled_by(chart.size(), id => Id(id)), shapes = copy chart.shapes
+  rng.shuffle(edit ids[1..])
+  for id, shape in chart.shapes {
+    edit moved = shapes[ids[id]]
+    moved = shape
+    moved.next = shape.next.map(to => ids[to])
+    moved.yes = shape.yes.map(to => ids[to])
+    moved.no = shape.no.map(to => ids[to])
+  }
+
+  Chart.of(shapes) else panic("Start is still first")
+}
+
+// Draws at least `size` steps, and returns the first box. They lead to each of `owed`, which is how
+// every box comes to be reached, and every loop to go round.
+fn Programmer.block(edit self, size: Int, targets: Targets, owed: [Id]) -> Id {
+  if size == 0 {
+    if owed.size > 1 { return @choice(0, targets, owed[..1], owed[1..]) }
+    ends = [targets.next, targets.next, targets.top, targets.exit, targets.exit, @end]
+    return owed.first() else ends[@rng.below(ends.size)] else targets.next
+  }
+
+  form = @rng.below(5)
+  if form == 0 { return @action(@block(size - 1, targets, owed)) }
+
+  // Half of all loops and choices come last in their block, so that they lead where it does.
+  inside = if @rng.below(2) == 0 { size - 1 } else { @rng.below(size) }
+  if form <= 2 {
+    return @repetition(inside, @block(size - 1 - inside, targets, owed))
+  }
+
+  // A jump may be made by either branch, or by what follows them.
+  var shares = List.filled(3, List<Id>())
+  for id in owed {
+    shares[if id == targets.next { 2 } else { @rng.below(3) }].push(id)
+  }
+
+  next = @block(size - 1 - inside, targets, shares[2])
+  shares[@rng.below(2)].push(next)
+  @choice(inside, Targets { ..targets, next }, shares[0], shares[1])
+}
+
+fn Programmer.action(edit self, next: Id) -> Id {
+  id = @chart.add(:action, "b{@chart.size()}")
+  @chart.connect(Arrow { from: id, exit: :next }, next)
+  id
+}
+
+fn Programmer.choice(edit self, size: Int, targets: Targets, one: [Id], other: [Id]) -> Id {
+  from = @chart.add(:diamond, "b{@chart.size()}")
+  (half, answer) = (@rng.below(size + 1), @rng.below(2) == 0)
+  @chart.connect(Arrow { from, exit: exit_for(answer) }, @block(half, targets, one))
+  @chart.connect(Arrow { from, exit: exit_for(not answer) }, @block(size - half, targets, other))
+  from
+}
+
+fn Programmer.repetition(edit self, size: Int, exit: Id) -> Id {
+  top = @chart.add(:action, "")
+  @tops.push(top)
+  var owed: List<Id> = [top, exit, @end, exit]
+  owed.truncate(2 + @rng.below(3))
+  @rng.shuffle(edit owed)
+  first = @block(size, Targets { next: top, top, exit }, owed)
+  @chart.connect(Arrow { from: top, exit: :next }, first)
+  top
+}
