@@ -1,24 +1,28 @@
 # Notes
 
 ## Open questions
-- **What counts as tidy?** SPEC.md doesn't say. Here it means choices, loops, leaving or restarting
-  the innermost loop, and stopping early, with every box written once. Any arrow that needs a
-  "go to" is a tangle, whether or not it enters a loop. So "if P and Q, do A, and otherwise B" is a
-  tangle when more steps follow it, and is untied by copying B.
-- **Should charts be saved?** SPEC.md doesn't mention it. The program touches a file only if one is
-  named on its command line.
+None.
 
 ## Rules that must always hold
 1. The written steps do the same things as my chart, in the same order, whatever I answer.
 2. Moving a box never changes the text.
 3. Every box that can't be reached, and every diamond that lacks an exit, is pointed out, and
    nothing else is accused of that.
-4. Every arrow that's written as a "go to" is picked out, and a chart that's drawn from plain loops
-   and choices has none.
+4. Every arrow that's written as a "go to" is picked out, and a tidy chart has none.
 5. Untying copies one box, leaves fewer tangles, and never changes what my chart does.
 6. An arrow on the screen leads to the box that I joined it to, and no box hides another.
+7. The steps show no loop that can never go round.
 
 ## Other rules
+- A chart is tidy if it can be written with choices, loops, leaving or restarting the innermost
+  loop, and stopping early, with every box written once. A loop that never goes round doesn't count.
+  Any arrow that needs a "go to" is a tangle, whether or not it enters a loop. So "if P and Q, do A,
+  and otherwise B" is a tangle when more steps follow it, and is untied by copying B, unless leaving
+  a loop can skip B.
+- Steps that aren't repeated are written and shaded inside a loop where that saves a tangle. That
+  goes for "pay out" in a cash machine with a cancel, and for a "P and Q" that comes after a loop.
+- Where either an inner loop's way back to the outer one's top or the outer one's exit needs a
+  "go to", the way back is blamed. If there are several ways back, the one exit is blamed instead.
 - A chart has one Start, which can't be deleted, and which no arrow may lead to.
 - An action with no arrow ends the procedure, as an End does. A diamond's missing exit is written as
   "stuck". An unreachable box isn't written at all.
@@ -31,6 +35,7 @@
   erases them.
 - A box shows three rows of its label, and the steps show all of it. An empty label reads "(blank)".
 - A box that's being moved hops over other boxes.
+- A file is touched only if one is named on the command line.
 - With no file, `q` asks before it loses a chart, and Ctrl-C doesn't.
 - A file is saved soon after each finished edit, and at the end. It's left alone if it isn't a chart,
   or if another program has changed it. A chart that can't be saved at the end is printed as JSON,

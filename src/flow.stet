@@ -23,6 +23,7 @@ pub data Loop { head: Id, members: Set<Id> }
 pub type Flow {
   box_count: Size,
   gates: Set<Id>,
+  may_split: Bool,
 
   // What leaves each node. A diamond's yes comes before its no. Unreachable boxes have nothing.
   pub readonly edges: List<List<Edge>>,
@@ -33,11 +34,12 @@ pub type Flow {
 }
 
 // A loop that holds one of `gates` is split in two there, if it can be. See `inner_loop_at`.
-pub fn Flow.of(chart: Chart, gates: Set<Id> = Set()) -> Flow {
+// Without `may_split`, no two loops begin with the same box.
+pub fn Flow.of(chart: Chart, gates: Set<Id> = Set(), may_split: Bool = true) -> Flow {
   is_reached = problems.reached(chart)
   edges =
     List.filled_by(chart.size(), id => if is_reached[id] { edges_from(chart, id) } else { [] })
-  var flow = Flow { box_count: chart.size(), gates, edges }
+  var flow = Flow { box_count: chart.size(), gates, may_split, edges }
   flow.find_loops(Set.of(List.filled_by(chart.size(), id => Id(id))))
   flow.rank_nodes()
   flow
@@ -47,6 +49,10 @@ pub fn Flow.first_edge(self) -> Edge { @edges[start_id][0] }
 
 // Returns the loop that this node is the top of.
 pub fn Flow.loop_at(self, node: Node) -> read Loop? { @loops.get(node - @box_count) }
+
+pub fn Flow.members(self, top: Node) -> read Set<Id> {
+  (@loop_at(top) else panic("the node is the top of a loop")).members
+}
 
 // Returns the box that's done first on arriving at a node.
 pub fn Flow.first_box(self, node: Node) -> Id { @loop_at(node)?.head else node }
@@ -69,7 +75,7 @@ pub fn Flow.loop_jumped_into(self, arrow: Arrow) -> read Loop? {
 
 // Returns the edges that lead out of a loop. A missing exit leads nowhere, so it isn't one.
 pub fn Flow.exits(self, top: Node) -> List<Edge> {
-  members = (@loop_at(top) else panic("the node is the top of a loop")).members
+  members = @members(top)
   members.keys().sorted().flat_map(id => @edges[id].filter(edge => {
     // The top of an enclosing loop has a lower number.
     if edge.link is :back(other) { other < top } else { @leaves(edge.link, members) }
@@ -174,7 +180,7 @@ fn Flow.add_loop(edit self, head: Id, members: Set<Id>) -> Node {
 // returns the boxes of that inner loop.
 fn Flow.inner_loop_at(self, head: Id, members: Set<Id>) -> Set<Id>? {
   returning = members.keys().filter(id => @successors(id).has(head))
-  if returning.size < 2 { return none }
+  if not @may_split or returning.size < 2 { return none }
 
   // Only the last of the given gates is tried, since trying each takes cubic time on a tangled
   // chart.

@@ -4,10 +4,10 @@
 // and at a loop the node that comes after it. That node, and all that it leads to, are reserved
 // while the branches or the loop are arranged. An arrow to a node that's reserved or already placed
 // becomes a jump.
-part way_out
+part way_out, search
 
 import graph
-import ./chart { Arrow, Chart, Id }
+import ./chart { Arrow, Chart, Id, start_id }
 import ./flow { Edge, Flow, Link, Node }
 import ./steps { Test }
 
@@ -28,7 +28,16 @@ pub fn outline(chart: Chart) -> List<Part> {
 
   // A "go to" may be how an inner loop is left, if that begins with the same box as the outer one.
   second = arrange(Flow.of(chart, gates: Set.of(targets.map(node => flow.first_box(node)))))
-  if go_to_targets(second).size < targets.size { second } else { first }
+  best = less_tangled(first, second)
+  if flow.loops.is_empty() or go_to_targets(best).is_empty() { return best }
+
+  // Those two go by rules of thumb, which give the plainest steps but can miss a tidy version.
+  whole = Flow.of(chart, may_split: false)
+  less_tangled(best, arrange(whole, Search.new(whole)))
+}
+
+fn less_tangled(take first: List<Part>, take second: List<Part>) -> List<Part> {
+  if go_to_targets(second).size < go_to_targets(first).size { second } else { first }
 }
 
 fn go_to_targets(parts: [Part]) -> List<Node> {
@@ -40,17 +49,32 @@ fn go_to_targets(parts: [Part]) -> List<Node> {
   })
 }
 
-fn arrange(flow: Flow) -> List<Part> {
-  var builder = Builder { flow, is_taken: List.filled(flow.edges.size, false) }
+fn arrange(flow: Flow, take search: Search? = none) -> List<Part> {
+  var builder = Builder { flow, search, is_taken: List.filled(flow.edges.size, false) }
   builder.block(flow.first_edge(), Scope { follow: :stop })
 }
 
-// `is_taken` marks the nodes that are placed or reserved.
-type Builder { flow: read Flow, is_taken: List<Bool> }
+type Builder {
+  flow: read Flow,
+  search: Search?,
+
+  // The nodes that are placed or reserved.
+  is_taken: List<Bool>,
+
+  // A loop that has gates is written as several, and a "go to" has to tell their tops apart. This
+  // names the one that's being written: the outermost by its top, and the others past all nodes.
+  names: Map<Node, Node> = Map(),
+}
 
 // Where a block's steps can go with no "go to": off its end, back to the top of the innermost loop,
 // or out of that loop.
 data Scope { follow: Link, top: Link? = none, exit: Link? = none }
+
+fn Scope.of_loop(top: Node, exit: Link?) -> Scope {
+  Scope { follow: :back(top), top: :back(top), exit }
+}
+
+fn Scope.allows(self, link: Link) -> Bool { link == @follow or link == @top or link == @exit }
 
 fn Builder.block(edit self, first: Edge, scope: Scope) -> List<Part> {
   var parts = List<Part>(), next: Edge? = first
@@ -81,7 +105,8 @@ fn Builder.jump_along(self, edge: Edge, scope: Scope) -> Part? {
   if edge.link == scope.top { return :jump(:restart_loop) }
   match edge.link {
     :to(node) => if @is_taken[node] { :jump(:go_to(node, edge.arrow)) } else { none }
-    :back(node) | :into_middle(node, _) => :jump(:go_to(node, edge.arrow))
+    :back(top) => :jump(:go_to(@names[top], edge.arrow))
+    :into_middle(node, _) => :jump(:go_to(node, edge.arrow))
     :stop => :jump(:stop)
     :missing => :missing(edge.arrow)
   }
@@ -133,13 +158,34 @@ fn Builder.join_of(self, yes: Edge, no: Edge, scope: Scope) -> Link? {
 
 // Returns the edge to carry on along, or none if the loop is never left.
 fn Builder.add_loop(edit self, edit parts: List<Part>, top: Node, scope: Scope) -> Edge? {
-  exit = @way_out(top, scope)
-  reserved = @reserve(exit?.link)
-  body =
-    @block(@flow.edges[top][0], Scope { follow: :back(top), top: :back(top), exit: exit?.link })
-  @release(reserved)
-  parts.push(:repetition(top, body))
+  (gates, exit) = @ending_of(top, scope)
+  var written = List<Part>(), first = copy @flow.edges[top][0]
+  for at in 0..=gates.size {
+    gate = gates.get(at)
+    after = if gate is some(node) { some(Link.to(node)) } else { exit?.link }
+    @names[top] = if gate is some(node) { @flow.edges.size + node } else { top }
+    reserved = @reserve(after)
+    body = written + @block(first, Scope.of_loop(top, after))
+    @release(reserved)
+    written = [:repetition(@names[top], body)]
+    if gate is some(node) { first.link = :to(node) }
+  }
+
+  parts.append(written)
   exit
+}
+
+// Returns a loop's gates, as in an Ending, and its exit.
+fn Builder.ending_of(edit self, top: Node, scope: Scope) -> (List<Node>, Edge?) {
+  usual = @way_out(top, scope)
+  edit search = @search else return ([], usual)
+  ending = search.best_ending(top, scope, usual?.link)
+  if ending.exit == usual?.link { return (ending.gates, usual) }
+  link = ending.exit else return (ending.gates, none)
+
+  // In a tangled chart, a node may have been taken sooner than the search supposed.
+  if link is :to(node) and @is_taken[node] and not scope.allows(link) { return ([], usual) }
+  (ending.gates, Edge { ..@flow.edges[top][0], link })
 }
 
 // Returns the nodes that a link leads on to, as far as those that are taken.

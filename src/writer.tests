@@ -118,10 +118,10 @@ test "an inner loop may be left for the top of the loop around it" {
           leave the loop
         if “Enough” is yes:
           • Pay
-          if “Done” is yes:
-            • Card
-            stop
-          leave the loop
+          if “Done” is no:
+            leave the loop
+          • Card
+          stop
     """
 }
 
