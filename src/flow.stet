@@ -87,8 +87,14 @@ pub fn Flow.is_in_inner_loop(self, id: Id, top: Node) -> Bool {
   @loops[top - @box_count + 1..].any(later => later.members.has(id))
 }
 
-pub fn Flow.successors(self, node: Node) -> List<Node> {
-  @edges[node].filter_map(edge => if edge.link is :to(next) { next } else { none })
+pub fn Flow.successors(self, node: Node) -> List<Node> { @successors_where(node, _ => true) }
+
+pub fn Flow.successors_where(self, node: Node, is_wanted: fn(Node) -> Bool) -> List<Node> {
+  @edges[node].filter_map(edge => if edge.link is :to(next) and is_wanted(next) {
+    next
+  } else {
+    none
+  })
 }
 
 fn edges_from(chart: Chart, from: Id) -> List<Edge> {
@@ -112,7 +118,7 @@ fn Flow.has_exit(self, id: Id, members: Set<Id>) -> Bool {
 }
 
 fn Flow.successors_in(self, id: Id, region: Set<Id>) -> List<Id> {
-  @successors(id).filter(next => region.has(next))
+  @successors_where(id, next => region.has(next))
 }
 
 // Each group of boxes that can all reach each other is a loop. Once the arrows back to its head are
@@ -218,7 +224,7 @@ fn Flow.last_gate(self, head: Id, members: Set<Id>, nearest_first: [Id]) -> Id? 
 
 // Returns the gate, and the boxes that it leads to without going back to the head.
 fn Flow.boxes_after(self, gate: Id, head: Id, members: Set<Id>) -> Set<Id> {
-  graph.reachable([gate], id => @successors_in(id, members).filter(next => next != head))
+  graph.reachable([gate], id => @successors_where(id, next => next != head and members.has(next)))
 }
 
 // Returns the boxes that the head leads to without passing the gate, unless one of them has an

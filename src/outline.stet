@@ -192,7 +192,7 @@ fn Builder.ending_of(edit self, top: Node, scope: Scope) -> (List<Node>, Edge?) 
 fn Builder.free_after(self, link: Link) -> Set<Node> {
   :to(first) = link else return Set()
   if @is_taken[first] { return Set() }
-  graph.reachable([first], node => @flow.successors(node).filter(next => not @is_taken[next]))
+  graph.reachable([first], node => @flow.successors_where(node, next => not @is_taken[next]))
 }
 
 fn Builder.reserve(edit self, link: Link?) -> Set<Node> {
