@@ -30,6 +30,23 @@ def spaghetti(at):
     return diamond(at + 1, random.randint(1, BOXES)) if at % 3 else action(at + 1)
 
 
+def cash_machines(at):
+    menu = at - (at - 1) % 5
+    ask, enough, pay, done, after = (min(menu + step, BOXES + 1) for step in range(1, 6))
+    boxes = [action(ask), diamond(menu, enough), diamond(pay, ask), action(done), diamond(after, menu)]
+    return boxes[at - menu]
+
+
+def loops_then_knots(at):
+    """Each knot can be written by leaving one of the loops, which makes for the longest search."""
+    loops = BOXES // 20 * 4
+    if at <= loops:
+        return diamond(at, at + 1)
+    first = at - (at - 1) % 4
+    second, one, other, after = (min(first + step, BOXES + 1) for step in range(1, 5))
+    return [diamond(second, other), diamond(one, other), action(after), action(after)][at - first]
+
+
 def write_chart(path, box_at):
     boxes = [{"kind": "start", "next": 1}]
     boxes += [dict(box_at(at), label=f"box {at}") for at in range(1, BOXES + 1)]
@@ -69,7 +86,8 @@ def edit_chart(path):
 
 
 random.seed(1)
-for shape in [loops_in_a_row, nested_loops, loops_with_one_head, spaghetti]:
+SHAPES = [loops_in_a_row, nested_loops, loops_with_one_head, spaghetti, cash_machines, loops_then_knots]
+for shape in SHAPES:
     path = f"{shape.__name__}.json"
     write_chart(path, shape)
     edit_chart(path)
