@@ -28,6 +28,21 @@ pub fn described_chart(lines: [Line], source: Chart) -> Chart? {
   Chart.of(shapes)
 }
 
+// Returns, for each line, the lines that may be read straight after it.
+pub fn next_lines(lines: [Line]) -> List<List<Size>> {
+  claim result.size == lines.size
+
+  reader = Reader.new(lines)
+  List.filled_by(lines.size, at => {
+    places: [Place?; 2] = match reader.branches(at) {
+      some((if_so, if_not)) => [if_so, if_not]
+      none => [reader.onward(at), none]
+    }
+
+    places.filter_map(place => reader.line_at(try place))
+  })
+}
+
 // A block is indented one level further than the line that opens it, and is never empty.
 fn is_well_indented(lines: [Line]) -> Bool {
   var deepest = 0, must_indent = false
@@ -67,18 +82,38 @@ fn Reader.shape_of(self, at: Size, source: Chart) -> Shape? {
       label: (try source.shapes.get(id)).label,
       next: try @next_box(:after(at)),
     }
-    :if_so(test) => {
-      has_otherwise = @siblings[at] is some(next) and @lines[next].step is :otherwise
-      if_not: Place = if has_otherwise { :at((try @siblings[at]) + 1) } else { :after(at) }
-      @diamond(test, :at(at + 1), if_not, source)
-    }
-    :while_so(test) => @diamond(test, :at(at + 1), :after(at), source)
-    :until(test) => {
-      opening = try @siblings[..at].find_last_where(sibling => sibling == at)
-      if @lines[opening].step is not :repeat { return none }
-      @diamond(test, :after(at), :at(opening), source)
+    :if_so(test) | :while_so(test) | :until(test) => {
+      (if_so, if_not) = try @branches(at)
+      @diamond(test, if_so, if_not, source)
     }
     else => Shape { kind: :end }
+  }
+}
+
+// Returns where a line that asks leads if its test holds, and where if it doesn't.
+fn Reader.branches(self, at: Size) -> (Place, Place)? {
+  match @lines[at].step {
+    :if_so(_) if @siblings[at] is some(next) and @lines[next].step is :otherwise =>
+      (:at(at + 1), :at(next + 1))
+    :if_so(_) | :while_so(_) => (:at(at + 1), :after(at))
+    :until(_) => {
+      opening = try @siblings[..at].find_last_where(sibling => sibling == at)
+      if @lines[opening].step is not :repeat { return none }
+      (:after(at), :at(opening))
+    }
+    else => none
+  }
+}
+
+// Returns where a line that doesn't ask leads, unless the steps end there.
+fn Reader.onward(self, at: Size) -> Place? {
+  match @lines[at].step {
+    :act(_) | :otherwise | :nothing => :after(at)
+    :repeat | :forever => :at(at + 1)
+    :restart_loop => :at(try @loop_around(at))
+    :leave_loop => :after(try @last_of_loop(try @loop_around(at)))
+    :go_to(line, _) => :at(line)
+    :if_so(_) | :while_so(_) | :until(_) | :stop | :missing(_) => none
   }
 }
 
@@ -108,17 +143,24 @@ fn Reader.arrival(self, from: Place) -> Arrival? {
         :act(_) | :if_so(_) | :while_so(_) | :until(_) => return :box(at + 1)
         :stop => return end
         :missing(_) => return :stuck
-        :otherwise | :nothing => :after(at)
-        :repeat | :forever => :at(at + 1)
-        :restart_loop => :at(try @loop_around(at))
-        :leave_loop => :after(try @last_of_loop(try @loop_around(at)))
-        :go_to(line, _) => :at(line)
+        else => try @onward(at)
       }
       :after(at) => try @place_after(at)
     }
   }
 
   none
+}
+
+// Returns the line that's read next from a place, or none past the last.
+fn Reader.line_at(self, from: Place) -> Size? {
+  var place = from
+  loop {
+    match place {
+      :at(at) => return if at < @lines.size { at } else { none }
+      :after(at) => place = try @place_after(at)
+    }
+  }
 }
 
 fn Reader.place_after(self, at: Size) -> Place? {

@@ -1,12 +1,6 @@
 import ./chart { Arrow }
-import ./sketches { sketch }
+import ./sketches { indented, sketch, yes }
 import ./steps { Step }
-
-fn indented(steps: [(Size, Step)]) -> List<Line> {
-  steps.map(((depth, step)) => Line { depth, step })
-}
-
-fn yes(diamond: Id) -> Test { Test { diamond, answer: true } }
 
 test "no lines describe an empty chart" {
   expect is_faithful([], sketch("")) and not is_faithful([], sketch("A"))

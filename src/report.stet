@@ -4,6 +4,7 @@ import ./blocks { blocks_around }
 import ./chart { Arrow, Chart, Id, exit_for }
 import ./problems { is_reachable, missing_exits, unreachable_boxes }
 import ./reading { described_chart }
+import ./rounds { loops_can_go_round }
 import ./steps { Line }
 import ./tangles { Tangle, find_tangles }
 import ./writer { write_steps }
@@ -31,6 +32,7 @@ pub data Report {
 
 pub fn Report.of(chart: Chart) -> Report {
   claim described_chart(result.lines, chart) is some(described) and behave_alike(described, chart)
+  claim loops_can_go_round(result.lines)
   claim every id in 0..chart.shapes.size {
     result.unreachable.has(id) == not is_reachable(chart, id)
   }

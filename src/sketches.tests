@@ -1,7 +1,8 @@
-// Short ways for tests to make charts.
+// Short ways for tests to make charts and steps.
 import random
-import ./chart { Arrow, Chart, Kind }
+import ./chart { Arrow, Chart, Id, Kind }
 import ./drawing { Coordinate, Drawing, Spot }
+import ./steps { Line, Step, Test }
 
 // Reads a chart such as "A>Q Q?A,. " in which the action A leads to the diamond Q, whose yes leads
 // back to A and whose no leads to an End box, which is written as a dot. A missing arrow is a dash.
@@ -102,3 +103,9 @@ pub fn scattered(take chart: Chart, seed: u64) -> Drawing {
   spots.truncate(chart.size())
   Drawing.of(chart, spots) else panic("the spots differ")
 }
+
+pub fn indented(steps: [(Size, Step)]) -> List<Line> {
+  steps.map(((depth, step)) => Line { depth, step })
+}
+
+pub fn yes(diamond: Id) -> Test { Test { diamond, answer: true } }

@@ -1,0 +1,113 @@
+// Checks that every loop in the written steps can go round. It reads them as src/reading.stet does,
+// and shares nothing with the code that writes them.
+import ./reading { next_lines }
+import ./steps { Line }
+
+// Says that for each loop, some answers lead a reader from the first step to the loop's top, and
+// from there back to its top without leaving it. Coming back by way of an outer loop doesn't count.
+pub spec fn loops_can_go_round(lines: [Line]) -> Bool {
+  every top, line in lines {
+    if line.step.opens_loop() {
+      can_walk(next_lines(lines), 0, lines.size, top)
+        and can_return(next_lines(lines), top, loop_end(lines, top))
+    }
+  }
+}
+
+pub fn loops_go_round(lines: [Line]) -> Bool {
+  claim if result { loops_can_go_round(lines) }
+
+  if lines.is_empty() { return true }
+  next = next_lines(lines)
+  is_read = walk(next, 0, lines.size)
+  for top, line in lines {
+    if not line.step.opens_loop() { continue }
+    if not (is_read[top] and returns_to_top(next, top, loop_end(lines, top))) { return false }
+  }
+
+  true
+}
+
+// Returns the first line past a loop. A `repeat` has its `until` in it.
+fn loop_end(lines: [Line], top: Size) -> Size {
+  var end = top + 1
+  while end < lines.size and lines[end].depth > lines[top].depth { end += 1 }
+  if end < lines.size and lines[top].step is :repeat { end + 1 } else { end }
+}
+
+fn returns_to_top(next: [List<Size>], top: Size, end: Size) -> Bool {
+  require top < end <= next.size
+  claim if result { can_return(next, top, end) }
+
+  is_read = walk(next, top, end)
+  for at in top..end {
+    if is_read[at - top] and next[at].has(top) { return true }
+  }
+
+  false
+}
+
+// Returns, for each line from `first` up to `end`, whether `first` leads to it by those lines
+// alone.
+fn walk(next: [List<Size>], first: Size, end: Size) -> List<Bool> {
+  require first < end <= next.size
+  claim result.size == end - first
+  claim every at in first..end {
+    if result[at - first] { can_walk(next, first, end, at) }
+  }
+
+  var is_read = List.filled(end - first, false), waiting: List<Size> = [first]
+  proof walk_shows_way(next, first, end, first, WalkLength { lines: 0 })
+  while waiting.pop() is some(at) {
+    invariant every other in waiting { can_walk(next, first, end, other) }
+    invariant every other in first..end {
+      if is_read[other - first] { can_walk(next, first, end, other) }
+    }
+
+    if not (first <= at < end) or is_read[at - first] { continue }
+    is_read[at - first] = true
+    proof walk_goes_on(next, first, end, at)
+    waiting.extend(next[at])
+  }
+
+  is_read
+}
+
+spec fn can_return(next: [List<Size>], top: Int, end: Int) -> Bool {
+  any last in 0..next.size {
+    top <= last < end and can_walk(next, top, end, last) and any to in next[last] { to == top }
+  }
+}
+
+spec data WalkLength { lines: Int }
+
+// Says that a reader can get from `first` to `to`, passing only lines from `first` up to `end`.
+spec fn can_walk(next: [List<Size>], first: Int, end: Int, to: Int) -> Bool {
+  any length: WalkLength { can_walk_in(next, first, end, to, length.lines) }
+}
+
+spec fn can_walk_in(next: [List<Size>], first: Int, end: Int, to: Int, lines: Int) -> Bool {
+  if lines <= 0 { return to == first }
+  any from in 0..next.size {
+    first <= from < end
+      and (any after in next[from] { after == to })
+      and can_walk_in(next, first, end, from, lines - 1)
+  }
+}
+
+proof fn walk_shows_way(next: [List<Size>], first: Int, end: Int, to: Int, length: WalkLength) {
+  require can_walk_in(next, first, end, to, length.lines)
+  claim can_walk(next, first, end, to)
+}
+
+proof fn walk_goes_on(next: [List<Size>], first: Int, end: Int, from: Int) {
+  require 0 <= first <= from < end <= next.size, can_walk(next, first, end, from)
+  claim every to in next[from] { can_walk(next, first, end, to) } by {
+    prove every length: WalkLength {
+      if can_walk_in(next, first, end, from, length.lines) { can_walk(next, first, end, to) }
+    } by {
+      prove can_walk_in(next, first, end, from, max(length.lines, 0))
+      walk_shows_way(next, first, end, to, WalkLength { lines: max(length.lines, 0) + 1 })
+    }
+  }
+}
