@@ -1,7 +1,7 @@
 // What written steps mean. This follows them as a person would, by their keywords and indentation
 // alone, and draws the chart that they describe. It shares nothing with the code that writes them.
 import ./behavior { behave_alike, is_unfolding }
-import ./chart { Chart, Id, Shape, start_id }
+import ./chart { Arrow, Chart, Id, Shape, exit_for, start_id }
 import ./steps { Line, Test, parents }
 
 // Returns whether the lines do just what the chart does.
@@ -41,6 +41,25 @@ pub fn next_lines(lines: [Line]) -> List<List<Size>> {
 
     places.filter_map(place => reader.line_at(try place))
   })
+}
+
+// Returns whether each "go to" and each "stuck" is reached by the arrow that it names, and by no
+// other.
+pub fn names_right_arrows(lines: [Line]) -> Bool {
+  reader = Reader.new(lines)
+  var is_met = List.filled(lines.size, false)
+  for (arrow, start) in reader.arrows() {
+    var next = reader.line_at(start)
+    for _ in 0..lines.size {
+      at = next else break
+      if lines[at].step.box() is not none { break }
+      if lines[at].step.arrow() is some(named) and named != arrow { return false }
+      is_met[at] = true
+      next = reader.line_at(reader.onward(at) else break)
+    }
+  }
+
+  every at, line in lines { line.step.arrow() is none or is_met[at] }
 }
 
 // A block is indented one level further than the line that opens it, and is never empty.
@@ -115,6 +134,20 @@ fn Reader.onward(self, at: Size) -> Place? {
     :go_to(line, _) => :at(line)
     :if_so(_) | :while_so(_) | :until(_) | :stop | :missing(_) => none
   }
+}
+
+// Returns each arrow that leaves Start or a written box, and where a reader who takes it is put.
+fn Reader.arrows(self) -> List<(Arrow, Place)> {
+  var found: List<(Arrow, Place)> = [(Arrow { from: start_id, exit: :next }, :at(0))]
+  for at, line in @lines {
+    if line.step is :act(from) { found.push((Arrow { from, exit: :next }, :after(at))) }
+    (:if_so(test) | :while_so(test) | :until(test), some((if_so, if_not))) =
+      (line.step, @branches(at)) else continue
+    found.push((Arrow { from: test.diamond, exit: exit_for(test.answer) }, if_so))
+    found.push((Arrow { from: test.diamond, exit: exit_for(not test.answer) }, if_not))
+  }
+
+  found
 }
 
 fn Reader.diamond(self, test: Test, if_so: Place, if_not: Place, source: Chart) -> Shape? {

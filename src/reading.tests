@@ -55,3 +55,17 @@ test "lines that make no sense describe no chart" {
   expect described_chart(indented([(0, :act(1)), (0, :until(yes(2)))]), source) is none
   expect described_chart(indented([(0, :forever), (1, :nothing)]), source) is none
 }
+
+test "a go to or a stuck has to name the arrow that leads to it" {
+  named = Arrow { from: each(0, 1, 2), exit: each(:next, :yes, :no) }
+  jump = each(Step.go_to(0, named), Step.missing(named))
+  lines = indented([(0, :if_so(yes(1))), (1, :act(2)), (0, :otherwise), (1, jump)])
+  expect names_right_arrows(lines) == (named == Arrow { from: 1, exit: :no })
+}
+
+test "a go to can't stand for two arrows, or for none" {
+  jump = Step.go_to(0, Arrow { from: 2, exit: :next })
+  expect names_right_arrows(indented([(0, :if_so(yes(1))), (1, :act(2)), (1, jump)]))
+  expect not names_right_arrows(indented([(0, :if_so(yes(1))), (1, :act(2)), (0, jump)]))
+  expect not names_right_arrows(indented([(0, :act(2)), (0, :stop), (0, jump)]))
+}

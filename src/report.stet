@@ -3,7 +3,7 @@ import ./behavior { behave_alike }
 import ./blocks { blocks_around }
 import ./chart { Arrow, Chart, Id, exit_for }
 import ./problems { is_reachable, missing_exits, unreachable_boxes }
-import ./reading { described_chart }
+import ./reading { described_chart, names_right_arrows }
 import ./rounds { loops_can_go_round }
 import ./steps { Line }
 import ./tangles { Tangle, find_tangles }
@@ -33,6 +33,7 @@ pub data Report {
 pub fn Report.of(chart: Chart) -> Report {
   claim described_chart(result.lines, chart) is some(described) and behave_alike(described, chart)
   claim loops_can_go_round(result.lines)
+  claim names_right_arrows(result.lines)
   claim every id in 0..chart.shapes.size {
     result.unreachable.has(id) == not is_reachable(chart, id)
   }

@@ -33,6 +33,11 @@ pub fn Step.box(self) -> Id? {
   }
 }
 
+// The arrow that a step blames, or says is missing.
+pub fn Step.arrow(self) -> Arrow? {
+  if self is :go_to(_, arrow) | :missing(arrow) { arrow } else { none }
+}
+
 pub fn Step.opens_loop(self) -> Bool { self is :while_so(_) | :repeat | :forever }
 
 pub fn Step.opens_block(self) -> Bool { @opens_loop() or self is :if_so(_) | :otherwise }

@@ -3,17 +3,19 @@ import ./behavior { behave_alike }
 import ./chart { Chart }
 import ./flow { Node }
 import ./outline { Part }
-import ./reading { described_chart, is_faithful }
+import ./reading { described_chart, is_faithful, names_right_arrows }
 import ./rounds { loops_can_go_round, loops_go_round }
 import ./steps { Line, Step, Test }
 
 pub fn write_steps(chart: Chart) -> List<Line> {
   claim described_chart(result, chart) is some(described) and behave_alike(described, chart)
   claim loops_can_go_round(result)
+  claim names_right_arrows(result)
 
   lines = lines_of(outline.outline(chart))
   if not is_faithful(lines, chart) { panic("the steps don't do what the chart does") }
   if not loops_go_round(lines) { panic("the steps have a loop that can't go round") }
+  if not names_right_arrows(lines) { panic("the steps blame the wrong arrow") }
   lines
 }
 
