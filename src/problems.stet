@@ -4,6 +4,7 @@ import ./chart { Arrow, Chart, Id, Shape, start_id }
 // Returns the boxes that no path of arrows from Start leads to.
 pub fn unreachable_boxes(chart: Chart) -> List<Id> {
   claim every id in 0..chart.shapes.size { result.has(id) == not is_reachable(chart, id) }
+  claim result.size == unreachable_count(chart)
 
   is_reached = reached(chart)
   var lost = List<Id>()
@@ -20,6 +21,8 @@ pub fn missing_exits(chart: Chart) -> List<Arrow> {
     result.has(Arrow { from: id, exit: :yes }) == (shape.kind is :diamond and shape.yes is none)
       and result.has(Arrow { from: id, exit: :no }) == (shape.kind is :diamond and shape.no is none)
   }
+
+  claim result.size == missing_count(chart)
 
   var missing = List<Arrow>()
   for from, shape in chart.shapes {
@@ -71,6 +74,15 @@ fn targets(shape: Shape) -> List<Id> {
   if shape.kind is :diamond and shape.yes is some(to) { found.push(to) }
   if shape.kind is :diamond and shape.no is some(to) { found.push(to) }
   found
+}
+
+pub spec fn unreachable_count(chart: Chart) -> Int {
+  range_list(0, chart.shapes.size).count(id => not is_reachable(chart, id))
+}
+
+pub spec fn missing_count(chart: Chart) -> Int {
+  chart.shapes.count(shape => shape.kind is :diamond and shape.yes is none)
+    + chart.shapes.count(shape => shape.kind is :diamond and shape.no is none)
 }
 
 spec data PathLength { arrows: Int }

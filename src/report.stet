@@ -2,11 +2,13 @@
 import ./behavior { behave_alike }
 import ./blocks { blocks_around }
 import ./chart { Arrow, Chart, Id, exit_for }
-import ./problems { is_reachable, missing_exits, unreachable_boxes }
+import ./problems {
+  is_reachable, missing_count, missing_exits, unreachable_boxes, unreachable_count,
+}
 import ./reading { described_chart, names_right_arrows }
 import ./rounds { loops_can_go_round }
 import ./steps { Line }
-import ./tangles { Tangle, find_tangles }
+import ./tangles { Tangle, find_tangles, go_to_count }
 import ./writer { write_steps }
 
 pub type LoopTone = Int where 0 <= it < 3
@@ -41,6 +43,11 @@ pub fn Report.of(chart: Chart) -> Report {
   claim result.missing == missing_exits(chart)
   claim identical(result.tangles, find_tangles(chart, result.lines))
 
+  // No list has an entry twice, or a stray one, so its size is the number of such problems.
+  claim result.tangles.size == go_to_count(result.lines)
+  claim result.missing.size == missing_count(chart)
+  claim result.unreachable.size == unreachable_count(chart)
+
   lines = write_steps(chart)
   blocks = blocks_around(lines)
   Report {
@@ -55,6 +62,11 @@ pub fn Report.of(chart: Chart) -> Report {
 }
 
 pub fn Report.notes(self) -> List<Note> {
+  claim result.size == @tangles.size + @missing.size + @unreachable.size
+  claim every tangle in @tangles { result.has(Note.tangle(tangle)) }
+  claim every arrow in @missing { result.has(Note.missing_exit(arrow)) }
+  claim every id in @unreachable { result.has(Note.unreachable(id)) }
+
   @tangles.map(tangle => Note.tangle(tangle))
     + @missing.map(arrow => Note.missing_exit(arrow))
     + @unreachable.map(id => Note.unreachable(id))

@@ -17,7 +17,11 @@ pub fn find_tangles(chart: Chart, lines: [Line]) -> List<Tangle> {
     }
   }
 
-  claim every tangle in result { lines.get(tangle.line)?.step is some(:go_to(_, _)) }
+  claim every tangle in result {
+    lines.get(tangle.line)?.step is some(:go_to(_, arrow)) and arrow == tangle.arrow
+  }
+
+  claim result.size == go_to_count(lines)
 
   flow = Flow.of(chart)
   blocks = blocks_around(lines)
@@ -35,6 +39,8 @@ pub fn find_tangles(chart: Chart, lines: [Line]) -> List<Tangle> {
 
   found
 }
+
+pub spec fn go_to_count(lines: [Line]) -> Int { lines.count(line => line.step is :go_to(_, _)) }
 
 fn fault_of(lines: [Line], blocks: [List<Size>], from: Size, to: Size) -> Fault {
   leaves = blocks[from].any(block => lines[block].step.opens_loop() and not blocks[to].has(block))

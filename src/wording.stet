@@ -18,6 +18,11 @@ pub fn arrow_name(chart: Chart, arrow: Arrow) -> Text {
 
 // Counts each kind of note, so that none is overlooked while another is spelled out.
 pub fn summary(report: Report) -> Text {
+  spec listed = tally(report.tangles.size, "tangle", "tangles")
+    + tally(report.missing.size, "missing exit", "missing exits")
+    + tally(report.unreachable.size, "unreachable box", "unreachable boxes")
+  claim if listed.is_empty() { result == "Tidy" } else { ", " + result == listed }
+
   counts = [
     (report.tangles.size, "tangle", "tangles"),
     (report.missing.size, "missing exit", "missing exits"),
@@ -31,6 +36,12 @@ pub fn summary(report: Report) -> Text {
   })
 
   if found.is_empty() { "Tidy" } else { found.join(", ") }
+}
+
+// A count as it's written after another, which is not at all if it's 0.
+spec fn tally(count: Int, one: [u8], many: [u8]) -> [u8] {
+  if count == 0 { return [] }
+  ", " + decimal_with_commas(count) + " " + if count == 1 { one } else { many }
 }
 
 pub fn what_is_wrong(focus: Focus) -> Text {
