@@ -1,7 +1,7 @@
 // The editor's state, and what each command does to it. This module knows nothing about keys.
 import ./chart { Arrow, Exit, Id, Kind, Shape, start_id }
 import ./document { Document }
-import ./drawing { Drawing, OffTheCanvas, Spot }
+import ./drawing { Drawing, OffTheCanvas, Spot, is_untied }
 import ./examples { Example, is_replaceable }
 import ./focus { Focus, focus_on, refocus }
 
@@ -40,14 +40,27 @@ pub type App {
   // Where the cursor goes back to if the edit is canceled.
   cursor_before: Spot,
 }
+  claim every pub method { @mode is not :browsing or @is_settled() }
 
 data Refusal { reason: Text }
 
 pub fn App.new(take drawing: Drawing) -> App {
+  claim result.is_settled()
+
   cursor = drawing.spots[start_id]
   var app = App { document: Document.new(drawing), cursor, cursor_before: cursor }
   app.settle()
   app
+}
+
+// Says that no edit is under way, and that a note on this very chart is showing, if it has any.
+spec fn App.is_settled(self) -> Bool {
+  @mode is :browsing
+    and if @focus is some(focus) {
+      focus.chart.value == @document.drawing.chart
+    } else {
+      @document.report.notes().is_empty()
+    }
 }
 
 // The box under the cursor.
@@ -56,6 +69,11 @@ pub fn App.selected(self) -> Id? { @document.drawing.box_at(@cursor) }
 pub fn App.shape(self, id: Id) -> read Shape { @document.drawing.chart.shapes[id] }
 
 pub fn App.run(edit self, command: Command) {
+  // Untying takes the offer that's showing and leaves fewer tangles, or else changes nothing.
+  claim if command is :untie and (old self).is_settled() {
+    took_offer(self, old self) or @document.drawing == old @document.drawing
+  }
+
   @message = ""
   if @mode is :browsing { @cursor_before = @cursor }
   @perform(command) catch e {
@@ -68,12 +86,31 @@ pub fn App.run(edit self, command: Command) {
   if @mode is :browsing { @settle() }
 }
 
+spec fn took_offer(after: App, before: App) -> Bool {
+  before.focus?.offer is some(offer)
+    and is_untied(after.document.drawing.value, before.document.drawing.value, offer.box)
+    and after.document.report.tangles.size < before.document.report.tangles.size
+}
+
 fn App.settle(edit self) {
+  claim @mode is not :browsing or @is_settled()
+  claim identical(self, App { ..old self, document: @document, focus: @focus })
+  claim @document.drawing == old @document.drawing
+    and identical(@document.report, old @document.report)
+
   @document.keep()
   @focus = refocus(@focus, @document.drawing.chart, @document.report.value, @selected())
 }
 
 fn App.perform(edit self, command: Command) {
+  claim if command is :untie and (old self).is_settled() {
+    if succeeds {
+      took_offer(self, old self) and @message == old @message
+    } else {
+      identical(self, old self)
+    }
+  }
+
   match command {
     :step(columns, rows) => @step(columns, rows)
     :go_to_start => @cursor = @document.drawing.spots[start_id]
@@ -231,6 +268,10 @@ fn App.go_to_next_note(edit self) {
 }
 
 fn App.untie(edit self) {
+  claim if fails { identical(self, old self) }
+  claim @message == old @message
+  claim if succeeds and (old self).is_settled() { took_offer(self, old self) }
+
   if @document.report.tangles.is_empty() { refuse("There's no tangle to untie.") }
   offer = @focus?.offer else return refuse("No copy is on offer here. Press t for the next note.")
   var drawing = copy @document.drawing.value

@@ -15,7 +15,7 @@ pub type Document {
   future: List<Frozen<Drawing>> = [],
 }
   // The report is never out of date, and it depends on nothing but the chart.
-  claim identical(@report.value, Report.of(@drawing.chart))
+  claim @report.value.is_about(@drawing.chart)
 
 pub fn Document.new(take first: Drawing) -> Document {
   drawing = Frozen.of(first)
@@ -27,7 +27,11 @@ pub fn Document.new(take first: Drawing) -> Document {
   }
 }
 
-pub fn Document.show(edit self, take drawing: Drawing) { @show_shared(Frozen.of(drawing)) }
+pub fn Document.show(edit self, take drawing: Drawing) {
+  claim @drawing.value == old drawing
+
+  @show_shared(Frozen.of(drawing))
+}
 
 fn Document.show_shared(edit self, take drawing: Frozen<Drawing>) {
   claim if drawing.chart == old @drawing.chart { identical(@report, old @report) }

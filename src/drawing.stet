@@ -1,6 +1,6 @@
 // A chart, and where its boxes are. The canvas is a grid, and each spot on it holds one box.
 import ./behavior { behave_alike }
-import ./chart { Arrow, Chart, Id, Kind, start_id }
+import ./chart { Arrow, Chart, Id, Kind, has_twin, start_id }
 import ./untie { Offer, untied }
 
 pub type Coordinate = Int where -1_000_000_000 <= it <= 1_000_000_000
@@ -87,11 +87,19 @@ pub fn Drawing.remove(edit self, id: Id) {
   _ = @spots.remove(id)
 }
 
+// Says that `after` is `before` with a copy of one box, that it does the same, and that every other
+// box is in the spot that it had.
+pub spec fn is_untied(after: Drawing, before: Drawing, box: Int) -> Bool {
+  has_twin(after.chart, before.chart, box)
+    and behave_alike(after.chart, before.chart)
+    and before.spots.is_prefix_of(after.spots)
+}
+
 // Puts the copy beside the box that leads to it, on the side toward the original, and returns it.
 pub fn Drawing.untie(edit self, offer: Offer) -> Id {
   require start_id < offer.box < @spots.size, not offer.arrows.is_empty()
   claim if succeeds {
-    behave_alike(@chart, old @chart) and @spots.size == (old @spots).size + 1
+    @chart == untied(old @chart, offer) and is_untied(self, old self, offer.box)
   }
 
   original = @spots[offer.box]

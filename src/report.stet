@@ -33,6 +33,7 @@ pub data Report {
 }
 
 pub fn Report.of(chart: Chart) -> Report {
+  claim result.lines == write_steps(chart)
   claim described_chart(result.lines, chart) is some(described) and behave_alike(described, chart)
   claim loops_can_go_round(result.lines)
   claim names_right_arrows(result.lines)
@@ -59,6 +60,14 @@ pub fn Report.of(chart: Chart) -> Report {
     shades: choose_shades(lines, blocks),
     line_of: lines_by_box(lines),
   }
+}
+
+// Says that this is the chart's own report. The last two parts follow from the first, but a proof
+// can only see that where `Report.of` has just returned.
+pub spec fn Report.is_about(self, chart: Chart) -> Bool {
+  identical(self, Report.of(chart))
+    and @lines == write_steps(chart)
+    and @tangles.size == go_to_count(@lines)
 }
 
 pub fn Report.notes(self) -> List<Note> {

@@ -2,7 +2,7 @@
 import ./behavior { behave_alike, events }
 import ./chart { Arrow, Chart, Id, has_twin, is_same_or_twin, start_id }
 import ./steps { Line }
-import ./tangles { Tangle, find_tangles }
+import ./tangles { Tangle, find_tangles, go_to_count }
 import ./writer { write_steps }
 
 // A box to copy, and the arrows that will lead to the copy instead.
@@ -11,9 +11,15 @@ pub data Offer { box: Id, arrows: List<Arrow> }
 // Returns an offer only if it undoes this tangle and leaves fewer in all. `lines` are the chart's
 // steps.
 pub fn offer_for(chart: Chart, lines: [Line], tangle: Tangle) -> Offer? {
+  proved require lines == write_steps(chart)
+  claim if result is some(offer) { helps(offer, chart, tangle.arrow) }
+
   tangled = find_tangles(chart, lines).map(other => other.arrow)
   var best: Offer? = none, fewest = tangled.size
   for offer in candidates(chart, tangle, tangled) {
+    invariant fewest <= go_to_count(lines)
+    invariant if best is some(found) { helps(found, chart, tangle.arrow) }
+
     after = untied(chart, offer)
     left = find_tangles(after, write_steps(after)).map(other => other.arrow)
     is_undone = not left.any(arrow => arrow == tangle.arrow or arrow.from == chart.size())
@@ -23,10 +29,21 @@ pub fn offer_for(chart: Chart, lines: [Line], tangle: Tangle) -> Offer? {
   best
 }
 
+// Says that taking the offer leaves fewer tangles, and that `arrow` is no longer one.
+pub spec fn helps(offer: Offer, chart: Chart, arrow: Arrow) -> Bool {
+  if not (0 < offer.box < chart.shapes.size) { return false }
+  after = untied(chart, offer)
+  tangle_count(after) < tangle_count(chart) and every line in write_steps(after) {
+    if line.step is :go_to(_, blamed) { blamed != arrow }
+  }
+}
+
+spec fn tangle_count(chart: Chart) -> Int { go_to_count(write_steps(chart)) }
+
 // The copy is the last box.
 pub fn untied(chart: Chart, offer: Offer) -> Chart {
   require start_id < offer.box < chart.shapes.size
-  claim result.shapes.size == chart.shapes.size + 1
+  claim has_twin(result, chart, offer.box)
   claim behave_alike(result, chart)
 
   var after = copy chart

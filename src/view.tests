@@ -2,6 +2,7 @@
 import extra/tui
 import ./drawing { Drawing }
 import ./problems
+import ./programs { any_tidy_chart, with_knot }
 import ./sketches { Scribble, at, drawn, scattered, scribbled }
 
 const up = "\x1b[A"
@@ -161,6 +162,21 @@ test "a jump into a loop is explained, and u unties it" {
   untied = student.press("u")
   expect untied.contains("Tidy") and untied.count("• B") == 2 and not untied.contains("go to")
   expect student.press("z").contains("1 tangle") and student.drawing() == a_tangle()
+}
+
+// The claims about untying would hold if no offer were ever taken.
+test "u takes every offer that's shown, and leaves the other boxes where they were" {
+  var taken = 0
+  for seed in 0..60 {
+    before = scattered(with_knot(any_tidy_chart(u64(seed), seed % 8), u64(seed)), u64(seed))
+    var student = Student.new(before, (80, 24))
+    if not student.press("").contains("Press u to untie") { continue }
+    taken += 1
+    expect student.press("u").contains("Tidy")
+    expect student.drawing().spots[..student.drawing().spots.size - 1] == before.spots
+  }
+
+  expect taken > 30
 }
 
 test "u does nothing where one copy isn't enough" {
