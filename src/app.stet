@@ -74,6 +74,11 @@ pub fn App.run(edit self, command: Command) {
     took_offer(self, old self) or @document.drawing == old @document.drawing
   }
 
+  claim if command is :next_note and (old self).is_settled() { went_to_note(self, old self) }
+
+  // Moving a box or the cursor never changes the steps.
+  claim if command is :step(_, _) | :pick_up { identical(@document.report, old @document.report) }
+
   @message = ""
   if @mode is :browsing { @cursor_before = @cursor }
   @perform(command) catch e {
@@ -92,7 +97,25 @@ spec fn took_offer(after: App, before: App) -> Bool {
     and after.document.report.tangles.size < before.document.report.tangles.size
 }
 
+// Says that the cursor went to the box of the note that was showing, or if it was already there, to
+// that of the next note round. So doing it again and again comes to every note.
+spec fn went_to_note(after: App, before: App) -> Bool {
+  was = before.focus else return true
+  now = after.focus else return false
+  step = if before.selected() == was.note.box() { 1 } else { 0 }
+  after.is_settled()
+    and after.document.drawing == before.document.drawing
+    and after.selected() == now.note.box()
+    and now.position == (was.position + step) % before.document.report.notes().size
+}
+
 fn App.settle(edit self) {
+  claim if (old self).is_settled()
+      and old @focus is some(focus)
+      and focus.note.box() == @selected() {
+    identical(@focus, old @focus)
+  }
+
   claim @mode is not :browsing or @is_settled()
   claim identical(self, App { ..old self, document: @document, focus: @focus })
   claim @document.drawing == old @document.drawing
@@ -103,6 +126,8 @@ fn App.settle(edit self) {
 }
 
 fn App.perform(edit self, command: Command) {
+  claim if command is :next_note and (old self).is_settled() { went_to_note(self, old self) }
+  claim if command is :step(_, _) | :pick_up { identical(@document.report, old @document.report) }
   claim if command is :untie and (old self).is_settled() {
     if succeeds {
       took_offer(self, old self) and @message == old @message
@@ -258,6 +283,8 @@ fn App.delete(edit self) {
 
 // Goes to the box of the note that's showing, or if the cursor is already there, to the next one's.
 fn App.go_to_next_note(edit self) {
+  claim if (old self).is_settled() { went_to_note(self, old self) }
+
   focus = @focus else return refuse("Nothing is wrong with this chart.")
   report = @document.report.value
   position =

@@ -22,6 +22,14 @@ const new_boxes: List<Binding> = [
 const cancel = Binding { key: :escape, command: :cancel, hint: "cancel" }
 
 pub fn bindings(app: App) -> List<Binding> {
+  // `t` and `u` are there whenever no edit is under way, and never while the notes stand still.
+  claim if app.mode is :browsing {
+    result.any(binding => binding.key == :char('t') and binding.command is :next_note)
+      and result.any(binding => binding.key == :char('u') and binding.command is :untie)
+  } else {
+    result.all(binding => binding.command is not :next_note | :untie)
+  }
+
   match app.mode {
     :browsing => movement + new_boxes + browsing(app)
     :labeling(_) => [cancel]
