@@ -13,12 +13,31 @@ pub data Marks { cursor: Spot, source: Id? = none, to_copy: Id? = none }
 
 pub data Picture { drawing: read Drawing, layout: read Layout, report: read Report, marks: Marks }
 
+type Warning = unreachable | lacks_yes | lacks_no
+
 const rising = "\u{2571}"
 const falling = "\u{2572}"
 
 const selected_style = Style { bold: true, reverse: true }
 
 pub fn Picture.draw(self, edit sheet: Sheet) {
+  // Each box that's in sight gets the warnings that the report has for it, and no box gets another.
+  claim every id, rect in @layout.boxes {
+    if rect.overlaps(sheet.view) { @has_warned_of(id, rect) }
+  }
+
+  claim before draw_warning(_, rect, warning) {
+    any id, box in @layout.boxes { box == rect and @calls_for(warning, id) }
+  }
+
+  // Every arrow is drawn, and is heavy exactly if it's a tangle.
+  claim every wire in @layout.wires {
+    any Sheet.draw_line(_, points, pen) returned _ {
+      points == wire.points
+        and pen.is_heavy == @report.tangles.any(tangle => tangle.arrow == wire.arrow)
+    }
+  }
+
   for wire in @layout.wires { @shade_wire(edit sheet, wire) }
   for id, spot in @drawing.spots { @shade_spot(edit sheet, id, spot) }
   if @drawing.box_at(@marks.cursor) is none { @draw_cursor(edit sheet) }
@@ -30,6 +49,20 @@ pub fn Picture.draw(self, edit sheet: Sheet) {
   tangled = Set.of(@report.tangles.map(tangle => tangle.arrow))
   for wire in @layout.wires.sorted_by(wire => tangled.has(wire.arrow)) {
     @draw_wire(edit sheet, wire, tangled.has(wire.arrow))
+  }
+}
+
+spec fn Picture.has_warned_of(self, id: Id, rect: Rect) -> Bool {
+  every wanted: Warning {
+    if @calls_for(wanted, id) { draw_warning(rect: rect, warning: wanted) called }
+  }
+}
+
+spec fn Picture.calls_for(self, warning: Warning, id: Id) -> Bool {
+  match warning {
+    :unreachable => @report.unreachable.has(id)
+    :lacks_yes => @report.missing.has(Arrow { from: id, exit: :yes })
+    :lacks_no => @report.missing.has(Arrow { from: id, exit: :no })
   }
 }
 
@@ -119,17 +152,22 @@ fn Picture.draw_tags(self, edit sheet: Sheet, id: Id, rect: Rect) {
     sheet.put(rect.left + 3, rect.top, " {line + 1} ", Style {})
   }
 
-  if @report.unreachable.has(id) {
-    put_centered(edit sheet, rect, rect.top, "unreachable", warning_badge)
-  }
-
+  if @report.unreachable.has(id) { draw_warning(edit sheet, rect, :unreachable) }
   if @marks.to_copy == id { sheet.put(rect.right - 8, rect.top, " copy? ", tangle_badge) }
   if @report.missing.has(Arrow { from: id, exit: :yes }) {
-    sheet.put(rect.left + 2, rect.bottom, " yes→? ", warning_badge)
+    draw_warning(edit sheet, rect, :lacks_yes)
   }
 
   if @report.missing.has(Arrow { from: id, exit: :no }) {
-    sheet.put(rect.right - 7, rect.bottom, " no→? ", warning_badge)
+    draw_warning(edit sheet, rect, :lacks_no)
+  }
+}
+
+fn draw_warning(edit sheet: Sheet, rect: Rect, warning: Warning) {
+  match warning {
+    :unreachable => put_centered(edit sheet, rect, rect.top, "unreachable", warning_badge)
+    :lacks_yes => sheet.put(rect.left + 2, rect.bottom, " yes→? ", warning_badge)
+    :lacks_no => sheet.put(rect.right - 7, rect.bottom, " no→? ", warning_badge)
   }
 }
 
