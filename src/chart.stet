@@ -40,6 +40,8 @@ pub fn Shape.target(self, exit: Exit) -> Id? {
 
 // What to call the box on the screen.
 pub fn Shape.title(self) -> Str {
+  claim if @kind is :action | :diamond and not @label.is_empty() { result == @label }
+
   match @kind {
     :start => "Start"
     :end => "End"

@@ -34,6 +34,7 @@ pub data Report {
 
 pub fn Report.of(chart: Chart) -> Report {
   claim result.lines == write_steps(chart)
+  claim has_lines_of_boxes(result.line_of, result.lines)
   claim described_chart(result.lines, chart) is some(described) and behave_alike(described, chart)
   claim loops_can_go_round(result.lines)
   claim names_right_arrows(result.lines)
@@ -124,7 +125,17 @@ pub fn Report.shade_of_answer(self, arrow: Arrow) -> Shade? {
   if @lines[next] == Line { ..@lines[at], step: :otherwise } { @shades[next] } else { none }
 }
 
+// Says that each box that's written has a line, and that this is a line on which it's written.
+spec fn has_lines_of_boxes(line_of: Map<Id, Size>, lines: [Line]) -> Bool {
+  (every id, at in line_of { at < lines.size and lines[at].step.box() == id })
+    and every line in lines {
+      if line.step.box() is some(id) { line_of.has(id) }
+    }
+}
+
 fn lines_by_box(lines: [Line]) -> Map<Id, Size> {
+  claim has_lines_of_boxes(result, lines)
+
   var found = Map<Id, Size>()
   for at, line in lines {
     if line.step.box() is some(id) { found[id] = at }

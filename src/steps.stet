@@ -1,5 +1,6 @@
 // Written steps: numbered, indented lines, and their wording.
 import ./chart { Arrow, Chart, Id }
+import ./sense { labels_read_back, numbers_read_back, reads_as }
 
 // Holds when the diamond's question gets this answer.
 pub data Test { diamond: Id, answer: Bool }
@@ -42,8 +43,23 @@ pub fn Step.opens_loop(self) -> Bool { self is :while_so(_) | :repeat | :forever
 
 pub fn Step.opens_block(self) -> Bool { @opens_loop() or self is :if_so(_) | :otherwise }
 
+pub fn Phrase.text(self) -> Str {
+  match self {
+    :keyword(text) | :label(text) | :warning(text) => text
+  }
+}
+
+pub spec fn spelled(phrases: [Phrase]) -> [u8] { phrases.flat_map(phrase => phrase.text().bytes) }
+
 // An action has a bullet, so that one labeled "stop" can't be taken for the keyword.
 pub fn Step.phrases(self, chart: Chart) -> List<Phrase> {
+  claim reads_as(spelled(result), self, chart) by {
+    cases self
+    if @box() is some(id) { labels_read_back(chart.shapes[id].title().bytes) }
+    if self is :missing(arrow) { labels_read_back(arrow.exit.name.bytes) }
+    if self is :go_to(line, _) { numbers_read_back(line + 1) }
+  }
+
   match self {
     :act(id) => [:keyword("• "), :label(chart.shapes[id].title())]
     :if_so(test) => test.phrases(chart, "if", ":")
@@ -62,6 +78,13 @@ pub fn Step.phrases(self, chart: Chart) -> List<Phrase> {
 }
 
 fn Test.phrases(self, chart: Chart, opening: Str, closing: Str) -> List<Phrase> {
+  claim spelled(result)
+    == opening
+      + " “"
+      + chart.shapes[@diamond].title()
+      + (if @answer { "” is yes" } else { "” is no" })
+      + closing
+
   answer = if @answer { "yes" } else { "no" }
   question = chart.shapes[@diamond].title()
   [:keyword("{opening} "), :label("“{question}”"), :keyword(" is {answer}{closing}")]

@@ -4,6 +4,8 @@ import extra/tui { Run, Style }
 import ./chart { Chart }
 import ./palette { muted_style, shaded, tangle_badge, tangle_style, warning_badge }
 import ./report { Report }
+import ./sense { reads_as }
+import ./steps { Phrase, spelled }
 
 const indent_width = 2
 
@@ -37,6 +39,13 @@ fn rows_of(
   is_selected: Bool,
   columns: Int,
 ) -> List<List<Run>> {
+  // The step's words are wrapped into rows, of which only the first has its number.
+  claim before tui.wrap(runs, _) { reads_as(text_of(runs), report.lines[at].step, chart) }
+  claim every index, row in result {
+    row.size > 0
+      and number_in(row[0].text.bytes) == if index == 0 { signed_decimal(at + 1) } else { [] }
+  }
+
   number_width = "{report.lines.size}".size
   indent = indent_of(report, at, columns - number_width - 1 - min_text_width)
   room = max(columns - number_width - 1 - tui.row_width(indent), 1)
@@ -69,7 +78,16 @@ fn rows_of(
   rows
 }
 
+spec fn text_of(runs: [Run]) -> [u8] { runs.flat_map(run => run.text.bytes) }
+
+spec fn number_in(text: [u8]) -> [u8] { text.filter(byte => byte.is_digit()) }
+
 fn indent_of(report: Report, at: Size, room: Int) -> List<Run> {
+  // It has a stripe for each level, or else ends by giving their number.
+  spec levels = report.lines[at].depth
+  claim (result.size == levels and result.all(run => run.text == "│ "))
+    or (result.last() is some(last) and last.text == "{levels}» ".pad_start(4))
+
   depth = report.lines[at].depth
   stripes = report.blocks[at][..depth].map(block => {
     Run { text: "│ ", style: shaded(muted_style, report.shades[block]) }
@@ -81,8 +99,11 @@ fn indent_of(report: Report, at: Size, room: Int) -> List<Run> {
 }
 
 fn words_of(chart: Chart, report: Report, at: Size) -> List<Run> {
+  claim reads_as(text_of(result), report.lines[at].step, chart)
+
   step = report.lines[at].step
-  step.phrases(chart).map(phrase => match phrase {
+  phrases = step.phrases(chart)
+  runs = phrases.map(phrase => match phrase {
     :keyword(text) => Run { text, style: Style { bold: true } }
     :label(text) => Run { text }
     :warning(text) => Run {
@@ -90,4 +111,14 @@ fn words_of(chart: Chart, report: Report, at: Size) -> List<Run> {
       style: if step is :missing(_) { warning_badge } else { tangle_badge },
     }
   })
+
+  proof same_text(runs, phrases)
+  runs
+}
+
+proof fn same_text(runs: [Run], phrases: [Phrase]) {
+  require runs.size == phrases.size, every at, run in runs { run.text == phrases[at].text() }
+  claim text_of(runs) == spelled(phrases)
+
+  if runs.size > 0 { same_text(runs[..runs.size - 1], phrases[..runs.size - 1]) }
 }

@@ -5,13 +5,7 @@ import ./models { follow_chart, follow_text }
 import ./programs { any_tidy_chart, with_knot, with_stray_arrow }
 import ./sketches { Scribble, each_chart, scribbled, sketch }
 
-fn Step.words(self, chart: Chart) -> Text {
-  @phrases(chart)
-    .map(phrase => match phrase {
-      :keyword(words) | :label(words) | :warning(words) => words
-    })
-    .join("")
-}
+fn Step.words(self, chart: Chart) -> Text { @phrases(chart).map(phrase => phrase.text()).join("") }
 
 fn text_of(chart: Chart) -> Text {
   write_steps(chart).map(line => "  ".repeat(line.depth) + line.step.words(chart)).join("\n")
