@@ -1,5 +1,5 @@
 // The editor's state, and what each command does to it. This module knows nothing about keys.
-import ./chart { Arrow, Exit, Id, Kind, Shape, start_id }
+import ./chart { Arrow, Exit, Id, Kind, Shape, is_connected, start_id }
 import ./document { Document }
 import ./drawing { Drawing, OffTheCanvas, Spot, is_untied }
 import ./examples { Example, is_replaceable }
@@ -76,6 +76,9 @@ pub fn App.run(edit self, command: Command) {
 
   claim if command is :next_note and (old self).is_settled() { went_to_note(self, old self) }
 
+  // An arrow that's being drawn is joined to the box under the cursor.
+  claim if command is :confirm { joined_arrow(self, old self) }
+
   // Moving a box or the cursor never changes the steps.
   claim if command is :step(_, _) | :pick_up { identical(@document.report, old @document.report) }
 
@@ -109,6 +112,12 @@ spec fn went_to_note(after: App, before: App) -> Bool {
     and now.position == (was.position + step) % before.document.report.notes().size
 }
 
+spec fn joined_arrow(after: App, before: App) -> Bool {
+  (:linking(arrow), some(to)) = (before.mode, before.selected()) else return true
+  to == start_id
+    or is_connected(after.document.drawing.chart, before.document.drawing.chart, arrow, to)
+}
+
 fn App.settle(edit self) {
   claim if (old self).is_settled()
       and old @focus is some(focus)
@@ -126,6 +135,7 @@ fn App.settle(edit self) {
 }
 
 fn App.perform(edit self, command: Command) {
+  claim if command is :confirm { joined_arrow(self, old self) }
   claim if command is :next_note and (old self).is_settled() { went_to_note(self, old self) }
   claim if command is :step(_, _) | :pick_up { identical(@document.report, old @document.report) }
   claim if command is :untie and (old self).is_settled() {
@@ -180,6 +190,8 @@ fn App.step(edit self, columns: Int, rows: Int) {
 }
 
 fn App.confirm(edit self) {
+  claim joined_arrow(self, old self)
+
   if @mode is :linking(_) {
     to = @selected() else return refuse("Move to a box, or press a, d or e to put a new one here.")
     if to == start_id { refuse("No arrow can lead to Start. Pick the box after it.") }

@@ -74,11 +74,39 @@ pub fn Chart.size(self) -> Size { @shapes.size }
 
 pub fn Chart.target(self, arrow: Arrow) -> Id? { @shapes[arrow.from].target(arrow.exit) }
 
+// Says that this arrow has been drawn, and leads to this box.
+pub spec fn Chart.joins(self, arrow: Arrow, to: Id) -> Bool {
+  @shapes.get(arrow.from) is some(shape)
+    and shape.kind.exits.has(arrow.exit)
+    and shape.target(arrow.exit) == to
+}
+
 // Returns every arrow that has been drawn, and the box that it leads to.
 pub fn Chart.arrows(self) -> List<(Arrow, Id)> {
+  claim every found in result { @joins(found.0, found.1) }
+  claim every arrow: Arrow {
+    every to: Id {
+      if @joins(arrow, to) { result.has((arrow, to)) }
+    }
+  }
+
   var arrows = List<(Arrow, Id)>()
   for from, shape in @shapes {
-    for exit in shape.kind.exits {
+    invariant every arrow: Arrow {
+      every to: Id {
+        if @joins(arrow, to) and arrow.from < from { arrows.has((arrow, to)) }
+      }
+    }
+
+    for at, exit in shape.kind.exits {
+      invariant every arrow: Arrow {
+        every to: Id {
+          is_done =
+            arrow.from < from or (arrow.from == from and shape.kind.exits[..at].has(arrow.exit))
+          if @joins(arrow, to) and is_done { arrows.has((arrow, to)) }
+        }
+      }
+
       if shape.target(exit) is some(to) { arrows.push((Arrow { from, exit }, to)) }
     }
   }
@@ -89,6 +117,7 @@ pub fn Chart.arrows(self) -> List<(Arrow, Id)> {
 pub fn Chart.add(edit self, kind: Kind, label: Str) -> Id {
   require kind is not :start
   claim result == (old @shapes).size and @shapes.size == result + 1
+  claim (old @shapes).is_prefix_of(@shapes)
 
   @shapes.push(Shape { kind, label })
   @shapes.size - 1
@@ -96,6 +125,7 @@ pub fn Chart.add(edit self, kind: Kind, label: Str) -> Id {
 
 pub fn Chart.relabel(edit self, id: Id, label: Str) {
   claim @shapes.size == (old @shapes).size
+  claim @shapes == (old @shapes).with_item_at(id, Shape { ..(old @shapes)[id], label })
 
   @shapes[id].label = label
 }
@@ -104,11 +134,24 @@ pub fn Chart.relabel(edit self, id: Id, label: Str) {
 pub fn Chart.connect(edit self, arrow: Arrow, to: Id?) {
   require is_within(to, @shapes.size)
   claim @shapes.size == (old @shapes).size
+  claim is_connected(self, old self, arrow, to)
 
   match arrow.exit {
     :next => @shapes[arrow.from].next = to
     :yes => @shapes[arrow.from].yes = to
     :no => @shapes[arrow.from].no = to
+  }
+}
+
+// Says that the arrow leads to `to`, and that nothing else has changed.
+pub spec fn is_connected(after: Chart, before: Chart, arrow: Arrow, to: Id?) -> Bool {
+  after.shapes.size == before.shapes.size and every from, was in before.shapes {
+    after.shapes[from].kind == was.kind
+      and after.shapes[from].label == was.label
+      and every exit: Exit {
+        after.shapes[from].target(exit)
+          == if arrow.from == from and arrow.exit == exit { to } else { was.target(exit) }
+      }
   }
 }
 
@@ -164,6 +207,11 @@ pub fn Chart.remove(edit self, id: Id) {
   require start_id < id < @shapes.size
   claim @shapes.size == (old @shapes).size - 1
 
+  // The other boxes, and the arrows between them, only change their numbers.
+  claim every from, was in old @shapes {
+    if from != id { is_renumbered(@shapes[renumbered(from, id)], was, id) }
+  }
+
   heir = if @shapes[id].kind is :action { @shapes[id].next } else { none }
   var shapes = @shapes.map(shape => Shape {
     ..shape,
@@ -174,6 +222,20 @@ pub fn Chart.remove(edit self, id: Id) {
 
   _ = shapes.remove(id)
   @shapes = shapes
+}
+
+spec fn renumbered(id: Int, removed: Int) -> Int {
+  if id > removed { id - 1 } else { id }
+}
+
+spec fn is_renumbered(after: Shape, before: Shape, removed: Int) -> Bool {
+  after.kind == before.kind and after.label == before.label and every exit: Exit {
+    match before.target(exit) {
+      some(was) =>
+        was == removed or (after.target(exit) is some(to) and to == renumbered(was, removed))
+      none => after.target(exit) is none
+    }
+  }
 }
 
 fn after_removal(target: Id?, removed: Id, heir: Id?) -> Id? {

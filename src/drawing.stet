@@ -83,6 +83,8 @@ pub fn Drawing.relabel(edit self, id: Id, label: Str) { @chart.relabel(id, label
 pub fn Drawing.connect(edit self, arrow: Arrow, to: Id?) { @chart.connect(arrow, to) }
 
 pub fn Drawing.remove(edit self, id: Id) {
+  claim @spots == (old @spots).without(id)
+
   @chart.remove(id)
   _ = @spots.remove(id)
 }
