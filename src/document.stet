@@ -17,6 +17,9 @@ pub type Document {
   // The report is never out of date, and it depends on nothing but the chart.
   claim @report.value.is_about(@drawing.chart)
 
+  // Nor is the layout.
+  claim identical(@layout.value, Layout.of(@drawing.value))
+
 pub fn Document.new(take first: Drawing) -> Document {
   drawing = Frozen.of(first)
   Document {

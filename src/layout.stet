@@ -1,6 +1,8 @@
 // Works out the cells that each box and each arrow is drawn on.
+part proofs/layout
+
 import extra/tui
-import ./axis { Axis, Span, Stretch, assign_lanes, span_between }
+import ./axis { Axis, Span, Stretch, assign_lanes, cells_after, keeps_order, span_between }
 import ./chart { Arrow, Id, Shape }
 import ./drawing { Drawing, Spot }
 import ./routes { Route, Side, plan_routes }
@@ -36,6 +38,8 @@ type SideLanes = Map<(Int, Side, Id), Size>
 type GapLanes = Map<Id, Size>
 
 pub fn Layout.of(drawing: Drawing) -> Layout {
+  claim result.boxes.size == drawing.spots.size and hides_no_box(result.boxes)
+
   routes = plan_routes(drawing)
   labels = drawing.chart.shapes.map(shape => wrap_label(shape))
   side_lanes = assign_side_lanes(routes)
@@ -48,6 +52,7 @@ pub fn Layout.of(drawing: Drawing) -> Layout {
       .inset(if is_terminal { (box_width - terminal_width) / 2 } else { 0 })
   })
 
+  proof placed_boxes_are_apart(layout, drawing)
   layout.wires = routes.map(route => {
     Wire {
       arrow: route.arrow,
@@ -57,6 +62,19 @@ pub fn Layout.of(drawing: Drawing) -> Layout {
   })
 
   layout
+}
+
+spec fn hides_no_box(boxes: [Rect]) -> Bool {
+  every id in 0..boxes.size {
+    every other in 0..id { are_apart(boxes[id], boxes[other]) }
+  }
+}
+
+spec fn are_apart(one: Rect, other: Rect) -> Bool {
+  one.right < other.left
+    or other.right < one.left
+    or one.bottom < other.top
+    or other.bottom < one.top
 }
 
 // The cells of a spot, with the lanes beside it and the gap above it.
@@ -175,6 +193,8 @@ fn middle_of(column: Int, columns: Axis) -> Int {
 }
 
 fn column_axis(side_lanes: SideLanes) -> Axis {
+  claim result.pitch == box_width + 2 * margin
+
   var stretches = Map<Int, Stretch>()
   for (column, side, _), lane in side_lanes {
     edit stretch = stretches.get_or_insert(column, Stretch {})
@@ -186,6 +206,8 @@ fn column_axis(side_lanes: SideLanes) -> Axis {
 }
 
 fn row_axis(drawing: Drawing, labels: [List<Text>], routes: [Route], gap_lanes: GapLanes) -> Axis {
+  claim result.pitch == row_pitch
+
   // A "yes" or a "no" below a diamond needs a row that no lane runs along.
   answered = Set.of(routes.filter_map(route => {
     if route.course is :down and route.arrow.exit is not :next { route.from.row + 1 } else { none }
