@@ -33,6 +33,13 @@ type Planner {
 
 // The straightest courses are handed out first.
 pub fn plan_routes(drawing: Drawing) -> List<Route> {
+  claim are_sound(result, drawing)
+  claim every arrow: Arrow {
+    every to: Id {
+      if drawing.chart.joins(arrow, to) { has_arrow(result, arrow) }
+    }
+  }
+
   var planner = Planner { drawing, unrouted: List.filled(drawing.spots.size, 0) }
   var waiting = drawing.chart.arrows().map(((arrow, target)) => {
     Route {
@@ -44,6 +51,13 @@ pub fn plan_routes(drawing: Drawing) -> List<Route> {
     }
   })
 
+  spec all = waiting
+  prove every arrow: Arrow {
+    every to: Id {
+      if drawing.chart.joins(arrow, to) { has_arrow(all, arrow) }
+    }
+  }
+
   for route in waiting { planner.unrouted[route.arrow.from] += 1 }
   waiting =
     planner.offer(waiting, route => if route.from.column == route.to.column { [:down] } else { [] })
@@ -54,7 +68,14 @@ pub fn plan_routes(drawing: Drawing) -> List<Route> {
     if is_diamond { [turn, :down] } else { [:down, turn] }
   })
 
-  for route in waiting {
+  for at, route in waiting {
+    invariant planner.drawing == drawing and are_sound(planner.routes, drawing)
+    invariant every arrow: Arrow {
+      if has_arrow(all, arrow) {
+        has_arrow(planner.routes, arrow) or has_arrow(waiting[at..], arrow)
+      }
+    }
+
     planner.add(Route { ..route, course: :around(planner.quieter_side(route)) })
   }
 
@@ -63,8 +84,29 @@ pub fn plan_routes(drawing: Drawing) -> List<Route> {
 
 // Gives each route the first of its courses that's open, and returns those that got none.
 fn Planner.offer(edit self, routes: [Route], courses: fn(Route) -> List<Course>) -> List<Route> {
+  proved require are_sound(@routes, @drawing), every route in routes { route.is_of(@drawing) }
+  proved require every route in routes {
+    every course in courses(route) { route.heads_for_target(course) }
+  }
+
+  claim @drawing == old @drawing and are_sound(@routes, @drawing)
+  claim every route in result { route.is_of(@drawing) }
+  claim every arrow: Arrow {
+    if has_arrow(old @routes, arrow) or has_arrow(routes, arrow) {
+      has_arrow(@routes, arrow) or has_arrow(result, arrow)
+    }
+  }
+
   var left_over = List<Route>()
-  for route in routes {
+  for at, route in routes {
+    invariant @drawing == old @drawing and are_sound(@routes, @drawing)
+    invariant every other in left_over { other.is_of(@drawing) }
+    invariant every arrow: Arrow {
+      if has_arrow(old @routes, arrow) or has_arrow(routes[..at], arrow) {
+        has_arrow(@routes, arrow) or has_arrow(left_over, arrow)
+      }
+    }
+
     open = courses(route).map(course => Route { ..route, course }).filter(way => @is_open(way))
     if open.first() is some(way) { @add(way) } else { left_over.push(route) }
   }
@@ -73,6 +115,8 @@ fn Planner.offer(edit self, routes: [Route], courses: fn(Route) -> List<Course>)
 }
 
 fn Planner.add(edit self, route: Route) {
+  claim @drawing == old @drawing and @routes == old @routes + [route]
+
   source = route.arrow.from
   if route.side() is some(side) { _ = @sides.add((source, side)) } else { _ = @bottoms.add(source) }
   if route.course is :across(side) { _ = @sides.add((route.target, side.opposite())) }
@@ -81,6 +125,8 @@ fn Planner.add(edit self, route: Route) {
 }
 
 fn Planner.is_open(self, route: Route) -> Bool {
+  claim if result and route.heads_for_target(route.course) { route.is_clear(@drawing.spots) }
+
   (source, from, to) = (route.arrow.from, route.from, route.to)
   if route.side() is some(side) and @sides.has((source, side)) { return false }
 
@@ -109,6 +155,8 @@ fn Planner.is_open(self, route: Route) -> Bool {
 
 // Returns whether the spots from one corner to another hold no box but the route's own two.
 fn Planner.is_empty(self, route: Route, one: Spot, other: Spot) -> Bool {
+  claim result == route.meets_no_box(@drawing.spots, one, other)
+
   not @drawing.spots.any(spot => {
     is_between(spot.column, one.column, other.column)
       and is_between(spot.row, one.row, other.row)
@@ -183,4 +231,55 @@ pub fn Side.opposite(self) -> Side {
 
 fn is_between(value: Int, one: Int, other: Int) -> Bool {
   min(one, other) <= value <= max(one, other)
+}
+
+// Says that the route is for one of the drawing's arrows, and has the spots of its two boxes.
+pub spec fn Route.is_of(self, drawing: Drawing) -> Bool {
+  drawing.chart.joins(@arrow, @target)
+    and drawing.spots.get(@arrow.from) == @from
+    and drawing.spots.get(@target) == @to
+}
+
+// Says that the course can get to the target, with no other box in its way.
+pub spec fn Route.is_clear(self, spots: [Spot]) -> Bool {
+  match @course {
+    :down => @from.row < @to.row and @meets_no_box(spots, @from, Spot { ..@from, row: @to.row })
+    :across(side) =>
+      @from.row == @to.row and @has_target_on(side) and @meets_no_box(spots, @from, @to)
+    :corner(side) => {
+      bend = Spot { ..@to, row: @from.row }
+      @from.row < @to.row
+        and @has_target_on(side)
+        and @meets_no_box(spots, @from, bend)
+        and @meets_no_box(spots, bend, @to)
+    }
+    :around(_) => true
+  }
+}
+
+spec fn Route.has_target_on(self, side: Side) -> Bool {
+  if side is :left { @to.column < @from.column } else { @to.column > @from.column }
+}
+
+spec fn Route.meets_no_box(self, spots: [Spot], one: Spot, other: Spot) -> Bool {
+  every spot in spots {
+    spot == @from
+      or spot == @to
+      or spot.column < min(one.column, other.column)
+      or spot.column > max(one.column, other.column)
+      or spot.row < min(one.row, other.row)
+      or spot.row > max(one.row, other.row)
+  }
+}
+
+spec fn Route.heads_for_target(self, course: Course) -> Bool {
+  if course is :across(side) | :corner(side) { side == @heading() }
+}
+
+pub spec fn are_sound(routes: [Route], drawing: Drawing) -> Bool {
+  every route in routes { route.is_of(drawing) and route.is_clear(drawing.spots) }
+}
+
+pub spec fn has_arrow(routes: [Route], arrow: Arrow) -> Bool {
+  any route in routes { route.arrow == arrow }
 }
