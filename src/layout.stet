@@ -2,10 +2,12 @@
 part proofs/layout
 
 import extra/tui
-import ./axis { Axis, Span, Stretch, assign_lanes, cells_after, keeps_order, span_between }
+import ./axis {
+  Axis, Span, Stretch, assign_lanes, cells_after, cells_before, keeps_order, span_between,
+}
 import ./chart { Arrow, Id, Shape }
 import ./drawing { Drawing, Spot }
-import ./routes { Route, Side, plan_routes }
+import ./routes { Route, Side, has_arrow, plan_routes }
 
 const box_width = 19
 const terminal_width = 11  // of Start and End
@@ -40,6 +42,18 @@ type GapLanes = Map<Id, Size>
 pub fn Layout.of(drawing: Drawing) -> Layout {
   claim result.boxes.size == drawing.spots.size and hides_no_box(result.boxes)
 
+  // Each arrow has a wire, which runs to its own target, and there are no others.
+  claim every arrow: Arrow {
+    every to: Id {
+      drawing.chart.joins(arrow, to)
+        == any wire in result.wires { wire.arrow == arrow and wire.target == to }
+    }
+  }
+
+  claim every wire in result.wires {
+    runs_between(wire.points, wire.arrow.from, wire.target, result.boxes)
+  }
+
   routes = plan_routes(drawing)
   labels = drawing.chart.shapes.map(shape => wrap_label(shape))
   side_lanes = assign_side_lanes(routes)
@@ -53,11 +67,12 @@ pub fn Layout.of(drawing: Drawing) -> Layout {
   })
 
   proof placed_boxes_are_apart(layout, drawing)
+  placed: ProofOnly<Drawing> = proof_only(drawing)
   layout.wires = routes.map(route => {
     Wire {
       arrow: route.arrow,
       target: route.target,
-      points: layout.trace_route(route, side_lanes, gap_lanes),
+      points: layout.trace_route(route, side_lanes, gap_lanes, placed),
     }
   })
 
@@ -75,6 +90,32 @@ spec fn are_apart(one: Rect, other: Rect) -> Bool {
     or other.right < one.left
     or one.bottom < other.top
     or other.bottom < one.top
+}
+
+// Says that the line begins on one box, runs in straight stretches that touch no other box, and
+// ends just short of `to`, pointing at it.
+spec fn runs_between(points: [Point], from: Id, to: Id, boxes: [Rect]) -> Bool {
+  points.size >= 2
+    and from < boxes.size
+    and to < boxes.size
+    and not are_apart(Rect.between(points[0], points[0]), boxes[from])
+    and (every at in 1..points.size { is_clear_stretch(points[at - 1], points[at], from, boxes) })
+    and points_at(points[points.size - 2], points[points.size - 1], boxes[to])
+}
+
+spec fn is_clear_stretch(one: Point, other: Point, from: Id, boxes: [Rect]) -> Bool {
+  (one.x == other.x) != (one.y == other.y)
+    and every id, box in boxes { id == from or are_apart(Rect.between(one, other), box) }
+}
+
+// No head points up.
+spec fn points_at(before: Point, head: Point, box: Rect) -> Bool {
+  if before.x == head.x {
+    return before.y < head.y and head.y + 1 == box.top and box.left <= head.x <= box.right
+  }
+
+  box.top <= head.y <= box.bottom
+    and if before.x < head.x { head.x + 1 == box.left } else { head.x - 1 == box.right }
 }
 
 // The cells of a spot, with the lanes beside it and the gap above it.
@@ -194,6 +235,7 @@ fn middle_of(column: Int, columns: Axis) -> Int {
 
 fn column_axis(side_lanes: SideLanes) -> Axis {
   claim result.pitch == box_width + 2 * margin
+  claim has_room_beside(result.stretches, side_lanes)
 
   var stretches = Map<Int, Stretch>()
   for (column, side, _), lane in side_lanes {
@@ -207,6 +249,7 @@ fn column_axis(side_lanes: SideLanes) -> Axis {
 
 fn row_axis(drawing: Drawing, labels: [List<Text>], routes: [Route], gap_lanes: GapLanes) -> Axis {
   claim result.pitch == row_pitch
+  claim has_room_above(result.stretches, gap_lanes, drawing.spots)
 
   // A "yes" or a "no" below a diamond needs a row that no lane runs along.
   answered = Set.of(routes.filter_map(route => {
@@ -215,6 +258,8 @@ fn row_axis(drawing: Drawing, labels: [List<Text>], routes: [Route], gap_lanes: 
 
   var stretches = Map<Int, Stretch>()
   for id, spot in drawing.spots {
+    invariant has_room_above(stretches, gap_lanes, drawing.spots[..id])
+
     edit stretch = stretches.get_or_insert(spot.row, Stretch {})
     stretch.after = max(stretch.after, labels[id].size - 1)
     lane = gap_lanes.get(id) else continue
@@ -229,7 +274,15 @@ fn Layout.trace_route(
   route: Route,
   side_lanes: SideLanes,
   gap_lanes: GapLanes,
+  drawing: ProofOnly<Drawing>,
 ) -> List<Point> {
+  proved require @has_placed(drawing), route.is_of(drawing), route.is_clear(drawing.spots)
+  proved require has_room_beside(@columns.stretches, side_lanes)
+  proved require has_room_above(@rows.stretches, gap_lanes, drawing.spots)
+  claim runs_between(result, route.arrow.from, route.target, @boxes)
+
+  proof all_keep_order(self, drawing, route.from)
+  proof all_keep_order(self, drawing, route.to)
   (source, target) = (@boxes[route.arrow.from], @boxes[route.target])
   start = match route.side() {
     some(side) => Point { ..source.middle(), x: source.edge(side) }
@@ -241,15 +294,14 @@ fn Layout.trace_route(
   }
 
   head = Point { ..target.middle(), y: target.top - 1 }
-  var points: List<Point> = [start]
-  if gap_entry(route, @columns, side_lanes) is some(x) {
+  entry = gap_entry(route, @columns, side_lanes)
+  turn = Point { ..start, x: entry else head.x }
+  var points: List<Point> = if turn == start { [start] } else { [start, turn] }
+  if entry is some(x) {
     y = head.y - 1 - gap_lanes[route.target]
-    points.extend([Point { ..start, x }, Point { x, y }, Point { ..head, y }])
-  } else {
-    points.push(Point { ..start, x: head.x })
+    points.extend([Point { x, y }, Point { ..head, y }])
   }
 
   points.push(head)
-  points.dedup()
   points
 }

@@ -49,3 +49,29 @@ proof fn spots_keep_order(layout: Layout, one: Spot, other: Spot) {
   keeps_order(layout.rows, one.row, one.row + 1)
   keeps_order(layout.rows, other.row, other.row + 1)
 }
+
+proof fn all_keep_order(layout: Layout, drawing: Drawing, spot: Spot) {
+  claim every other in drawing.spots {
+    layout.has_in_order(spot, other) and layout.has_in_order(other, spot)
+  } by {
+    spots_keep_order(layout, spot, other)
+  }
+}
+
+spec fn has_room_beside(stretches: Map<Int, Stretch>, side_lanes: SideLanes) -> Bool {
+  every key, lane in side_lanes {
+    room = if key.1 is :left {
+      cells_before(stretches, key.0)
+    } else {
+      cells_after(stretches, key.0)
+    }
+
+    room >= (lane + 1) * lane_width
+  }
+}
+
+spec fn has_room_above(stretches: Map<Int, Stretch>, gap_lanes: GapLanes, spots: [Spot]) -> Bool {
+  every id, spot in spots {
+    if gap_lanes.get(id) is some(lane) { cells_before(stretches, spot.row) > lane }
+  }
+}
