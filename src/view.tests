@@ -1,28 +1,8 @@
-// A Session runs the view with no terminal.
-import extra/tui
 import ./drawing { Drawing }
 import ./problems
 import ./programs { any_tidy_chart, with_knot }
 import ./sketches { Scribble, at, drawn, scattered, scribbled }
-
-const up = "\x1b[A"
-const down = "\x1b[B"
-const right = "\x1b[C"
-const left = "\x1b[D"
-
-type Student { screen: Screen, session: ui.Session }
-
-fn Student.new(take drawing: Drawing = Drawing.new(), size: (Int, Int) = (100, 36)) -> Student {
-  Student { screen: Screen { app: App.new(drawing) }, session: ui.Session.new(size) }
-}
-
-fn Student.frame_after(edit self, keys: Str) -> tui.Frame {
-  @session.send_keys(keys, uses_alt: false)
-  @session.render((edit provider) => with ui.View = edit provider { show(edit @screen) })
-}
-
-// Returns the text on the screen after these keys are typed.
-fn Student.press(edit self, keys: Str) -> Text { @frame_after(keys).text() }
+import ./students { Student, down, left, right, up }
 
 fn a_loop() -> Drawing { drawn("Q?A,. A>Q", [at(0, 0), at(0, 1), at(0, 2), at(1, 1)]) }
 
@@ -63,8 +43,6 @@ test "any size of screen will do" {
   var student = Student.new(a_loop(), (each(0, 1, 5, 20, 300), each(0, 1, 4, 100)))
   expect student.press(down + right + left + up) succeeds
 }
-
-fn Student.drawing(self) -> Drawing { @screen.app.document.drawing.value }
 
 test "a box that's added to another is joined to it, and its label shows as it's typed" {
   var student = Student.new()

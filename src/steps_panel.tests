@@ -1,0 +1,66 @@
+// Reads the steps off the screen, with their numbers, their stripes and their wrapped rows.
+import random
+import ./models { follow_chart, follow_text }
+import ./programs { any_tidy_chart, with_knot, with_stray_arrow }
+import ./sketches { Scribble, scattered, scribbled }
+import ./students { Student }
+
+data ShownStep { depth: Int, words: Text, is_jumped_to: Bool }
+
+fn shown_steps(screen: Str) -> List<ShownStep> {
+  var steps = List<ShownStep>()
+  rows = screen.lines()[1..].map(row => row.strip_prefix("│")?.trim_suffix("│") else "")
+  for row in rows[..rows.find_where(row => row.is_blank()) else rows.size] {
+    digits = rows[0].find('1') else panic("the first step has no number")
+    number = row[..digits + 1].trim()
+    is_jumped_to = row[digits + 1..].starts_with("▸")
+    var rest = row[digits + 1..].trim_prefix(if is_jumped_to { "▸" } else { " " }), depth = 0
+    while rest.strip_prefix("│ ") is some(inner) { (rest, depth) = (inner, depth + 1) }
+    if rest.cut_text("» ") is (levels, some(words)) {
+      (rest, depth) = (words, levels.trim().to_int() else panic("{levels} isn't a depth"))
+    }
+
+    if number.is_empty() {
+      edit last = steps[steps.size - 1]
+      expect depth == last.depth and not is_jumped_to
+      last.words.add(" {rest.trim()}")
+    } else {
+      expect number == "{steps.size + 1}"
+      steps.push(ShownStep { depth, words: rest.trim(), is_jumped_to })
+    }
+  }
+
+  steps
+}
+
+// Labels are made long enough to wrap, and some of them read like steps.
+fn expect_shown_steps_match(take chart: Chart, seed: u64) {
+  var wordy = chart, rng = random.new(seed)
+  endings = ["", " stop", " go to step 1", " put the kettle on and then wait for it"]
+  for id in 1..wordy.size() { wordy.relabel(id, "b{id}{endings[rng.below(endings.size)]}") }
+  if Report.of(wordy).lines.is_empty() { return }
+
+  var student = Student.new(scattered(wordy, seed), ([28, 40, 100][rng.below(3)], 250))
+  steps = shown_steps(student.press("\t"))
+  text = steps.map(step => "  ".repeat(step.depth) + step.words).join("\n")
+  for _ in 0..10 {
+    answers = List.filled_by(25, _ => rng.below(2) == 0)
+    expect follow_text(text, answers) == follow_chart(wordy, answers)
+  }
+
+  for at, step in steps {
+    expect step.is_jumped_to == steps.any(other => other.words == "go to step {at + 1}")
+  }
+}
+
+test "the steps on the screen do what the chart does" (scribbles: List<Scribble>, seed: u64) {
+  expect_shown_steps_match(scribbled(scribbles.first_items(20)), seed)
+}
+
+test "the steps on the screen do what a nearly tidy chart does" {
+  set_time_limit(120s)
+  for seed in 0..100 {
+    tidy = any_tidy_chart(u64(seed), 1 + seed % 14)
+    expect_shown_steps_match(with_stray_arrow(with_knot(tidy, u64(seed)), u64(seed)), u64(seed))
+  }
+}

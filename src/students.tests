@@ -1,0 +1,27 @@
+// Runs the view with no terminal, for tests that press keys and look at the screen.
+import extra/term_ui as ui
+import extra/tui
+import ./app { App }
+import ./drawing { Drawing }
+import ./view { Screen, show }
+
+pub const up = "\x1b[A"
+pub const down = "\x1b[B"
+pub const right = "\x1b[C"
+pub const left = "\x1b[D"
+
+pub data Student { screen: Screen, session: ui.Session }
+
+pub fn Student.new(take drawing: Drawing = Drawing.new(), size: (Int, Int) = (100, 36)) -> Student {
+  Student { screen: Screen { app: App.new(drawing) }, session: ui.Session.new(size) }
+}
+
+pub fn Student.frame_after(edit self, keys: Str) -> tui.Frame {
+  @session.send_keys(keys, uses_alt: false)
+  @session.render((edit provider) => with ui.View = edit provider { show(edit @screen) })
+}
+
+// Returns the text on the screen after these keys are typed.
+pub fn Student.press(edit self, keys: Str) -> Text { @frame_after(keys).text() }
+
+pub fn Student.drawing(self) -> Drawing { @screen.app.document.drawing.value }
