@@ -179,7 +179,11 @@ fn Picture.draw_wire(self, edit sheet: Sheet, wire: Wire, is_tangled: Bool) {
   tip = if head.x == before.x { "▼" } else if head.x > before.x { "▶" } else { "◀" }
   sheet.put(head.x, head.y, tip, style)
 
-  if second.x == start.x { sheet.put(start.x, start.y, "┬", style) }
+  // An arrow to the box just below has no line between its ends, so its start has to be heavy.
+  if second.x == start.x {
+    sheet.put(start.x, start.y, if is_tangled { "┰" } else { "┬" }, style)
+  }
+
   if wire.arrow.exit is :next {
     if second.x != start.x {
       sheet.put(start.x, start.y, if second.x > start.x { "├" } else { "┤" }, style)
