@@ -35,6 +35,8 @@ None.
   erases them.
 - A box shows three rows of its label, and the steps show all of it. An empty label reads "(blank)".
 - A box that's being moved hops over other boxes.
+- The cursor's box is kept in sight, even if the arrows around it don't fit. The hint that there are
+  more boxes moves to the other corner if it would cover that box.
 - A file is touched only if one is named on the command line.
 - With no file, `q` asks before it loses a chart, and Ctrl-C doesn't.
 - A file is saved soon after each finished edit, and at the end. It's left alone if it isn't a chart,

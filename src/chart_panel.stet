@@ -12,7 +12,9 @@ pub fn show(document: Document, marks: Marks, edit origin: Point?) {
   ui.canvas((edit frame) => {
     if frame.columns == 0 or frame.rows == 0 { return }
     layout = document.layout.value
-    corner = scrolled(origin, layout.area_at(marks.cursor), bounds(document, marks), frame)
+    selected = layout.box_at(marks.cursor)
+    near = scrolled(origin, layout.area_at(marks.cursor), bounds(document, marks), frame)
+    corner = showing(selected, near, frame.columns, frame.rows)
     origin = corner
 
     var sheet = Sheet.new(corner, frame.columns, frame.rows)
@@ -20,7 +22,7 @@ pub fn show(document: Document, marks: Marks, edit origin: Point?) {
       edit sheet
     )
     sheet.paint(edit frame)
-    point_to_hidden_boxes(edit frame, sheet.view, layout.boxes)
+    point_to_hidden_boxes(edit frame, sheet.view, layout.boxes, selected)
   })
 }
 
@@ -61,12 +63,31 @@ fn scroll_along(first: Int, size: Int, cursor: (Int, Int), all: (Int, Int)) -> I
   min(max(first, high - size + 1), low)
 }
 
-fn point_to_hidden_boxes(edit frame: Frame, view: Rect, boxes: [Rect]) {
+// The lanes beside a box, or above it, may fill the panel, and the box matters more than they do.
+fn showing(box: Rect, origin: Point, columns: Size, rows: Size) -> Point {
+  claim if box.right - box.left < columns {
+    result.x <= box.left and box.right < result.x + columns
+  }
+
+  claim if box.bottom - box.top < rows { result.y <= box.top and box.bottom < result.y + rows }
+
+  Point {
+    x: min(max(origin.x, box.right - columns + 1), box.left),
+    y: min(max(origin.y, box.bottom - rows + 1), box.top),
+  }
+}
+
+// This goes in the bottom right corner, unless it would hide part of the selected box there.
+fn point_to_hidden_boxes(edit frame: Frame, view: Rect, boxes: [Rect], selected: Rect) {
   var arrows = ""
   if boxes.any(box => box.right < view.left) { arrows.add("←") }
   if boxes.any(box => box.bottom < view.top) { arrows.add("↑") }
   if boxes.any(box => box.top > view.bottom) { arrows.add("↓") }
   if boxes.any(box => box.left > view.right) { arrows.add("→") }
   if arrows.is_empty() { return }
-  frame.put(frame.columns - 6 - arrows.char_count(), frame.rows - 1, " more {arrows}", muted_style)
+
+  hint = " more {arrows}"
+  corner = Rect { ..view, left: view.right + 1 - hint.char_count(), top: view.bottom }
+  column = if corner.overlaps(selected) { 0 } else { corner.left - view.left }
+  frame.put(column, frame.rows - 1, hint, muted_style)
 }

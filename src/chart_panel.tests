@@ -160,3 +160,43 @@ test "a tangle is heavy even if its target is just below it" {
   screen = student.press("")
   expect screen.contains("1 tangle") and screen.chars.any(glyph => glyph is '┰' | '┃' | '━')
 }
+
+// The screen is the smallest that README.md allows.
+fn expect_t_shows_every_note(take drawing: Drawing) {
+  var student = Student.new(drawing, (80, 24)), seen = Set<Size>()
+  notes = student.screen.app.document.report.notes()
+  for _ in notes {
+    sight = student.look("t")
+    position = student.screen.app.focus?.position else panic("no note is showing")
+    (note, screen) = (notes[position], student.press(""))
+    expect seen.add(position)
+    expect notes.size == 1 or screen.contains("(note {position + 1} of {notes.size})")
+    if note is :tangle(tangle) {
+      expect screen.contains("Tangle: ") and sight.has_whole_box(tangle.arrow.from)
+    } else {
+      expect sight.has_whole_box(note.box()) and sight.warnings_on(note.box()).has(note)
+    }
+  }
+}
+
+fn Sight.has_whole_box(self, id: Id) -> Bool {
+  box = @boxes[id]
+  (right, bottom) = (@cells[0].find('╮') else 0, @cells.find_where(row => row[0] == '╰') else 0)
+  0 < box.left and box.right < right and 0 < box.top and box.bottom < bottom
+}
+
+test "t brings each problem's mark into sight" (scribbles: List<Scribble>, seed: u64) {
+  expect_t_shows_every_note(scattered(scribbled(scribbles.first_items(20)), seed))
+}
+
+test "t shows a mark in the corner that says where more boxes are" {
+  expect_t_shows_every_note(drawn("Q?-,-", [at(0, 0), at(9, 9)]))
+}
+
+test "t shows a box that has more arrows beside it or above it than the screen has room for" {
+  // Each of 60 actions leads to one of 60 others.
+  names = List.filled_by(60, id => "a{id}>b{id}") + List.filled_by(60, id => "b{id}")
+  in_a_column = List.filled_by(121, id => at(0, -id))
+  in_two_rows = List.filled_by(121, id => at(id, if id > 60 { 1 } else { 0 }))
+  expect_t_shows_every_note(drawn(names.join(" "), each(in_a_column, in_two_rows)))
+}
