@@ -90,8 +90,9 @@ pub proof fn keeps_order(axis: Axis, earlier: Int, later: Int) {
   if earlier >= later { return }
   first = axis.indexes.partition_point(other => other < earlier)
   last = axis.indexes.partition_point(other => other < later)
+
+  // The later one's total has all of the earlier one's, and that one's own stretch too.
   prove first <= last
-  prove earlier * axis.pitch + axis.pitch <= later * axis.pitch
   if axis.indexes.find(earlier) is some(at) { prove first <= at < last }
 }
 

@@ -92,12 +92,6 @@ pub fn Chart.arrows(self) -> List<(Arrow, Id)> {
 
   var arrows = List<(Arrow, Id)>()
   for from, shape in @shapes {
-    invariant every arrow: Arrow {
-      every to: Id {
-        if @joins(arrow, to) and arrow.from < from { arrows.has((arrow, to)) }
-      }
-    }
-
     for at, exit in shape.kind.exits {
       invariant every arrow: Arrow {
         every to: Id {

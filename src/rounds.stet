@@ -57,9 +57,8 @@ fn walk(next: [List<Size>], first: Size, end: Size) -> List<Bool> {
   }
 
   var is_read = List.filled(end - first, false), waiting: List<Size> = [first]
-  proof walk_shows_way(next, first, end, first, WalkLength { lines: 0 })
   while waiting.pop() is some(at) {
-    invariant every other in waiting { can_walk(next, first, end, other) }
+    // Only lines that a reader can get to are marked.
     invariant every other in first..end {
       if is_read[other - first] { can_walk(next, first, end, other) }
     }

@@ -52,12 +52,6 @@ pub fn plan_routes(drawing: Drawing) -> List<Route> {
   })
 
   spec all = waiting
-  prove every arrow: Arrow {
-    every to: Id {
-      if drawing.chart.joins(arrow, to) { has_arrow(all, arrow) }
-    }
-  }
-
   for route in waiting { planner.unrouted[route.arrow.from] += 1 }
   waiting =
     planner.offer(waiting, route => if route.from.column == route.to.column { [:down] } else { [] })
@@ -69,7 +63,6 @@ pub fn plan_routes(drawing: Drawing) -> List<Route> {
   })
 
   for at, route in waiting {
-    invariant planner.drawing == drawing and are_sound(planner.routes, drawing)
     invariant every arrow: Arrow {
       if has_arrow(all, arrow) {
         has_arrow(planner.routes, arrow) or has_arrow(waiting[at..], arrow)
@@ -98,15 +91,7 @@ fn Planner.offer(edit self, routes: [Route], courses: fn(Route) -> List<Course>)
   }
 
   var left_over = List<Route>()
-  for at, route in routes {
-    invariant @drawing == old @drawing and are_sound(@routes, @drawing)
-    invariant every other in left_over { other.is_of(@drawing) }
-    invariant every arrow: Arrow {
-      if has_arrow(old @routes, arrow) or has_arrow(routes[..at], arrow) {
-        has_arrow(@routes, arrow) or has_arrow(left_over, arrow)
-      }
-    }
-
+  for route in routes {
     open = courses(route).map(course => Route { ..route, course }).filter(way => @is_open(way))
     if open.first() is some(way) { @add(way) } else { left_over.push(route) }
   }

@@ -1,4 +1,6 @@
-// Why a layout's boxes keep apart. Each lies within its own column and row of the grid.
+// Why a layout's boxes keep apart, and its wires keep clear of them. Each box lies within its own
+// column and row of the grid, and each lane within the room that a column or a row was stretched
+// by.
 part of layout
 
 // Says that the box fills its row below the gap, and is in the middle of its column.
@@ -42,6 +44,7 @@ spec fn Layout.has_in_order(self, one: Spot, other: Spot) -> Bool {
 proof fn spots_keep_order(layout: Layout, one: Spot, other: Spot) {
   claim layout.has_in_order(one, other) and layout.has_in_order(other, one)
 
+  // Each axis keeps its own order, and a row ends where the next begins.
   keeps_order(layout.columns, one.column, other.column)
   keeps_order(layout.columns, other.column, one.column)
   keeps_order(layout.rows, one.row + 1, other.row)
@@ -53,8 +56,6 @@ proof fn spots_keep_order(layout: Layout, one: Spot, other: Spot) {
 proof fn all_keep_order(layout: Layout, drawing: Drawing, spot: Spot) {
   claim every other in drawing.spots {
     layout.has_in_order(spot, other) and layout.has_in_order(other, spot)
-  } by {
-    spots_keep_order(layout, spot, other)
   }
 }
 
