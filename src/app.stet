@@ -1,5 +1,5 @@
 // The editor's state, and what each command does to it. This module knows nothing about keys.
-import ./chart { Arrow, Exit, Id, Kind, Shape, is_connected, start_id }
+import ./chart { Arrow, Exit, Id, Kind, Shape, is_connected, keeps_others, start_id }
 import ./document { Document }
 import ./drawing { Drawing, OffTheCanvas, Spot, is_untied }
 import ./examples { Example, is_replaceable }
@@ -288,6 +288,11 @@ fn App.finish_linking(edit self, to: Id?) {
 }
 
 fn App.delete(edit self) {
+  claim if succeeds {
+    (old self).selected() is some(id)
+      and keeps_others(@document.drawing.chart, old @document.drawing.chart, id)
+  }
+
   id = @selected() else return refuse("There's no box here to delete.")
   if id == start_id { refuse("Every chart needs its Start.") }
   @change(drawing => drawing.remove(id))

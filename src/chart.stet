@@ -200,11 +200,7 @@ pub spec fn is_same_or_twin(after: Id?, before: Id?, id: Int, twin: Int) -> Bool
 pub fn Chart.remove(edit self, id: Id) {
   require start_id < id < @shapes.size
   claim @shapes.size == (old @shapes).size - 1
-
-  // The other boxes, and the arrows between them, only change their numbers.
-  claim every from, was in old @shapes {
-    if from != id { is_renumbered(@shapes[renumbered(from, id)], was, id) }
-  }
+  claim keeps_others(self, old self, id)
 
   heir = if @shapes[id].kind is :action { @shapes[id].next } else { none }
   var shapes = @shapes.map(shape => Shape {
@@ -216,6 +212,15 @@ pub fn Chart.remove(edit self, id: Id) {
 
   _ = shapes.remove(id)
   @shapes = shapes
+}
+
+// Says that the other boxes, and the arrows between them, have only changed their numbers.
+pub spec fn keeps_others(after: Chart, before: Chart, removed: Int) -> Bool {
+  every from, was in before.shapes {
+    from == removed
+      or (after.shapes.get(renumbered(from, removed)) is some(now)
+        and is_renumbered(now, was, removed))
+  }
 }
 
 spec fn renumbered(id: Int, removed: Int) -> Int {

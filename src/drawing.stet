@@ -1,6 +1,6 @@
 // A chart, and where its boxes are. The canvas is a grid, and each spot on it holds one box.
 import ./behavior { behave_alike }
-import ./chart { Arrow, Chart, Id, Kind, has_twin, start_id }
+import ./chart { Arrow, Chart, Id, Kind, has_twin, keeps_others, start_id }
 import ./untie { Offer, untied }
 
 pub type Coordinate = Int where -1_000_000_000 <= it <= 1_000_000_000
@@ -83,7 +83,7 @@ pub fn Drawing.relabel(edit self, id: Id, label: Str) { @chart.relabel(id, label
 pub fn Drawing.connect(edit self, arrow: Arrow, to: Id?) { @chart.connect(arrow, to) }
 
 pub fn Drawing.remove(edit self, id: Id) {
-  claim @spots == (old @spots).without(id)
+  claim @spots == (old @spots).without(id) and keeps_others(@chart, old @chart, id)
 
   @chart.remove(id)
   _ = @spots.remove(id)

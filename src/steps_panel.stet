@@ -46,6 +46,13 @@ fn rows_of(
       and number_in(row[0].text.bytes) == if index == 0 { signed_decimal(at + 1) } else { [] }
   }
 
+  // Every row has the step's own indent, straight after its number.
+  claim any indent_of(of, line, _) returned stripes {
+    identical(of, report)
+      and line == at
+      and every row in result { row.size > 0 and stripes.is_prefix_of(row[1..]) }
+  }
+
   number_width = "{report.lines.size}".size
   indent = indent_of(report, at, columns - number_width - 1 - min_text_width)
   room = max(columns - number_width - 1 - tui.row_width(indent), 1)
