@@ -1,4 +1,5 @@
 import random
+import ./chart { Arrow }
 import ./problems
 import ./examples { Example }
 import ./models { follow_chart, follow_text }
@@ -144,4 +145,14 @@ test "the steps of the tidy examples" {
       • cheer
     until “play again?” is no
     """
+}
+
+test "a loop's only exit is written once, even if it's a stop from a loop inside" {
+  expect written("A>B B>C C?A,D D?B,E E?C,F F?B,.").count("stop") == 1
+}
+
+test "a loop's only exit is written once, even if it's a go to from a loop inside" {
+  chart = sketch("A>B B?F,C C?E,D D>I E>J F?C,G G?D,H H?D,B I?B,E J?I,K K?J,E")
+  expect_same_actions(chart, 1, 20)
+  expect write_steps(chart).count(line => line.step.arrow() == Arrow { from: 9, exit: :yes }) == 1
 }
