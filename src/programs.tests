@@ -65,6 +65,27 @@ pub fn with_stray_arrow(original: Chart, seed: u64) -> Chart {
   chart
 }
 
+// Draws a column of boxes, most of them diamonds with an arrow back up, so that loops nest deeply
+// and are left for the tops of those around them. Few of these charts are tidy.
+pub fn any_nest_of_loops(seed: u64, size: Int) -> Chart {
+  var chart = Chart.new(), rng = random.new(seed)
+  for id in 1..=size {
+    _ = chart.add(if rng.below(3) == 0 { :action } else { :diamond }, "b{id}")
+  }
+
+  end = chart.add(:end, "")
+  for from in start_id..end {
+    exits = chart.shapes[from].kind.exits
+    onward = if from == end - 1 and rng.below(2) == 0 { 1 + rng.below(size) } else { from + 1 }
+    chart.connect(Arrow { from, exit: exits[0] }, onward)
+    if exits is [_, exit] {
+      chart.connect(Arrow { from, exit }, 1 + rng.below(if rng.below(4) == 0 { end } else { from }))
+    }
+  }
+
+  redrawn(chart, seed)
+}
+
 fn shuffled(chart: Chart, edit rng: random.Rng) -> Chart {
   var ids = List.filled_by(chart.size(), id => Id(id)), shapes = copy chart.shapes
   rng.shuffle(edit ids[1..])

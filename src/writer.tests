@@ -1,9 +1,11 @@
+import graph
 import random
 import ./chart { Arrow }
 import ./problems
 import ./examples { Example }
 import ./models { follow_chart, follow_text }
-import ./programs { any_tidy_chart, with_knot, with_stray_arrow }
+import ./reading { next_lines }
+import ./programs { any_nest_of_loops, any_tidy_chart, with_knot, with_stray_arrow }
 import ./sketches { Scribble, each_chart, scribbled, sketch }
 
 fn Step.words(self, chart: Chart) -> Text { @phrases(chart).map(phrase => phrase.text()).join("") }
@@ -155,4 +157,23 @@ test "a loop's only exit is written once, even if it's a go to from a loop insid
   chart = sketch("A>B B?F,C C?E,D D>I E>J F?C,G G?D,H H?D,B I?B,E J?I,K K?J,E")
   expect_same_actions(chart, 1, 20)
   expect write_steps(chart).count(line => line.step.arrow() == Arrow { from: 9, exit: :yes }) == 1
+}
+
+// A reader who's sent to a choice's second branch passes over its "otherwise".
+fn expect_every_step_is_reached(chart: Chart) {
+  lines = write_steps(chart)
+  next = next_lines(lines)
+  reached = graph.reachable([Size(0)], at => next.get(at) else [])
+  for at, line in lines { expect reached.has(at) or line.step is :otherwise }
+}
+
+test "some answers lead to every step" (scribbles: List<Scribble>) {
+  expect_every_step_is_reached(scribbled(scribbles))
+}
+
+test "a nest of loops can be written, and some answers lead to every step of it" {
+  set_time_limit(120s)
+  for seed in 0..5000 {
+    expect_every_step_is_reached(any_nest_of_loops(u64(seed), 4 + seed % 24))
+  }
 }
