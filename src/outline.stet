@@ -171,8 +171,20 @@ fn Builder.add_loop(edit self, edit parts: List<Part>, top: Node, scope: Scope) 
     if gate is some(node) { first.link = :to(node) }
   }
 
+  // Every way out may have been written in an inner loop, as a jump of its own. Then nobody would
+  // come to a jump after this loop, though a "go to" still leads to any box that's there.
+  is_left = written is [:repetition(_, body)] and leaves_loop(body)
   parts.append(written)
-  exit
+  if is_left or @jump_along(try exit, scope) is none { exit } else { none }
+}
+
+// Returns whether these steps leave the loop that they're in.
+fn leaves_loop(parts: [Part]) -> Bool {
+  parts.any(part => match part {
+    :choice(_, if_so, if_not) => leaves_loop(if_so) or leaves_loop(if_not)
+    :jump(:leave_loop) => true
+    :act(_) | :repetition(_, _) | :jump(_) | :missing(_) => false
+  })
 }
 
 // Returns a loop's gates, as in an Ending, and its exit.
