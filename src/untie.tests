@@ -29,6 +29,17 @@ test "an action that two branches share is copied" {
   expect offered("P?Q,B Q?A,B A>Z B>Z Z") == "B"
 }
 
+test "a branch that skips two shared actions is given its own copy of the last box" {
+  expect offered("P?Q,A Q?A,Z A>B B>Z Z") == "Z"
+}
+
+test "a jump into a loop may be untied by a copy that another arrow leads to" {
+  chart = sketch("P?A,B A?Q,B B>Q Q?A,B")
+  tangle = tangles_in(chart)[0]
+  expect tangle.fault is :enters_loop(_)
+  expect offer_for(chart, write_steps(chart), tangle) is not none
+}
+
 test "nothing is offered where one copy isn't enough" {
   expect offered("P?A,C A>B B>C C>D D>Q Q?A,.") is none
 }
