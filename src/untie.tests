@@ -1,6 +1,7 @@
 import random
 import ./examples { Example }
 import ./models { follow_chart }
+import ./programs { any_nest_of_loops, any_tidy_chart, with_knot, with_stray_arrow }
 import ./sketches { Scribble, scribbled, sketch }
 
 fn tangles_in(chart: Chart) -> List<Tangle> { find_tangles(chart, write_steps(chart)) }
@@ -58,8 +59,9 @@ test "taking an offer leaves fewer tangles and the same actions" (
   }
 }
 
-// Tries every box, with every choice of the arrows that lead to it.
-fn can_one_copy_tidy(chart: Chart) -> Bool {
+// Returns the chart with each box copied in turn, for every choice of the arrows that lead to it.
+fn every_copy(chart: Chart) -> List<Chart> {
+  var copies = List<Chart>()
   for box in 1..chart.size() {
     entering = chart.arrows().filter(((_, to)) => to == box).map(((arrow, _)) => arrow)
     for choice in 1..(1 << entering.size) {
@@ -68,11 +70,46 @@ fn can_one_copy_tidy(chart: Chart) -> Bool {
         if ((choice >> at) & 1) == 1 { arrows.push(arrow) }
       }
 
-      if tangles_in(untied(chart, Offer { box, arrows })).is_empty() { return true }
+      copies.push(untied(chart, Offer { box, arrows }))
     }
   }
 
-  false
+  copies
+}
+
+fn can_one_copy_tidy(chart: Chart) -> Bool {
+  every_copy(chart).any(after => tangles_in(after).is_empty())
+}
+
+// A copy whose own arrow is a tangle has only moved the trouble along.
+fn expect_offer_wherever_a_copy_helps(chart: Chart) {
+  tangles = tangles_in(chart)
+  is_crowded = chart.arrows().group_by(((_, to)) => to).any((_, arrows) => arrows.size > 6)
+  if tangles.is_empty() or is_crowded { return }
+
+  outcomes = every_copy(chart)
+    .map(after => tangles_in(after).map(tangle => tangle.arrow))
+    .filter(left => left.size < tangles.size and left.all(arrow => arrow.from < chart.size()))
+  for tangle in tangles {
+    expect (offer_for(chart, write_steps(chart), tangle) is not none)
+      == outcomes.any(left => not left.has(tangle.arrow))
+  }
+}
+
+test "in a small chart, any tangle gets an offer exactly when one copy would untie it" {
+  set_time_limit(120s)
+  for seed in 0..400 {
+    tidy = any_tidy_chart(u64(seed), 1 + seed % 6)
+    charts = [
+      with_stray_arrow(with_knot(tidy, u64(seed)), u64(seed)),
+      with_stray_arrow(with_stray_arrow(tidy, u64(seed)), u64(seed + 1)),
+      any_nest_of_loops(u64(seed), 3 + seed % 10),
+    ]
+
+    for chart in charts {
+      if chart.size() <= 25 { expect_offer_wherever_a_copy_helps(chart) }
+    }
+  }
 }
 
 test "a lone jump into a loop gets an offer whenever any one copy would make the chart tidy" {
