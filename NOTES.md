@@ -29,7 +29,10 @@ None.
   "stuck". An unreachable box isn't written at all.
 - The loop's first box is the one that the most arrows enter it by. In a tie it's one that gives a
   "while" or an "until", and then the one that was drawn first. Arrows to its other boxes are blamed.
-- A copy is offered for any kind of tangle, if it undoes that tangle and leaves fewer in all.
+- A copy is offered for any kind of tangle, if it undoes that tangle, leaves fewer in all, and has
+  no tangle of its own. A copy of the box that's jumped to or over is preferred.
+- Every copy is tried in a chart of up to 25 boxes, unless more than six arrows lead to one box. In
+  a larger chart, those nearest to the tangle are tried, and the larger it is, the fewer.
 - A box that's added on an action takes over that action's arrow, and pushes the rows below down if
   it needs their room. On a diamond it takes the first exit that's missing.
 - Deleting an action passes the arrows that led to it on to the next box. Deleting any other box

@@ -1,9 +1,18 @@
 // Looks for one box whose copy would undo a tangle.
+import graph
 import ./behavior { behave_alike, events }
 import ./chart { Arrow, Chart, Id, has_twin, is_same_or_twin, start_id }
+import ./problems
 import ./steps { Line }
 import ./tangles { Tangle, find_tangles, go_to_count }
 import ./writer { write_steps }
+
+// Trying a copy rewrites the whole chart, in a time that grows as the square of its size. This much
+// work takes about a tenth of a second, and is enough to try every copy in a chart of 25 boxes.
+const search_work = 400_000
+
+// If more arrows than this lead to a box, they're only tried one at a time.
+const max_shared_arrows = 6
 
 // A box to copy, and the arrows that will lead to the copy instead.
 pub data Offer { box: Id, arrows: List<Arrow> }
@@ -15,8 +24,17 @@ pub fn offer_for(chart: Chart, lines: [Line], tangle: Tangle) -> Offer? {
   claim if result is some(offer) { helps(offer, chart, tangle.arrow) }
 
   tangled = find_tangles(chart, lines).map(other => other.arrow)
-  var best: Offer? = none, fewest = tangled.size
-  for offer in candidates(chart, tangle, tangled) {
+  best_of(likely_copies(chart, tangle, tangled), chart, lines, tangle)
+    else best_of(nearby_copies(chart, tangle.arrow), chart, lines, tangle)
+}
+
+// Returns the first of the offers that leave the fewest tangles, of those that undo this one.
+fn best_of(offers: [Offer], chart: Chart, lines: [Line], tangle: Tangle) -> Offer? {
+  proved require lines == write_steps(chart)
+  claim if result is some(offer) { helps(offer, chart, tangle.arrow) }
+
+  var best: Offer? = none, fewest = lines.count(line => line.step is :go_to(_, _))
+  for offer in offers {
     invariant fewest <= go_to_count(lines)
     invariant if best is some(found) { helps(found, chart, tangle.arrow) }
 
@@ -52,7 +70,8 @@ pub fn untied(chart: Chart, offer: Offer) -> Chart {
   after
 }
 
-fn candidates(chart: Chart, tangle: Tangle, tangled: [Arrow]) -> List<Offer> {
+// Returns the copies that a student would expect, of the box that's jumped to or jumped over.
+fn likely_copies(chart: Chart, tangle: Tangle, tangled: [Arrow]) -> List<Offer> {
   target = chart.target(tangle.arrow) else panic("a tangled arrow leads somewhere")
   var offers: List<Offer> = [Offer { box: target, arrows: [tangle.arrow] }]
   _ = offers.push_unique(Offer {
@@ -70,6 +89,35 @@ fn candidates(chart: Chart, tangle: Tangle, tangled: [Arrow]) -> List<Offer> {
   }
 
   offers
+}
+
+// Returns each way to share a box's arrows with a copy of it, beginning with the boxes nearest to
+// the tangle, for as many as there's time to try.
+fn nearby_copies(chart: Chart, tangle: Arrow) -> List<Offer> {
+  is_reached = problems.reached(chart)
+  var entering = List.filled(chart.size(), List<Arrow>())
+  var neighbors = List.filled(chart.size(), List<Id>())
+  for (arrow, to) in chart.arrows() {
+    if not is_reached[arrow.from] or chart.shapes[to].kind is :end { continue }
+    entering[to].push(arrow)
+    neighbors[arrow.from].push(to)
+    neighbors[to].push(arrow.from)
+  }
+
+  var offers = graph
+    .reachable([tangle.from], id => neighbors[id])
+    .keys()
+    .flat_map(box => shares_of(entering[box]).map(arrows => Offer { box, arrows }))
+  offers.truncate(search_work / chart.size() / chart.size())
+  offers
+}
+
+// Returns the ways to choose some of the arrows, but not all.
+fn shares_of(arrows: [Arrow]) -> List<List<Arrow>> {
+  if arrows.size > max_shared_arrows { return arrows.map(arrow => [arrow]) }
+  var shares: List<List<Arrow>> = [[]]
+  for arrow in arrows { shares.append(shares.map(share => share + [arrow])) }
+  shares.filter(share => 0 < share.size < arrows.size)
 }
 
 proof fn twin_behaves_alike(after: Chart, before: Chart, id: Int) {

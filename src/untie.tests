@@ -81,13 +81,16 @@ fn can_one_copy_tidy(chart: Chart) -> Bool {
   every_copy(chart).any(after => tangles_in(after).is_empty())
 }
 
-// A copy whose own arrow is a tangle has only moved the trouble along.
+// A copy whose own arrow is a tangle has only moved the trouble along, and one that leaves its
+// original out of reach has only replaced that.
 fn expect_offer_wherever_a_copy_helps(chart: Chart) {
   tangles = tangles_in(chart)
   is_crowded = chart.arrows().group_by(((_, to)) => to).any((_, arrows) => arrows.size > 6)
   if tangles.is_empty() or is_crowded { return }
 
+  lost = problems.unreachable_boxes(chart)
   outcomes = every_copy(chart)
+    .filter(after => problems.unreachable_boxes(after) == lost)
     .map(after => tangles_in(after).map(tangle => tangle.arrow))
     .filter(left => left.size < tangles.size and left.all(arrow => arrow.from < chart.size()))
   for tangle in tangles {
