@@ -45,6 +45,15 @@ test "nothing is offered where one copy isn't enough" {
   expect offered("P?A,C A>B B>C C>D D>Q Q?A,.") is none
 }
 
+test "a copy isn't offered if it would take every arrow from its original" {
+  chart = sketch("A?.,I B?F,C C?I,I D?K,B E>L F>D H>O I?M,F K?N,I L?N,N M?K,H N?.,. O?P,E P>M")
+
+  for tangle in tangles_in(chart) {
+    after = untied(chart, offer_for(chart, write_steps(chart), tangle) else continue)
+    expect problems.unreachable_boxes(after) == problems.unreachable_boxes(chart)
+  }
+}
+
 test "taking an offer leaves fewer tangles and the same actions" (
   scribbles: List<Scribble>,
   answers: List<Bool>,
