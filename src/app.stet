@@ -69,7 +69,8 @@ pub fn App.selected(self) -> Id? { @document.drawing.box_at(@cursor) }
 pub fn App.shape(self, id: Id) -> read Shape { @document.drawing.chart.shapes[id] }
 
 pub fn App.run(edit self, command: Command) {
-  // Untying takes the offer that's showing and leaves fewer tangles, or else changes nothing.
+  // Untying takes the offer that's showing, and leaves fewer tangles and no more unreachable boxes,
+  // or else changes nothing.
   claim if command is :untie and (old self).is_settled() {
     took_offer(self, old self) or @document.drawing == old @document.drawing
   }
@@ -98,6 +99,7 @@ spec fn took_offer(after: App, before: App) -> Bool {
   before.focus?.offer is some(offer)
     and is_untied(after.document.drawing.value, before.document.drawing.value, offer.box)
     and after.document.report.tangles.size < before.document.report.tangles.size
+    and after.document.report.unreachable.size <= before.document.report.unreachable.size
 }
 
 // Says that the cursor went to the box of the note that was showing, or if it was already there, to

@@ -63,12 +63,13 @@ pub fn Report.of(chart: Chart) -> Report {
   }
 }
 
-// Says that this is the chart's own report. The last two parts follow from the first, but a proof
+// Says that this is the chart's own report. The other parts follow from the first, but a proof
 // can only see that where `Report.of` has just returned.
 pub spec fn Report.is_about(self, chart: Chart) -> Bool {
   identical(self, Report.of(chart))
     and @lines == write_steps(chart)
     and @tangles.size == go_to_count(@lines)
+    and @unreachable.size == unreachable_count(chart)
 }
 
 pub fn Report.notes(self) -> List<Note> {

@@ -2,7 +2,7 @@
 import graph
 import ./behavior { behave_alike, events }
 import ./chart { Arrow, Chart, Id, has_twin, is_same_or_twin, start_id }
-import ./problems
+import ./problems { unreachable_count }
 import ./steps { Line }
 import ./tangles { Tangle, find_tangles, go_to_count }
 import ./writer { write_steps }
@@ -47,13 +47,16 @@ fn best_of(offers: [Offer], chart: Chart, lines: [Line], tangle: Tangle) -> Offe
   best
 }
 
-// Says that taking the offer leaves fewer tangles, and that `arrow` is no longer one.
+// Says that taking the offer leaves fewer tangles and no more unreachable boxes, and that `arrow`
+// is no longer a tangle.
 pub spec fn helps(offer: Offer, chart: Chart, arrow: Arrow) -> Bool {
   if not (0 < offer.box < chart.shapes.size) { return false }
   after = untied(chart, offer)
-  tangle_count(after) < tangle_count(chart) and every line in write_steps(after) {
-    if line.step is :go_to(_, blamed) { blamed != arrow }
-  }
+  tangle_count(after) < tangle_count(chart)
+    and unreachable_count(after) <= unreachable_count(chart)
+    and every line in write_steps(after) {
+      if line.step is :go_to(_, blamed) { blamed != arrow }
+    }
 }
 
 spec fn tangle_count(chart: Chart) -> Int { go_to_count(write_steps(chart)) }
