@@ -9,8 +9,8 @@ None.
 3. Every box that can't be reached, and every diamond that lacks an exit, is pointed out, and
    nothing else is accused of that.
 4. Every arrow that's written as a "go to" is picked out, and a tidy chart has none.
-5. Untying copies one box, leaves fewer tangles, moves no other box, and never changes what my chart
-   does.
+5. Untying copies one box, leaves fewer tangles and no more unreachable boxes, moves no other box,
+   and never changes what my chart does.
 6. An arrow on the screen leads to the box that I joined it to, and no box hides another.
 7. The steps show no loop that can never go round.
 

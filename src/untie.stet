@@ -2,7 +2,7 @@
 import graph
 import ./behavior { behave_alike, events }
 import ./chart { Arrow, Chart, Id, has_twin, is_same_or_twin, start_id }
-import ./problems { unreachable_count }
+import ./problems { unreachable_boxes, unreachable_count }
 import ./steps { Line }
 import ./tangles { Tangle, find_tangles, go_to_count }
 import ./writer { write_steps }
@@ -39,6 +39,7 @@ fn best_of(offers: [Offer], chart: Chart, lines: [Line], tangle: Tangle) -> Offe
     invariant if best is some(found) { helps(found, chart, tangle.arrow) }
 
     after = untied(chart, offer)
+    if unreachable_boxes(after).size > unreachable_boxes(chart).size { continue }
     left = find_tangles(after, write_steps(after)).map(other => other.arrow)
     is_undone = not left.any(arrow => arrow == tangle.arrow or arrow.from == chart.size())
     if is_undone and left.size < fewest { (best, fewest) = (offer, left.size) }
