@@ -2,7 +2,8 @@
 import random
 import ./models { follow_chart, follow_text }
 import ./programs { any_tidy_chart, with_knot, with_stray_arrow }
-import ./sketches { Scribble, scattered, scribbled }
+import ./drawing { Drawing }
+import ./sketches { Scribble, at, drawn, scattered, scribbled }
 import ./students { Student }
 
 data ShownStep { depth: Int, words: Text, is_jumped_to: Bool }
@@ -63,4 +64,28 @@ test "the steps on the screen do what a nearly tidy chart does" {
     tidy = any_tidy_chart(u64(seed), 1 + seed % 14)
     expect_shown_steps_match(with_stray_arrow(with_knot(tidy, u64(seed)), u64(seed)), u64(seed))
   }
+}
+
+// A column of actions that ends in a diamond with a missing exit, which is where `t` goes. Each
+// label has so many words between a first and a last one of its own.
+fn a_wordy_column(word_counts: [Int]) -> Drawing {
+  count = word_counts.size
+  names = List.filled_by(count, id => if id + 1 < count { "b{id}>b{id + 1}" } else { "b{id}?.,-" })
+  var drawing = drawn(names.join(" "), List.filled_by(count + 2, row => at(0, row)))
+  for index, words in word_counts {
+    drawing.relabel(index + 1, "first{index + 1}. {"word ".repeat(words)}last{index + 1}.")
+  }
+
+  drawing
+}
+
+fn shows_whole_step(screen: Str, id: Int) -> Bool {
+  panel = screen.lines().map(row => row.cut_text("││").1 else row).join("\n")
+  panel.contains("first{id}.") and panel.contains("last{id}.")
+}
+
+test "t brings its box's step into sight, even if the steps above that one are wrapped" {
+  word_counts = List.filled(15, 0) + List.filled(16, 8)
+  var student = Student.new(a_wordy_column(word_counts), (80, 24))
+  expect shows_whole_step(student.press("t"), 31)
 }
