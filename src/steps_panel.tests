@@ -4,7 +4,7 @@ import ./models { follow_chart, follow_text }
 import ./programs { any_tidy_chart, with_knot, with_stray_arrow }
 import ./drawing { Drawing }
 import ./sketches { Scribble, at, drawn, scattered, scribbled }
-import ./students { Student }
+import ./students { Student, down, up }
 
 data ShownStep { depth: Int, words: Text, is_jumped_to: Bool }
 
@@ -88,4 +88,25 @@ test "t brings its box's step into sight, even if the steps above that one are w
   word_counts = List.filled(15, 0) + List.filled(16, 8)
   var student = Student.new(a_wordy_column(word_counts), (80, 24))
   expect shows_whole_step(student.press("t"), 31)
+}
+
+test "the cursor's step is wholly in sight, wherever the cursor goes and whatever is typed" {
+  set_time_limit(120s)
+  for seed in 0..40 {
+    var rng = random.new(u64(seed))
+    word_counts = List.filled_by(10 + seed, _ => if rng.below(3) == 0 { rng.below(25) } else { 0 })
+    var student = Student.new(a_wordy_column(word_counts), (80, 24 + seed % 4))
+    _ = student.press("")
+    for _ in 0..30 {
+      keys = [up, down, down, "\x1b[6~" + up, "\x1b[5~" + down, "t", "\x1b[H", "\t"]
+      screen = student.press(keys[rng.below(keys.size)])
+      id = student.screen.app.selected() else continue
+      if not (1 <= id <= word_counts.size) { continue }
+      expect shows_whole_step(screen, id)
+
+      // Ctrl-W takes the label's last word off.
+      longer = student.press("\r\x17{"word ".repeat(rng.below(3))}last{id}.\r")
+      expect shows_whole_step(longer, id)
+    }
+  }
 }
