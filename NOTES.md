@@ -41,6 +41,7 @@ None.
 - A box that's being moved hops over other boxes.
 - The cursor's box is kept in sight, even if the arrows around it don't fit. The hint that there are
   more boxes moves to the other corner if it would cover that box.
+- The steps scroll to show the whole of the cursor's step, until you page away from it.
 - A file is touched only if one is named on the command line.
 - With no file, `q` asks before it loses a chart, and Ctrl-C doesn't.
 - A file is saved soon after each finished edit, and at the end. It's left alone if it isn't a chart,

@@ -12,24 +12,47 @@ const indent_width = 2
 // A line that's nested too deeply to leave this much room shows its depth as a number.
 const min_text_width = 16
 
-// The panel scrolls to the `selected` line whenever that changes.
+// The panel scrolls to keep the `selected` line in sight.
 pub fn show(chart: Chart, report: Report, selected: Size?) {
   if report.lines.is_empty() {
     return ui.text("The steps will appear here as you draw.", style: muted_style)
   }
 
-  ui.with_size(
-    (columns, _) => ui.scroll_list("steps", report.lines.size, takes_focus: false, at => {
-      // The last column is left for the scrollbar.
-      rows = rows_of(chart, report, at, selected == at, columns - 1)
+  ui.with_size((columns, height) => {
+    // The last column is left for the scrollbar.
+    width = columns - 1
+    ui.scroll_list("steps", report.lines.size, takes_focus: false, at => {
+      rows = rows_of(chart, report, at, selected == at, width)
       ui.column(() => for row in rows { ui.styled_text(row, wraps: false) })
     })
-  )
 
-  if ui.has_changed("selected", "{selected else -1}") and selected is some(at) {
-    (first, end) = ui.visible_items("steps")
-    if at < first or at + 1 >= end { ui.scroll_to("steps", max(at - (end - first) / 2, 0)) }
+    follow(selected, width, height, at => rows_of(chart, report, at, false, width).size)
+  })
+}
+
+// Scrolls a line to the middle, unless all of it is in sight. It does so only if the line or the
+// panel has changed, so that the student can page away from it. Lines wrap, so this counts rows.
+fn follow(selected: Size?, width: Int, height: Int, row_count: fn(Size) -> Int) {
+  shown = selected.map(at => "{at} {row_count(at)} {width} {height}") else ""
+  if not ui.has_changed("selected", shown) { return }
+  at = selected else return
+
+  // The first line that's showing may be partly hidden.
+  (first, _) = ui.visible_items("steps")
+  spare = height - row_count(at)
+  if highest_line(at, spare, row_count) <= first < at { return }
+  ui.scroll_to("steps", highest_line(at, spare / 2, row_count))
+}
+
+// Returns the first of the lines before `at` that fit in so many rows, or `at` if none does.
+fn highest_line(at: Size, rows: Int, row_count: fn(Size) -> Int) -> Size {
+  var line = at, left = rows
+  while line > 0 and row_count(line - 1) <= left {
+    line -= 1
+    left -= row_count(line)
   }
+
+  line
 }
 
 fn rows_of(
