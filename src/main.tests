@@ -106,3 +106,18 @@ test "a save that's tried again after a failing disk isn't taken for someone els
   file.save(Frozen.of(drawing))
   expect saved_labels() == ["three"]
 }
+
+test "a chart is printed at the end if a failed save has left an undone edit in its file" {
+  run_as_written()
+  Stdin.after(1s, "aone\rq")
+  expect main() == 0
+
+  // The new file is synced and takes the old one's place, and then every sync fails.
+  Fs.syncs_before_failure = 1
+  Stdin.after(1s, "\x1b[Bx")
+  Stdin.after(2s, "z")
+  Stdin.after(3s, "q")
+  code = main()
+  expect saved_labels() == []
+  expect code == 1 and Stdout.out.contains(`"label":"one"`)
+}
