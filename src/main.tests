@@ -121,3 +121,16 @@ test "a chart is printed at the end if a failed save has left an undone edit in 
   expect saved_labels() == []
   expect code == 1 and Stdout.out.contains(`"label":"one"`)
 }
+
+test "whenever a save succeeds, the file holds that drawing, whatever failed before" {
+  var file = ChartFile.open("chart.json"), drawing = Drawing.new()
+  id = drawing.add(:action, drawing.spots[0].shifted(0, 1))
+  labels = List.filled_by(4, _ => each("one", "two"))
+  simulate(
+    () => for label in labels {
+      drawing.relabel(id, label)
+      file.save(Frozen.of(drawing)) catch io.Error(_) { continue }
+      expect Fs.files["chart.json"] == chart_file.encode(drawing)
+    }
+  )
+}
