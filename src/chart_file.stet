@@ -30,9 +30,16 @@ Problem is Shown {
   fn text(self) -> LogLine { @message }
 }
 
-// `saved` is the drawing that the file holds. `known` has what this program last read or wrote
-// there, and anything that it has tried to write since, which may have arrived despite an error.
-pub type ChartFile { path: Path, pub readonly saved: Frozen<Drawing>, known: List<List<u8>> }
+// `saved` is the drawing that this program last read or wrote. `known` has the bytes of that, and
+// anything that it has tried to write since, which may have arrived despite an error.
+pub type ChartFile {
+  path: Path,
+  pub readonly saved: Frozen<Drawing>,
+  known: List<List<u8>>,
+
+  // A write has begun and not succeeded, so the file may no longer hold `saved`.
+  is_in_doubt: Bool = false,
+}
 
 // A file that's missing holds a new drawing, and is created at the first change.
 pub fn ChartFile.open(take path: Path) -> ChartFile {
@@ -43,17 +50,22 @@ pub fn ChartFile.open(take path: Path) -> ChartFile {
   ChartFile { path, saved: Frozen.of(decode(contents)), known: [contents] }
 }
 
+pub fn ChartFile.holds(self, drawing: Frozen<Drawing>) -> Bool {
+  not @is_in_doubt and drawing == @saved
+}
+
 // Fails instead of overwriting what someone else has saved.
 pub fn ChartFile.save(edit self, drawing: Frozen<Drawing>) {
-  if drawing == @saved { return }
+  if @holds(drawing) { return }
   contents = encode(drawing.value).into_bytes()
   _ = @known.push_unique(contents)
   io.update(@path, found => {
     if found is some(bytes) and not @known.any(known => known == bytes) { fail Problem.changed }
+    @is_in_doubt = true
     contents
   })
 
-  (@saved, @known) = (drawing, [contents])
+  (@saved, @known, @is_in_doubt) = (drawing, [contents], false)
 }
 
 // Writes a box to a line.

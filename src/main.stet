@@ -26,7 +26,7 @@ type State { screen: Screen, file: ChartFile? }
 fn autosave(edit state: State) {
   edit file = state.file else return
   kept = state.screen.app.document.kept
-  if file.saved == kept {
+  if file.holds(kept) {
     state.screen.saving = :saved
   } else if ui.every("save", save_interval) {
     file.save(kept) catch e { state.screen.saving = :failed("{e}") }
