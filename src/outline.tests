@@ -169,11 +169,12 @@ test "where such a chart needs a go to, that's the only one, and it's the way ba
   }
 }
 
-// Returns whether these steps take the jump, other than in a loop of their own.
+// Returns whether these steps take the jump, other than in a loop of their own. It needn't be their
+// last step, since a "go to" may lead to those after it.
 fn takes(parts: [Part], jump: Jump) -> Bool {
   parts.any(
     part => part is :choice(_, if_so, if_not) and (takes(if_so, jump) or takes(if_not, jump))
-  ) or (parts.last() == Part.jump(jump) and can_finish(parts[..parts.size - 1]))
+  ) or any at, part in parts { part == Part.jump(jump) and can_finish(parts[..at]) }
 }
 
 fn can_finish(parts: [Part]) -> Bool {
@@ -193,6 +194,10 @@ fn expect_loops_go_round(chart: Chart) {
 
 test "every loop can go round" (scribbles: List<Scribble>) {
   expect_loops_go_round(scribbled(scribbles))
+}
+
+test "a loop can go round by a jump that has more steps after it" {
+  expect_loops_go_round(sketch("A?B,G B?A,C C?D,F D?B,E E?B,C F?G,H G>H H>."))
 }
 
 test "every loop can go round, in a chart that's nearly tidy" {
