@@ -1,7 +1,15 @@
 # Notes
 
 ## Open questions
-None.
+- Should a tangled chart get the fewest tangles that would do? "If P, and Q or R, skip the next
+  choice" gets two, where one is enough. So do about one in ten of the small random charts that need
+  just one. Finding the fewest would take a much slower search.
+- Should steps that are done once be written and shaded inside a loop, to save a tangle? They are
+  now, so a "P and Q" after a plain "repeat … until" turns it into a "keep repeating" that holds
+  both. The alternative is to keep the plain loop, and show a tangle.
+- Should Ctrl-C protect a student who presses it to cancel? With no file it loses the chart without
+  asking, and with one it saves a half-made edit, such as a label that was just cleared. It could
+  act as Esc in the middle of an edit, and as `q` otherwise.
 
 ## Rules that must always hold
 1. The written steps do the same things as my chart, in the same order, whatever I answer.
