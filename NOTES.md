@@ -1,12 +1,6 @@
 # Notes
 
 ## Open questions
-- Should a tangled chart get the fewest tangles that would do? "If P, and Q or R, skip the next
-  choice" gets two, where one is enough. So do about one in ten of the small random charts that need
-  just one. Finding the fewest would take a much slower search.
-- Should steps that are done once be written and shaded inside a loop, to save a tangle? They are
-  now, so a "P and Q" after a plain "repeat … until" turns it into a "keep repeating" that holds
-  both. The alternative is to keep the plain loop, and show a tangle.
 - Should Ctrl-C protect a student who presses it to cancel? With no file it loses the chart without
   asking, and with one it saves a half-made edit, such as a label that was just cleared. It could
   act as Esc in the middle of an edit, and as `q` otherwise.
@@ -21,15 +15,20 @@
    and never changes what my chart does.
 6. An arrow on the screen leads to the box that I joined it to, and no box hides another.
 7. The steps show no loop that can never go round.
+8. A plain loop holds no box that it can't repeat, in the steps or in the shading.
 
 ## Other rules
+- A loop is plain if just one arrow leads out of the boxes that it repeats, and the same is true of
+  every loop among those boxes. An arrow to an End counts, and a missing exit doesn't. What follows a
+  plain loop is written after it, even if that costs a tangle.
 - A chart is tidy if it can be written with choices, loops, leaving or restarting the innermost
-  loop, and stopping early, with every box written once. A loop that never goes round doesn't count.
-  Any arrow that needs a "go to" is a tangle, whether or not it enters a loop. So "if P and Q, do A,
-  and otherwise B" is a tangle when more steps follow it, and is untied by copying B, unless leaving
-  a loop can skip B.
-- Steps that aren't repeated are written and shaded inside a loop where that saves a tangle. That
-  goes for "pay out" in a cash machine with a cancel, and for a "P and Q" that comes after a loop.
+  loop, and stopping early, with every box written once, and with rules 7 and 8 kept. Any arrow that
+  needs a "go to" is a tangle, whether or not it enters a loop. So "if P and Q, do A, and otherwise
+  B" is a tangle when more steps follow it, and is untied by copying B, unless leaving a loop can
+  skip B.
+- Steps that aren't repeated are written and shaded inside a loop that isn't plain, where that saves
+  a tangle. That goes for "pay out" in a cash machine with a cancel, and for a "P and Q" that comes
+  after a search with two ways out.
 - Where either an inner loop's way back to the outer one's top or the outer one's exit needs a
   "go to", the way back is blamed. If there are several ways back, the one exit is blamed instead.
 - A chart has one Start, which can't be deleted, and which no arrow may lead to.
