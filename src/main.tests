@@ -2,7 +2,9 @@
 import sockets { FakeSignals }
 import system { FakeDisk, FakeEnv, FakeLog, FakeStdin, FakeStdout }
 import tasks
-import unix { FakeTerminal }
+import unix { FakeTerminal, SignalKind }
+import ./sketches { at, drawn }
+import ./students { down, right }
 
 with Env = FakeEnv { vars: Map(), arguments: ["chart.json"] },
   Fs, Disk, FileInfo, FileControl = FakeDisk.new(),
@@ -51,12 +53,31 @@ test "a chart is saved, and opens again" {
   expect main() == 0 and saved_labels() == ["one", "two"]
 }
 
-test "a label that's half typed is saved at SIGTERM" {
+// Puts "wake up" and then "eat" in the file, and returns its bytes.
+fn save_morning() -> List<u8> {
+  var morning = drawn("A>eat eat", [at(0, 0), at(0, 1), at(0, 2)])
+  morning.relabel(1, "wake up")
+  Fs.files["chart.json"] = chart_file.encode(morning).into_bytes()
+  Fs.files["chart.json"]
+}
+
+test "a signal in the middle of an edit leaves the file as it was" {
   run_as_written()
-  Stdin.after(1s, "ahal")
-  Signals.after(2s, :term)
+  before = save_morning()
+  signal: SignalKind = each(:hup, :term)
+  Stdin.after(1s, down + down + each("\r\x7f\x7f\x7f", "m" + right, "awal"))
+  Signals.after(2s, signal)
   _ = main()
-  expect saved_labels() == ["hal"]
+  expect Signals.exit_signal == signal and Fs.files["chart.json"] == before
+}
+
+test "an edit that's finished just before a signal is saved" {
+  run_as_written()
+  _ = save_morning()
+  Stdin.after(1s, down + down + "awalk\r")
+  Signals.after(1001ms, :term)
+  _ = main()
+  expect Signals.exit_signal == :term and saved_labels() == ["wake up", "eat", "walk"]
 }
 
 test "a chart that can't be saved is printed at the end" {
