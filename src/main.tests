@@ -4,7 +4,7 @@ import system { FakeDisk, FakeEnv, FakeLog, FakeStdin, FakeStdout }
 import tasks
 import unix { FakeTerminal, SignalKind }
 import ./sketches { at, drawn }
-import ./students { down, right }
+import ./students { Student, down, left, right, up }
 
 with Env = FakeEnv { vars: Map(), arguments: ["chart.json"] },
   Fs, Disk, FileInfo, FileControl = FakeDisk.new(),
@@ -78,6 +78,46 @@ test "an edit that's finished just before a signal is saved" {
   Signals.after(1001ms, :term)
   _ = main()
   expect Signals.exit_signal == :term and saved_labels() == ["wake up", "eat", "walk"]
+}
+
+// With no signal, it's the input that ends.
+fn expect_only_finished_edits_are_kept(keys: [Str], signal: SignalKind?, is_disk_full: Bool) {
+  before = save_morning()
+  var student = Student.new(chart_file.decode(before))
+  for index, key in keys {
+    Stdin.after(100ms * (index + 1), key)
+    _ = student.press(key)
+  }
+
+  _ = student.press("\x1b")
+  finished = chart_file.encode(student.drawing())
+  if is_disk_full { Fs.free_bytes = 0 }
+  Stdin.stays_open = signal is not none
+  if signal is some(kind) { Signals.after(100ms * (keys.size + 1), kind) }
+  _ = main()
+  if is_disk_full {
+    expect Fs.files["chart.json"] == before
+    expect Stdout.out.contains(finished) == (before != finished)
+    expect Stdout.out.contains(`"boxes"`) == (before != finished)
+  } else {
+    expect Fs.files["chart.json"] == finished
+  }
+}
+
+test "however the program ends, the chart that's saved or printed is the one that Esc would leave" (
+  choices: List<u8>,
+  ending: u8,
+  is_disk_full: Bool,
+) {
+  run_as_written()
+  keys =
+    [up, down, down, left, right, "\r", "\r", "\x1b", "\x7f"] + "a d e c y m x z Z".words().list()
+  signals: [SignalKind?; 5] = [:hup, :term, :int, :quit, none]
+  expect_only_finished_edits_are_kept(
+    choices.first_items(25).map(choice => keys[choice % keys.size]),
+    signals[ending % signals.size],
+    is_disk_full,
+  )
 }
 
 test "a chart that can't be saved is printed at the end" {
