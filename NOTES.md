@@ -2,8 +2,7 @@
 
 ## Open questions
 - Should Ctrl-C protect a student who presses it to cancel? With no file it loses the chart without
-  asking, and with one it saves a half-made edit, such as a label that was just cleared. It could
-  act as Esc in the middle of an edit, and as `q` otherwise.
+  asking. It could act as Esc in the middle of an edit, and as `q` otherwise.
 
 ## Rules that must always hold
 1. The written steps do the same things as my chart, in the same order, whatever I answer.
@@ -16,6 +15,7 @@
 6. An arrow on the screen leads to the box that I joined it to, and no box hides another.
 7. The steps show no loop that can never go round.
 8. A plain loop holds no box that it can't repeat, in the steps or in the shading.
+9. An unfinished edit never reaches my file.
 
 ## Other rules
 - A loop is plain if just one arrow leads out of the boxes that it repeats, and the same is true of
@@ -54,3 +54,5 @@
 - A file is saved soon after each finished edit, and at the end. It's left alone if it isn't a chart,
   or if another program has changed it. A chart that can't be saved at the end is printed as JSON,
   and the exit code is 1.
+- However the program ends, what's saved or printed is the chart as of the last finished edit, undo
+  or redo. A signal ends it without asking.

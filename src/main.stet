@@ -71,8 +71,8 @@ fn main() -> u8 {
     io.report(1, "flowsteps: can't use the terminal: {e}")
   }
 
-  // The student's work is saved however the screen ended.
-  last = state.screen.app.document.drawing
+  // The student's finished work is saved however the screen ended.
+  last = state.screen.app.document.kept
   if edit state.file is some(opened) {
     opened.save(last) catch e {
       Console.print(chart_file.encode(last.value))
