@@ -4,7 +4,7 @@ import system { FakeDisk, FakeEnv, FakeLog, FakeStdin, FakeStdout }
 import tasks
 import unix { FakeTerminal, SignalKind }
 import ./sketches { at, drawn }
-import ./students { Student, down, left, right, up }
+import ./students { Student, ctrl_c, down, left, right, up }
 
 with Env = FakeEnv { vars: Map(), arguments: ["chart.json"] },
   Fs, Disk, FileInfo, FileControl = FakeDisk.new(),
@@ -22,9 +22,25 @@ test "q quits, and the terminal is put back" {
   expect Stdout.out.contains("Start")
 }
 
-test "Ctrl-C isn't a success" {
+test "Ctrl-C quits at once where q would" {
   run_as_written()
-  Stdin.after(1s, "\x03")
+  Env.arguments = []
+  Stdin.after(1s, each("", "1", "3") + ctrl_c)
+  expect main() == 0 and not Stdout.out.contains("Quit?")
+}
+
+test "Ctrl-C asks before it loses a scratch chart" {
+  run_as_written()
+  Env.arguments = []
+  Stdin.after(1s, "awake up\raea" + ctrl_c.repeat(4))
+  Stdin.after(2s, "n" + ctrl_c)
+  Stdin.after(3s, "y")
+  expect main() == 0 and Stdout.out.contains("Quit?") and Stdin.scheduled == []
+}
+
+test "it isn't a success if the input ends" {
+  run_as_written()
+  Stdin.stays_open = false
   expect main() == 130
 }
 
@@ -59,6 +75,15 @@ fn save_morning() -> List<u8> {
   morning.relabel(1, "wake up")
   Fs.files["chart.json"] = chart_file.encode(morning).into_bytes()
   Fs.files["chart.json"]
+}
+
+test "with a file, Ctrl-C cancels an edit, closes the help, and then quits" {
+  run_as_written()
+  before = save_morning()
+  Stdin.after(1s, down + down + "\r\x7f\x7f\x7f" + ctrl_c)
+  Stdin.after(2s, "?" + ctrl_c)
+  Stdin.after(3s, ctrl_c)
+  expect main() == 0 and Stdin.scheduled == [] and Fs.files["chart.json"] == before
 }
 
 test "a signal in the middle of an edit leaves the file as it was" {
@@ -124,7 +149,7 @@ test "a chart that can't be saved is printed at the end" {
   run_as_written()
   Fs.free_bytes = 0
   Stdin.after(1s, "aone\r")
-  Stdin.after(2s, "q")
+  Stdin.after(2s, each("q", ctrl_c))
   expect main() == 1
   expect Stdout.out.contains("Not saved") and Stdout.out.contains(`"label":"one"`)
 }

@@ -2,7 +2,7 @@ import ./drawing { Drawing }
 import ./problems
 import ./programs { any_tidy_chart, with_knot }
 import ./sketches { Scribble, at, drawn, scattered, scribbled }
-import ./students { Student, down, left, right, up }
+import ./students { Student, ctrl_c, down, left, right, up }
 
 fn a_loop() -> Drawing { drawn("Q?A,. A>Q", [at(0, 0), at(0, 1), at(0, 2), at(1, 1)]) }
 
@@ -226,6 +226,28 @@ test "q asks first if a chart would be lost" {
   expect not student.session.has_quit()
   _ = student.press("qy")
   expect student.session.has_quit()
+}
+
+test "Ctrl-C cancels a new box, and however long it's held, it only asks about quitting" {
+  var student = Student.new()
+  screen = student.press("awake up\raea" + ctrl_c)
+  expect screen.contains("1 • wake up") and screen.count("•") == 1 and not screen.contains("Quit?")
+  expect student.press(ctrl_c.repeat(3)).contains("Quit?")
+
+  kept = student.press("n")
+  expect kept.contains("1 • wake up") and not kept.contains("Quit?")
+  expect not student.session.has_quit()
+  _ = student.press(ctrl_c + "y")
+  expect student.session.has_quit()
+}
+
+test "Ctrl-C puts a label back, and closes the help" {
+  var student = Student.new(a_column(2))
+  expect student.press(down + down + "\r\x7f\x7f").contains("2 • (blank)")
+  expect student.press(ctrl_c).contains("2 • b2")
+  expect student.press("?").contains("move the cursor")
+  screen = student.press(ctrl_c)
+  expect not screen.contains("move the cursor") and not screen.contains("Quit?")
 }
 
 test "the examples open one after another, but never over the student's own work" {
