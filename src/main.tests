@@ -38,6 +38,20 @@ test "Ctrl-C asks before it loses a scratch chart" {
   expect main() == 0 and Stdout.out.contains("Quit?") and Stdin.scheduled == []
 }
 
+// The chart is put in each state that a key can meet, and the signal ends a run that goes on.
+test "no key but y at the question ends the program while a scratch chart would be lost" {
+  run_as_written()
+  set_time_limit(120s)
+  Env.arguments = []
+  state = each("", "\r", "a", "c", "m", "?", "q")
+  key = Char(u8(each(0..128)))
+  Stdin.after(1s, "aone\r{state}")
+  Stdin.after(2s, "{key}".repeat(each(1, 3)))
+  Signals.after(3s, :term)
+  _ = main()
+  expect (Signals.exit_signal is none) == (state == "q" and key == 'y')
+}
+
 test "it isn't a success if the input ends" {
   run_as_written()
   Stdin.stays_open = false

@@ -250,6 +250,29 @@ test "Ctrl-C puts a label back, and closes the help" {
   expect not screen.contains("move the cursor") and not screen.contains("Quit?")
 }
 
+test "Ctrl-C is Esc in an edit or the help, nothing at the question, and otherwise q" (
+  choices: List<u8>,
+  has_file: Bool,
+) {
+  keys =
+    [up, down, right, "\r", "\x1b", "\t", ctrl_c, ctrl_c] + "a d c n m x z 1 ? q".words().list()
+  var student = Student.new(Drawing.new(), (80, 24)), other = Student.new(Drawing.new(), (80, 24))
+  if has_file {
+    (student.screen.saving, other.screen.saving) = (:saved, :saved)
+  }
+
+  var screen = other.press("")
+  for choice in choices.first_items(40) {
+    key = keys[choice % keys.size]
+    is_busy = screen.contains("move the cursor") or other.screen.app.mode is not :browsing
+    in_its_place = if screen.contains("Quit?") { "" } else if is_busy { "\x1b" } else { "q" }
+    screen = other.press(if key == ctrl_c { in_its_place } else { key })
+    expect student.press(key) == screen and student.drawing() == other.drawing()
+    expect student.session.has_quit() == other.session.has_quit()
+    if other.session.has_quit() { break }
+  }
+}
+
 test "the examples open one after another, but never over the student's own work" {
   var student = Student.new()
   expect student.press("1").contains("while “too hot?” is yes:")
