@@ -1,8 +1,7 @@
 # Notes
 
 ## Open questions
-- Should Ctrl-C protect a student who presses it to cancel? With no file it loses the chart without
-  asking. It could act as Esc in the middle of an edit, and as `q` otherwise.
+None.
 
 ## Rules that must always hold
 1. The written steps do the same things as my chart, in the same order, whatever I answer.
@@ -16,6 +15,7 @@
 7. The steps show no loop that can never go round.
 8. A plain loop holds no box that it can't repeat, in the steps or in the shading.
 9. An unfinished edit never reaches my file.
+10. No key loses a scratch chart that `q` would ask about, until I answer `y`.
 
 ## Other rules
 - A loop is plain if just one arrow leads out of the boxes that it repeats, and the same is true of
@@ -50,7 +50,9 @@
   more boxes moves to the other corner if it would cover that box.
 - The steps scroll to show the whole of the cursor's step, until you page away from it.
 - A file is touched only if one is named on the command line.
-- With no file, `q` asks before it loses a chart, and Ctrl-C doesn't.
+- With no file, `q` asks before it loses a chart, unless that's empty or an unchanged example.
+- Ctrl-C does what Esc does in the middle of an edit or in the help, and nothing at the "Quit?"
+  question. At any other time it does what `q` does, with the same exit code.
 - A file is saved soon after each finished edit, and at the end. It's left alone if it isn't a chart,
   or if another program has changed it. A chart that can't be saved at the end is printed as JSON,
   and the exit code is 1.

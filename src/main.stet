@@ -52,7 +52,7 @@ fn run_on_screen(edit state: State) -> ui.Ending {
 fn exit_code(ending: ui.Ending) -> u8 {
   match ending {
     :quit => 0
-    :interrupted => 130  // as a shell reports Ctrl-C
+    :interrupted => 130  // The input ended, or a signal came.
   }
 }
 

@@ -29,6 +29,14 @@ pub type Saving = off | saved | failed(Text)
 
 // This runs again after every key, so it changes the editor only inside a handler.
 pub fn show(edit screen: Screen) {
+  // The library quits at any Ctrl-C that isn't taken, so it's taken ahead of every dialog and
+  // input.
+  ui.intercept_keys(event => {
+    is_ctrl_c = event is :key(:char('c'), :ctrl)
+    if is_ctrl_c { screen.back_out() }
+    is_ctrl_c
+  })
+
   ui.row(height: :fill, () => {
     if not screen.hides_chart {
       ui.panel(
@@ -55,18 +63,33 @@ pub fn show(edit screen: Screen) {
   }
 
   if ui.is_pressed(:tab) { screen.hides_chart = not screen.hides_chart }
-  if screen.app.mode is :browsing and ui.is_pressed(:char('q'), help: "quit") {
-    if screen.saving is :off and not is_replaceable(screen.app.document.kept.value) {
-      screen.is_leaving = true
-    } else {
-      ui.quit()
-    }
-  }
+  if screen.app.mode is :browsing and ui.is_pressed(:char('q'), help: "quit") { screen.leave() }
 
   // The keys on offer change with the cursor, and a fixed height keeps the panels from jumping.
   ui.column(height: :fixed(2), () => ui.key_help())
   if screen.shows_help and help.show() { screen.shows_help = false }
   if screen.is_leaving { ask_before_leaving(edit screen) }
+}
+
+// Closes the help, cancels an edit, or else leaves. It never answers the question about leaving.
+fn Screen.back_out(edit self) {
+  if @is_leaving { return }
+  if @shows_help {
+    @shows_help = false
+  } else if @app.mode is not :browsing {
+    @run(:cancel)
+  } else {
+    @leave()
+  }
+}
+
+// Asks first if a chart would be lost.
+fn Screen.leave(edit self) {
+  if @saving is :off and not is_replaceable(@app.document.kept.value) {
+    @is_leaving = true
+  } else {
+    ui.quit()
+  }
 }
 
 fn ask_before_leaving(edit screen: Screen) {
