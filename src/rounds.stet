@@ -1,5 +1,7 @@
-// Checks that every loop in the written steps can go round. It reads them as src/reading.stet does,
-// and shares nothing with the code that writes them.
+// Checks that every loop in the written steps can go round, and that a plain one holds only what it
+// repeats. It reads them as src/reading.stet does, and shares nothing with the code that writes
+// them.
+import ./chart { Chart, Id }
 import ./reading { next_lines }
 import ./steps { Line }
 
@@ -26,6 +28,46 @@ pub fn loops_go_round(lines: [Line]) -> Bool {
   }
 
   true
+}
+
+// Returns whether each plain loop holds only boxes that it can repeat. A loop is plain if just one
+// arrow leads out of the boxes that it repeats, and every loop among those is plain too.
+pub fn plain_loops_repeat_all(lines: [Line], chart: Chart) -> Bool {
+  next = next_lines(lines)
+  var earlier = List.filled(lines.size, List<Size>())
+  for from, targets in next {
+    for to in targets { earlier[to].push(from) }
+  }
+
+  // A loop is looked at after those inside it.
+  var not_plain = List<Size>()
+  for top, line in reverse lines {
+    if not line.step.opens_loop() { continue }
+    end = loop_end(lines, top)
+    (is_read, leads_back) = (walk(next, top, end), walk(earlier, top, end))
+    is_repeated = List.filled_by(end - top, at => is_read[at] and leads_back[at])
+    var repeated = Set<Id>(), holds_more = false
+    for at, held in lines[top..end] {
+      id = held.step.box() else continue
+      if is_repeated[at] { _ = repeated.add(id) } else { holds_more = true }
+    }
+
+    if not_plain.any(inner => inner < end and is_repeated[inner - top])
+        or arrows_out_of(repeated, chart) != 1 {
+      not_plain.push(top)
+    } else if holds_more {
+      return false
+    }
+  }
+
+  true
+}
+
+fn arrows_out_of(boxes: Set<Id>, chart: Chart) -> Int {
+  boxes.keys().sum(id => {
+    shape = chart.shapes[id]
+    shape.kind.exits.count(exit => shape.target(exit) is some(to) and not boxes.has(to))
+  })
 }
 
 // Returns the first line past a loop. A `repeat` has its `until` in it.

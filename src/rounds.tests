@@ -1,5 +1,5 @@
 import ./chart { Arrow }
-import ./sketches { indented, yes }
+import ./sketches { indented, sketch, yes }
 import ./steps { Step }
 
 fn go_to(line: Size) -> Step { :go_to(line, Arrow { from: 1, exit: :yes }) }
@@ -55,4 +55,64 @@ test "a loop doesn't go round by a go to that's after it" {
 test "a loop that no reader gets to can't go round" {
   (first, goes_round) = each((Step.act(1), true), (Step.stop, false))
   expect loops_go_round(indented([(0, first), (0, :forever), (1, :act(2))])) == goes_round
+}
+
+test "a loop with one way out can't hold what follows it" {
+  chart = sketch("Q?B,A A>Q B")
+  inside: List<(Size, Step)> = [
+    (0, :forever),
+    (1, :if_so(yes(1))),
+    (2, :act(3)),
+    (2, :stop),
+    (1, :act(2)),
+  ]
+  after: List<(Size, Step)> = [
+    (0, :forever),
+    (1, :if_so(yes(1))),
+    (2, :leave_loop),
+    (1, :act(2)),
+    (0, :act(3)),
+  ]
+  expect not plain_loops_repeat_all(indented(inside), chart)
+  expect plain_loops_repeat_all(indented(after), chart)
+}
+
+test "an arrow to an End is a second way out, but a missing exit isn't" {
+  (drawn, other, may_hold) = each(
+    ("Q?B,R R?.,Q B", Step.stop, true),
+    ("Q?B,R R?-,Q B", Step.missing(Arrow { from: 2, exit: :yes }), false),
+  )
+
+  lines = indented([
+    (0, :forever),
+    (1, :if_so(yes(1))),
+    (2, :act(3)),
+    (2, :stop),
+    (1, :if_so(yes(2))),
+    (2, other),
+  ])
+
+  expect plain_loops_repeat_all(lines, sketch(drawn)) == may_hold
+}
+
+// In each chart, the loop at Q has one way out, and the loop at R has two.
+test "a loop isn't plain if it repeats one that isn't, but merely holding one is no excuse" {
+  search: List<(Size, Step)> = [(2, :while_so(yes(2))), (3, :if_so(yes(3))), (4, :leave_loop)]
+  opening: List<(Size, Step)> = [(0, :forever), (1, :if_so(yes(1)))]
+  repeating = opening + search + [(2, :restart_loop), (1, :act(4)), (1, :stop)]
+  holding = opening + search + [(2, :act(4)), (2, :stop)]
+  expect plain_loops_repeat_all(indented(repeating), sketch("Q?R,B R?S,Q S?Q,R B"))
+  expect not plain_loops_repeat_all(indented(holding), sketch("Q?R,Q R?S,B S?B,R B"))
+}
+
+test "an inner loop can't hold a box that only the outer one repeats" {
+  lines = indented([
+    (0, :while_so(yes(1))),
+    (1, :forever),
+    (2, :if_so(yes(2))),
+    (3, :act(3)),
+    (3, :leave_loop),
+  ])
+
+  expect not plain_loops_repeat_all(lines, sketch("P?Q,. Q?A,Q A>P"))
 }
