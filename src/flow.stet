@@ -54,6 +54,11 @@ pub fn Flow.members(self, top: Node) -> read Set<Id> {
   (@loop_at(top) else panic("the node is the top of a loop")).members
 }
 
+// Returns the top of the outermost loop that begins with this box.
+pub fn Flow.top_before(self, head: Id) -> Node {
+  @box_count + (@loops.find_where(found => found.head == head) else panic("a loop begins there"))
+}
+
 // Returns the box that's done first on arriving at a node.
 pub fn Flow.first_box(self, node: Node) -> Id { @loop_at(node)?.head else node }
 
@@ -74,11 +79,13 @@ pub fn Flow.loop_jumped_into(self, arrow: Arrow) -> read Loop? {
 }
 
 // Returns the edges that lead out of a loop. A missing exit leads nowhere, so it isn't one.
-pub fn Flow.exits(self, top: Node) -> List<Edge> {
-  members = @members(top)
-  members.keys().sorted().flat_map(id => @edges[id].filter(edge => {
+pub fn Flow.exits(self, top: Node) -> List<Edge> { @exits_from(@members(top), top) }
+
+// Returns the edges that would lead out of a loop if it had only these of its boxes.
+pub fn Flow.exits_from(self, boxes: Set<Id>, top: Node) -> List<Edge> {
+  boxes.keys().sorted().flat_map(id => @edges[id].filter(edge => {
     // The top of an enclosing loop has a lower number.
-    if edge.link is :back(other) { other < top } else { @leaves(edge.link, members) }
+    if edge.link is :back(other) { other < top } else { @leaves(edge.link, boxes) }
   }))
 }
 

@@ -4,12 +4,14 @@
 // and at a loop the node that comes after it. That node, and all that it leads to, are reserved
 // while the branches or the loop are arranged. An arrow to a node that's reserved or already placed
 // becomes a jump.
-part way_out, search
+part way_out, search, plain
 
 import graph
 import ./chart { Arrow, Chart, Id, start_id }
 import ./flow { Edge, Flow, Link, Node }
+import ./rounds { loop_end, plain_loops_repeat_all }
 import ./steps { Test }
+import ./writer { lines_of }
 
 pub type Part =
   | act(Id)
@@ -29,11 +31,21 @@ pub fn outline(chart: Chart) -> List<Part> {
   // A "go to" may be how an inner loop is left, if that begins with the same box as the outer one.
   second = arrange(Flow.of(chart, gates: Set.of(targets.map(node => flow.first_box(node)))))
   best = less_tangled(first, second)
-  if flow.loops.is_empty() or go_to_targets(best).is_empty() { return best }
+  if flow.loops.is_empty() { return best }
 
-  // Those two go by rules of thumb, which give the plainest steps but can miss a tidy version.
+  // Whether a loop is plain may depend on how it's split, so the search has a free hand at first.
+  freest = improved(best, chart, spares_plain_loops: false)
+  if keeps_plain_loops(freest, chart, flow) { return freest }
+  allowed = if keeps_plain_loops(best, chart, flow) { best } else { first }
+  improved(allowed, chart, spares_plain_loops: true)
+}
+
+// Rules of thumb give the plainest steps, but can miss a tidy version that a search finds.
+fn improved(take parts: List<Part>, chart: Chart, spares_plain_loops: Bool) -> List<Part> {
+  if go_to_targets(parts).is_empty() { return parts }
   whole = Flow.of(chart, may_split: false)
-  less_tangled(best, arrange(whole, Search.new(whole)))
+  plain = if spares_plain_loops { PlainLoops.of(whole) } else { none }
+  less_tangled(parts, arrange(whole, Search.new(whole, plain)))
 }
 
 fn less_tangled(take first: List<Part>, take second: List<Part>) -> List<Part> {

@@ -1,6 +1,7 @@
 // Draws the charts of random tidy programs, and expects to get tidy programs back.
 import random
-import ./programs { any_tidy_chart, redrawn, with_knot, with_stray_arrow }
+import ./programs { any_tidy_chart, redrawn, with_knot, with_plain_loop, with_stray_arrow }
+import ./report { Report }
 import ./sketches { Scribble, scribbled, sketch }
 
 data Targets { end: Id, top: Id? = none, exit: Id? = none }
@@ -119,6 +120,40 @@ test "a knot in any tidy program costs at most its own go to" {
   for seed in 0..3000 {
     chart = with_knot(any_tidy_chart(u64(seed), seed % 20), u64(seed))
     expect go_to_targets(outline(chart)).size <= 1
+  }
+}
+
+fn with_plain_loops(original: Chart, seed: Int) -> Chart {
+  var chart = copy original
+  for count in 0..1 + seed % 4 { chart = with_plain_loop(chart, u64(4 * seed + count)) }
+  chart
+}
+
+test "plain loops cost a tidy program no go to, and a knot among them costs at most its own" {
+  set_time_limit(120s)
+  for seed in 0..3000 {
+    chart = with_plain_loops(any_tidy_chart(u64(seed), seed % 16), seed)
+    expect not has_go_to(chart)
+    expect go_to_targets(outline(with_knot(chart, u64(seed)))).size <= 1
+  }
+}
+
+fn can_be_done_twice(id: Id, chart: Chart) -> Bool {
+  arrows = chart.arrows()
+  graph
+    .reachable([id], from => arrows.filter(((arrow, _)) => arrow.from == from).map(((_, to)) => to))
+    .any(last => arrows.any(((arrow, to)) => arrow.from == last and to == id))
+}
+
+test "among plain whiles and untils, wherever knots are put, no step that's done once is in a loop" {
+  set_time_limit(120s)
+  for seed in 0..2000 {
+    var chart = tidy_chart(u64(seed), 1 + seed % 10, uses_jumps: false)
+    for count in 0..1 + seed % 3 { chart = with_knot(chart, u64(3 * seed + count)) }
+    report = Report.of(chart)
+    for id, _ in report.line_of {
+      expect report.loops_of(id).is_empty() != can_be_done_twice(id, chart)
+    }
   }
 }
 

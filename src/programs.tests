@@ -1,5 +1,6 @@
 // Draws the charts of random tidy programs, of every form that NOTES.md allows: any block may end
-// by leaving its loop, restarting it or stopping. A while or an until is a case of that.
+// by leaving its loop, restarting it or stopping. A while or an until is a case of that. About one
+// in 7,000 isn't tidy after all, since it relies on a plain loop's holding what follows it.
 import random
 import ./chart { Arrow, Chart, Id, exit_for, start_id }
 
@@ -54,6 +55,18 @@ pub fn with_knot(original: Chart, seed: u64) -> Chart {
   }
 
   for (from, next) in [(a, z), (b, z), (z, to)] { chart.connect(Arrow { from, exit: :next }, next) }
+  chart
+}
+
+// Puts a while or an until on one of a chart's arrows.
+pub fn with_plain_loop(original: Chart, seed: u64) -> Chart {
+  var chart = copy original, rng = random.new(seed)
+  (arrow, to) = rng.choice(original.arrows()) else panic("Start has an arrow")
+  (question, body) = (chart.add(:diamond, "W"), chart.add(:action, "X"))
+  chart.connect(arrow, if rng.below(2) == 0 { question } else { body })
+  chart.connect(Arrow { from: question, exit: :yes }, body)
+  chart.connect(Arrow { from: question, exit: :no }, to)
+  chart.connect(Arrow { from: body, exit: :next }, question)
   chart
 }
 

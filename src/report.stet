@@ -6,7 +6,7 @@ import ./problems {
   is_reachable, missing_count, missing_exits, unreachable_boxes, unreachable_count,
 }
 import ./reading { described_chart, names_right_arrows }
-import ./rounds { loops_can_go_round }
+import ./rounds { loops_can_go_round, plain_loops_repeat_all }
 import ./steps { Line }
 import ./tangles { Tangle, find_tangles, go_to_count }
 import ./writer { write_steps }
@@ -37,6 +37,7 @@ pub fn Report.of(chart: Chart) -> Report {
   claim has_lines_of_boxes(result.line_of, result.lines)
   claim described_chart(result.lines, chart) is some(described) and behave_alike(described, chart)
   claim loops_can_go_round(result.lines)
+  claim plain_loops_repeat_all(result.lines, chart)
   claim names_right_arrows(result.lines)
   claim every id in 0..chart.shapes.size {
     result.unreachable.has(id) == not is_reachable(chart, id)

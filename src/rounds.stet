@@ -71,7 +71,7 @@ fn arrows_out_of(boxes: Set<Id>, chart: Chart) -> Int {
 }
 
 // Returns the first line past a loop. A `repeat` has its `until` in it.
-fn loop_end(lines: [Line], top: Size) -> Size {
+pub fn loop_end(lines: [Line], top: Size) -> Size {
   var end = top + 1
   while end < lines.size and lines[end].depth > lines[top].depth { end += 1 }
   if end < lines.size and lines[top].step is :repeat { end + 1 } else { end }

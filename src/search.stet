@@ -18,6 +18,9 @@ type Search {
   flow: read Flow,
   dominators: graph.Dominators,
 
+  // If it has these, each of them ends at its own exit, whatever that costs.
+  plain: PlainLoops?,
+
   // For each node, where the links lead that leave the nodes under it.
   frontiers: List<List<u32>>,
 
@@ -31,7 +34,7 @@ type Search {
   beyond: Map<Node, List<Node>> = Map(),
 }
 
-fn Search.new(flow: Flow) -> Search {
+fn Search.new(flow: Flow, take plain: PlainLoops?) -> Search {
   var arrivals = List.filled(flow.edges.size, 0), latches = List.filled(flow.edges.size, List<Id>())
   var links = graph.Graph.new()
   for from, edges in flow.edges {
@@ -45,7 +48,7 @@ fn Search.new(flow: Flow) -> Search {
   }
 
   dominators = links.dominators(start_id)
-  Search { flow, dominators, frontiers: dominators.frontiers(), arrivals, latches }
+  Search { flow, dominators, plain, frontiers: dominators.frontiers(), arrivals, latches }
 }
 
 // The price covers the loop and what follows it. A tie goes to the fewest gates, then `preferred`.
@@ -54,6 +57,12 @@ fn Search.best_ending(edit self, top: Node, scope: Scope, preferred: Link?) -> E
   // left as it is, since searching a nest of such loops takes cubic time.
   if @exit_under(top, scope) is none and @frontiers[top].count(next => next != top) > 3 {
     return Ending { exit: preferred, price: forward_price }
+  }
+
+  if @plain is some(plain) and plain.exits.get(top) is some(exit) {
+    body = @body_ending(top, exit)
+    after = @price_after(top, exit, scope) else price_of_jump(exit)
+    return Ending { ..body, price: body.price + after }
   }
 
   var exits: List<Link?> = [preferred, none, scope.follow, scope.top, scope.exit]
@@ -114,6 +123,14 @@ fn Search.can_split(self, top: Node, gate: Node, scope: Scope) -> Bool {
   later.size < @latches[top].size
     and later.any(id => not (exit is some(node) and @dominators.dominates(node, id)))
     and @frontiers[gate].all(next => next == top or next == gate or not @is_on_loop(next, top))
+    and not @is_past_plain_exit(gate, top)
+}
+
+// Returns whether an inner loop that ended at this gate would be plain, and hold too much.
+fn Search.is_past_plain_exit(self, gate: Node, top: Node) -> Bool {
+  plain = @plain else return false
+  exit = plain.inner_exit_of(top, id => not @dominators.dominates(gate, id)) else return false
+  exit != Link.to(gate)
 }
 
 // Returns the nodes at which it's worth ending a loop. Those are `firsts`, and each node under them
@@ -185,15 +202,23 @@ fn Search.box_price(edit self, node: Node, scope: Scope) -> Int {
   for edge in @flow.edges[node] {
     if inner.allows(edge.link) { continue }
     price += match edge.link {
-      :to(next) => if @arrivals[next] == 1 { @price(next, inner) } else { forward_price }
-      :back(_) => backward_price
-
-      // A jump into a loop is a "go to" wherever the loops end.
-      :into_middle(_, _) | :stop | :missing => 0
+      :to(next) if @arrivals[next] == 1 => @price(next, inner)
+      else => price_of_jump(edge.link)
     }
   }
 
   price
+}
+
+// Returns the price of a link that its scope doesn't allow.
+fn price_of_jump(link: Link) -> Int {
+  match link {
+    :to(_) => forward_price
+    :back(_) => backward_price
+
+    // A jump into a loop is a "go to" wherever the loops end.
+    :into_middle(_, _) | :stop | :missing => 0
+  }
 }
 
 // Returns the nodes that are off a loop, and whose nearest dominator is on it.

@@ -142,6 +142,21 @@ test "a jump into a loop is explained, and u unties it" {
   expect student.press("z").contains("1 tangle") and student.drawing() == a_tangle()
 }
 
+test "a choice after a plain while is a tangle that u unties, and only the while is shaded" {
+  text = "Hot?Blow,Drink Blow>Hot Drink>Rain Rain?Umbrella,Coat Umbrella?Take,Coat Take>Out "
+    + "Coat>Out Out>."
+  var student = Student.new(drawn(text, List.filled_by(10, row => at(0, row))))
+  tangled = student.press("")
+  expect tangled.contains("1 tangle") and tangled.contains("by copying “Coat”")
+
+  before = copy student.screen.app.document.report.value
+  expect before.line_of.keys().filter(id => before.shade_around(id) is some(:of_loop(_))) == [1, 2]
+
+  untied = student.press("u")
+  expect untied.contains("Tidy") and untied.count("• Coat") == 2
+  expect student.screen.app.document.report.lines[..3] == before.lines[..3]
+}
+
 // The claims about untying would hold if no offer were ever taken.
 test "u takes every offer that's shown, and leaves the other boxes where they were" {
   var taken = 0

@@ -4,17 +4,19 @@ import ./chart { Chart }
 import ./flow { Node }
 import ./outline { Part }
 import ./reading { described_chart, is_faithful, names_right_arrows }
-import ./rounds { loops_can_go_round, loops_go_round }
+import ./rounds { loops_can_go_round, loops_go_round, plain_loops_repeat_all }
 import ./steps { Line, Step, Test }
 
 pub fn write_steps(chart: Chart) -> List<Line> {
   claim described_chart(result, chart) is some(described) and behave_alike(described, chart)
   claim loops_can_go_round(result)
+  claim plain_loops_repeat_all(result, chart)
   claim names_right_arrows(result)
 
   lines = lines_of(outline.outline(chart))
   if not is_faithful(lines, chart) { panic("the steps don't do what the chart does") }
   if not loops_go_round(lines) { panic("the steps have a loop that can't go round") }
+  if not plain_loops_repeat_all(lines, chart) { panic("a plain loop holds too much") }
   if not names_right_arrows(lines) { panic("the steps blame the wrong arrow") }
   lines
 }
@@ -22,7 +24,7 @@ pub fn write_steps(chart: Chart) -> List<Line> {
 // `line_of` has the line on which each node was written.
 type Page { lines: List<Line> = [], line_of: Map<Node, Size> = Map() }
 
-fn lines_of(parts: [Part]) -> List<Line> {
+pub fn lines_of(parts: [Part]) -> List<Line> {
   var page = Page {}
   for part in parts { page.add_part(part, 0) }
 

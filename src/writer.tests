@@ -122,6 +122,77 @@ test "an inner loop may be left for the top of the loop around it" {
     """
 }
 
+const rain = "Rain?Umbrella,Coat Umbrella?Take,Coat Take>Out Coat>Out Out>."
+
+test "what follows a plain while is written after it, though that costs a go to" {
+  expect written("Hot?Blow,Drink Blow>Hot Drink>Rain {rain}") == """
+    while “Hot” is yes:
+      • Blow
+    • Drink
+    if “Rain” is no:
+      go to step 9
+    if “Umbrella” is yes:
+      • Take
+    otherwise:
+      • Coat
+    • Out
+    """
+}
+
+test "what follows a plain until is written after it, even in a loop that begins with it" {
+  day = "Ask>Valid Valid?Sat,Ask Sat?Sleep,Sun Sun?Sleep,Walk Sleep>Dinner Walk>Dinner"
+  once = written("{day} Dinner>.")
+  expect once.starts_with("repeat:\n  • Ask\nuntil “Valid” is yes\n") and once.count("go to") == 1
+
+  daily = written("{day} Dinner>Again Again?Ask,.")
+  expect daily.starts_with("repeat:\n  repeat:\n    • Ask\n  until “Valid” is yes\n")
+  expect daily.count("go to") == 1
+}
+
+test "what follows one plain loop inside another is written after both" {
+  expect written("Rows?Seats,Rain Seats?Check,Next Check>Seats Next>Rows {rain}") == """
+    while “Rows” is yes:
+      while “Seats” is yes:
+        • Check
+      • Next
+    if “Rain” is no:
+      go to step 10
+    if “Umbrella” is yes:
+      • Take
+    otherwise:
+      • Coat
+    • Out
+    """
+}
+
+test "what follows a plain loop isn't drawn into it to save a go to in its body" {
+  steps = written("W?X,Bye X?P,W P?Q,B Q?A,B A>Z B>Z Z>W Bye>.")
+  expect steps.starts_with("while “W” is yes:\n") and steps.ends_with("\n• Bye")
+  expect steps.count("go to") == 1
+}
+
+test "a search with two ways out may hold steps that are done once" {
+  search = "More?One,Missed One?Found,Next Next>More Found>Close Missed>Close"
+  expect written("{search} Close>.") == """
+    keep repeating:
+      if “More” is no:
+        • Missed
+        leave the loop
+      if “One” is yes:
+        • Found
+        leave the loop
+      • Next
+    • Close
+    """
+  expect written("{search} Close>Rain {rain}").count("go to") == 0
+}
+
+test "a search after a plain loop still saves a go to, and the plain loop is left alone" {
+  steps = written("Hot?Blow,More Blow>Hot More?One,Rain One?.,More {rain}")
+  expect steps.starts_with("while “Hot” is yes:\n  • Blow\nkeep repeating:\n")
+  expect steps.count("go to") == 0
+}
+
 test "the steps of the tidy examples" {
   expect text_of(Example.tea.drawing().chart) == """
     • brew the tea
