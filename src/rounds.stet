@@ -1,7 +1,7 @@
 // Checks that every loop in the written steps can go round, and that a plain one holds only what it
 // repeats. It reads them as src/reading.stet does, and shares nothing with the code that writes
 // them.
-import ./chart { Chart, Id }
+import ./chart { Chart }
 import ./reading { next_lines }
 import ./steps { Line }
 
@@ -33,7 +33,7 @@ pub fn loops_go_round(lines: [Line]) -> Bool {
 // Returns whether each plain loop holds only boxes that it can repeat. A loop is plain if just one
 // arrow leads out of the boxes that it repeats, and every loop among those is plain too.
 pub fn plain_loops_repeat_all(lines: [Line], chart: Chart) -> Bool {
-  next = next_lines(lines)
+  (next, arrows) = (next_lines(lines), chart.arrows())
   var earlier = List.filled(lines.size, List<Size>())
   for from, targets in next {
     for to in targets { earlier[to].push(from) }
@@ -45,15 +45,18 @@ pub fn plain_loops_repeat_all(lines: [Line], chart: Chart) -> Bool {
     if not line.step.opens_loop() { continue }
     end = loop_end(lines, top)
     (is_read, leads_back) = (walk(next, top, end), walk(earlier, top, end))
-    is_repeated = List.filled_by(end - top, at => is_read[at] and leads_back[at])
-    var repeated = Set<Id>(), holds_more = false
-    for at, held in lines[top..end] {
-      id = held.step.box() else continue
-      if is_repeated[at] { _ = repeated.add(id) } else { holds_more = true }
+    if not_plain.any(inner => inner < end and is_read[inner - top] and leads_back[inner - top]) {
+      not_plain.push(top)
+      continue
     }
 
-    if not_plain.any(inner => inner < end and is_repeated[inner - top])
-        or arrows_out_of(repeated, chart) != 1 {
+    var is_repeated = List.filled(chart.size(), false), holds_more = false
+    for at, held in lines[top..end] {
+      id = held.step.box() else continue
+      if is_read[at] and leads_back[at] { is_repeated[id] = true } else { holds_more = true }
+    }
+
+    if arrows.count(((arrow, to)) => is_repeated[arrow.from] and not is_repeated[to]) != 1 {
       not_plain.push(top)
     } else if holds_more {
       return false
@@ -61,13 +64,6 @@ pub fn plain_loops_repeat_all(lines: [Line], chart: Chart) -> Bool {
   }
 
   true
-}
-
-fn arrows_out_of(boxes: Set<Id>, chart: Chart) -> Int {
-  boxes.keys().sum(id => {
-    shape = chart.shapes[id]
-    shape.kind.exits.count(exit => shape.target(exit) is some(to) and not boxes.has(to))
-  })
 }
 
 // Returns the first line past a loop. A `repeat` has its `until` in it.
