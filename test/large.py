@@ -37,14 +37,20 @@ def cash_machines(at):
     return boxes[at - menu]
 
 
-def loops_then_knots(at):
-    """Each knot can be written by leaving one of the loops, which makes for the longest search."""
-    loops = BOXES // 20 * 4
-    if at <= loops:
-        return diamond(at, at + 1)
+def knot(at):
     first = at - (at - 1) % 4
     second, one, other, after = (min(first + step, BOXES + 1) for step in range(1, 5))
     return [diamond(second, other), diamond(one, other), action(after), action(after)][at - first]
+
+
+def loops_then_knots(at):
+    """Each knot could be written by leaving one of the loops, which makes for the longest search."""
+    return diamond(at, at + 1) if at <= BOXES // 20 * 4 else knot(at)
+
+
+def knots_in_loops_with_one_head(at):
+    """Any of the knots could be written by leaving an inner loop, if that weren't plain."""
+    return diamond(at + 1, 1) if (at - 1) % 8 < 4 else knot(at)
 
 
 def write_chart(path, box_at):
@@ -86,7 +92,15 @@ def edit_chart(path):
 
 
 random.seed(1)
-SHAPES = [loops_in_a_row, nested_loops, loops_with_one_head, spaghetti, cash_machines, loops_then_knots]
+SHAPES = [
+    loops_in_a_row,
+    nested_loops,
+    loops_with_one_head,
+    spaghetti,
+    cash_machines,
+    loops_then_knots,
+    knots_in_loops_with_one_head,
+]
 for shape in SHAPES:
     path = f"{shape.__name__}.json"
     write_chart(path, shape)
