@@ -80,6 +80,11 @@ pub fn App.run(edit self, command: Command) {
   // An arrow that's being drawn is joined to the box under the cursor.
   claim if command is :confirm { joined_arrow(self, old self) }
 
+  // The drawing that gets saved never takes in an edit that's under way or canceled.
+  claim if command is :cancel or (@mode is not :browsing and command is not :undo | :redo) {
+    @document.kept == old @document.kept
+  }
+
   // Moving a box or the cursor never changes the steps.
   claim if command is :step(_, _) | :pick_up { identical(@document.report, old @document.report) }
 
