@@ -220,6 +220,16 @@ test "the steps of the tidy examples" {
     """
 }
 
+test "the steps of the tangled example" {
+  expect text_of(Example.dishes.drawing().chart) == """
+    if “holding a dish?” is yes:
+      go to step 5
+    while “any dirty ones?” is yes:
+      • pick one up
+      • wash it
+    """
+}
+
 test "a loop's only exit is written once, even if it's a stop from a loop inside" {
   expect written("A>B B>C C?A,D D?B,E E?C,F F?B,.").count("stop") == 1
 }
