@@ -1,7 +1,11 @@
 # Notes
 
 ## Open questions
-None.
+- Is a loop still plain if it could be written around a made-up inner loop with two ways out? Take
+  a "while" whose body is "if X", with a "P and Q" inside that, and then one last step. Two "keep
+  repeating"s would need no "go to", and neither is plain as written, but they'd hold that last
+  step. I count the loop that the student drew as plain, so it stays a "while" and has a tangle.
+  The alternative is to judge only the loops as they're written, and call that chart tidy.
 
 ## Rules that must always hold
 1. The written steps do the same things as my chart, in the same order, whatever I answer.
@@ -20,7 +24,8 @@ None.
 ## Other rules
 - A loop is plain if just one arrow leads out of the boxes that it repeats, and the same is true of
   every loop among those boxes. An arrow to an End counts, and a missing exit doesn't. What follows a
-  plain loop is written after it, even if that costs a tangle.
+  plain loop is written after it, even if that costs a tangle. Making up an inner loop that begins
+  with the same box doesn't let a plain loop hold more.
 - A chart is tidy if it can be written with choices, loops, leaving or restarting the innermost
   loop, and stopping early, with every box written once, and with rules 7 and 8 kept. Any arrow that
   needs a "go to" is a tangle, whether or not it enters a loop. So "if P and Q, do A, and otherwise
