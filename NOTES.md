@@ -1,18 +1,18 @@
 # Notes
 
 ## Open questions
-- Is a loop still plain if it could be written around a made-up inner loop with two ways out? Take
-  a "while" whose body is "if X", with a "P and Q" inside that, and then one last step. Two "keep
-  repeating"s would need no "go to", and neither is plain as written, but they'd hold that last
-  step. I count the loop that the student drew as plain, so it stays a "while" and has a tangle.
-  The alternative is to judge only the loops as they're written, and call that chart tidy.
+- May `u` copy the first diamond of a joined question by itself? That's one box, so I allow it where
+  it unties a tangle, though the question then comes apart. The alternative is to offer nothing.
+- Should a label be altered if it reads like part of a joined question, as `a” is yes and “b` does?
+  I show every label as it was typed, so there only the bold keywords tell one part from two.
 
 ## Rules that must always hold
-1. The written steps do the same things as my chart, in the same order, whatever I answer.
+1. The written steps do the same things as my chart, in the same order, whatever I answer. A joined
+   question asks nothing that my chart would skip.
 2. Moving a box never changes the text.
 3. Every box that can't be reached, and every diamond that lacks an exit, is pointed out, and
    nothing else is accused of that.
-4. Every arrow that's written as a "go to" is picked out, and a tidy chart has none.
+4. Every arrow that a "go to" stands for is picked out, and no other. A tidy chart has none.
 5. Untying copies one box, leaves fewer tangles and no more unreachable boxes, moves no other box,
    and never changes what my chart does.
 6. An arrow on the screen leads to the box that I joined it to, and no box hides another.
@@ -20,19 +20,36 @@
 8. A plain loop holds no box that it can't repeat, in the steps or in the shading.
 9. An unfinished edit never reaches my file.
 10. No key loses a scratch chart that `q` would ask about, until I answer `y`.
+11. Diamonds are joined exactly when the rule below says so, and each reachable diamond is written
+    once.
 
 ## Other rules
+- Diamond B is joined to diamond A if the only arrow to B from a reachable box is one of A's, and
+  A's other arrow leads to the very same box as one of B's. A diamond that's unreachable, lacks an
+  exit or has both arrows leading to one box is never joined. A joined pair can be joined again.
+- A joined question counts as one diamond, and its arrows to one box as one arrow: in joining, in
+  judging what's tidy or plain, in counting tangles, and in sharing arrows with a copy. It's as old
+  as the diamond that it asks first.
+- A joined question's yes is the outcome whose first part says "is yes". There's no "not", and
+  brackets go only around an "and" inside an "or", or the reverse.
+- Each diamond of a joined question has that step's number and shade, and marks that step. An answer
+  that only leads on to another of them has no branch's shade.
+- The note on a tangle of several arrows gives their number and their step. It's shown with the
+  cursor on any diamond that they leave, and `t` goes to the first.
+- An "otherwise" that would hold nothing but one choice is written as "otherwise if", unless a
+  "go to" leads to that choice. Branches are never swapped to bring that about. Its diamonds are
+  shaded as the first "if" is, so the answer that leads to them has no branch's shade.
 - A loop is plain if just one arrow leads out of the boxes that it repeats, and the same is true of
   every loop among those boxes. An arrow to an End counts, and a missing exit doesn't. What follows a
   plain loop is written after it, even if that costs a tangle. Making up an inner loop that begins
-  with the same box doesn't let a plain loop hold more.
+  with the same box doesn't let a plain loop hold more: the loop that was drawn is what counts.
 - A chart is tidy if it can be written with choices, loops, leaving or restarting the innermost
   loop, and stopping early, with every box written once, and with rules 7 and 8 kept. Any arrow that
-  needs a "go to" is a tangle, whether or not it enters a loop. So "if P and Q, do A, and otherwise
-  B" is a tangle when more steps follow it, and is untied by copying B, unless leaving a loop can
-  skip B.
+  needs a "go to" is a tangle, whether or not it enters a loop. So an action B that's shared by
+  branches of two diamonds that aren't joined is a tangle when more steps follow it, and is untied
+  by copying B, unless leaving a loop can skip B.
 - Steps that aren't repeated are written and shaded inside a loop that isn't plain, where that saves
-  a tangle. That goes for "pay out" in a cash machine with a cancel, and for a "P and Q" that comes
+  a tangle. That goes for "pay out" in a cash machine with a cancel, and for such a shared B that comes
   after a search with two ways out.
 - Where either an inner loop's way back to the outer one's top or the outer one's exit needs a
   "go to", the way back is blamed. If there are several ways back, the one exit is blamed instead.
