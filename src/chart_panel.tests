@@ -155,8 +155,8 @@ test "the screen shows each arrow and tangle of a nearly tidy chart" {
 }
 
 test "a tangle is heavy even if its target is just below it" {
-  spots = [at(0, 0), at(0, 1), at(1, 2), at(1, 3), at(0, 2), at(0, 3)]
-  var student = Student.new(drawn("P?Q,B Q?A,B A>Z B>Z Z", spots))
+  spots = [at(0, 0), at(0, 1), at(1, 2), at(1, 3), at(0, 2), at(0, 3), at(1, 1)]
+  var student = Student.new(drawn("P?M,B Q?A,B A>Z B>Z Z M>Q", spots))
   screen = student.press("")
   expect screen.contains("1 tangle") and screen.chars.any(glyph => glyph is '┰' | '┃' | '━')
 }

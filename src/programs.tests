@@ -41,20 +41,24 @@ pub fn redrawn(original: Chart, seed: u64) -> Chart {
   shuffled(chart, edit rng)
 }
 
-// Puts "if P and Q, do A, and otherwise B; then do Z" on one of a chart's arrows. One "go to" is
-// enough to write that.
+// Puts "if P, do M, and then if Q, do A; if either says no, do B; then do Z" on one of a chart's
+// arrows. One "go to" is enough to write that.
 pub fn with_knot(original: Chart, seed: u64) -> Chart {
   var chart = copy original, rng = random.new(seed)
   (arrow, to) = rng.choice(original.arrows()) else panic("Start has an arrow")
   (p, q) = (chart.add(:diamond, "P"), chart.add(:diamond, "Q"))
   (a, b, z) = (chart.add(:action, "A"), chart.add(:action, "B"), chart.add(:action, "Z"))
+  m = chart.add(:action, "M")
   chart.connect(arrow, p)
-  for (from, yes) in [(p, q), (q, a)] {
+  for (from, yes) in [(p, m), (q, a)] {
     chart.connect(Arrow { from, exit: :yes }, yes)
     chart.connect(Arrow { from, exit: :no }, b)
   }
 
-  for (from, next) in [(a, z), (b, z), (z, to)] { chart.connect(Arrow { from, exit: :next }, next) }
+  for (from, next) in [(m, q), (a, z), (b, z), (z, to)] {
+    chart.connect(Arrow { from, exit: :next }, next)
+  }
+
   chart
 }
 

@@ -22,10 +22,10 @@ test "an arrow out of two loops at once is picked out" {
 }
 
 test "where two branches share some actions, an arrow into those is blamed" {
-  expect tangles_of("P?Q,B Q?A,B A>Z B>Z Z") == [("P no", :crosses_branches)]
-  expect tangles_of("P?A,Q Q?A,B A>C C>Z B>Z Z") == [("Q yes", :crosses_branches)]
+  expect tangles_of("P?M,B M>Q Q?A,B A>Z B>Z Z") == [("P no", :crosses_branches)]
+  expect tangles_of("P?A,M M>Q Q?A,B A>C C>Z B>Z Z") == [("Q yes", :crosses_branches)]
 }
 
 test "an arrow that skips over a choice is blamed itself" {
-  expect tangles_of("P?Q,R Q?Z,R R?A,B A>Z B>Z Z") == [("Q yes", :crosses_branches)]
+  expect tangles_of("P?M,R M>Q Q?Z,R R?A,B A>Z B>Z Z") == [("Q yes", :crosses_branches)]
 }

@@ -27,11 +27,11 @@ test "two jumps to the same box share one copy" {
 }
 
 test "an action that two branches share is copied" {
-  expect offered("P?Q,B Q?A,B A>Z B>Z Z") == "B"
+  expect offered("P?M,B M>Q Q?A,B A>Z B>Z Z") == "B"
 }
 
 test "a branch that skips two shared actions is given its own copy of the last box" {
-  expect offered("P?Q,A Q?A,Z A>B B>Z Z") == "Z"
+  expect offered("P?M,A M>Q Q?A,Z A>B B>Z Z") == "Z"
 }
 
 test "a jump into a loop may be untied by a copy that another arrow leads to" {
@@ -166,7 +166,7 @@ test "a cash machine that may also refuse the card has one tangle, which isn't i
 }
 
 test "no loop is made up to avoid a tangle" {
-  drawn = "Rain?Have,Coat Have?Take,Coat Take>Out Coat>Out Out>."
+  drawn = "Rain?Look,Coat Look>Have Have?Take,Coat Take>Out Coat>Out Out>."
   expect tangles_in(sketch(drawn)).size == 1 and loops_in(sketch(drawn)) == 0
   expect offered(drawn) == "Coat"
 }

@@ -143,9 +143,9 @@ test "a jump into a loop is explained, and u unties it" {
 }
 
 test "a choice after a plain while is a tangle that u unties, and only the while is shaded" {
-  text = "Hot?Blow,Drink Blow>Hot Drink>Rain Rain?Umbrella,Coat Umbrella?Take,Coat Take>Out "
-    + "Coat>Out Out>."
-  var student = Student.new(drawn(text, List.filled_by(10, row => at(0, row))))
+  text = "Hot?Blow,Drink Blow>Hot Drink>Rain Rain?Look,Coat Umbrella?Take,Coat Take>Out "
+    + "Coat>Out Out>. Look>Umbrella"
+  var student = Student.new(drawn(text, List.filled_by(11, row => at(0, row))))
   tangled = student.press("")
   expect tangled.contains("1 tangle") and tangled.contains("by copying “Coat”")
 

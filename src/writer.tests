@@ -43,9 +43,10 @@ test "a loop that begins with another is written as two" {
 
 test "a branch may stop early, or go back to the top of its loop" {
   expect written("P?Q,B Q?.,A A>B B") == "if “P” is yes:\n  if “Q” is yes:\n    stop\n  • A\n• B"
-  expect written("W?P,. P?Q,B Q?W,B B>W") == """
+  expect written("W?P,. P?A,B A>Q Q?W,B B>W") == """
     while “W” is yes:
       if “P” is yes:
+        • A
         if “Q” is yes:
           go back to the top of the loop
       • B
@@ -122,7 +123,7 @@ test "an inner loop may be left for the top of the loop around it" {
     """
 }
 
-const rain = "Rain?Umbrella,Coat Umbrella?Take,Coat Take>Out Coat>Out Out>."
+const rain = "Rain?Look,Coat Look>Umbrella Umbrella?Take,Coat Take>Out Coat>Out Out>."
 
 test "what follows a plain while is written after it, though that costs a go to" {
   expect written("Hot?Blow,Drink Blow>Hot Drink>Rain {rain}") == """
@@ -130,7 +131,8 @@ test "what follows a plain while is written after it, though that costs a go to"
       • Blow
     • Drink
     if “Rain” is no:
-      go to step 9
+      go to step 10
+    • Look
     if “Umbrella” is yes:
       • Take
     otherwise:
@@ -140,7 +142,7 @@ test "what follows a plain while is written after it, though that costs a go to"
 }
 
 test "what follows a plain until is written after it, even in a loop that begins with it" {
-  day = "Ask>Valid Valid?Sat,Ask Sat?Sleep,Sun Sun?Sleep,Walk Sleep>Dinner Walk>Dinner"
+  day = "Ask>Valid Valid?Sat,Ask Sat?Sleep,Look Look>Sun Sun?Sleep,Walk Sleep>Dinner Walk>Dinner"
   once = written("{day} Dinner>.")
   expect once.starts_with("repeat:\n  • Ask\nuntil “Valid” is yes\n") and once.count("go to") == 1
 
@@ -156,7 +158,8 @@ test "what follows one plain loop inside another is written after both" {
         • Check
       • Next
     if “Rain” is no:
-      go to step 10
+      go to step 11
+    • Look
     if “Umbrella” is yes:
       • Take
     otherwise:
@@ -166,7 +169,7 @@ test "what follows one plain loop inside another is written after both" {
 }
 
 test "what follows a plain loop isn't drawn into it to save a go to in its body" {
-  steps = written("W?X,Bye X?P,W P?Q,B Q?A,B A>Z B>Z Z>W Bye>.")
+  steps = written("W?X,Bye X?P,W P?M,B M>Q Q?A,B A>Z B>Z Z>W Bye>.")
   expect steps.starts_with("while “W” is yes:\n") and steps.ends_with("\n• Bye")
   expect steps.count("go to") == 1
 }

@@ -23,7 +23,7 @@ def nested_loops(at):
 
 
 def loops_with_one_head(at):
-    return diamond(at + 1, 1)
+    return diamond(at + 1, 1) if at % 2 else action(at + 1)
 
 
 def spaghetti(at):
@@ -38,19 +38,20 @@ def cash_machines(at):
 
 
 def knot(at):
-    first = at - (at - 1) % 4
-    second, one, other, after = (min(first + step, BOXES + 1) for step in range(1, 5))
-    return [diamond(second, other), diamond(one, other), action(after), action(after)][at - first]
+    first = at - (at - 1) % 5
+    between, second, one, other, after = (min(first + step, BOXES + 1) for step in range(1, 6))
+    boxes = [diamond(between, other), action(second), diamond(one, other), action(after), action(after)]
+    return boxes[at - first]
 
 
 def loops_then_knots(at):
     """Each knot could be written by leaving one of the loops, which makes for the longest search."""
-    return diamond(at, at + 1) if at <= BOXES // 20 * 4 else knot(at)
+    return diamond(at, at + 1) if at <= BOXES // 25 * 5 else knot(at)
 
 
 def knots_in_loops_with_one_head(at):
     """Any of the knots could be written by leaving an inner loop, if that weren't plain."""
-    return diamond(at + 1, 1) if (at - 1) % 8 < 4 else knot(at)
+    return loops_with_one_head(at) if (at - 1) % 10 < 5 else knot(at)
 
 
 def write_chart(path, box_at):
