@@ -130,7 +130,7 @@ fn expect_shown_chart_matches(drawing: Drawing) {
 
   expect arrows.size == chart.arrows().size
   for (arrow, to) in chart.arrows() {
-    is_heavy = report.lines.any(line => line.step is :go_to(_, blamed) and blamed == arrow)
+    is_heavy = report.lines.any(line => line.step is :go_to(_, blamed) and blamed.has(arrow))
     expect arrows.first_where(shown => shown.arrow == arrow)
       == ShownArrow { arrow, targets: Set.of([to]), is_heavy }
   }
@@ -172,7 +172,7 @@ fn expect_t_shows_every_note(take drawing: Drawing) {
     expect seen.add(position)
     expect notes.size == 1 or screen.contains("(note {position + 1} of {notes.size})")
     if note is :tangle(tangle) {
-      expect screen.contains("Tangle: ") and sight.has_whole_box(tangle.arrow.from)
+      expect screen.contains("Tangle: ") and sight.has_whole_box(tangle.arrows[0].from)
     } else {
       expect sight.has_whole_box(note.box()) and sight.warnings_on(note.box()).has(note)
     }

@@ -13,7 +13,7 @@ pub type Focus {
 }
   claim Report.of(@chart.value).notes().get(@position) == @note
   claim if @offer is some(offer) {
-    @note is :tangle(tangle) and helps(offer, @chart.value, tangle.arrow)
+    @note is :tangle(tangle) and helps(offer, @chart.value, tangle.arrows)
   }
 
 // Prefers a note about the selected box, then the note that was already showing, and then the

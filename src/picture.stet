@@ -30,11 +30,11 @@ pub fn Picture.draw(self, edit sheet: Sheet) {
     any id, box in @layout.boxes { box == rect and @calls_for(warning, id) }
   }
 
-  // Every arrow is drawn, and is heavy exactly if it's a tangle.
+  // Every arrow is drawn, and is heavy exactly if it's in a tangle.
   claim every wire in @layout.wires {
     any Sheet.draw_line(_, points, pen) returned _ {
       points == wire.points
-        and pen.is_heavy == @report.tangles.any(tangle => tangle.arrow == wire.arrow)
+        and pen.is_heavy == @report.tangles.any(tangle => tangle.arrows.has(wire.arrow))
     }
   }
 
@@ -46,7 +46,7 @@ pub fn Picture.draw(self, edit sheet: Sheet) {
   }
 
   // Tangles go last, so that their heads are on top.
-  tangled = Set.of(@report.tangles.map(tangle => tangle.arrow))
+  tangled = Set.of(@report.tangles.flat_map(tangle => tangle.arrows))
   for wire in @layout.wires.sorted_by(wire => tangled.has(wire.arrow)) {
     @draw_wire(edit sheet, wire, tangled.has(wire.arrow))
   }

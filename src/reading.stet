@@ -43,23 +43,25 @@ pub fn next_lines(lines: [Line]) -> List<List<Size>> {
   })
 }
 
-// Returns whether each "go to" and each "stuck" is reached by the arrow that it names, and by no
-// other.
+// Returns whether each "go to" and each "stuck" names just the arrows by which it's reached, in the
+// order that their boxes are written.
 pub fn names_right_arrows(lines: [Line]) -> Bool {
   reader = Reader.new(lines)
-  var is_met = List.filled(lines.size, false)
+  var met_by = List.filled(lines.size, List<Arrow>())
   for (arrow, start) in reader.arrows() {
     var next = reader.line_at(start)
     for _ in 0..lines.size {
       at = next else break
       if lines[at].step.box() is not none { break }
-      if lines[at].step.arrow() is some(named) and named != arrow { return false }
-      is_met[at] = true
+      met_by[at].push(arrow)
       next = reader.line_at(reader.onward(at) else break)
     }
   }
 
-  every at, line in lines { line.step.arrow() is none or is_met[at] }
+  every at, line in lines {
+    line.step is not :go_to(_, _) | :missing(_)
+      or (not met_by[at].is_empty() and met_by[at] == line.step.arrows())
+  }
 }
 
 // A block is indented one level further than the line that opens it, and is never empty.

@@ -28,7 +28,7 @@ test "each kind of jump lands where its words say" {
     (Step.restart_loop, "A"),
     (Step.nothing, "Q"),
     (Step.stop, "."),
-    (Step.go_to(2, Arrow { from: 2, exit: :yes }), "P"),
+    (Step.go_to(2, [Arrow { from: 2, exit: :yes }]), "P"),
     (Step.missing(Arrow { from: 2, exit: :yes }), "-"),
   )
 
@@ -58,14 +58,23 @@ test "lines that make no sense describe no chart" {
 
 test "a go to or a stuck has to name the arrow that leads to it" {
   named = Arrow { from: each(0, 1, 2), exit: each(:next, :yes, :no) }
-  jump = each(Step.go_to(0, named), Step.missing(named))
+  jump = each(Step.go_to(0, [named]), Step.missing(named))
   lines = indented([(0, :if_so(yes(1))), (1, :act(2)), (0, :otherwise), (1, jump)])
   expect names_right_arrows(lines) == (named == Arrow { from: 1, exit: :no })
 }
 
-test "a go to can't stand for two arrows, or for none" {
-  jump = Step.go_to(0, Arrow { from: 2, exit: :next })
+test "a go to that names one arrow can't stand for two, or for none" {
+  jump = Step.go_to(0, [Arrow { from: 2, exit: :next }])
   expect names_right_arrows(indented([(0, :if_so(yes(1))), (1, :act(2)), (1, jump)]))
   expect not names_right_arrows(indented([(0, :if_so(yes(1))), (1, :act(2)), (0, jump)]))
   expect not names_right_arrows(indented([(0, :act(2)), (0, :stop), (0, jump)]))
+}
+
+test "a go to can't name an arrow that doesn't lead to it, or none at all" {
+  (right, wrong) = (Arrow { from: 2, exit: :next }, Arrow { from: 1, exit: :no })
+  named: List<List<Arrow>> = [[], [right, wrong], [right, right]]
+  for arrows in named {
+    lines = indented([(0, :if_so(yes(1))), (1, :act(2)), (1, :go_to(0, arrows))])
+    expect not names_right_arrows(lines)
+  }
 }

@@ -87,7 +87,7 @@ pub fn Report.notes(self) -> List<Note> {
 // The box that a note is about.
 pub fn Note.box(self) -> Id {
   match self {
-    :tangle(tangle) => tangle.arrow.from
+    :tangle(tangle) => tangle.arrows[0].from
     :missing_exit(arrow) => arrow.from
     :unreachable(id) => id
   }

@@ -2,7 +2,7 @@ import ./chart { Arrow }
 import ./sketches { indented, sketch, yes }
 import ./steps { Step }
 
-fn go_to(line: Size) -> Step { :go_to(line, Arrow { from: 1, exit: :yes }) }
+fn go_to(line: Size) -> Step { :go_to(line, [Arrow { from: 1, exit: :yes }]) }
 
 test "a loop goes round by its end, by a restart or by a go to, and in no other way" {
   (last, goes_round) = each(

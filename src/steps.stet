@@ -15,7 +15,7 @@ pub type Step =
   | forever
   | leave_loop
   | restart_loop
-  | go_to(line: Size, arrow: Arrow)
+  | go_to(line: Size, arrows: List<Arrow>)
   | stop
   | nothing  // It fills a block that would be empty.
   | missing(Arrow)
@@ -34,9 +34,13 @@ pub fn Step.box(self) -> Id? {
   }
 }
 
-// The arrow that a step blames, or says is missing.
-pub fn Step.arrow(self) -> Arrow? {
-  if self is :go_to(_, arrow) | :missing(arrow) { arrow } else { none }
+// The arrows that a step blames, or says are missing.
+pub fn Step.arrows(self) -> List<Arrow> {
+  match self {
+    :go_to(_, arrows) => arrows
+    :missing(arrow) => [arrow]
+    else => []
+  }
 }
 
 pub fn Step.opens_loop(self) -> Bool { self is :while_so(_) | :repeat | :forever }

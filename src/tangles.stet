@@ -6,19 +6,19 @@ import ./steps { Line }
 
 pub type Fault = enters_loop(Loop) | leaves_loop | crosses_branches
 
-// `line` is the "go to".
-pub data Tangle { arrow: Arrow, line: Size, fault: Fault }
+// `line` is the "go to", and `arrows` are those that it stands for. They all lead to one box.
+pub data Tangle { arrows: List<Arrow>, line: Size, fault: Fault }
 
 // `lines` are the chart's steps.
 pub fn find_tangles(chart: Chart, lines: [Line]) -> List<Tangle> {
   claim every at, line in lines {
-    if line.step is :go_to(_, arrow) {
-      any tangle in result { tangle.line == at and tangle.arrow == arrow }
+    if line.step is :go_to(_, arrows) {
+      any tangle in result { tangle.line == at and tangle.arrows == arrows }
     }
   }
 
   claim every tangle in result {
-    lines.get(tangle.line)?.step is some(:go_to(_, arrow)) and arrow == tangle.arrow
+    lines.get(tangle.line)?.step is some(:go_to(_, arrows)) and arrows == tangle.arrows
   }
 
   claim result.size == go_to_count(lines)
@@ -27,13 +27,13 @@ pub fn find_tangles(chart: Chart, lines: [Line]) -> List<Tangle> {
   blocks = blocks_around(lines)
   var found = List<Tangle>()
   for at, line in lines {
-    if line.step is :go_to(target, arrow) {
-      fault: Fault = match flow.loop_jumped_into(arrow) {
+    if line.step is :go_to(target, arrows) {
+      fault: Fault = match flow.loop_jumped_into(arrows[0]) {
         some(entered) => :enters_loop(entered)
         none => fault_of(lines, blocks, at, target)
       }
 
-      found.push(Tangle { arrow, line: at, fault })
+      found.push(Tangle { arrows, line: at, fault })
     }
   }
 

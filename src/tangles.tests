@@ -1,11 +1,12 @@
 import ./sketches { sketch }
 import ./writer { write_steps }
 
-// Returns each tangle as "box exit", with its fault.
+// Returns each tangle's arrows as "box exit", with its fault.
 fn tangles_of(drawn: Str) -> List<(Text, Fault)> {
   chart = sketch(drawn)
   find_tangles(chart, write_steps(chart)).map(tangle => {
-    ("{chart.shapes[tangle.arrow.from].label} {tangle.arrow.exit.name}", tangle.fault)
+    names = tangle.arrows.map(arrow => "{chart.shapes[arrow.from].label} {arrow.exit.name}")
+    (names.join(", "), tangle.fault)
   })
 }
 

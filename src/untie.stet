@@ -21,42 +21,47 @@ pub data Offer { box: Id, arrows: List<Arrow> }
 // steps.
 pub fn offer_for(chart: Chart, lines: [Line], tangle: Tangle) -> Offer? {
   proved require lines == write_steps(chart)
-  claim if result is some(offer) { helps(offer, chart, tangle.arrow) }
+  claim if result is some(offer) { helps(offer, chart, tangle.arrows) }
 
-  tangled = find_tangles(chart, lines).map(other => other.arrow)
+  tangled = find_tangles(chart, lines).flat_map(other => other.arrows)
   best_of(likely_copies(chart, tangle, tangled), chart, lines, tangle)
-    else best_of(nearby_copies(chart, tangle.arrow), chart, lines, tangle)
+    else best_of(nearby_copies(chart, tangle.arrows[0]), chart, lines, tangle)
 }
 
 // Returns the first of the offers that leave the fewest tangles, of those that undo this one.
 fn best_of(offers: [Offer], chart: Chart, lines: [Line], tangle: Tangle) -> Offer? {
   proved require lines == write_steps(chart)
-  claim if result is some(offer) { helps(offer, chart, tangle.arrow) }
+  claim if result is some(offer) { helps(offer, chart, tangle.arrows) }
 
   var best: Offer? = none, fewest = lines.count(line => line.step is :go_to(_, _))
   for offer in offers {
     invariant fewest <= go_to_count(lines)
-    invariant if best is some(found) { helps(found, chart, tangle.arrow) }
+    invariant if best is some(found) { helps(found, chart, tangle.arrows) }
 
     after = untied(chart, offer)
     if unreachable_boxes(after).size > unreachable_boxes(chart).size { continue }
-    left = find_tangles(after, write_steps(after)).map(other => other.arrow)
-    is_undone = not left.any(arrow => arrow == tangle.arrow or arrow.from == chart.size())
+    left = find_tangles(after, write_steps(after))
+    is_undone = left.all(other => {
+      other.arrows.all(arrow => not tangle.arrows.has(arrow) and arrow.from != chart.size())
+    })
+
     if is_undone and left.size < fewest { (best, fewest) = (offer, left.size) }
   }
 
   best
 }
 
-// Says that taking the offer leaves fewer tangles and no more unreachable boxes, and that `arrow`
-// is no longer a tangle.
-pub spec fn helps(offer: Offer, chart: Chart, arrow: Arrow) -> Bool {
+// Says that taking the offer leaves fewer tangles and no more unreachable boxes, and that none of
+// `arrows` is in a tangle any longer.
+pub spec fn helps(offer: Offer, chart: Chart, arrows: [Arrow]) -> Bool {
   if not (0 < offer.box < chart.shapes.size) { return false }
   after = untied(chart, offer)
   tangle_count(after) < tangle_count(chart)
     and unreachable_count(after) <= unreachable_count(chart)
     and every line in write_steps(after) {
-      if line.step is :go_to(_, blamed) { blamed != arrow }
+      if line.step is :go_to(_, blamed) {
+        every arrow in blamed { not arrows.has(arrow) }
+      }
     }
 }
 
@@ -76,8 +81,8 @@ pub fn untied(chart: Chart, offer: Offer) -> Chart {
 
 // Returns the copies that a student would expect, of the box that's jumped to or jumped over.
 fn likely_copies(chart: Chart, tangle: Tangle, tangled: [Arrow]) -> List<Offer> {
-  target = chart.target(tangle.arrow) else panic("a tangled arrow leads somewhere")
-  var offers: List<Offer> = [Offer { box: target, arrows: [tangle.arrow] }]
+  target = chart.target(tangle.arrows[0]) else panic("a tangled arrow leads somewhere")
+  var offers: List<Offer> = [Offer { box: target, arrows: tangle.arrows }]
   _ = offers.push_unique(Offer {
     box: target,
     arrows: tangled.filter(arrow => chart.target(arrow) == target),

@@ -100,11 +100,13 @@ fn expect_offer_wherever_a_copy_helps(chart: Chart) {
   lost = problems.unreachable_boxes(chart)
   outcomes = every_copy(chart)
     .filter(after => problems.unreachable_boxes(after) == lost)
-    .map(after => tangles_in(after).map(tangle => tangle.arrow))
-    .filter(left => left.size < tangles.size and left.all(arrow => arrow.from < chart.size()))
+    .map(after => tangles_in(after))
+    .filter(left => left.size < tangles.size)
+    .map(left => left.flat_map(tangle => tangle.arrows))
+    .filter(left => left.all(arrow => arrow.from < chart.size()))
   for tangle in tangles {
     expect (offer_for(chart, write_steps(chart), tangle) is not none)
-      == outcomes.any(left => not left.has(tangle.arrow))
+      == outcomes.any(left => not left.any(arrow => tangle.arrows.has(arrow)))
   }
 }
 
@@ -161,7 +163,8 @@ test "a cash machine that may also refuse the card has one tangle, which isn't i
   drawn = "Ok?Menu,Card Menu>Ask Ask>Cancel Cancel?Menu,Enough Enough?Pay,Ask Pay>Done "
     + "Done?Card,Menu Card>."
   chart = sketch(drawn)
-  expect tangles_in(chart).map(tangle => chart.shapes[tangle.arrow.from].label) == ["Cancel"]
+  blamed = tangles_in(chart).flat_map(tangle => tangle.arrows)
+  expect blamed.map(arrow => chart.shapes[arrow.from].label) == ["Cancel"]
   expect loops_in(chart) == 2 and offered(drawn) == "Menu"
 }
 

@@ -48,14 +48,15 @@ pub fn what_is_wrong(focus: Focus) -> Text {
   chart = focus.chart.value
   match focus.note {
     :tangle(tangle) => {
-      to = box_name(chart, chart.target(tangle.arrow) else panic("a tangled arrow leads somewhere"))
+      first = tangle.arrows[0]
+      to = box_name(chart, chart.target(first) else panic("a tangled arrow leads somewhere"))
       fault = match tangle.fault {
         :enters_loop(_) => "jumps into the middle of a loop, at {to}"
         :leaves_loop => "jumps out of a loop to {to}, which isn't what comes after that loop"
         :crosses_branches => "cuts across to {to}, which belongs to another branch"
       }
 
-      "Tangle: {arrow_name(chart, tangle.arrow)} {fault}."
+      "Tangle: {arrow_name(chart, first)} {fault}."
     }
     :missing_exit(arrow) =>
       "Missing exit: {box_name(chart, arrow.from)} has no arrow for {arrow.exit.name}."

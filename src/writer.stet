@@ -30,7 +30,7 @@ pub fn lines_of(parts: [Part]) -> List<Line> {
 
   // Until now a "go to" has held its node, since that may be written further down.
   page.lines.map(line => match line.step {
-    :go_to(node, arrow) => Line { ..line, step: :go_to(page.line_of[node], arrow) }
+    :go_to(node, arrows) => Line { ..line, step: :go_to(page.line_of[node], arrows) }
     else => line
   })
 }
@@ -60,7 +60,7 @@ fn Page.add_part(edit self, part: Part, depth: Size) {
     :jump(:leave_loop) => @add(:leave_loop, depth)
     :jump(:restart_loop) => @add(:restart_loop, depth)
     :jump(:stop) => @add(:stop, depth)
-    :jump(:go_to(node, arrow)) => @add(:go_to(node, arrow), depth)
+    :jump(:go_to(node, arrow)) => @add(:go_to(node, [arrow]), depth)
     :missing(arrow) => @add(:missing(arrow), depth)
   }
 }

@@ -240,7 +240,8 @@ test "a loop's only exit is written once, even if it's a stop from a loop inside
 test "a loop's only exit is written once, even if it's a go to from a loop inside" {
   chart = sketch("A>B B?F,C C?E,D D>I E>J F?C,G G?D,H H?D,B I?B,E J?I,K K?J,E")
   expect_same_actions(chart, 1, 20)
-  expect write_steps(chart).count(line => line.step.arrow() == Arrow { from: 9, exit: :yes }) == 1
+  expect write_steps(chart).count(line => line.step.arrows().has(Arrow { from: 9, exit: :yes }))
+    == 1
 }
 
 // A reader who's sent to a choice's second branch passes over its "otherwise".
