@@ -123,7 +123,7 @@ fn expect_shown_chart_matches(drawing: Drawing) {
     expect sight.text(box.left + 1, box.right - 1, box.top + 1).trim() == shape.title()
     number = sight.text(box.left, box.right, box.top).words().filter_map(word => word.to_int())
     expect number
-      == [report.lines.find_where(line => line.step.box() == id)].filter_map(at => (try at) + 1)
+      == [report.lines.find_where(line => line.step.boxes().has(id))].filter_map(at => (try at) + 1)
     arrows.append(sight.arrows_from(id, shape.kind))
     warnings.append(sight.warnings_on(id))
   }

@@ -9,8 +9,8 @@ part way_out, search, plain
 import graph
 import ./chart { Arrow, Chart, Id, start_id }
 import ./flow { Edge, Flow, Link, Node }
+import ./questions { Test }
 import ./rounds { loop_end, plain_loops_repeat_all }
-import ./steps { Test }
 import ./writer { lines_of }
 
 pub type Part =

@@ -10,7 +10,7 @@ fn keeps_plain_loops(parts: [Part], chart: Chart, flow: Flow) -> Bool {
   plain = PlainLoops.of(flow)
   for at, line in lines {
     if not line.step.opens_loop() { continue }
-    held = lines[at..loop_end(lines, at)].filter_map(inside => inside.step.box())
+    held = lines[at..loop_end(lines, at)].filter_map(inside => inside.step.first_box())
     top = flow.top_before(held[0])
     if plain.exits.has(top) and not held.all(id => flow.members(top).has(id)) { return false }
   }

@@ -1,8 +1,9 @@
 // What written steps mean. This follows them as a person would, by their keywords and indentation
 // alone, and draws the chart that they describe. It shares nothing with the code that writes them.
+import ./asking { Lead, forks, is_well_formed }
 import ./behavior { behave_alike, is_unfolding }
 import ./chart { Arrow, Chart, Id, Shape, exit_for, start_id }
-import ./steps { Line, Test, parents }
+import ./steps { Line, parents }
 
 // Returns whether the lines do just what the chart does.
 pub fn is_faithful(lines: [Line], chart: Chart) -> Bool {
@@ -12,18 +13,23 @@ pub fn is_faithful(lines: [Line], chart: Chart) -> Bool {
 
   described = described_chart(lines, chart) else return false
   var origins: List<Id?> = [start_id]
-  for line in lines { origins.push(line.step.box()) }
+  for id in lines.flat_map(line => line.step.boxes()) { origins.push(id) }
   origins.push(none)
   is_unfolding(described, chart, origins)
 }
 
-// Returns a chart that has Start, then a box for each line, and then an End. Only labels are taken
-// from `source`. It's none if the lines make no sense, as when one leaves a loop that it isn't in.
+// Returns a chart that has Start, then each box that's written, and then an End. Only labels are
+// taken from `source`. It's none if the lines make no sense, as when one leaves a loop that it
+// isn't in.
 pub fn described_chart(lines: [Line], source: Chart) -> Chart? {
   if not is_well_indented(lines) { return none }
+  if lines.any(line => line.step.question() is some(asked) and not is_well_formed(asked)) {
+    return none
+  }
+
   reader = Reader.new(lines)
   var shapes: List<Shape> = [Shape { kind: :start, next: try reader.next_box(:at(0)) }]
-  for at in 0..lines.size { shapes.push(try reader.shape_of(at, source)) }
+  for at in 0..lines.size { shapes.append(try reader.shapes_of(at, source)) }
   shapes.push(Shape { kind: :end })
   Chart.of(shapes)
 }
@@ -52,7 +58,7 @@ pub fn names_right_arrows(lines: [Line]) -> Bool {
     var next = reader.line_at(start)
     for _ in 0..lines.size {
       at = next else break
-      if lines[at].step.box() is not none { break }
+      if lines[at].step.first_box() is not none { break }
       met_by[at].push(arrow)
       next = reader.line_at(reader.onward(at) else break)
     }
@@ -81,34 +87,38 @@ type Place = at(Size) | after(Size)
 
 type Arrival = box(Id) | stuck
 
-// `siblings` has the next line of the same block, for each line.
-type Reader { lines: [Line], parents: List<Size?>, siblings: List<Size?> }
+// `siblings` has the next line of the same block, for each line. `first_ids` has where each line's
+// boxes begin in the chart that's described, and then its End.
+type Reader { lines: [Line], parents: List<Size?>, siblings: List<Size?>, first_ids: List<Id> }
 
 fn Reader.new(lines: [Line]) -> Reader {
   var siblings = List<Size?>.filled(lines.size, none), latest = List<Size>()
+  var first_ids: List<Id> = [start_id + 1]
   for at, line in lines {
+    first_ids.push(first_ids[at] + line.step.boxes().size)
     if latest.get(line.depth) is some(previous) { siblings[previous] = at }
     latest.truncate(line.depth)
     latest.push(at)
   }
 
-  Reader { lines, parents: parents(lines), siblings }
+  Reader { lines, parents: parents(lines), siblings, first_ids }
 }
 
-// A line that neither acts nor asks gets an End, which no arrow leads to.
-fn Reader.shape_of(self, at: Size, source: Chart) -> Shape? {
-  match @lines[at].step {
-    :act(id) => Shape {
-      kind: :action,
-      label: (try source.shapes.get(id)).label,
-      next: try @next_box(:after(at)),
-    }
-    :if_so(test) | :while_so(test) | :until(test) => {
-      (if_so, if_not) = try @branches(at)
-      @diamond(test, if_so, if_not, source)
-    }
-    else => Shape { kind: :end }
+fn Reader.shapes_of(self, at: Size, source: Chart) -> List<Shape>? {
+  if @lines[at].step is :act(id) {
+    label = (try source.shapes.get(id)).label
+    return [Shape { kind: :action, label, next: try @next_box(:after(at)) }]
   }
+
+  var diamonds = List<Shape>()
+  for fork in forks(@lines[at].step.question() else return diamonds) {
+    label = (try source.shapes.get(fork.test.diamond)).label
+    yes = try @arrival_by(if fork.test.answer { fork.if_so } else { fork.if_not }, at)
+    no = try @arrival_by(if fork.test.answer { fork.if_not } else { fork.if_so }, at)
+    diamonds.push(Shape { kind: :diamond, label, yes: yes.target(), no: no.target() })
+  }
+
+  diamonds
 }
 
 // Returns where a line that asks leads if its test holds, and where if it doesn't.
@@ -138,25 +148,31 @@ fn Reader.onward(self, at: Size) -> Place? {
   }
 }
 
-// Returns each arrow that leaves Start or a written box, and where a reader who takes it is put.
+// Returns each arrow that leaves Start or a step, and where a reader who takes it is put.
 fn Reader.arrows(self) -> List<(Arrow, Place)> {
   var found: List<(Arrow, Place)> = [(Arrow { from: start_id, exit: :next }, :at(0))]
   for at, line in @lines {
     if line.step is :act(from) { found.push((Arrow { from, exit: :next }, :after(at))) }
-    (:if_so(test) | :while_so(test) | :until(test), some((if_so, if_not))) =
-      (line.step, @branches(at)) else continue
-    found.push((Arrow { from: test.diamond, exit: exit_for(test.answer) }, if_so))
-    found.push((Arrow { from: test.diamond, exit: exit_for(not test.answer) }, if_not))
+    (if_so, if_not) = @branches(at) else continue
+    for fork in forks(line.step.question() else panic("a line with branches asks")) {
+      for (answer, lead) in [(fork.test.answer, fork.if_so), (not fork.test.answer, fork.if_not)] {
+        :outcome(holds) = lead else continue
+        arrow = Arrow { from: fork.test.diamond, exit: exit_for(answer) }
+        found.push((arrow, if holds { if_so } else { if_not }))
+      }
+    }
   }
 
   found
 }
 
-fn Reader.diamond(self, test: Test, if_so: Place, if_not: Place, source: Chart) -> Shape? {
-  label = (try source.shapes.get(test.diamond)).label
-  yes = try @arrival(if test.answer { if_so } else { if_not })
-  no = try @arrival(if test.answer { if_not } else { if_so })
-  Shape { kind: :diamond, label, yes: yes.target(), no: no.target() }
+// Follows an answer to a part of this line's question.
+fn Reader.arrival_by(self, lead: Lead, at: Size) -> Arrival? {
+  (if_so, if_not) = try @branches(at)
+  match lead {
+    :part(position) => :box(@first_ids[at] + position)
+    :outcome(holds) => @arrival(if holds { if_so } else { if_not })
+  }
 }
 
 fn Arrival.target(self) -> Id? {
@@ -167,7 +183,7 @@ fn Reader.next_box(self, from: Place) -> Id? { (try @arrival(from)).target() }
 
 // Reads on to the next line that acts, asks or ends the steps.
 fn Reader.arrival(self, from: Place) -> Arrival? {
-  end = Arrival.box(@lines.size + 1)
+  end = Arrival.box(@first_ids[@lines.size])
   var place = from
 
   // A reader who takes more turns than there are places is going round in a circle.
@@ -175,7 +191,7 @@ fn Reader.arrival(self, from: Place) -> Arrival? {
     place = match place {
       :at(at) if at == @lines.size => return end
       :at(at) => match (try @lines.get(at)).step {
-        :act(_) | :if_so(_) | :while_so(_) | :until(_) => return :box(at + 1)
+        :act(_) | :if_so(_) | :while_so(_) | :until(_) => return :box(@first_ids[at])
         :stop => return end
         :missing(_) => return :stuck
         else => try @onward(at)

@@ -1,5 +1,5 @@
 import ./chart { Arrow }
-import ./sketches { indented, sketch, yes }
+import ./sketches { indented, question, sketch, yes }
 import ./steps { Step }
 
 test "no lines describe an empty chart" {
@@ -76,5 +76,21 @@ test "a go to can't name an arrow that doesn't lead to it, or none at all" {
   for arrows in named {
     lines = indented([(0, :if_so(yes(1))), (1, :act(2)), (1, :go_to(0, arrows))])
     expect not names_right_arrows(lines)
+  }
+}
+
+test "a joined question has to ask just what the chart asks, in its order" {
+  asked = each("1 and -2", "1 and 2", "-2 and 1", "1 or -2", "1", "1 -2", "1 and -2 and -2")
+  lines = indented([(0, :if_so(question(asked))), (1, :act(3))])
+  expect is_faithful(lines, sketch("P?Q,. Q?.,A A")) == (asked == "1 and -2")
+}
+
+test "a go to under a joined question has to name all of its arrows" {
+  (first, second) = (Arrow { from: 1, exit: :yes }, Arrow { from: 2, exit: :no })
+  choices: List<List<Arrow>> = [[first], [second], [first, second]]
+  (asked, right) = each(("1 and -2", 1), ("1 or -2", 2))
+  for at, arrows in choices {
+    lines = indented([(0, :if_so(question(asked))), (1, :go_to(0, arrows))])
+    expect names_right_arrows(lines) == (at == right)
   }
 }

@@ -121,17 +121,17 @@ pub fn Report.shade_inside(self, id: Id) -> Shade? {
 // Returns the shade of the branch that a diamond's arrow leads into, if it leads into one.
 pub fn Report.shade_of_answer(self, arrow: Arrow) -> Shade? {
   at = try @line_of.get(arrow.from)
-  :if_so(test) = @lines[at].step else return none
-  if exit_for(test.answer) == arrow.exit { return @shades[at] }
+  :if_so(question) = @lines[at].step else return none
+  if exit_for(question.first().answer) == arrow.exit { return @shades[at] }
   next = at + 1 + (try @lines[at + 1..].find_where(line => line.depth <= @lines[at].depth))
   if @lines[next] == Line { ..@lines[at], step: :otherwise } { @shades[next] } else { none }
 }
 
 // Says that each box that's written has a line, and that this is a line on which it's written.
 spec fn has_lines_of_boxes(line_of: Map<Id, Size>, lines: [Line]) -> Bool {
-  (every id, at in line_of { at < lines.size and lines[at].step.box() == id })
+  (every id, at in line_of { at < lines.size and lines[at].step.boxes().has(id) })
     and every line in lines {
-      if line.step.box() is some(id) { line_of.has(id) }
+      every id in line.step.boxes() { line_of.has(id) }
     }
 }
 
@@ -140,7 +140,7 @@ fn lines_by_box(lines: [Line]) -> Map<Id, Size> {
 
   var found = Map<Id, Size>()
   for at, line in lines {
-    if line.step.box() is some(id) { found[id] = at }
+    for id in line.step.boxes() { found[id] = at }
   }
 
   found
@@ -159,7 +159,7 @@ fn choose_shades(lines: [Line], blocks: [List<Size>]) -> Map<Size, Shade> {
       shades[at] = :of_loop(tone)
       tone = (tone + 1) % 3
     } else if line.step.opens_block() {
-      answer = line.step is :if_so(test) and test.answer
+      answer = line.step is :if_so(question) and question.first().answer
       shades[at] = :of_branch(answer, outer.count(shade => shade is :of_branch(_, _)) % 2 == 1)
     }
   }

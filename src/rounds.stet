@@ -1,7 +1,7 @@
 // Checks that every loop in the written steps can go round, and that a plain one holds only what it
 // repeats. It reads them as src/reading.stet does, and shares nothing with the code that writes
 // them.
-import ./chart { Chart }
+import ./chart { Chart, Id }
 import ./reading { next_lines }
 import ./steps { Line }
 
@@ -33,7 +33,7 @@ pub fn loops_go_round(lines: [Line]) -> Bool {
 // Returns whether each plain loop holds only boxes that it can repeat. A loop is plain if just one
 // arrow leads out of the boxes that it repeats, and every loop among those is plain too.
 pub fn plain_loops_repeat_all(lines: [Line], chart: Chart) -> Bool {
-  (next, arrows) = (next_lines(lines), chart.arrows())
+  (next, arrows) = (next_lines(lines), arrows_between_steps(lines, chart))
   var earlier = List.filled(lines.size, List<Size>())
   for from, targets in next {
     for to in targets { earlier[to].push(from) }
@@ -52,11 +52,11 @@ pub fn plain_loops_repeat_all(lines: [Line], chart: Chart) -> Bool {
 
     var is_repeated = List.filled(chart.size(), false), holds_more = false
     for at, held in lines[top..end] {
-      id = held.step.box() else continue
+      id = held.step.first_box() else continue
       if is_read[at] and leads_back[at] { is_repeated[id] = true } else { holds_more = true }
     }
 
-    if arrows.count(((arrow, to)) => is_repeated[arrow.from] and not is_repeated[to]) != 1 {
+    if arrows.count(((from, to)) => is_repeated[from] and not is_repeated[to]) != 1 {
       not_plain.push(top)
     } else if holds_more {
       return false
@@ -64,6 +64,18 @@ pub fn plain_loops_repeat_all(lines: [Line], chart: Chart) -> Bool {
   }
 
   true
+}
+
+// Returns the two ends of each arrow. A joined question counts as its first diamond, and its arrows
+// to one box as one arrow.
+fn arrows_between_steps(lines: [Line], chart: Chart) -> List<(Id, Id)> {
+  var counts_as = List.filled_by(chart.size(), id => Id(id))
+  for line in lines {
+    boxes = line.step.boxes()
+    for id in boxes { counts_as[id] = boxes[0] }
+  }
+
+  Set.of(chart.arrows().map(((arrow, to)) => (counts_as[arrow.from], counts_as[to]))).keys()
 }
 
 // Returns the first line past a loop. A `repeat` has its `until` in it.

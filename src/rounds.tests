@@ -1,5 +1,5 @@
 import ./chart { Arrow }
-import ./sketches { indented, sketch, yes }
+import ./sketches { indented, question, sketch, yes }
 import ./steps { Step }
 
 fn go_to(line: Size) -> Step { :go_to(line, [Arrow { from: 1, exit: :yes }]) }
@@ -115,4 +115,9 @@ test "an inner loop can't hold a box that only the outer one repeats" {
   ])
 
   expect not plain_loops_repeat_all(lines, sketch("P?Q,. Q?A,Q A>P"))
+}
+
+test "a joined question's arrows to one box are one way out" {
+  lines = indented([(0, :forever), (1, :if_so(question("1 or 2"))), (2, :act(3)), (2, :stop)])
+  expect not plain_loops_repeat_all(lines, sketch("P?B,Q Q?B,P B"))
 }

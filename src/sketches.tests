@@ -2,7 +2,8 @@
 import random
 import ./chart { Arrow, Chart, Id, Kind }
 import ./drawing { Coordinate, Drawing, Spot }
-import ./steps { Line, Step, Test }
+import ./questions { Question, Term, Test }
+import ./steps { Line, Step }
 
 // Reads a chart such as "A>Q Q?A,. " in which the action A leads to the diamond Q, whose yes leads
 // back to A and whose no leads to an End box, which is written as a dot. A missing arrow is a dash.
@@ -108,4 +109,20 @@ pub fn indented(steps: [(Size, Step)]) -> List<Line> {
   steps.map(((depth, step)) => Line { depth, step })
 }
 
-pub fn yes(diamond: Id) -> Test { Test { diamond, answer: true } }
+pub fn yes(diamond: Id) -> Question { Question.of(Test { diamond, answer: true }) }
+
+// Reads a question such as "1 and ( -2 or 3 )", in which -2 says that box 2 is no.
+pub fn question(text: Str) -> Question { Question { terms: text.words().map(word => term(word)) } }
+
+fn term(word: Str) -> Term {
+  match word {
+    "and" => :both
+    "or" => :either
+    "(" => :open
+    ")" => :close
+    else => {
+      number = word.to_int() else panic("{word} isn't a term")
+      :part(Test { diamond: number.abs(), answer: number > 0 })
+    }
+  }
+}

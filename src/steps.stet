@@ -1,17 +1,15 @@
 // Written steps: numbered, indented lines, and their wording.
 import ./chart { Arrow, Chart, Id }
-import ./sense { labels_read_back, numbers_read_back, reads_as }
-
-// Holds when the diamond's question gets this answer.
-pub data Test { diamond: Id, answer: Bool }
+import ./questions { Question, Term }
+import ./sense { labels_read_back, numbers_read_back, question_reads_as, reads_as }
 
 pub type Step =
   | act(Id)
-  | if_so(Test)
+  | if_so(Question)
   | otherwise
-  | while_so(Test)
+  | while_so(Question)
   | repeat  // An `until` ends its block.
-  | until(Test)
+  | until(Question)
   | forever
   | leave_loop
   | restart_loop
@@ -25,13 +23,18 @@ pub data Line { depth: Size, step: Step }
 // A line's words, in pieces that the screen styles differently.
 pub type Phrase = keyword(Text) | label(Text) | warning(Text)
 
-// The box that a step does or asks.
-pub fn Step.box(self) -> Id? {
-  match self {
-    :act(id) => id
-    :if_so(test) | :while_so(test) | :until(test) => test.diamond
-    else => none
-  }
+pub fn Step.question(self) -> read Question? {
+  if self is :if_so(question) | :while_so(question) | :until(question) { question } else { none }
+}
+
+// The boxes that a step does or asks.
+pub fn Step.boxes(self) -> List<Id> {
+  if self is :act(id) { return [id] }
+  (@question() else return []).parts().map(test => test.diamond)
+}
+
+pub fn Step.first_box(self) -> Id? {
+  if self is :act(id) { id } else { (try @question()).first().diamond }
 }
 
 // The arrows that a step blames, or says are missing.
@@ -59,18 +62,22 @@ pub spec fn spelled(phrases: [Phrase]) -> [u8] { phrases.flat_map(phrase => phra
 pub fn Step.phrases(self, chart: Chart) -> List<Phrase> {
   claim reads_as(spelled(result), self, chart) by {
     cases self
-    if @box() is some(id) { labels_read_back(chart.shapes[id].title().bytes) }
+    if self is :act(id) { labels_read_back(chart.shapes[id].title().bytes) }
+    if @question() is some(question) {
+      labels_read_back(spelled(question_phrases(question, chart)))
+    }
+
     if self is :missing(arrow) { labels_read_back(arrow.exit.name.bytes) }
     if self is :go_to(line, _) { numbers_read_back(line + 1) }
   }
 
   match self {
     :act(id) => [:keyword("• "), :label(chart.shapes[id].title())]
-    :if_so(test) => test.phrases(chart, "if", ":")
+    :if_so(question) => framed("if ", question_phrases(question, chart), ":")
     :otherwise => [:keyword("otherwise:")]
-    :while_so(test) => test.phrases(chart, "while", ":")
+    :while_so(question) => framed("while ", question_phrases(question, chart), ":")
     :repeat => [:keyword("repeat:")]
-    :until(test) => test.phrases(chart, "until", "")
+    :until(question) => framed("until ", question_phrases(question, chart), "")
     :forever => [:keyword("keep repeating:")]
     :leave_loop => [:keyword("leave the loop")]
     :restart_loop => [:keyword("go back to the top of the loop")]
@@ -81,17 +88,29 @@ pub fn Step.phrases(self, chart: Chart) -> List<Phrase> {
   }
 }
 
-fn Test.phrases(self, chart: Chart, opening: Str, closing: Str) -> List<Phrase> {
-  claim spelled(result)
-    == opening
-      + " “"
-      + chart.shapes[@diamond].title()
-      + (if @answer { "” is yes" } else { "” is no" })
-      + closing
+fn framed(opening: Str, middle: [Phrase], closing: Str) -> List<Phrase> {
+  claim spelled(result) == opening + spelled(middle) + closing
 
-  answer = if @answer { "yes" } else { "no" }
-  question = chart.shapes[@diamond].title()
-  [:keyword("{opening} "), :label("“{question}”"), :keyword(" is {answer}{closing}")]
+  [Phrase.keyword(opening)] + middle + [Phrase.keyword(closing)]
+}
+
+fn question_phrases(question: Question, chart: Chart) -> List<Phrase> {
+  claim question_reads_as(spelled(result), question, chart)
+
+  question.terms.flat_map(term => term_phrases(term, chart))
+}
+
+fn term_phrases(term: Term, chart: Chart) -> List<Phrase> {
+  match term {
+    :part(test) => [
+      :label("“{chart.shapes[test.diamond].title()}”"),
+      :keyword(if test.answer { " is yes" } else { " is no" }),
+    ]
+    :both => [:keyword(" and ")]
+    :either => [:keyword(" or ")]
+    :open => [:keyword("(")]
+    :close => [:keyword(")")]
+  }
 }
 
 // Returns, for each line, the line that opens the block that it's indented under.

@@ -3,9 +3,10 @@ import ./behavior { behave_alike }
 import ./chart { Chart }
 import ./flow { Node }
 import ./outline { Part }
+import ./questions { Question, Test }
 import ./reading { described_chart, is_faithful, names_right_arrows }
 import ./rounds { loops_can_go_round, loops_go_round, plain_loops_repeat_all }
-import ./steps { Line, Step, Test }
+import ./steps { Line, Step }
 
 pub fn write_steps(chart: Chart) -> List<Line> {
   claim described_chart(result, chart) is some(described) and behave_alike(described, chart)
@@ -36,7 +37,7 @@ pub fn lines_of(parts: [Part]) -> List<Line> {
 }
 
 fn Page.add(edit self, step: Step, depth: Size) {
-  if step.box() is some(id) { @line_of[id] = @lines.size }
+  if step.first_box() is some(id) { @line_of[id] = @lines.size }
   @lines.push(Line { depth, step })
 }
 
@@ -50,7 +51,7 @@ fn Page.add_part(edit self, part: Part, depth: Size) {
   match part {
     :act(id) => @add(:act(id), depth)
     :choice(test, if_so, if_not) => {
-      @add_block(:if_so(test), if_so, depth)
+      @add_block(:if_so(Question.of(test)), if_so, depth)
       if not if_not.is_empty() { @add_block(:otherwise, if_not, depth) }
     }
     :repetition(top, body) => {
@@ -67,10 +68,10 @@ fn Page.add_part(edit self, part: Part, depth: Size) {
 
 fn Page.add_loop(edit self, body: [Part], depth: Size) {
   if body is [first, ..] and leaving_test(first) is some(test) {
-    @add_block(:while_so(Test { ..test, answer: not test.answer }), body[1..], depth)
+    @add_block(:while_so(Question.of(Test { ..test, answer: not test.answer })), body[1..], depth)
   } else if body is [.., last] and leaving_test(last) is some(test) {
     @add_block(:repeat, body[..body.size - 1], depth)
-    @add(:until(test), depth)
+    @add(:until(Question.of(test)), depth)
   } else {
     @add_block(:forever, body, depth)
   }

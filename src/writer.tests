@@ -82,7 +82,7 @@ test "the text does what the chart does, for every chart of three boxes" {
 
 fn expect_each_box_once(chart: Chart) {
   lost = problems.unreachable_boxes(chart)
-  boxes = write_steps(chart).filter_map(line => line.step.box())
+  boxes = write_steps(chart).flat_map(line => line.step.boxes())
   for id, shape in chart.shapes {
     is_written = shape.kind is :action | :diamond and not lost.has(id)
     expect boxes.count(box => box == id) == if is_written { 1 } else { 0 }
