@@ -62,6 +62,23 @@ pub fn with_knot(original: Chart, seed: u64) -> Chart {
   chart
 }
 
+// Turns some of a chart's diamonds into several that ask one question, of any form.
+pub fn with_questions(original: Chart, seed: u64) -> Chart {
+  var chart = copy original, rng = random.new(seed)
+  for _ in 0..1 + rng.below(8) {
+    answers = chart.arrows().filter(((arrow, _)) => arrow.exit is not :next)
+    (arrow, _) = rng.choice(answers) else break
+    (yes, no) = (chart.shapes[arrow.from].yes, chart.shapes[arrow.from].no)
+    if yes is none or no is none or yes == no { continue }
+    (from, answer) = (chart.add(:diamond, "b{chart.size()}"), rng.below(2) == 0)
+    chart.connect(arrow, from)
+    chart.connect(Arrow { from, exit: exit_for(answer) }, yes)
+    chart.connect(Arrow { from, exit: exit_for(not answer) }, no)
+  }
+
+  chart
+}
+
 // Puts a while or an until on one of a chart's arrows.
 pub fn with_plain_loop(original: Chart, seed: u64) -> Chart {
   var chart = copy original, rng = random.new(seed)

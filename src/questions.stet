@@ -24,3 +24,33 @@ pub fn Question.first(self) -> Test {
 
   panic("a question has a part")
 }
+
+// Returns the question that asks the same things, and holds just when this one doesn't.
+pub fn Question.opposite(self) -> Question {
+  terms = @terms.map(term => match term {
+    :part(test) => Term.part(Test { ..test, answer: not test.answer })
+    :both => :either
+    :either => :both
+    :open | :close => term
+  })
+
+  Question { terms }
+}
+
+// `word` is `both` or `either`.
+pub fn Question.joined(self, word: Term, next: Question) -> Question {
+  Question { terms: @beside(word) + [word] + next.beside(word) }
+}
+
+// Returns the terms, in brackets if their outermost word is the other one.
+fn Question.beside(self, word: Term) -> List<Term> {
+  var depth = 0
+  for term in @terms {
+    if term is :open { depth += 1 }
+    if term is :close { depth -= 1 }
+    if depth > 0 or term is not :both | :either { continue }
+    return if term == word { @terms } else { [Term.open] + @terms + [Term.close] }
+  }
+
+  @terms
+}
