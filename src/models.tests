@@ -30,12 +30,13 @@ pub fn follow_text(text: Str, answers: [Bool]) -> List<Text> {
     if words.strip_prefix("• ") is some(label) {
       seen.push(label)
       at = line_after(lines, at)
-    } else if words.cut_text("“") is (keyword, some(rest))
-        and rest.cut_text("” is ") is (label, some(answer)) {
-      seen.push(label)
-      holds = (answers.get(asked) else return seen) == answer.starts_with("yes")
-      asked += 1
-      at = line_after_test(lines, at, keyword.trim(), holds)
+    } else if words.contains("“") {
+      keyword = words.cut_text("“").0.cut('(').0
+      var asker = Asker { rest: words[keyword.size..], answers: answers[asked..] }
+      holds = asker.read_question(is_skipped: false)
+      seen.extend(asker.labels.first_items(limit - seen.size))
+      asked += asker.labels.size
+      at = line_after_test(lines, at, keyword.trim(), holds else return seen)
     } else if words.strip_prefix("go to step ") is some(number) {
       at = (number.to_int() else panic("{number} isn't a number")) - 1
     } else if words.starts_with("stuck") {
@@ -59,6 +60,38 @@ pub fn follow_text(text: Str, answers: [Bool]) -> List<Text> {
   }
 
   seen
+}
+
+// `labels` are those of the parts that have been asked.
+type Asker { rest: Text, answers: [Bool], labels: List<Text> = [] }
+
+fn Asker.passes(edit self, words: Str) -> Bool {
+  @rest = @rest.strip_prefix(words) else return false
+  true
+}
+
+// These two return none if the answers run out.
+fn Asker.read_question(edit self, is_skipped: Bool) -> Bool? {
+  var holds = try @read_part(is_skipped)
+  is_or = @rest.starts_with(" or ")
+  while @passes(if is_or { " or " } else { " and " }) {
+    is_settled = holds == is_or
+    next = try @read_part(is_skipped or is_settled)
+    if not is_settled { holds = next }
+  }
+
+  expect @rest is "" | ":" or @passes(")")
+  holds
+}
+
+fn Asker.read_part(edit self, is_skipped: Bool) -> Bool? {
+  if @passes("(") { return @read_question(is_skipped) }
+  label: Text = @rest.trim_prefix("“").cut_text("” is ").0
+  is_yes = @passes("“{label}” is yes")
+  expect is_yes or @passes("“{label}” is no")
+  if is_skipped { return false }
+  @labels.push(label)
+  (try @answers.get(@labels.size - 1)) == is_yes
 }
 
 fn indent(line: Str) -> Int { line.size - line.trim_start().size }

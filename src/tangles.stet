@@ -2,8 +2,10 @@
 import ./blocks { blocks_around }
 import ./chart { Arrow, Chart }
 import ./flow { Flow, Loop }
+import ./joins { Joins }
 import ./steps { Line }
 
+// The Loop is one of the merged chart's, so a joined question is in it by its first diamond.
 pub type Fault = enters_loop(Loop) | leaves_loop | crosses_branches
 
 // `line` is the "go to", and `arrows` are those that it stands for. They all lead to one box.
@@ -23,12 +25,13 @@ pub fn find_tangles(chart: Chart, lines: [Line]) -> List<Tangle> {
 
   claim result.size == go_to_count(lines)
 
-  flow = Flow.of(chart)
+  joins = Joins.of(chart)
+  flow = Flow.of(joins.merged)
   blocks = blocks_around(lines)
   var found = List<Tangle>()
   for at, line in lines {
     if line.step is :go_to(target, arrows) {
-      fault: Fault = match flow.loop_jumped_into(arrows[0]) {
+      fault: Fault = match flow.loop_jumped_into(joins.merged_arrow(arrows[0])) {
         some(entered) => :enters_loop(entered)
         none => fault_of(lines, blocks, at, target)
       }

@@ -30,3 +30,9 @@ test "where two branches share some actions, an arrow into those is blamed" {
 test "an arrow that skips over a choice is blamed itself" {
   expect tangles_of("P?M,R M>Q Q?Z,R R?A,B A>Z B>Z Z") == [("Q yes", :crosses_branches)]
 }
+
+test "a joined question's arrows to one box are one tangle" {
+  entered = Loop { head: 3, members: Set.of([3, 4, 5]) }
+  expect tangles_of("P?B,Q Q?W,B W?A,. A>B B>W") == [("P yes, Q no", :enters_loop(entered))]
+  expect tangles_of("P?Q,W Q?W,B W?A,. A>B B>W") == [("Q no", :enters_loop(entered))]
+}

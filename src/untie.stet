@@ -2,6 +2,7 @@
 import graph
 import ./behavior { behave_alike, events }
 import ./chart { Arrow, Chart, Id, has_twin, is_same_or_twin, start_id }
+import ./joins { Joins }
 import ./problems { unreachable_boxes, unreachable_count }
 import ./steps { Line }
 import ./tangles { Tangle, find_tangles, go_to_count }
@@ -24,8 +25,9 @@ pub fn offer_for(chart: Chart, lines: [Line], tangle: Tangle) -> Offer? {
   claim if result is some(offer) { helps(offer, chart, tangle.arrows) }
 
   tangled = find_tangles(chart, lines).flat_map(other => other.arrows)
-  best_of(likely_copies(chart, tangle, tangled), chart, lines, tangle)
-    else best_of(nearby_copies(chart, tangle.arrows[0]), chart, lines, tangle)
+  joins = Joins.of(chart)
+  best_of(likely_copies(chart, joins, tangle, tangled), chart, lines, tangle)
+    else best_of(nearby_copies(joins, joins.merged_arrow(tangle.arrows[0])), chart, lines, tangle)
 }
 
 // Returns the first of the offers that leave the fewest tangles, of those that undo this one.
@@ -80,7 +82,7 @@ pub fn untied(chart: Chart, offer: Offer) -> Chart {
 }
 
 // Returns the copies that a student would expect, of the box that's jumped to or jumped over.
-fn likely_copies(chart: Chart, tangle: Tangle, tangled: [Arrow]) -> List<Offer> {
+fn likely_copies(chart: Chart, joins: Joins, tangle: Tangle, tangled: [Arrow]) -> List<Offer> {
   target = chart.target(tangle.arrows[0]) else panic("a tangled arrow leads somewhere")
   var offers: List<Offer> = [Offer { box: target, arrows: tangle.arrows }]
   _ = offers.push_unique(Offer {
@@ -90,10 +92,9 @@ fn likely_copies(chart: Chart, tangle: Tangle, tangled: [Arrow]) -> List<Offer> 
 
   // With its first box copied in front of it, a loop can begin at the middle that's jumped to.
   if tangle.fault is :enters_loop(entered) {
-    arrows = chart.arrows().filter_map(((arrow, to)) => {
-      if to == entered.head and not entered.members.has(arrow.from) { arrow } else { none }
-    })
-
+    arrows = joins.merged.arrows()
+      .filter(((arrow, to)) => to == entered.head and not entered.members.has(arrow.from))
+      .flat_map(((arrow, _)) => joins.drawn_arrows(arrow))
     offers.push(Offer { box: entered.head, arrows })
   }
 
@@ -101,8 +102,10 @@ fn likely_copies(chart: Chart, tangle: Tangle, tangled: [Arrow]) -> List<Offer> 
 }
 
 // Returns each way to share a box's arrows with a copy of it, beginning with the boxes nearest to
-// the tangle, for as many as there's time to try.
-fn nearby_copies(chart: Chart, tangle: Arrow) -> List<Offer> {
+// the tangle, for as many as there's time to try. A joined question's arrows to a box stay
+// together.
+fn nearby_copies(joins: Joins, tangle: Arrow) -> List<Offer> {
+  chart = joins.merged
   is_reached = problems.reached(chart)
   var entering = List.filled(chart.size(), List<Arrow>())
   var neighbors = List.filled(chart.size(), List<Id>())
@@ -118,6 +121,10 @@ fn nearby_copies(chart: Chart, tangle: Arrow) -> List<Offer> {
     .keys()
     .flat_map(box => shares_of(entering[box]).map(arrows => Offer { box, arrows }))
   offers.truncate(search_work / chart.size() / chart.size())
+  for edit offer in offers {
+    offer.arrows = offer.arrows.flat_map(arrow => joins.drawn_arrows(arrow))
+  }
+
   offers
 }
 

@@ -307,9 +307,9 @@ test "help fits a small screen, and other keys do nothing while it's open" {
 }
 
 test "a line that's nested too deeply to indent shows its depth" {
-  names = List.filled_by(30, id => "q{id}?{if id < 29 { "q{id + 1}" } else { "deepest" }},.")
+  names = List.filled_by(30, id => "q{id}?{if id < 29 { "q{id + 1}" } else { "deepest" }},-")
   var student =
-    Student.new(drawn(names.join(" ") + " deepest", List.filled_by(33, row => at(0, row))))
+    Student.new(drawn(names.join(" ") + " deepest", List.filled_by(32, row => at(0, row))))
   expect student.press(down.repeat(31)).contains("30» • deepest")
 }
 

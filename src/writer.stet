@@ -2,6 +2,7 @@
 import ./behavior { behave_alike }
 import ./chart { Chart }
 import ./flow { Node }
+import ./joins { Joins }
 import ./outline { Part }
 import ./questions { Question, Test }
 import ./reading { described_chart, is_faithful, names_right_arrows }
@@ -14,12 +15,25 @@ pub fn write_steps(chart: Chart) -> List<Line> {
   claim plain_loops_repeat_all(result, chart)
   claim names_right_arrows(result)
 
-  lines = lines_of(outline.outline(chart))
+  joins = Joins.of(chart)
+  lines = lines_of(outline.outline(joins.merged))
+    .map(line => Line { ..line, step: in_full(line.step, joins) })
   if not is_faithful(lines, chart) { panic("the steps don't do what the chart does") }
   if not loops_go_round(lines) { panic("the steps have a loop that can't go round") }
   if not plain_loops_repeat_all(lines, chart) { panic("a plain loop holds too much") }
   if not names_right_arrows(lines) { panic("the steps blame the wrong arrow") }
   lines
+}
+
+// Takes a step of the merged chart, and puts in all the diamonds or arrows that it stands for.
+fn in_full(step: Step, joins: Joins) -> Step {
+  match step {
+    :if_so(question) => :if_so(joins.question(question.first()))
+    :while_so(question) => :while_so(joins.question(question.first()))
+    :until(question) => :until(joins.question(question.first()))
+    :go_to(line, arrows) => :go_to(line, joins.drawn_arrows(arrows[0]))
+    else => step
+  }
 }
 
 // `line_of` has the line on which each node was written.

@@ -5,7 +5,7 @@ import ./problems
 import ./examples { Example }
 import ./models { follow_chart, follow_text }
 import ./reading { next_lines }
-import ./programs { any_nest_of_loops, any_tidy_chart, with_knot, with_stray_arrow }
+import ./programs { any_nest_of_loops, any_tidy_chart, with_knot, with_questions, with_stray_arrow }
 import ./sketches { Scribble, each_chart, scribbled, sketch }
 
 fn Step.words(self, chart: Chart) -> Text { @phrases(chart).map(phrase => phrase.text()).join("") }
@@ -238,7 +238,7 @@ test "a loop's only exit is written once, even if it's a stop from a loop inside
 }
 
 test "a loop's only exit is written once, even if it's a go to from a loop inside" {
-  chart = sketch("A>B B?F,C C?E,D D>I E>J F?C,G G?D,H H?D,B I?B,E J?I,K K?J,E")
+  chart = sketch("A>B B?L,C C?E,D D>I E>J F?C,G G?D,M H?D,B I?B,E J?I,K K?J,E L>F M>H")
   expect_same_actions(chart, 1, 20)
   expect write_steps(chart).count(line => line.step.arrows().has(Arrow { from: 9, exit: :yes }))
     == 1
@@ -260,5 +260,58 @@ test "a nest of loops can be written, and some answers lead to every step of it"
   set_time_limit(120s)
   for seed in 0..5000 {
     expect_every_step_is_reached(any_nest_of_loops(u64(seed), 4 + seed % 24))
+  }
+}
+
+test "a joined question is one step, and its opposite swaps yes with no, and and with or" {
+  var chart =
+    sketch("By4?By100,Common By100?By400,Leap By400?Leap,Common Leap>Print Common>Print Print>.")
+  expect text_of(chart) == """
+    if “By4” is yes and (“By100” is no or “By400” is yes):
+      • Leap
+    otherwise:
+      • Common
+    • Print
+    """
+  chart.remove(4)
+  expect text_of(chart) == """
+    if “By4” is no or (“By100” is yes and “By400” is no):
+      • Common
+    • Print
+    """
+}
+
+test "a range check is one loop" {
+  expect written("Ask>Below Below?Ask,Above Above?Ask,Record Record>.")
+    == "repeat:\n  • Ask\nuntil “Below” is no and “Above” is no\n• Record"
+}
+
+test "the text of a chart with joined questions does what the chart does, and has each box once" {
+  set_time_limit(120s)
+  for seed in 0..2000 {
+    tidy = with_questions(any_tidy_chart(u64(seed), 1 + seed % 8), u64(seed))
+    nest = with_questions(any_nest_of_loops(u64(seed), 3 + seed % 8), u64(seed))
+    for chart in [tidy, nest, with_stray_arrow(tidy, u64(seed))] {
+      expect_same_actions(chart, u64(seed), 4)
+      expect_each_box_once(chart)
+    }
+  }
+}
+
+fn Step.outline(self, chart: Chart) -> Text {
+  words = @words(chart)
+  first = (@question() else return words).first()
+  "{words.cut_text("“").0.cut('(').0}{first}"
+}
+
+test "making a diamond into a joined question changes only its own step, and not that step's yes" {
+  set_time_limit(120s)
+  for seed in 0..2000 {
+    tidy = any_tidy_chart(u64(seed), 1 + seed % 8)
+    for chart in [with_knot(tidy, u64(seed)), any_nest_of_loops(u64(seed), 3 + seed % 8)] {
+      longer = with_questions(chart, u64(seed))
+      expect write_steps(longer).map(line => (line.depth, line.step.outline(longer)))
+        == write_steps(chart).map(line => (line.depth, line.step.outline(chart)))
+    }
   }
 }
