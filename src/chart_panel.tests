@@ -1,7 +1,7 @@
 // Reads the chart off the screen, by following its lines from glyph to glyph as an eye would.
 import ./chart { Arrow, Exit, Id, Kind }
 import ./drawing { Drawing }
-import ./programs { any_tidy_chart, with_knot, with_stray_arrow }
+import ./programs { any_tidy_chart, with_knot, with_questions, with_stray_arrow }
 import ./report { Note }
 import ./sketches { Scribble, at, drawn, scattered, scribbled }
 import ./students { Student }
@@ -152,6 +152,23 @@ test "the screen shows each arrow and tangle of a nearly tidy chart" {
     chart = with_stray_arrow(with_knot(any_tidy_chart(u64(seed), seed % 5), u64(seed)), u64(seed))
     expect_shown_chart_matches(scattered(chart, u64(seed)))
   }
+}
+
+test "the screen shows a joined question's number on each diamond, and all of a tangle's arrows" {
+  set_time_limit(120s)
+  for seed in 0..100 {
+    chart = with_questions(with_knot(any_tidy_chart(u64(seed), seed % 3), u64(seed)), u64(seed))
+    expect_shown_chart_matches(scattered(chart, u64(seed)))
+    expect_t_shows_every_note(scattered(with_stray_arrow(chart, u64(seed)), u64(seed)))
+  }
+}
+
+test "both arrows from a joined question into a loop are heavy" {
+  chart = drawn("P?B,Q Q?B,W W?A,. A>B B>W", List.filled_by(7, row => at(0, row)))
+  var student = Student.new(chart, (100, 50))
+  sight = student.look("")
+  heavy = [1, 2, 3].flat_map(id => sight.arrows_from(id, :diamond)).filter(shown => shown.is_heavy)
+  expect heavy.map(shown => (shown.arrow.from, shown.arrow.exit)) == [(1, :yes), (2, :yes)]
 }
 
 test "a tangle is heavy even if its target is just below it" {

@@ -26,8 +26,8 @@ pub fn refocus(earlier: Focus?, chart: Chart, report: Report, selected: Id?) -> 
   if notes.is_empty() { return none }
 
   same = if earlier is some(focus) and focus.chart.value == chart { focus } else { none }
-  here = notes.find_where(note => note.box() == selected)
-  if same is some(focus) and (here is none or focus.note.box() == selected) { return focus }
+  here = notes.find_where(note => note.is_about(selected))
+  if same is some(focus) and (here is none or focus.note.is_about(selected)) { return focus }
   focus_on(chart, report, here else 0)
 }
 

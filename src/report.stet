@@ -84,13 +84,17 @@ pub fn Report.notes(self) -> List<Note> {
     + @unreachable.map(id => Note.unreachable(id))
 }
 
-// The box that a note is about.
+// The box that a note is about, or the first of them.
 pub fn Note.box(self) -> Id {
   match self {
     :tangle(tangle) => tangle.arrows[0].from
     :missing_exit(arrow) => arrow.from
     :unreachable(id) => id
   }
+}
+
+pub fn Note.is_about(self, id: Id?) -> Bool {
+  @box() == id or (self is :tangle(tangle) and tangle.arrows.any(arrow => arrow.from == id))
 }
 
 // Returns the loops that a box is written in, the outermost first.

@@ -1,7 +1,7 @@
 import random
 import ./examples { Example }
 import ./models { follow_chart }
-import ./programs { any_nest_of_loops, any_tidy_chart, with_knot, with_stray_arrow }
+import ./programs { any_nest_of_loops, any_tidy_chart, with_knot, with_questions, with_stray_arrow }
 import ./sketches { Scribble, scribbled, sketch }
 
 fn tangles_in(chart: Chart) -> List<Tangle> { find_tangles(chart, write_steps(chart)) }
@@ -118,6 +118,7 @@ test "in a small chart, any tangle gets an offer exactly when one copy would unt
       with_stray_arrow(with_knot(tidy, u64(seed)), u64(seed)),
       with_stray_arrow(with_stray_arrow(tidy, u64(seed)), u64(seed + 1)),
       any_nest_of_loops(u64(seed), 3 + seed % 10),
+      with_questions(with_stray_arrow(with_knot(tidy, u64(seed)), u64(seed)), u64(seed)),
     ]
 
     for chart in charts {
@@ -179,4 +180,37 @@ test "the third example has one tangle, which a copy unties" {
   [tangle] = tangles_in(chart) else panic("it should have one tangle")
   offer = offer_for(chart, write_steps(chart), tangle) else panic("it should have an offer")
   expect chart.shapes[offer.box].label == "wash it" and tangles_in(untied(chart, offer)) == []
+}
+
+test "a loop's first box is copied for all the arrows from outside, and none from inside" {
+  expect offered("P?A,Q Q?A,B A>B B>C C>R R?A,S S?A,.") == "A"
+}
+
+test "a joined question isn't copied, though one diamond in its place would be" {
+  expect offered("P?A,Q A>B B>C C>Q Q?A,.") == "Q"
+  expect offered("P?A,Q A>B B>C C>Q Q?R,. R?A,.") is none
+}
+
+test "no copy parts a joined question's arrows, which would spoil a plain loop" {
+  drawn = "P?Q,D Q?A,D A>P D>R R?M,B M>S S?T,B T>U U>Y B>C C>Y Y>Z Z"
+  expect can_one_copy_tidy(sketch(drawn)) and offered(drawn) is none
+}
+
+test "an offer moves all of a tangle's arrows, or none of them" {
+  set_time_limit(120s)
+  var several = 0
+  for seed in 0..1000 {
+    knotted = with_knot(any_tidy_chart(u64(seed), seed % 5), u64(seed))
+    chart = with_questions(with_stray_arrow(knotted, u64(seed)), u64(seed))
+    tangles = tangles_in(chart)
+    for offer in tangles.filter_map(tangle => offer_for(chart, write_steps(chart), tangle)) {
+      for tangle in tangles {
+        moved = tangle.arrows.count(arrow => offer.arrows.has(arrow))
+        expect moved == 0 or moved == tangle.arrows.size
+        if moved > 1 { several += 1 }
+      }
+    }
+  }
+
+  expect several > 50
 }

@@ -132,7 +132,7 @@ fn show_notes(app: App) {
   ui.panel(summary(report) + place, height: :fixed(5), padding: (1, 0), () => {
     focus = app.focus else return ui.text(welcome(app), style: muted_style)
     style = if focus.note is :tangle(_) { tangle_style } else { warning_style }
-    ui.styled_text([Run { text: what_is_wrong(focus), style }])
+    ui.styled_text([Run { text: what_is_wrong(focus, report), style }])
     ui.text(what_to_do(focus))
   })
 }

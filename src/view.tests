@@ -1,7 +1,7 @@
 import ./drawing { Drawing }
 import ./problems
 import ./programs { any_tidy_chart, with_knot }
-import ./sketches { Scribble, at, drawn, scattered, scribbled }
+import ./sketches { Scribble, at, drawn, scattered, scribbled, sketch }
 import ./students { Student, ctrl_c, down, left, right, up }
 
 fn a_loop() -> Drawing { drawn("Q?A,. A>Q", [at(0, 0), at(0, 1), at(0, 2), at(1, 1)]) }
@@ -325,4 +325,64 @@ test "the README's first chart fits a screen of 80 by 24" {
   screen = student.press("dtoo hot?\rablow on it\rc" + up + "\rn" + right + "adrink it\r")
   expect screen.contains("1 while “too hot?” is yes:") and screen.contains("3 • drink it")
   expect screen.contains("└──┤   blow on it") and screen.contains("drink it     │")
+}
+
+fn in_a_column(text: Str) -> Drawing {
+  drawn(text, List.filled_by(sketch(text).size(), row => at(0, row)))
+}
+
+// Returns the steps as they're shown with the whole screen to themselves.
+fn Student.steps(edit self) -> Text {
+  rows = @press("\t")
+    .cut_text("╰").0
+    .lines()[1..]
+    .map(row => { Text(row.trim_prefix("│").trim_suffix("│").trim()) })
+
+  _ = @press("\t")
+  rows.join("\n").trim()
+}
+
+test "two arrows of a joined question are one tangle, and u moves them together" {
+  drawing = in_a_column("Holding?Wash,Sink Sink?Wash,Left Left?Pick,. Pick>Wash Wash>Left")
+  var student = Student.new(drawing, (80, 24))
+  steps = """
+    1 if “Holding” is yes or “Sink” is yes:
+    2 │ go to step 5
+    3 while “Left” is yes:
+    4 │ • Pick
+    5▸│ • Wash
+    """
+  expect student.steps() == steps and student.press("").contains("1 tangle")
+  expect student.press("").contains("2 arrows from the diamonds of step 1 jump into the middle")
+  expect student.press("u").contains("Tidy") and student.drawing().spots.size == 8
+  expect student.steps() == steps.replace("go to step 5", "• Wash").replace("▸", " ")
+}
+
+test "a tangle's note is shown with the cursor on any diamond that its arrows leave" {
+  var student = Student.new(in_a_column("P?B,Q Q?B,W Lost W?A,. A>B B>W"))
+  expect student.press(down.repeat(3)).contains("Unreachable: ")
+  expect student.press(up).contains("Tangle: 2 arrows")
+}
+
+test "while P and Q is a plain loop, and what follows it is neither written nor shaded in it" {
+  text = "More?One,AB One?AB,Next Next>More AB?AC,BC AC?A,C BC?B,C A>Print B>Print C>Print Print>."
+  var student = Student.new(in_a_column(text))
+  expect student.steps() == """
+    1 while “More” is yes and “One” is no:
+    2 │ • Next
+    3 if “AB” is yes:
+    4 │ if “AC” is yes:
+    5 │ │ • A
+    6 │ otherwise:
+    7▸│ │ • C
+    8 otherwise:
+    9 │ if “BC” is no:
+    10 │ │ go to step 7
+    11 │ • B
+    12 • Print
+    """
+  expect student.press("").contains("1 tangle") and student.press("").contains("by copying “C”")
+  report = student.screen.app.document.report.value
+  expect report.line_of.keys().filter(id => report.shade_around(id) is some(:of_loop(_)))
+    == [1, 2, 3]
 }

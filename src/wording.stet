@@ -44,19 +44,22 @@ spec fn tally(count: Int, one: [u8], many: [u8]) -> [u8] {
   ", " + decimal_with_commas(count) + " " + if count == 1 { one } else { many }
 }
 
-pub fn what_is_wrong(focus: Focus) -> Text {
+pub fn what_is_wrong(focus: Focus, report: Report) -> Text {
   chart = focus.chart.value
   match focus.note {
     :tangle(tangle) => {
       first = tangle.arrows[0]
       to = box_name(chart, chart.target(first) else panic("a tangled arrow leads somewhere"))
+      count = tangle.arrows.size
+      (jump, cut) = if count == 1 { ("jumps", "cuts") } else { ("jump", "cut") }
       fault = match tangle.fault {
-        :enters_loop(_) => "jumps into the middle of a loop, at {to}"
-        :leaves_loop => "jumps out of a loop to {to}, which isn't what comes after that loop"
-        :crosses_branches => "cuts across to {to}, which belongs to another branch"
+        :enters_loop(_) => "{jump} into the middle of a loop, at {to}"
+        :leaves_loop => "{jump} out of a loop to {to}, which isn't what comes after that loop"
+        :crosses_branches => "{cut} across to {to}, which belongs to another branch"
       }
 
-      "Tangle: {arrow_name(chart, first)} {fault}."
+      if count == 1 { return "Tangle: {arrow_name(chart, first)} {fault}." }
+      "Tangle: {count} arrows from the diamonds of step {report.line_of[first.from] + 1} {fault}."
     }
     :missing_exit(arrow) =>
       "Missing exit: {box_name(chart, arrow.from)} has no arrow for {arrow.exit.name}."
