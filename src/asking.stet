@@ -1,5 +1,6 @@
 // How a written question is asked: from left to right, skipping any part that can no longer change
 // the outcome. It shares nothing with the code that puts questions together.
+import ./chart { Arrow, exit_for }
 import ./questions { Question, Term, Test }
 
 // What an answer leads to: the part at this position, or the whole question's outcome.
@@ -27,6 +28,19 @@ pub fn forks(question: Question) -> List<Fork> {
   }
 
   found.reversed()
+}
+
+// Returns each arrow that settles the question, and whether the question then holds.
+pub fn outcomes(question: Question) -> List<(Arrow, Bool)> {
+  var found = List<(Arrow, Bool)>()
+  for fork in forks(question) {
+    for (answer, lead) in [(fork.test.answer, fork.if_so), (not fork.test.answer, fork.if_not)] {
+      :outcome(holds) = lead else continue
+      found.push((Arrow { from: fork.test.diamond, exit: exit_for(answer) }, holds))
+    }
+  }
+
+  found
 }
 
 // Returns whether parts take turns with "and" or "or", and matching brackets keep those two apart.

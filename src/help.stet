@@ -39,6 +39,8 @@ pub fn show() -> Bool {
     ])
 
     ui.text("The number on a box is its line in the steps.")
+    ui.text("A question with “and” or “or” is read from left to right, skipping")
+    ui.text("any part that can no longer change the outcome.")
     is_closed = ui.is_pressed(:escape, help: "close")
       or ui.is_pressed(:char('?'))
       or ui.is_pressed(:char('q'))

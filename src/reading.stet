@@ -1,6 +1,6 @@
 // What written steps mean. This follows them as a person would, by their keywords and indentation
 // alone, and draws the chart that they describe. It shares nothing with the code that writes them.
-import ./asking { Lead, forks, is_well_formed }
+import ./asking { Lead, forks, is_well_formed, outcomes }
 import ./behavior { behave_alike, is_unfolding }
 import ./chart { Arrow, Chart, Id, Shape, exit_for, start_id }
 import ./steps { Line, parents }
@@ -154,12 +154,8 @@ fn Reader.arrows(self) -> List<(Arrow, Place)> {
   for at, line in @lines {
     if line.step is :act(from) { found.push((Arrow { from, exit: :next }, :after(at))) }
     (if_so, if_not) = @branches(at) else continue
-    for fork in forks(line.step.question() else panic("a line with branches asks")) {
-      for (answer, lead) in [(fork.test.answer, fork.if_so), (not fork.test.answer, fork.if_not)] {
-        :outcome(holds) = lead else continue
-        arrow = Arrow { from: fork.test.diamond, exit: exit_for(answer) }
-        found.push((arrow, if holds { if_so } else { if_not }))
-      }
+    for (arrow, holds) in outcomes(line.step.question() else panic("a line with branches asks")) {
+      found.push((arrow, if holds { if_so } else { if_not }))
     }
   }
 

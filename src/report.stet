@@ -1,7 +1,8 @@
 // All that the program works out from a chart: its steps, its shading and what's wrong with it.
+import ./asking { outcomes }
 import ./behavior { behave_alike }
 import ./blocks { blocks_around }
-import ./chart { Arrow, Chart, Id, exit_for }
+import ./chart { Arrow, Chart, Id }
 import ./problems {
   is_reachable, missing_count, missing_exits, unreachable_boxes, unreachable_count,
 }
@@ -30,6 +31,9 @@ pub data Report {
 
   // The line on which each box is written.
   line_of: Map<Id, Size>,
+
+  // For each arrow that settles a written question, whether that question then holds.
+  holds_after: Map<Arrow, Bool>,
 }
 
 pub fn Report.of(chart: Chart) -> Report {
@@ -61,6 +65,9 @@ pub fn Report.of(chart: Chart) -> Report {
     blocks,
     shades: choose_shades(lines, blocks),
     line_of: lines_by_box(lines),
+    holds_after: Map.of_pairs(
+      lines.flat_map(line => outcomes(line.step.question() else return []))
+    ),
   }
 }
 
@@ -125,8 +132,8 @@ pub fn Report.shade_inside(self, id: Id) -> Shade? {
 // Returns the shade of the branch that a diamond's arrow leads into, if it leads into one.
 pub fn Report.shade_of_answer(self, arrow: Arrow) -> Shade? {
   at = try @line_of.get(arrow.from)
-  :if_so(question) = @lines[at].step else return none
-  if exit_for(question.first().answer) == arrow.exit { return @shades[at] }
+  if @lines[at].step is not :if_so(_) { return none }
+  if try @holds_after.get(arrow) { return @shades[at] }
   next = at + 1 + (try @lines[at + 1..].find_where(line => line.depth <= @lines[at].depth))
   if @lines[next] == Line { ..@lines[at], step: :otherwise } { @shades[next] } else { none }
 }

@@ -1,3 +1,4 @@
+import ./chart { exit_for }
 import ./sketches { Scribble, scribbled, sketch }
 
 test "tangles come first among the notes, then missing exits, then unreachable boxes" {
@@ -54,4 +55,23 @@ test "an answer has its branch's shade, even if that branch has no box" {
     Shade.of_branch(true, false),
     Shade.of_branch(false, false),
   ]
+}
+
+fn Report.answer_shades(self, from: Id) -> (Shade?, Shade?) {
+  (@shade_of_answer(Arrow { from, exit: :yes }), @shade_of_answer(Arrow { from, exit: :no }))
+}
+
+const yes_shade = some(Shade.of_branch(true, false))
+const no_shade = some(Shade.of_branch(false, false))
+
+test "in a joined question, an answer has the shade of the branch that it settles on, if any" {
+  report = Report.of(sketch("P?Q,B Q?B,A A>Z B>Z Z"))
+  expect report.shade_inside(3) == yes_shade and report.shade_inside(4) == no_shade
+  expect report.answer_shades(1) == (none, no_shade)
+  expect report.answer_shades(2) == (no_shade, yes_shade)
+}
+
+test "every diamond of a joined until is shaded with its loop" {
+  report = Report.of(sketch("A>P P?A,Q Q?A,."))
+  expect [2, 3].all(id => report.shade_around(id) == :of_loop(0))
 }

@@ -1,7 +1,7 @@
 // Shows the written steps, in the same shades as the chart.
 import extra/term_ui as ui
 import extra/tui { Run, Style }
-import ./chart { Chart }
+import ./chart { Chart, Id }
 import ./palette { muted_style, shaded, tangle_badge, tangle_style, warning_badge }
 import ./report { Report }
 import ./sense { reads_as }
@@ -12,12 +12,13 @@ const indent_width = 2
 // A line that's nested too deeply to leave this much room shows its depth as a number.
 const min_text_width = 16
 
-// The panel scrolls to keep the `selected` line in sight.
-pub fn show(chart: Chart, report: Report, selected: Size?) {
+// The panel scrolls to keep the line of `box`, which is under the cursor, in sight.
+pub fn show(chart: Chart, report: Report, box: Id?) {
   if report.lines.is_empty() {
     return ui.text("The steps will appear here as you draw.", style: muted_style)
   }
 
+  selected = if box is some(id) { report.line_of.get(id) } else { none }
   ui.with_size((columns, height) => {
     // The last column is left for the scrollbar.
     width = columns - 1
@@ -26,21 +27,26 @@ pub fn show(chart: Chart, report: Report, selected: Size?) {
       ui.column(() => for row in rows { ui.styled_text(row, wraps: false) })
     })
 
-    follow(selected, width, height, at => rows_of(chart, report, at, false, width).size)
+    follow(box, selected, width, height, at => rows_of(chart, report, at, false, width).size)
   })
 }
 
-// Scrolls a line to the middle, unless all of it is in sight. It does so only if the line or the
-// panel has changed, so that the student can page away from it. Lines wrap, so this counts rows.
-fn follow(selected: Size?, width: Int, height: Int, row_count: fn(Size) -> Int) {
+// Scrolls a line to the middle, unless all of it is in sight. It does so only if the box, its line
+// or the panel has changed, so that the student can page away. Lines wrap, so this counts rows.
+fn follow(box: Id?, selected: Size?, width: Int, height: Int, row_count: fn(Size) -> Int) {
   shown = selected.map(at => "{at} {row_count(at)} {width} {height}") else ""
-  if not ui.has_changed("selected", shown) { return }
+  is_new_line = ui.has_changed("selected", shown)
+  is_new_box = ui.has_changed("box", box.map(id => "{id}") else "")
+  if not (is_new_line or is_new_box) { return }
   at = selected else return
 
   // The first line that's showing may be partly hidden.
   (first, _) = ui.visible_items("steps")
   spare = height - row_count(at)
   if highest_line(at, spare, row_count) <= first < at { return }
+
+  // The student may be partway through reading a joined question that's too tall to fit.
+  if not is_new_line and spare < 0 and first == at { return }
   ui.scroll_to("steps", highest_line(at, spare / 2, row_count))
 }
 

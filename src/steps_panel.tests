@@ -1,7 +1,7 @@
 // Reads the steps off the screen, with their numbers, their stripes and their wrapped rows.
 import random
 import ./models { follow_chart, follow_text }
-import ./programs { any_tidy_chart, with_knot, with_stray_arrow }
+import ./programs { any_tidy_chart, with_knot, with_questions, with_stray_arrow }
 import ./drawing { Drawing }
 import ./sketches { Scribble, at, drawn, scattered, scribbled }
 import ./students { Student, down, up }
@@ -63,6 +63,7 @@ test "the steps on the screen do what a nearly tidy chart does" {
   for seed in 0..100 {
     tidy = any_tidy_chart(u64(seed), 1 + seed % 14)
     expect_shown_steps_match(with_stray_arrow(with_knot(tidy, u64(seed)), u64(seed)), u64(seed))
+    expect_shown_steps_match(with_questions(any_tidy_chart(u64(seed), 3), u64(seed)), u64(seed))
   }
 }
 
@@ -109,4 +110,35 @@ test "the cursor's step is wholly in sight, wherever the cursor goes and whateve
       expect shows_whole_step(longer, id)
     }
   }
+}
+
+fn a_long_question() -> Drawing {
+  names = List.filled_by(200, id => "q{id + 1}?match,{if id < 199 { "q{id + 2}" } else { "done" }}")
+  drawn(names.join(" ") + " match>done done>.", List.filled_by(204, row => at(0, row)))
+}
+
+test "a question of 200 parts is one step, and all of it can be read by paging" {
+  steps = shown_steps(Student.new(a_long_question(), (100, 250)).press("\t"))
+  parts = List.filled_by(200, id => "“q{id + 1}” is yes")
+  expect steps.map(step => step.words) == ["if {parts.join(" or ")}:", "• match", "• done"]
+
+  var student = Student.new(a_long_question(), (80, 24))
+  var pages = student.press(each("", down, down + "\t"))
+  for _ in 0..20 { pages.add(student.press("\x1b[6~")) }
+  for id in 1..=200 { expect pages.contains("“q{id}”") }
+  expect pages.contains("Tidy") and pages.contains("3 • done")
+}
+
+test "moving to another diamond of a question brings its step back, if that was paged away" {
+  names = List.filled_by(40, id => "b{id}>b{id + 1}")
+  drawing = drawn("P?Q,. Q?b0,. {names.join(" ")} b40", List.filled_by(45, row => at(0, row)))
+  var student = Student.new(drawing, (80, 24))
+  expect not student.press(down + "\x1b[6~").contains("“Q”")
+  expect student.press(down).contains("“Q”")
+}
+
+test "moving among the diamonds of a question that's taller than the panel keeps one's place in it" {
+  var student = Student.new(a_long_question(), (80, 24))
+  expect student.press(down + "\x1b[6~").contains("“q30”")
+  expect student.press(down).contains("“q30”")
 }

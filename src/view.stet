@@ -171,7 +171,5 @@ fn label_input(edit app: App, id: Id, edit draft: Text) {
 }
 
 fn show_steps(app: App) {
-  report = app.document.report.value
-  line = if app.selected() is some(id) { report.line_of.get(id) } else { none }
-  steps_panel.show(app.document.drawing.chart, report, line)
+  steps_panel.show(app.document.drawing.chart, app.document.report.value, app.selected())
 }

@@ -302,6 +302,8 @@ test "help fits a small screen, and other keys do nothing while it's open" {
   var student = Student.new(Drawing.new(), (80, 24))
   screen = student.press("?a")
   expect screen.contains("move the cursor") and screen.contains("its line in the steps")
+  expect screen.contains("from left to right, skipping") and screen.contains("change the outcome.")
+  expect screen.contains("Keys") and screen.contains("close")
   expect not student.press("\x1b").contains("move the cursor")
     and student.drawing() == Drawing.new()
 }
@@ -385,4 +387,34 @@ test "while P and Q is a plain loop, and what follows it is neither written nor 
   report = student.screen.app.document.report.value
   expect report.line_of.keys().filter(id => report.shade_around(id) is some(:of_loop(_)))
     == [1, 2, 3]
+}
+
+const rain = "Rain?Umbrella,Coat Umbrella?Take,Coat Take>Out Coat>Out Out>."
+
+test "two diamonds are one step, which the cursor marks from either" {
+  var student = Student.new(in_a_column(rain + each("", " Old>Umbrella")), (160, 36))
+  expect student.steps() == """
+    1 if “Rain” is yes and “Umbrella” is yes:
+    2 │ • Take
+    3 otherwise:
+    4 │ • Coat
+    5 • Out
+    """
+  expect student.press("").count("─ 1 ─") == 2
+  for _ in 0..2 {
+    marked = ui.highlighted_text(student.frame_after(down))
+    expect marked.contains("“Rain”") and marked.contains("“Umbrella”")
+  }
+}
+
+test "diamonds come apart and join again as their arrows change" {
+  var student = Student.new(in_a_column(rain))
+  _ = student.press(down + down + "nx")
+  expect student.steps().starts_with("1 if “Rain” is yes:\n2 │ if “Umbrella” is yes:")
+  expect student.steps().contains("stuck")
+  expect student.press("z").contains("Tidy") and student.steps().contains(" and ")
+  expect student.drawing() == in_a_column(rain)
+
+  _ = student.press("n" + right + "aCoat\rc" + left + down.repeat(3) + "\r")
+  expect student.steps().count("• Coat") == 2 and not student.steps().contains(" and ")
 }
