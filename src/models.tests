@@ -106,6 +106,12 @@ fn block_end(lines: [Str], at: Int) -> Int {
   end
 }
 
+// Returns whether the next line of this one's block begins with these words.
+fn is_followed_by(lines: [Str], at: Int, words: Str) -> Bool {
+  lines.get(block_end(lines, at)) is some(next)
+    and next.starts_with(" ".repeat(indent(lines[at])) + words)
+}
+
 fn line_above(lines: [Str], at: Int) -> Int? {
   lines[..at].find_last_where(line => indent(line) < indent(lines[at]))
 }
@@ -117,6 +123,7 @@ fn loop_above(lines: [Str], at: Int) -> Int {
 
 fn line_after(lines: [Str], at: Int) -> Int {
   end = block_end(lines, at)
+  if is_followed_by(lines, at, "otherwise if ") { return line_after(lines, end) }
   above = line_above(lines, at) else return end
   if end < block_end(lines, above) or lines[above].trim() == "repeat:" { return end }
   if is_loop(lines[above]) { above } else { line_after(lines, above) }
@@ -132,7 +139,10 @@ fn line_after_test(lines: [Str], at: Int, keyword: Str, holds: Bool) -> Int {
   }
 
   if holds { return at + 1 }
-  end = block_end(lines, at)
-  has_otherwise = lines.get(end) == " ".repeat(indent(lines[at])) + "otherwise:"
-  if keyword == "if" and has_otherwise { end + 1 } else { line_after(lines, at) }
+  if keyword is "if" | "otherwise if" {
+    if is_followed_by(lines, at, "otherwise if ") { return block_end(lines, at) }
+    if is_followed_by(lines, at, "otherwise:") { return block_end(lines, at) + 1 }
+  }
+
+  line_after(lines, at)
 }

@@ -52,7 +52,7 @@ fn less_tangled(take first: List<Part>, take second: List<Part>) -> List<Part> {
   if go_to_targets(second).size < go_to_targets(first).size { second } else { first }
 }
 
-fn go_to_targets(parts: [Part]) -> List<Node> {
+pub fn go_to_targets(parts: [Part]) -> List<Node> {
   parts.flat_map(part => match part {
     :choice(_, if_so, if_not) => go_to_targets(if_so) + go_to_targets(if_not)
     :repetition(_, body) => go_to_targets(body)

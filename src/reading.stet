@@ -124,14 +124,22 @@ fn Reader.shapes_of(self, at: Size, source: Chart) -> List<Shape>? {
 // Returns where a line that asks leads if its test holds, and where if it doesn't.
 fn Reader.branches(self, at: Size) -> (Place, Place)? {
   match @lines[at].step {
-    :if_so(_) if @siblings[at] is some(next) and @lines[next].step is :otherwise =>
-      (:at(at + 1), :at(next + 1))
-    :if_so(_) | :while_so(_) => (:at(at + 1), :after(at))
+    :if_so(_) | :otherwise_if(_) => (:at(at + 1), @other_branch(at) else :after(at))
+    :while_so(_) => (:at(at + 1), :after(at))
     :until(_) => {
       opening = try @siblings[..at].find_last_where(sibling => sibling == at)
       if @lines[opening].step is not :repeat { return none }
       (:after(at), :at(opening))
     }
+    else => none
+  }
+}
+
+fn Reader.other_branch(self, choice: Size) -> Place? {
+  next = try @siblings[choice]
+  match @lines[next].step {
+    :otherwise_if(_) => :at(next)
+    :otherwise => :at(next + 1)
     else => none
   }
 }
@@ -144,7 +152,7 @@ fn Reader.onward(self, at: Size) -> Place? {
     :restart_loop => :at(try @loop_around(at))
     :leave_loop => :after(try @last_of_loop(try @loop_around(at)))
     :go_to(line, _) => :at(line)
-    :if_so(_) | :while_so(_) | :until(_) | :stop | :missing(_) => none
+    :if_so(_) | :otherwise_if(_) | :while_so(_) | :until(_) | :stop | :missing(_) => none
   }
 }
 
@@ -187,7 +195,8 @@ fn Reader.arrival(self, from: Place) -> Arrival? {
     place = match place {
       :at(at) if at == @lines.size => return end
       :at(at) => match (try @lines.get(at)).step {
-        :act(_) | :if_so(_) | :while_so(_) | :until(_) => return :box(@first_ids[at])
+        :act(_) | :if_so(_) | :otherwise_if(_) | :while_so(_) | :until(_) =>
+          return :box(@first_ids[at])
         :stop => return end
         :missing(_) => return :stuck
         else => try @onward(at)
@@ -211,7 +220,11 @@ fn Reader.line_at(self, from: Place) -> Size? {
 }
 
 fn Reader.place_after(self, at: Size) -> Place? {
-  if @siblings[at] is some(next) { return :at(next) }
+  if @siblings[at] is some(next) {
+    // Once one branch is done, the questions of the others aren't asked.
+    return if @lines[next].step is :otherwise_if(_) { :after(next) } else { :at(next) }
+  }
+
   parent = @parents[at] else return :at(@lines.size)
   if @lines[parent].step.opens_loop() { :at(try @last_of_loop(parent)) } else { :after(parent) }
 }

@@ -94,3 +94,9 @@ test "a go to under a joined question has to name all of its arrows" {
     expect names_right_arrows(lines) == (at == right)
   }
 }
+
+test "an otherwise if is asked only when the branch before it wasn't taken" {
+  lines = indented([(0, :if_so(yes(1))), (1, :act(2)), (0, :otherwise_if(yes(3))), (1, :act(4))])
+  expect is_faithful(lines, sketch("P?A,Q A>. Q?B,. B"))
+  expect not is_faithful(lines, sketch(each("P?A,Q A>Q Q?B,. B", "P?A,B A>. Q?B,. B")))
+}

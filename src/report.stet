@@ -132,7 +132,7 @@ pub fn Report.shade_inside(self, id: Id) -> Shade? {
 // Returns the shade of the branch that a diamond's arrow leads into, if it leads into one.
 pub fn Report.shade_of_answer(self, arrow: Arrow) -> Shade? {
   at = try @line_of.get(arrow.from)
-  if @lines[at].step is not :if_so(_) { return none }
+  if not @lines[at].step.is_choice() { return none }
   if try @holds_after.get(arrow) { return @shades[at] }
   next = at + 1 + (try @lines[at + 1..].find_where(line => line.depth <= @lines[at].depth))
   if @lines[next] == Line { ..@lines[at], step: :otherwise } { @shades[next] } else { none }
@@ -170,7 +170,7 @@ fn choose_shades(lines: [Line], blocks: [List<Size>]) -> Map<Size, Shade> {
       shades[at] = :of_loop(tone)
       tone = (tone + 1) % 3
     } else if line.step.opens_block() {
-      answer = line.step is :if_so(question) and question.first().answer
+      answer = line.step.question() is some(question) and question.first().answer
       shades[at] = :of_branch(answer, outer.count(shade => shade is :of_branch(_, _)) % 2 == 1)
     }
   }

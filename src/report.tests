@@ -75,3 +75,13 @@ test "every diamond of a joined until is shaded with its loop" {
   report = Report.of(sketch("A>P P?A,Q Q?A,."))
   expect [2, 3].all(id => report.shade_around(id) == :of_loop(0))
 }
+
+test "a ladder's diamonds have their steps' numbers, and its branches are all shaded as outermost" {
+  report = Report.of(sketch("P?A,Q Q?A,R R?B,S S?C,D A>Z B>Z C>Z D>Z Z"))
+  expect [1, 2, 3, 4].map(id => report.line_of[id] + 1) == [1, 1, 3, 5]
+  expect [1, 2, 3, 4].all(id => report.shade_inside(id) is none and report.shade_around(id) is none)
+  expect [5, 6, 7, 8].map(id => report.shade_inside(id))
+    == [yes_shade, yes_shade, yes_shade, no_shade]
+  expect report.answer_shades(3) == (yes_shade, none)
+  expect report.answer_shades(4) == (yes_shade, no_shade)
+}

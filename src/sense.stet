@@ -8,6 +8,7 @@ import ./steps { Step }
 pub spec type Sense =
   | act(label: [u8])
   | if_so(question: [u8])
+  | otherwise_if(question: [u8])
   | otherwise
   | while_so(question: [u8])
   | repeat
@@ -23,7 +24,11 @@ pub spec type Sense =
 // Says that someone who sees only these words would take them for this step.
 pub spec fn reads_as(words: [u8], step: Step, chart: Chart) -> Bool {
   sense = sense_of_words(words) else return false
-  asked = if sense is :if_so(middle) | :while_so(middle) | :until(middle) { middle } else { [] }
+  asked = match sense {
+    :if_so(middle) | :otherwise_if(middle) | :while_so(middle) | :until(middle) => middle
+    else => []
+  }
+
   sense == sense_of_step(step, asked, chart)
     and if step.question() is some(question) { question_reads_as(asked, question, chart) }
 }
@@ -78,6 +83,7 @@ spec fn sense_of_words(words: [u8]) -> Sense? {
 
   if between(words, "• ", "") is some(label) { return :act(label) }
   if between(words, "if ", ":") is some(question) { return :if_so(question) }
+  if between(words, "otherwise if ", ":") is some(question) { return :otherwise_if(question) }
   if between(words, "while ", ":") is some(question) { return :while_so(question) }
   if between(words, "until ", "") is some(question) { return :until(question) }
   if between(words, "go to step ", "") is some(digits) { return :go_to(try parsed_int(digits)) }
@@ -103,6 +109,7 @@ spec fn sense_of_step(step: Step, asked: [u8], chart: Chart) -> Sense {
   match step {
     :act(id) => :act(label_of(chart, id))
     :if_so(_) => :if_so(asked)
+    :otherwise_if(_) => :otherwise_if(asked)
     :otherwise => :otherwise
     :while_so(_) => :while_so(asked)
     :repeat => :repeat
@@ -135,6 +142,7 @@ spec fn label_of(chart: Chart, id: Id) -> [u8] {
 pub proof fn labels_read_back(label: [u8]) {
   claim sense_of_words("• " + label) == Sense.act(label)
   claim sense_of_words("if " + label + ":") == Sense.if_so(label)
+  claim sense_of_words("otherwise if " + label + ":") == Sense.otherwise_if(label)
   claim sense_of_words("while " + label + ":") == Sense.while_so(label)
   claim sense_of_words("until " + label) == Sense.until(label)
   claim sense_of_words("stuck: no arrow for " + label) == Sense.missing(label)

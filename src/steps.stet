@@ -6,6 +6,7 @@ import ./sense { labels_read_back, numbers_read_back, question_reads_as, reads_a
 pub type Step =
   | act(Id)
   | if_so(Question)
+  | otherwise_if(Question)
   | otherwise
   | while_so(Question)
   | repeat  // An `until` ends its block.
@@ -24,7 +25,11 @@ pub data Line { depth: Size, step: Step }
 pub type Phrase = keyword(Text) | label(Text) | warning(Text)
 
 pub fn Step.question(self) -> read Question? {
-  if self is :if_so(question) | :while_so(question) | :until(question) { question } else { none }
+  if self is :if_so(question) | :otherwise_if(question) | :while_so(question) | :until(question) {
+    question
+  } else {
+    none
+  }
 }
 
 // The boxes that a step does or asks.
@@ -48,7 +53,9 @@ pub fn Step.arrows(self) -> List<Arrow> {
 
 pub fn Step.opens_loop(self) -> Bool { self is :while_so(_) | :repeat | :forever }
 
-pub fn Step.opens_block(self) -> Bool { @opens_loop() or self is :if_so(_) | :otherwise }
+pub fn Step.is_choice(self) -> Bool { self is :if_so(_) | :otherwise_if(_) }
+
+pub fn Step.opens_block(self) -> Bool { @opens_loop() or @is_choice() or self is :otherwise }
 
 pub fn Phrase.text(self) -> Str {
   match self {
@@ -74,6 +81,7 @@ pub fn Step.phrases(self, chart: Chart) -> List<Phrase> {
   match self {
     :act(id) => [:keyword("• "), :label(chart.shapes[id].title())]
     :if_so(question) => framed("if ", question_phrases(question, chart), ":")
+    :otherwise_if(question) => framed("otherwise if ", question_phrases(question, chart), ":")
     :otherwise => [:keyword("otherwise:")]
     :while_so(question) => framed("while ", question_phrases(question, chart), ":")
     :repeat => [:keyword("repeat:")]

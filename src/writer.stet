@@ -3,7 +3,7 @@ import ./behavior { behave_alike }
 import ./chart { Chart }
 import ./flow { Node }
 import ./joins { Joins }
-import ./outline { Part }
+import ./outline { Part, go_to_targets }
 import ./questions { Question, Test }
 import ./reading { described_chart, is_faithful, names_right_arrows }
 import ./rounds { loops_can_go_round, loops_go_round, plain_loops_repeat_all }
@@ -29,6 +29,7 @@ pub fn write_steps(chart: Chart) -> List<Line> {
 fn in_full(step: Step, joins: Joins) -> Step {
   match step {
     :if_so(question) => :if_so(joins.question(question.first()))
+    :otherwise_if(question) => :otherwise_if(joins.question(question.first()))
     :while_so(question) => :while_so(joins.question(question.first()))
     :until(question) => :until(joins.question(question.first()))
     :go_to(line, arrows) => :go_to(line, joins.drawn_arrows(arrows[0]))
@@ -37,10 +38,10 @@ fn in_full(step: Step, joins: Joins) -> Step {
 }
 
 // `line_of` has the line on which each node was written.
-type Page { lines: List<Line> = [], line_of: Map<Node, Size> = Map() }
+type Page { jumped_to: Set<Node>, lines: List<Line> = [], line_of: Map<Node, Size> = Map() }
 
 pub fn lines_of(parts: [Part]) -> List<Line> {
-  var page = Page {}
+  var page = Page { jumped_to: Set.of(go_to_targets(parts)) }
   for part in parts { page.add_part(part, 0) }
 
   // Until now a "go to" has held its node, since that may be written further down.
@@ -66,7 +67,7 @@ fn Page.add_part(edit self, part: Part, depth: Size) {
     :act(id) => @add(:act(id), depth)
     :choice(test, if_so, if_not) => {
       @add_block(:if_so(Question.of(test)), if_so, depth)
-      if not if_not.is_empty() { @add_block(:otherwise, if_not, depth) }
+      @add_otherwise(if_not, depth)
     }
     :repetition(top, body) => {
       @line_of[top] = @lines.size
@@ -77,6 +78,15 @@ fn Page.add_part(edit self, part: Part, depth: Size) {
     :jump(:stop) => @add(:stop, depth)
     :jump(:go_to(node, arrow)) => @add(:go_to(node, [arrow]), depth)
     :missing(arrow) => @add(:missing(arrow), depth)
+  }
+}
+
+fn Page.add_otherwise(edit self, parts: [Part], depth: Size) {
+  if parts is [:choice(test, if_so, if_not)] and not @jumped_to.has(test.diamond) {
+    @add_block(:otherwise_if(Question.of(test)), if_so, depth)
+    @add_otherwise(if_not, depth)
+  } else if not parts.is_empty() {
+    @add_block(:otherwise, parts, depth)
   }
 }
 

@@ -2,6 +2,7 @@ import graph
 import random
 import ./chart { Arrow }
 import ./problems
+import ./steps { parents }
 import ./examples { Example }
 import ./models { follow_chart, follow_text }
 import ./reading { next_lines }
@@ -314,4 +315,59 @@ test "making a diamond into a joined question changes only its own step, and not
         == write_steps(chart).map(line => (line.depth, line.step.outline(chart)))
     }
   }
+}
+
+test "a ladder of choices is written level" {
+  expect written(
+    "Child?Half,Senior Senior?Half,Student Student?Third,Member Member?Tenth,Full "
+      + "Half>Pay Third>Pay Tenth>Pay Full>Pay Pay>."
+  ) == """
+    if “Child” is yes or “Senior” is yes:
+      • Half
+    otherwise if “Student” is yes:
+      • Third
+    otherwise if “Member” is yes:
+      • Tenth
+    otherwise:
+      • Full
+    • Pay
+    """
+}
+
+test "a choice that a go to leads to isn't made an otherwise if" {
+  steps = written("P?A,R A>Q Q?R,S R?B,S B>C C>. S?C,.")
+  expect [4, 7, 8].map(number => steps.lines()[number - 1].trim())
+    == ["go to step 8", "otherwise:", "if “S” is no:"]
+}
+
+test "an otherwise that holds more than a choice stays, and branches aren't swapped to save it" {
+  steps = written(each("P?A,Q Q?B,C B>C A>Z C>Z Z", "P?Q,A Q?B,C A>Z B>Z C>Z Z"))
+  expect steps.starts_with("if “P” is yes:") and not steps.contains("otherwise if")
+}
+
+test "an otherwise holds a lone choice exactly when a go to leads to that choice" {
+  set_time_limit(120s)
+  var kept = 0, leveled = 0
+  for seed in 0..4000 {
+    lines = write_steps(with_stray_arrow(any_tidy_chart(u64(seed), 1 + seed % 20), u64(seed)))
+    targets = lines.filter_map(line => if line.step is :go_to(to, _) { to } else { none })
+    above = parents(lines)
+    for at, line in lines {
+      if line.step is :otherwise_if(_) {
+        expect not targets.has(at)
+        leveled += 1
+      }
+
+      if line.step is not :otherwise or lines[at + 1].step is not :if_so(_) { continue }
+      holds_more = any later in at + 2..lines.size {
+        above[later] == at and lines[later].step is not :otherwise | :otherwise_if(_)
+      }
+
+      if holds_more { continue }
+      expect targets.has(at + 1)
+      kept += 1
+    }
+  }
+
+  expect kept > 0 and leveled > 0
 }
