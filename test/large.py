@@ -54,6 +54,21 @@ def knots_in_loops_with_one_head(at):
     return loops_with_one_head(at) if (at - 1) % 10 < 5 else knot(at)
 
 
+def one_long_question(at):
+    return diamond(at + 1, 1)
+
+
+def deep_brackets(at):
+    """This is "1 and (2 or (3 and ...", which can only be joined from its far end."""
+    if at == BOXES:
+        return action(at + 1)
+    return diamond(at + 1, BOXES + 1) if (BOXES - at) % 2 else diamond(BOXES, at + 1)
+
+
+def ladder(at):
+    return diamond(at + 1, min(at + 2, BOXES + 1)) if at % 2 else action(BOXES + 1)
+
+
 def write_chart(path, box_at):
     boxes = [{"kind": "start", "next": 1}]
     boxes += [dict(box_at(at), label=f"box {at}") for at in range(1, BOXES + 1)]
@@ -101,6 +116,9 @@ SHAPES = [
     cash_machines,
     loops_then_knots,
     knots_in_loops_with_one_head,
+    one_long_question,
+    deep_brackets,
+    ladder,
 ]
 for shape in SHAPES:
     path = f"{shape.__name__}.json"
