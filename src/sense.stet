@@ -1,5 +1,7 @@
 // What the words of a step tell a reader. Only claims use this, and it shares nothing with the code
 // that chooses those words.
+part proofs/sense
+
 import ./chart { Chart, Id }
 import ./questions { Question, Term }
 import ./steps { Step }
@@ -41,7 +43,7 @@ const label_end = "” is "
 // reads back then, to someone who knows that it has just one.
 pub spec fn question_reads_as(words: [u8], question: Question, chart: Chart) -> Bool {
   terms = question.terms.map(term => sense_of_term(term, chart))
-  (if terms is [only] { lone_part(words) == only })
+  (if terms is [only] and only is :part(_, _) { lone_part(words) == only })
     and (terms.any(term => can_mislead(term)) or terms_in(words) == terms)
 }
 

@@ -1,7 +1,10 @@
 // Written steps: numbered, indented lines, and their wording.
 import ./chart { Arrow, Chart, Id }
 import ./questions { Question, Term }
-import ./sense { labels_read_back, numbers_read_back, question_reads_as, reads_as }
+import ./sense {
+  labels_read_back, numbers_read_back, question_reads_as, questions_read_back, reads_as, term_words,
+  terms_words,
+}
 
 pub type Step =
   | act(Id)
@@ -105,10 +108,20 @@ fn framed(opening: Str, middle: [Phrase], closing: Str) -> List<Phrase> {
 fn question_phrases(question: Question, chart: Chart) -> List<Phrase> {
   claim question_reads_as(spelled(result), question, chart)
 
-  question.terms.flat_map(term => term_phrases(term, chart))
+  var phrases = List<Phrase>()
+  for at, term in question.terms {
+    invariant spelled(phrases) == terms_words(question.terms[..at], chart)
+
+    phrases.append(term_phrases(term, chart))
+  }
+
+  proof questions_read_back(question, chart)
+  phrases
 }
 
 fn term_phrases(term: Term, chart: Chart) -> List<Phrase> {
+  claim spelled(result) == term_words(term, chart)
+
   match term {
     :part(test) => [
       :label("“{chart.shapes[test.diamond].title()}”"),
