@@ -20,10 +20,7 @@ spec fn words_for(term: TermSense) -> [u8] {
 pub proof fn questions_read_back(question: Question, chart: Chart) {
   claim question_reads_as(terms_words(question.terms, chart), question, chart)
 
-  if question.terms is [only] {
-    prove terms_words(question.terms, chart) == term_words(only, chart)
-    lone_part_reads_back(sense_of_term(only, chart))
-  }
+  if question.terms is [only] { lone_part_reads_back(sense_of_term(only, chart)) }
 
   if question.terms.all(term => not can_mislead(sense_of_term(term, chart))) {
     terms_read_back(question.terms, chart)
@@ -41,7 +38,6 @@ proof fn terms_read_back(terms: [Term], chart: Chart) {
   if terms.is_empty() { return }
   rest = terms_words(terms[1..], chart)
   prove terms == [terms[0]] + terms[1..]
-  prove terms_words(terms, chart) == term_words(terms[0], chart) + rest
   first_term_reads_back(sense_of_term(terms[0], chart), rest)
   terms_read_back(terms[1..], chart)
 }
@@ -63,9 +59,5 @@ proof fn label_end_is_found(label: [u8], rest: [u8]) {
   prove appears_at(words, label_end, label.size)
 
   // It can't begin in the label and end after it, since its first byte is unlike its others.
-  prove every at in 0..label.size { not appears_at(words, label_end, at) } by {
-    prove not appears_at(label, label_end, at)
-    prove words[label.size] == label_end[0]
-    cases at + label_end.size <= label.size
-  }
+  prove every at in 0..label.size { not appears_at(words, label_end, at) }
 }
