@@ -1,6 +1,7 @@
 import random
 import ./chart { Kind }
 import ./programs { any_tidy_chart, with_questions, with_stray_arrow }
+import ./questions { Term }
 import ./sketches { Scribble, each_chart, question, scribbled, sketch }
 
 // Returns what box 1 asks for its yes.
@@ -106,5 +107,31 @@ test "diamonds are joined by the rule in every chart of three boxes, and beside 
   for seed in 0..2000 {
     chart = with_questions(any_tidy_chart(u64(seed), 1 + seed % 6), u64(seed))
     expect_joined_by_the_rule(with_stray_arrow(chart, u64(seed)), u64(seed))
+  }
+}
+
+// Returns the first "and" or "or" after this position, or before it, that's at its own level.
+fn word_beside(terms: [Term], from: Int, step: Int) -> Term? {
+  var at = from + step, depth = 0
+  while depth >= 0 and terms.get(at) is some(term) {
+    if depth == 0 and term is :both | :either { return term }
+    if term is :open { depth += step }
+    if term is :close { depth -= step }
+    at += step
+  }
+
+  none
+}
+
+test "brackets are only ever around an and inside an or, or the reverse" {
+  for seed in 0..2000 {
+    chart = with_questions(sketch("P?A,B A B"), u64(seed))
+    terms = Joins.of(chart).question(Test { diamond: 1, answer: seed % 2 == 0 }).terms
+    for at, term in terms {
+      if term is not :open { continue }
+      outside = word_beside(terms, at, -1) else word_beside(terms, at - 1, 1)
+      expect (outside, word_beside(terms, at, 1)) is (some(:both), some(:either))
+        | (some(:either), some(:both))
+    }
   }
 }
