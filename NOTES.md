@@ -1,10 +1,7 @@
 # Notes
 
 ## Open questions
-- May `u` copy the first diamond of a joined question by itself? That's one box, so I allow it where
-  it unties a tangle, though the question then comes apart. The alternative is to offer nothing.
-- Should a label be altered if it reads like part of a joined question, as `a” is yes and “b` does?
-  I show every label as it was typed, so there only the bold keywords tell one part from two.
+None.
 
 ## Rules that must always hold
 1. The written steps do the same things as my chart, in the same order, whatever I answer. A joined
@@ -22,6 +19,9 @@
 10. No key loses a scratch chart that `q` would ask about, until I answer `y`.
 11. Diamonds are joined exactly when the rule below says so, and each reachable diamond is written
     once.
+12. The printed steps are those that the editor shows for that file, with the same numbers, levels
+    and words.
+13. Printing never creates or changes my chart's file.
 
 ## Other rules
 - Diamond B is joined to diamond A if the only arrow to B from a reachable box is one of A's, and
@@ -60,6 +60,7 @@
   "while" or an "until", and then the one that was drawn first. Arrows to its other boxes are blamed.
 - A copy is offered for any kind of tangle, if it undoes that tangle, leaves fewer in all, and has
   no tangle of its own. A copy of the box that's jumped to or over is preferred.
+- `u` may copy the first diamond of a joined question by itself, though the question then comes apart.
 - Every copy is tried in a chart of up to 25 boxes, unless more than six arrows lead to one box. In
   a larger chart, those nearest to the tangle are tried, and the larger it is, the fewer.
 - A box that's added on an action takes over that action's arrow, and pushes the rows below down if
@@ -67,6 +68,16 @@
 - Deleting an action passes the arrows that led to it on to the next box. Deleting any other box
   erases them.
 - A box shows three rows of its label, and the steps show all of it. An empty label reads "(blank)".
+- A label that reads like part of a joined question, as `a” is yes and “b` does, is shown and printed
+  as it was typed.
+- A label that was pasted, or written into the file by hand, can hold characters that aren't plain
+  text. They're printed much as the editor shows them: a tab or a line break's character as a space,
+  a mark that sets the direction of text not at all, and any other control character as `?`.
+- `--steps` prints a tangled or unfinished chart as the editor writes it, with its "go to" and "stuck"
+  steps, and exits with 0. It prints no notes, and no `▸` on a step that's jumped to. A level is
+  always two spaces, however deep it is.
+- If the steps can't be written out, `--steps` says why and exits with 1. If their reader has gone,
+  as after `| head`, it exits quietly with 141, as other commands do.
 - A box that's being moved hops over other boxes.
 - The cursor's box is kept in sight, even if the arrows around it don't fit. The hint that there are
   more boxes moves to the other corner if it would cover that box.
