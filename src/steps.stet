@@ -99,6 +99,10 @@ pub fn Step.phrases(self, chart: Chart) -> List<Phrase> {
   }
 }
 
+pub fn Step.words(self, chart: Chart) -> Text {
+  @phrases(chart).map(phrase => phrase.text()).join("")
+}
+
 fn framed(opening: Str, middle: [Phrase], closing: Str) -> List<Phrase> {
   claim spelled(result) == opening + spelled(middle) + closing
 

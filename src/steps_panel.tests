@@ -1,6 +1,7 @@
 // Reads the steps off the screen, with their numbers, their stripes and their wrapped rows.
 import random
 import ./models { follow_chart, follow_text }
+import ./printout { printout }
 import ./programs { any_tidy_chart, with_knot, with_questions, with_stray_arrow }
 import ./drawing { Drawing }
 import ./sketches { Scribble, at, drawn, scattered, scribbled }
@@ -34,6 +35,18 @@ fn shown_steps(screen: Str) -> List<ShownStep> {
   steps
 }
 
+// Lays out what's on the screen as `--steps` should print it.
+fn as_printed(steps: [ShownStep]) -> Text {
+  var text = ""
+  for at, step in steps {
+    var number = "{at + 1}"
+    while number.size < "{steps.size}".size { number = " " + number }
+    text.add(number + " " + "  ".repeat(step.depth) + step.words + "\n")
+  }
+
+  text
+}
+
 // Labels are made long enough to wrap, and some of them read like steps.
 fn expect_shown_steps_match(take chart: Chart, seed: u64) {
   var wordy = chart, rng = random.new(seed)
@@ -52,13 +65,18 @@ fn expect_shown_steps_match(take chart: Chart, seed: u64) {
   for at, step in steps {
     expect step.is_jumped_to == steps.any(other => other.words == "go to step {at + 1}")
   }
+
+  expect printout(wordy) == as_printed(steps)
 }
 
-test "the steps on the screen do what the chart does" (scribbles: List<Scribble>, seed: u64) {
+test "the steps on the screen do what the chart does, and are what's printed" (
+  scribbles: List<Scribble>,
+  seed: u64,
+) {
   expect_shown_steps_match(scribbled(scribbles.first_items(20)), seed)
 }
 
-test "the steps on the screen do what a nearly tidy chart does" {
+test "the steps on the screen do what a nearly tidy chart does, and are what's printed" {
   set_time_limit(120s)
   for seed in 0..100 {
     tidy = any_tidy_chart(u64(seed), 1 + seed % 14)

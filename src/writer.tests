@@ -9,8 +9,6 @@ import ./reading { next_lines }
 import ./programs { any_nest_of_loops, any_tidy_chart, with_knot, with_questions, with_stray_arrow }
 import ./sketches { Scribble, each_chart, scribbled, sketch }
 
-fn Step.words(self, chart: Chart) -> Text { @phrases(chart).map(phrase => phrase.text()).join("") }
-
 fn text_of(chart: Chart) -> Text {
   write_steps(chart).map(line => "  ".repeat(line.depth) + line.step.words(chart)).join("\n")
 }
