@@ -56,3 +56,17 @@ test "tangles and missing exits are printed as steps, with no marks or notes" {
 
     """
 }
+
+test "a label can't break its line, forge a step or color the text" {
+  var chart = sketch("Q?A,. A")
+  chart.relabel(1, "one\ttwo\u{2028}\u{202e}three")
+  chart.relabel(2, "\x1b[31mred\n3 • forged")
+  expect printout(chart) == "1 if “one two three” is yes:\n2   • ?[31mred 3 • forged\n"
+}
+
+test "any other label is printed as it was typed" {
+  label = each("two  spaces", "│ 3» ▸", "e\u{301}\u{a0}שלום", "👩\u{200d}🔬", `\n {x} "y"`)
+  var chart = sketch("A")
+  chart.relabel(1, label)
+  expect printout(chart) == "1 • {label}\n"
+}

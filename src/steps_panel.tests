@@ -160,3 +160,15 @@ test "moving among the diamonds of a question that's taller than the panel keeps
   expect student.press(down + "\x1b[6~").contains("“q30”")
   expect student.press(down).contains("“q30”")
 }
+
+// The screen may give a tab several spaces.
+test "a character that isn't plain text is printed as the screen shows it" {
+  for code in 0..=0x10ffff {
+    char = Char.of(u32(code)) else continue
+    if not char.is_unsafe_to_print() { continue }
+    var drawing = drawn("A", [at(0, 0), at(0, 1)])
+    drawing.relabel(1, "a{char}b")
+    shown = as_printed(shown_steps(Student.new(drawing, (40, 24)).press("\t")))
+    expect printout(drawing.chart) == shown.words().list().join(" ") + "\n"
+  }
+}
