@@ -1,4 +1,5 @@
 // flowsteps [FILE]
+// flowsteps --steps FILE
 //
 // Lets a student draw a flowchart, and rewrites it as indented steps.
 import cli
@@ -9,10 +10,14 @@ import extra/term_ui as ui
 import ./app { App }
 import ./chart_file { ChartFile }
 import ./drawing { Drawing }
+import ./printout { printout }
 import ./view { Screen }
 
 // Draws a flowchart, and rewrites it as indented steps. With a FILE, the chart is kept there.
-data Options { file: cli.File? }
+data Options {
+  file: cli.File?,
+  steps: Bool,  // print the steps of the chart in FILE, without opening the editor
+} where not steps or file is not none, "--steps needs a FILE"
 
 Options is cli.Cli { file as "FILE" }
 
@@ -56,11 +61,10 @@ fn exit_code(ending: ui.Ending) -> u8 {
   }
 }
 
-fn main() -> u8 {
-  options = cli.read<Options>("flowsteps") catch e { return cli.report(e) }
+fn run_editor(path: Path?) -> u8 {
   var file: ChartFile? = none
-  if options.file is some(named) {
-    file = ChartFile.open(named.path()) catch e {
+  if path is some(named) {
+    file = ChartFile.open(named) catch e {
       return io.report(1, "flowsteps: can't open the chart: {e}")
     }
   }
@@ -81,4 +85,24 @@ fn main() -> u8 {
   }
 
   code
+}
+
+// Unlike the editor, this doesn't take a missing file for a new chart.
+fn print_steps(path: Path) -> u8 {
+  drawing = chart_file.decode(io.read(path)) catch e {
+    return io.report(1, "flowsteps: can't open the chart: {e}")
+  }
+
+  io.write_stdout(printout(drawing.chart)) catch e {
+    if e.reason is :closed { return 141 }  // The reader has had enough, as with `| head`.
+    return io.report(1, "flowsteps: can't print the steps: {e}")
+  }
+
+  0
+}
+
+fn main() -> u8 {
+  options = cli.read<Options>("flowsteps") catch e { return cli.report(e) }
+  path = options.file?.path()
+  if options.steps and path is some(named) { print_steps(named) } else { run_editor(path) }
 }

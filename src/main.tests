@@ -3,6 +3,8 @@ import sockets { FakeSignals }
 import system { FakeDisk, FakeEnv, FakeLog, FakeStdin, FakeStdout }
 import tasks
 import unix { FakeTerminal, SignalKind }
+import ./chart { Arrow }
+import ./examples { Example }
 import ./sketches { at, drawn }
 import ./students { Student, ctrl_c, down, left, right, up }
 
@@ -233,4 +235,128 @@ test "whenever a save succeeds, the file holds that drawing, whatever failed bef
       expect Fs.files["chart.json"] == chart_file.encode(drawing)
     }
   )
+}
+
+fn save_as(name: Str, drawing: Drawing) { Fs.files[name] = chart_file.encode(drawing).into_bytes() }
+
+// Runs a command line, and expects it to leave the disk, the keys and the terminal alone.
+fn run_command(line: Str) -> u8 {
+  (files, changes, keys) = (copy Fs.files, Fs.changes_tried, Stdin.read.calls.size)
+  Env.arguments = line.words().map(word => copy word)
+  Stdout.out = []
+  Terminal.has_set_mode = false
+  code = main()
+  expect Fs.files == files and Fs.changes_tried == changes
+  expect Stdin.read.calls.size == keys and not Terminal.has_set_mode
+  code
+}
+
+test "--steps prints the steps that were drawn, with no terminal, before or after the file" {
+  run_as_written()
+  Env.arguments = ["tea.json"]
+  Stdin.after(1s, "1q")
+  expect main() == 0
+
+  Terminal.attached = false
+  expect run_command(each("--steps tea.json", "tea.json --steps")) == 0 and Log.lines == []
+  expect Stdout.out == """
+    1 • brew the tea
+    2 if “want milk?” is yes:
+    3   • add milk
+    4 otherwise:
+    5   • add lemon
+    6 while “too hot?” is yes:
+    7   • blow on it
+    8 • drink it
+
+    """
+}
+
+test "--steps lines up numbers of two digits" {
+  run_as_written()
+  save_as("game.json", Example.guessing.drawing())
+  expect run_command("--steps game.json") == 0
+  expect Stdout.out == """
+     1 repeat:
+     2   • pick a number
+     3   keep repeating:
+     4     • ask for a guess
+     5     if “is it right?” is yes:
+     6       leave the loop
+     7     if “too high?” is yes:
+     8       • say lower
+     9     otherwise:
+    10       • say higher
+    11   • cheer
+    12 until “play again?” is no
+
+    """
+}
+
+test "--steps prints a question of 200 parts as one line, even on a terminal of 80 columns" {
+  run_as_written()
+  names = List.filled_by(200, id => {
+    "q{id + 1}?match,{if id < 199 { "q{id + 2}" } else { "done" }}"
+  })
+
+  spots = List.filled_by(204, row => at(0, row))
+  var drawing = drawn(names.join(" ") + " match>done done>.", spots)
+  for id in 1..=200 { drawing.relabel(id, "q{id}?") }
+  save_as("long.json", drawing)
+  Terminal.columns = 80
+  parts = List.filled_by(200, id => "“q{id + 1}?” is yes")
+  expect run_command("--steps long.json") == 0
+  expect Stdout.out == "1 if {parts.join(" or ")}:\n2   • match\n3 • done\n"
+}
+
+test "--steps prints nothing for a chart that's only Start and End" {
+  run_as_written()
+  var drawing = Drawing.new()
+  drawing.connect(Arrow { from: 0, exit: :next }, drawing.add(:end, at(0, 1)))
+  save_as("empty.json", drawing)
+  expect run_command("--steps empty.json") == 0 and Stdout.out == "" and Log.lines == []
+}
+
+test "--steps says why if the file is missing, can't be read or isn't a chart" {
+  run_as_written()
+  Fs.files["hi.json"] = copy "hi".bytes
+  Fs.files["charts/no_start.json"] = copy `{"boxes": []}`.bytes
+  save_as("secret.json", Example.tea.drawing())
+  Fs.denied = ["secret.json"]
+  (name, reason) = each(
+    ("none.json", "no such file"),
+    ("secret.json", "denied"),
+    ("charts", "it's a folder"),
+    ("hi.json", "must be JSON"),
+    ("charts/no_start.json", "Start has to be first"),
+  )
+
+  expect run_command("--steps {name}") == 1 and Stdout.out == ""
+  expect Log.lines is [line] and line.contains("can't open the chart") and line.contains(reason)
+}
+
+test "--steps with no file is a wrong command line" {
+  run_as_written()
+  expect run_command("--steps") == 2 and Stdout.out == ""
+  expect Log.lines.any(line => line.contains("--steps needs a FILE"))
+}
+
+test "it isn't a success if the steps can't be written out" {
+  run_as_written()
+  _ = save_morning()
+  Stdout.write_unbuffered.answer_next(:failed(:closed))
+  expect run_command("--steps chart.json") == 141 and Log.lines == []
+
+  Stdout.write_unbuffered.answer_next(:failed(:full))
+  expect run_command("--steps chart.json") == 1
+  expect Log.lines is [line] and line.contains("can't print the steps")
+}
+
+test "whatever fails, --steps prints all of the steps or says why not, and changes no file" {
+  _ = save_morning()
+  simulate(() => if run_command("--steps chart.json") == 0 {
+    expect Stdout.out == "1 • wake up\n2 • eat\n"
+  } else {
+    expect Log.lines.any(line => line.contains("flowsteps: can't"))
+  })
 }
