@@ -360,3 +360,22 @@ test "whatever fails, --steps prints all of the steps or says why not, and chang
     expect Log.lines.any(line => line.contains("flowsteps: can't"))
   })
 }
+
+test "steps that are printed while the editor saves are those of one whole chart" {
+  _ = save_morning()
+  file = ChartFile.open("chart.json")
+  simulate(only: [], () => {
+    _ = tasks.map([true, false, false], is_editor => if is_editor {
+      var mine = copy file
+      mine.save(Frozen.of(drawn("walk", [at(0, 0), at(0, 1)])))
+    } else {
+      expect print_steps("chart.json") == 0
+    })
+  })
+
+  (before, after) = ("1 • wake up\n2 • eat\n", "1 • walk\n")
+  expect [before + before, before + after, after + before, after + after].any(
+    both => Stdout.out == both
+  )
+  expect saved_labels() == ["walk"]
+}

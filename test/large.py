@@ -1,6 +1,6 @@
 #!/usr/bin/env python3
-"""Opens large charts in the built program, makes an edit in each, and checks that it's saved."""
-import fcntl, json, os, pty, random, select, struct, subprocess, sys, termios, time
+"""Opens large charts in the built program, edits each, and checks that it's saved and printed."""
+import fcntl, json, os, pty, random, re, select, struct, subprocess, sys, termios, time
 
 BOXES = int(sys.argv[1]) if len(sys.argv) > 1 else 500
 TIME_LIMIT = 50  # seconds for each chart
@@ -107,6 +107,16 @@ def edit_chart(path):
         child.kill()
 
 
+def print_steps(path):
+    start = time.time()
+    steps = subprocess.check_output([os.environ["PROGRAM"], "--steps", path], timeout=TIME_LIMIT).decode()
+    print(f"{path}: printed in {time.time() - start:.2f}s")
+    lines = steps.splitlines()
+    assert [int(line.split()[0]) for line in lines] == list(range(1, len(lines) + 1))
+    assert lines[0].endswith("1 • @")
+    assert sorted(map(int, re.findall(r"box (\d+)", steps))) == list(range(1, BOXES + 1))
+
+
 random.seed(1)
 SHAPES = [
     loops_in_a_row,
@@ -126,3 +136,4 @@ for shape in SHAPES:
     edit_chart(path)
     with open(path) as file:
         assert json.load(file)["boxes"][-1]["label"] == "@"
+    print_steps(path)

@@ -1,0 +1,98 @@
+#!/usr/bin/env python3
+"""Runs --steps in the built program, on real files, pipes and terminals."""
+import fcntl, json, os, pty, select, struct, subprocess, termios, time, tty
+
+PROGRAM = os.environ["PROGRAM"]
+TIME_LIMIT = 20  # seconds for each wait
+
+
+def run(*arguments):
+    """Its input never ends and it has no terminal, so it can't be waiting for keys."""
+    keys, typist = os.pipe()
+    done = subprocess.run(
+        [PROGRAM, *arguments], stdin=keys, capture_output=True, start_new_session=True, timeout=TIME_LIMIT
+    )
+    os.close(keys)
+    os.close(typist)
+    return done.returncode, done.stdout.decode(), done.stderr.decode()
+
+
+def start_on_terminal(*arguments):
+    terminal, child_end = pty.openpty()
+    tty.setraw(child_end)
+    fcntl.ioctl(terminal, termios.TIOCSWINSZ, struct.pack("HHHH", 24, 80, 0, 0))
+    return subprocess.Popen([PROGRAM, *arguments], stdin=child_end, stdout=child_end), terminal
+
+
+def read_until(terminal, words):
+    output = b""
+    while words.encode() not in output:
+        assert select.select([terminal], [], [], TIME_LIMIT)[0], f"it didn't show {words}"
+        output += os.read(terminal, 65536)
+    return output.decode(errors="replace")
+
+
+def state_of(path):
+    found = os.stat(path)
+    with open(path, "rb") as file:
+        return file.read(), found.st_ino, found.st_mtime_ns, found.st_ctime_ns, sorted(os.listdir())
+
+
+def expect_game_is_printed_and_untouched():
+    before = state_of("game.json")
+    code, steps, errors = run("--steps", "game.json")
+    assert (code, errors, steps.count("\n")) == (0, "", 12)
+    assert steps.startswith(" 1 repeat:\n") and steps.endswith("\n12 until “play again?” is no\n")
+    assert state_of("game.json") == before
+
+
+def a_file_that_is_open_or_read_only():
+    editor, terminal = start_on_terminal("game.json")
+    try:
+        read_until(terminal, "Start")
+        os.write(terminal, b"2")
+        deadline = time.time() + TIME_LIMIT
+        while not os.path.exists("game.json"):
+            assert time.time() < deadline, "it wasn't saved"
+            time.sleep(0.05)
+        os.write(terminal, b"aunfinished")
+        read_until(terminal, "unfinished")
+        expect_game_is_printed_and_untouched()
+        os.write(terminal, b"\x03q")
+        while editor.poll() is None:
+            assert time.time() < deadline, "it didn't quit"
+            if select.select([terminal], [], [], 0.05)[0]:
+                os.read(terminal, 65536)
+        assert editor.returncode == 0
+    finally:
+        editor.kill()
+    os.chmod("game.json", 0o444)
+    expect_game_is_printed_and_untouched()
+
+
+def a_step_that_is_longer_than_a_row_or_a_pipe():
+    label = "word " * 50_000 + "end"
+    start = {"kind": "start", "column": 0, "row": 0, "next": 1}
+    with open("long.json", "w") as file:
+        json.dump({"boxes": [start, {"kind": "action", "label": label, "column": 0, "row": 1}]}, file)
+    assert run("long.json", "--steps") == (0, f"1 • {label}\n", "")
+
+    child, terminal = start_on_terminal("--steps", "long.json")
+    assert read_until(terminal, "end\n") == f"1 • {label}\n" and child.wait(TIME_LIMIT) == 0
+
+    child = subprocess.Popen([PROGRAM, "--steps", "long.json"], stdout=subprocess.PIPE, stderr=subprocess.PIPE)
+    child.stdout.close()
+    assert child.wait(TIME_LIMIT) == 141 and child.stderr.read() == b""
+
+
+def help_and_mistakes():
+    code, words, _ = run("--help")
+    assert code == 0 and "--steps" in words
+    assert run("--steps")[:2] == (2, "")
+    code, steps, errors = run("--steps", "none.json")
+    assert (code, steps) == (1, "") and "no such file" in errors and not os.path.exists("none.json")
+
+
+a_file_that_is_open_or_read_only()
+a_step_that_is_longer_than_a_row_or_a_pipe()
+help_and_mistakes()
