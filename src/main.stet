@@ -89,6 +89,18 @@ fn run_editor(path: Path?) -> u8 {
 
 // Unlike the editor, this doesn't take a missing file for a new chart.
 fn print_steps(path: Path) -> u8 {
+  claim never uses files except [files.read]
+  claim never uses programs
+  claim (io.write_stdout called) == (chart_file.decode returned _)
+  claim (result == 0) == (io.write_stdout returned _)
+  claim if result == 0 {
+    any io.read(from, _) returned contents {
+      from == path and any chart_file.decode(decoded) returned drawing {
+        decoded == contents and io.printed() == printout(drawing.chart).bytes
+      }
+    }
+  }
+
   drawing = chart_file.decode(io.read(path)) catch e {
     return io.report(1, "flowsteps: can't open the chart: {e}")
   }
@@ -102,6 +114,12 @@ fn print_steps(path: Path) -> u8 {
 }
 
 fn main() -> u8 {
+  // With --steps, nothing is called that could write a file.
+  claim never uses files except [files.read, run_editor]
+  claim before run_editor(_) {
+    any cli.read<Options> returned asked { not asked.steps }
+  }
+
   options = cli.read<Options>("flowsteps") catch e { return cli.report(e) }
   path = options.file?.path()
   if options.steps and path is some(named) { print_steps(named) } else { run_editor(path) }

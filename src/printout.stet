@@ -1,24 +1,56 @@
 // The steps as plain text, to hand in.
 import ./chart { Chart }
+import ./steps { Line }
 import ./writer { write_steps }
 
 pub fn printout(chart: Chart) -> Text {
+  spec steps = write_steps(chart)
+  claim result == listing(steps, steps.size, chart)
+
+  // Whatever the labels hold, each step is one line, and there are no codes for a terminal.
+  claim result.bytes.count(byte => byte == '\n') == steps.size
+  claim every byte in result.bytes { byte >= ' ' or byte == '\n' }
+
   lines = write_steps(chart)
   number_width = "{lines.size}".size
   var text = ""
   for at, line in lines {
+    invariant text == listing(lines[..at], lines.size, chart)
+    invariant text.bytes.count(byte => byte == '\n') == at
+    invariant every byte in text.bytes { byte >= ' ' or byte == '\n' }
+
     number = "{at + 1}".pad_start(number_width)
-    text.add("{number} {"  ".repeat(line.depth)}{plain(line.step.words(chart))}\n")
+    row = "{number} {"  ".repeat(line.depth)}{plain(line.step.words(chart))}"
+    prove every byte in row.bytes { byte >= ' ' }
+    prove row.bytes.count(byte => byte == '\n') == 0
+    text.add("{row}\n")
   }
 
   text
 }
 
+// The first lines of a printout that has `count` in all.
+spec fn listing(lines: [Line], count: Int, chart: Chart) -> [u8] {
+  last = lines.last() else return []
+  listing(lines[..lines.size - 1], count, chart)
+    + signed_decimal(lines.size).pad_start(signed_decimal(count).size, ' ')
+    + " "
+    + "  ".bytes.repeat(last.depth)
+    + plain(last.step.words(chart)).bytes
+    + "\n"
+}
+
 // A label may hold anything, but mustn't break its line or send codes to a terminal. This leaves
 // the words that the screen shows for it.
 fn plain(words: Str) -> Text {
+  claim every byte in result.bytes { byte >= ' ' }
+  claim result == words or words.chars.remaining().any(char => char.is_unsafe_to_print())
+
   var text = ""
   for char in words.chars {
+    invariant words.chars.remaining().any(each => each.is_unsafe_to_print())
+      or (text.bytes + _rest.bytes == words.bytes)
+
     if not char.is_unsafe_to_print() {
       text.push_char(char)
     } else if char.is_space() {

@@ -100,7 +100,17 @@ pub fn Step.phrases(self, chart: Chart) -> List<Phrase> {
 }
 
 pub fn Step.words(self, chart: Chart) -> Text {
-  @phrases(chart).map(phrase => phrase.text()).join("")
+  claim result == spelled(@phrases(chart)) and reads_as(result.bytes, self, chart)
+
+  var words = ""
+  phrases = @phrases(chart)
+  for at, phrase in phrases {
+    invariant words == spelled(phrases[..at])
+
+    words.add(phrase.text())
+  }
+
+  words
 }
 
 fn framed(opening: Str, middle: [Phrase], closing: Str) -> List<Phrase> {
