@@ -58,3 +58,67 @@ I ran the built program, and found two bugs. Neither is in how a chart becomes s
 - **A large chart misses a copy that's enough.** Take P (yes to M, no to A), M → Q (yes to A, no to Z)
   and A → B → Z → End. Copying Z is offered with 300 actions in a line before P, but with 400 the
   note says "No single copy was found".
+
+## 2027-01-09, of a9ee769
+A second review of the same code, so the two bugs above are still open. I ran the built program, looked
+mostly at the notes, the offers and the shading, and found two more.
+
+### What I tried
+- 7,400 notes on tangles, in 5,800 random charts, read off the screen and compared with the steps.
+  Where a lone tangle had no offer (1,680 times), I tried every copy of each box that has up to six
+  arrows to it, and none made the chart tidy.
+- The shade in and around 15,500 boxes, in 2,700 charts, against the shade of their steps, and that
+  each diamond shows its yes and its no. All matched.
+- 450,000 random charts, for a "go to" that the steps would do without.
+- 766 sessions of random edits, unties, undos and resizes, begun on random charts, with no panic. By
+  hand, edits that change the chart under the note that's showing.
+- Charts of 25, 60 and 120 boxes, changed step by step to be slow. Each opened in under 0.2 s.
+- Pasting several lines, the label's editing keys, Tab in an edit, long labels in notes at 80 by 24,
+  closing the terminal in an edit, hard and dangling links, and long or odd file names.
+- I didn't try saving to a file that the user may not write, since I ran as root.
+
+### Bugs
+**1. Drawing an arrow to a new box panics, if that cuts off a joined question whose tangle is showing.**
+- Input: run `flowsteps p.json` with no such file. Press `3` and `d`, type `in a hurry?` and press
+  Enter. Press `n`, Down four times and Enter. The note now reads "2 arrows from the diamonds of step 1
+  jump into the middle of a loop". Press Home, `c`, Right and `a`.
+- Right answer: Start leads to a new action, which asks for its label, and the old boxes are marked
+  unreachable. README.md says that while drawing an arrow you may "add a new box", and `e` there works.
+- What it did: it added no box, and the last row said "A bug stopped the last change". On quitting it
+  printed `task stopped: MissingKey at src/wording.stet:62` and a trace. `d` in place of `a` fails too.
+- The arrow is still being drawn, so a label that's typed next is taken as commands. Typing `mix`
+  erased Start's arrow, and that was saved: `--steps p.json` then printed nothing. `z` brings it back.
+
+**2. An arrow that just leads on to the next step is written as a "go to", and blamed as a tangle.**
+- Input: Start → P (yes to C, no to Q), Q (yes to R, no to B), R (yes to A, no to D), and the actions
+  A → B → C → D → End.
+- What it did: it counted "2 tangles", and wrote these steps. The second note says "the arrow from “B”
+  cuts across to “C”, which belongs to another branch", and offers to copy C.
+
+      1 if “P” is no:
+      2   if “Q” is yes:
+      3     if “R” is no:
+      4       go to step 9
+      5     • A
+      6   • B
+      7   go to step 8
+      8 • C
+      9 • D
+
+- Right answer: the same steps without step 7, and one tangle, R's no. Step 7 goes where the reader
+  would go anyway, so B's arrow prevents nothing. SPEC.md picks out "the arrows that prevent a tidy
+  version", and NOTES.md calls an arrow a tangle when it "needs" a "go to". README.md does allow more
+  tangles than the fewest, but this isn't a worse arrangement: it's a step that does nothing.
+- It's rare: 25 of 288,000 random charts with no loops and up to 11 actions and diamonds.
+
+### Gaps for the owner to decide
+- **A note can name a branch that isn't there.** In bug 2's chart, R's no "cuts across to “D”, which
+  belongs to another branch", though D is in no branch, and the arrow only skips some steps. About one
+  note in ten on random charts said this of a box that's in no other branch.
+- **A signal loses a scratch chart without printing it.** Run `flowsteps`, add a box, and send SIGTERM
+  or close the terminal. NOTES.md allows it, but README.md's "However the program ends, it saves or
+  prints the chart" comes straight after a sentence on scratch charts, and seems to cover them.
+- **A note stays up during an edit that has made it false.** In bug 1's chart, press Home, Down, `y`,
+  Right and `a`. Until the label is entered, "1 unreachable box" heads a note on a tangle that's gone,
+  which says "Press u", though `u` then types a letter.
+- **Saving parts a chart from its hard links.** The other name keeps the old chart, with no word.
