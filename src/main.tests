@@ -3,6 +3,7 @@ import sockets { FakeSignals }
 import system { FakeDisk, FakeEnv, FakeLog, FakeStdin, FakeStdout }
 import tasks
 import unix { FakeTerminal, SignalKind }
+import extra/tui
 import ./chart { Arrow }
 import ./examples { Example }
 import ./sketches { at, drawn }
@@ -168,6 +169,65 @@ test "a chart that can't be saved is printed at the end" {
   Stdin.after(2s, each("q", ctrl_c))
   expect main() == 1
   expect Stdout.out.contains("Not saved") and Stdout.out.contains(`"label":"one"`)
+}
+
+// Types each turn's keys, a second apart, and then q. Once a turn has had time to be saved,
+// `after_turn` may look at the screen, or play another program.
+fn edit_in_turns(turns: [Str], after_turn: concurrent fn(Size)) -> u8 {
+  for turn, keys in turns + ["q"] {
+    if not keys.is_empty() { Stdin.after(1s * turn + 100ms, keys) }
+  }
+
+  (code, _) = tasks.all(
+    () => main(),
+    () => for turn in 0..turns.size {
+      _ = tasks.sleep(1s)
+      after_turn(turn)
+    },
+  )
+
+  code
+}
+
+fn remove_chart() {
+  io.remove("chart.json") catch e { panic("{e}") }
+}
+
+fn is_warning_shown() -> Bool {
+  var screen = tui.Pane.new(80, 24, 0)
+  _ = screen.push(Stdout.out)
+  screen.frame(0).text().contains("Not saved")
+}
+
+fn printed_chart() -> Drawing? {
+  chart_file.decode(Stdout.out[try Stdout.out.find_bytes(`{"boxes"`)..]) catch _ { return none }
+}
+
+fn labels_of(drawing: Drawing) -> List<Text> { drawing.chart.shapes[1..].map(shape => shape.label) }
+
+test "a chart whose file has gone is saved there again at the end" {
+  run_as_written()
+  expect edit_in_turns(["amine\r"], _ => remove_chart()) == 0
+  expect run_command("--steps chart.json") == 0 and Stdout.out == "1 • mine\n"
+}
+
+test "an untouched empty chart makes no file" {
+  run_as_written()
+  Env.arguments = [each("b.json", "no-such-folder/b.json")]
+  Stdin.after(1s, "q")
+  expect main() == 0 and Fs.files.is_empty() and Fs.changes_tried == 0
+}
+
+test "a chart whose file was replaced is printed at the end, and z leaves the warning up" {
+  run_as_written()
+  turns: List<Str> = ["amine\r", "amore\r", "z"]
+  code = edit_in_turns(turns[..each(1, 3)], turn => {
+    expect is_warning_shown() == (turn > 0)
+    if turn == 0 { save_as("chart.json", Example.tea.drawing()) }
+  })
+
+  expect code == 1 and printed_chart() is some(printed) and labels_of(printed) == ["mine"]
+  expect Fs.files["chart.json"] == chart_file.encode(Example.tea.drawing())
 }
 
 test "a file that isn't a chart is left alone" {
