@@ -1,4 +1,5 @@
 // These tests run the real main on a fake terminal. Time is simulated, so waiting takes no time.
+import random
 import sockets { FakeSignals }
 import system { FakeDisk, FakeEnv, FakeLog, FakeStdin, FakeStdout }
 import tasks
@@ -173,17 +174,17 @@ test "a chart that can't be saved is printed at the end" {
 
 // Types each turn's keys, a second apart, and then q. Once a turn has had time to be saved,
 // `after_turn` may look at the screen, or play another program.
-fn edit_in_turns(turns: [Str], after_turn: concurrent fn(Size)) -> u8 {
+fn edit_in_turns(turns: [Str], after_turn: fn(Size)) -> u8 {
   for turn, keys in turns + ["q"] {
     if not keys.is_empty() { Stdin.after(1s * turn + 100ms, keys) }
   }
 
-  (code, _) = tasks.all(
-    () => main(),
+  (_, code) = tasks.all(
     () => for turn in 0..turns.size {
       _ = tasks.sleep(1s)
       after_turn(turn)
     },
+    () => main(),
   )
 
   code
@@ -228,6 +229,83 @@ test "a chart whose file was replaced is printed at the end, and z leaves the wa
 
   expect code == 1 and printed_chart() is some(printed) and labels_of(printed) == ["mine"]
   expect Fs.files["chart.json"] == chart_file.encode(Example.tea.drawing())
+}
+
+// A turn's keys are pressed by the student, and the rest is done by another program.
+table Turn     | keys: Str {
+  add          | "aone\r"
+  add_and_undo | "atwo\rz"
+  undo         | "z"
+  redo         | "Z"
+  remove       | ""
+  copy_other   | ""
+  copy_junk    | ""
+  copy_mine    | ""
+  fill_disk    | ""
+  free_disk    | ""
+}
+
+fn chart_bytes() -> List<u8>? { Fs.files.get("chart.json") }
+
+fn is_in_file(drawing: Drawing) -> Bool {
+  (chart_file.decode(chart_bytes() else return false) == drawing) catch _ { false }
+}
+
+// Returns the bytes that it put in the file, if any.
+fn play_other_program(turn: Turn, mine: Drawing) -> List<u8>? {
+  if turn is :remove { remove_chart() }
+  if turn is :fill_disk { Fs.free_bytes = 0 }
+  if turn is :free_disk { Fs.free_bytes = 1_000_000 }
+  contents: Text = match turn {
+    :copy_other => chart_file.encode(Example.tea.drawing())
+    :copy_junk => "shopping list"
+    :copy_mine => chart_file.encode(mine) + "\n"
+    else => return none
+  }
+
+  Fs.files["chart.json"] = contents.into_bytes()
+  chart_bytes()
+}
+
+test "whatever other programs do, my chart ends up in its file or printed, and theirs is left alone" {
+  run_as_written()
+  set_time_limit(120s)
+  seed = each(0..150)
+  var rng = random.new(u64(seed))
+  has_file = rng.below(2) == 0
+  turns = List.filled_by(1 + seed % 8, _ => Turn.all[rng.below(Turn.all.size)])
+  var student =
+    Student.new(if has_file { chart_file.decode(save_morning()) } else { Drawing.new() })
+  var charts = List<Drawing>()
+  for turn in turns {
+    _ = student.press(turn.keys)
+    charts.push(student.drawing())
+  }
+
+  var theirs: List<u8>? = none, was_warned = false
+  code = edit_in_turns(turns.map(turn => turn.keys), at => {
+    // The warning goes when the file holds my chart, and not before.
+    if was_warned and not is_warning_shown() { expect is_in_file(charts[at]) }
+    if is_warning_shown() and theirs is none { expect Fs.free_bytes == 0 }
+    was_warned = is_warning_shown()
+
+    expect theirs is none or chart_bytes() == theirs
+    if turns[at] is :remove { theirs = none }
+    theirs = play_other_program(turns[at], charts[at]) else theirs
+  })
+
+  mine = student.drawing()
+  is_untouched = not has_file and turns.all(turn => turn is not :add | :add_and_undo)
+  if is_untouched and theirs is none {
+    expect code == 0 and chart_bytes() is none and printed_chart() is none
+  } else if code == 0 {
+    expect is_in_file(mine) and printed_chart() is none
+  } else {
+    expect code == 1 and printed_chart() == mine
+    expect Fs.free_bytes == 0 or (theirs is not none and not is_in_file(mine))
+  }
+
+  expect theirs is none or chart_bytes() == theirs
 }
 
 test "a file that isn't a chart is left alone" {
