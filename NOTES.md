@@ -22,6 +22,7 @@ None.
 12. The printed steps are those that the editor shows for that file, with the same numbers, levels
     and words.
 13. Printing never creates or changes my chart's file.
+14. When I quit, a chart that has a file is in that file, or else it's printed and the exit code is 1.
 
 ## Other rules
 - Diamond B is joined to diamond A if the only arrow to B from a reachable box is one of A's, and
@@ -89,5 +90,11 @@ None.
 - A file is saved soon after each finished edit, and at the end. It's left alone if it isn't a chart,
   or if another program has changed it. A chart that can't be saved at the end is printed as JSON,
   and the exit code is 1.
+- The file is looked at again at the end, even if I made no edit. If it has gone, it's saved again.
+  If it holds the same chart, however that's laid out, it's left as it is. If anything else is in its
+  place, the chart can't be saved.
+- A chart that had no file yet, and in which no edit was finished, makes no file. It's still printed
+  if another program has taken its name. An empty chart that did have a file gets that file back.
+- Once "Not saved" is shown, it stays until the file holds my chart, whatever I undo.
 - However the program ends, what's saved or printed is the chart as of the last finished edit, undo
   or redo. A signal ends it without asking.

@@ -50,15 +50,22 @@ pub fn ChartFile.open(take path: Path) -> ChartFile {
   ChartFile { path, saved: Frozen.of(decode(contents)), known: [contents] }
 }
 
-pub fn ChartFile.holds(self, drawing: Frozen<Drawing>) -> Bool {
-  not @is_in_doubt and drawing == @saved
-}
+// Returns whether the file was missing when it was opened, has never been saved, and still is
+// missing.
+pub fn ChartFile.is_unmade(self) -> Bool { @known.is_empty() and not io.exists(@path) }
 
-// Fails instead of overwriting what someone else has saved.
+// If this succeeds, the file has just been seen to hold the drawing, or been given it. It fails
+// instead of overwriting what someone else has saved.
 pub fn ChartFile.save(edit self, drawing: Frozen<Drawing>) {
-  if @holds(drawing) { return }
   contents = encode(drawing.value).into_bytes()
   _ = @known.push_unique(contents)
+
+  // Looking first spares a file that can't be written, or that was laid out by hand.
+  if not @is_in_doubt and @holds(drawing.value) {
+    @saved = drawing
+    return
+  }
+
   io.update(@path, found => {
     if found is some(bytes) and not @known.any(known => known == bytes) { fail Problem.changed }
     @is_in_doubt = true
@@ -66,6 +73,12 @@ pub fn ChartFile.save(edit self, drawing: Frozen<Drawing>) {
   })
 
   (@saved, @known, @is_in_doubt) = (drawing, [contents], false)
+}
+
+// Whatever can't be read as a chart is left for the update to report. A pipe isn't read, since that
+// could wait for ever.
+fn ChartFile.holds(self, drawing: Drawing) -> Bool {
+  (io.stat(@path)?.kind == :file and decode(io.read(@path)) == drawing) catch _ { false }
 }
 
 // Writes a box to a line.

@@ -64,6 +64,9 @@ pub fn Document.keep(edit self) {
 
 pub fn Document.discard(edit self) { @show_shared(@kept) }
 
+// Returns whether no edit has been kept, not even one that was then undone.
+pub fn Document.is_untouched(self) -> Bool { @past.is_empty() and @future.is_empty() }
+
 // These return false if there's no step to take.
 pub fn Document.undo(edit self) -> Bool {
   earlier = @past.pop() else return false

@@ -9,9 +9,10 @@ import terminal
 import extra/term_ui as ui
 import ./app { App }
 import ./chart_file { ChartFile }
+import ./document { Document }
 import ./drawing { Drawing }
 import ./printout { printout }
-import ./view { Screen }
+import ./view { Saving, Screen }
 
 // Draws a flowchart, and rewrites it as indented steps. With a FILE, the chart is kept there.
 data Options {
@@ -27,13 +28,14 @@ const save_interval = 250ms
 
 type State { screen: Screen, file: ChartFile? }
 
-// After a failure the student can go on drawing, and the save is tried again.
+// After a failure the student can go on drawing. The save is tried again until it succeeds, even if
+// the edit has been undone, and nothing else takes the warning away.
 fn autosave(edit state: State) {
   edit file = state.file else return
   kept = state.screen.app.document.kept
-  if file.holds(kept) {
+  is_due = kept != file.saved or state.screen.saving is :failed(_)
+  if is_due and ui.every("save", save_interval) {
     state.screen.saving = :saved
-  } else if ui.every("save", save_interval) {
     file.save(kept) catch e { state.screen.saving = :failed("{e}") }
   }
 }
@@ -70,21 +72,29 @@ fn run_editor(path: Path?) -> u8 {
   }
 
   drawing = if file is some(opened) { opened.saved.value } else { Drawing.new() }
-  var state = State { screen: Screen { app: App.new(drawing) }, file }
+  saving: Saving = if file is none { :off } else { :saved }
+  var state = State { screen: Screen { app: App.new(drawing), saving }, file }
   var code = (exit_code(run_on_screen(edit state))) catch e {
     io.report(1, "flowsteps: can't use the terminal: {e}")
   }
 
   // The student's finished work is saved however the screen ended.
-  last = state.screen.app.document.kept
+  document = state.screen.app.document
   if edit state.file is some(opened) {
-    opened.save(last) catch e {
-      Console.print(chart_file.encode(last.value))
+    save_at_end(edit opened, document) catch e {
+      Console.print(chart_file.encode(document.kept.value))
       code = io.report(1, "flowsteps: can't save the chart, so it's printed above: {e}")
     }
   }
 
   code
+}
+
+// Another program may have removed or replaced the file, so even a chart that wasn't edited is
+// saved.
+fn save_at_end(edit file: ChartFile, document: Document) {
+  if document.is_untouched() and file.is_unmade() { return }
+  file.save(document.kept)
 }
 
 // Unlike the editor, this doesn't take a missing file for a new chart.

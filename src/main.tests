@@ -231,6 +231,29 @@ test "a chart whose file was replaced is printed at the end, and z leaves the wa
   expect Fs.files["chart.json"] == chart_file.encode(Example.tea.drawing())
 }
 
+test "a file that holds my chart is neither written nor locked at the end, however it's laid out" {
+  run_as_written()
+  by_hand = save_morning() + "\n\n".bytes
+  Fs.files["chart.json"] = by_hand
+  expect edit_in_turns([each("", "aone\rz")], _ => {}) == 0
+  expect Fs.files["chart.json"] == by_hand and Fs.changes_tried == 0
+}
+
+test "the warning goes once the file holds my chart again" {
+  run_as_written()
+  before = save_morning()
+  is_put_back = each(false, true)
+  code = edit_in_turns(["", "aone\r", "z", ""], turn => {
+    expect is_warning_shown() == (turn is 1 | 2)
+    if turn == 0 { save_as("chart.json", Example.tea.drawing()) }
+    if turn == 2 {
+      if is_put_back { Fs.files["chart.json"] = before } else { remove_chart() }
+    }
+  })
+
+  expect code == 0 and Fs.files["chart.json"] == before
+}
+
 // A turn's keys are pressed by the student, and the rest is done by another program.
 table Turn     | keys: Str {
   add          | "aone\r"
@@ -282,15 +305,16 @@ test "whatever other programs do, my chart ends up in its file or printed, and t
     charts.push(student.drawing())
   }
 
-  var theirs: List<u8>? = none, was_warned = false
+  var theirs: List<u8>? = none, was_warned = false, is_disk_full = false
   code = edit_in_turns(turns.map(turn => turn.keys), at => {
     // The warning goes when the file holds my chart, and not before.
     if was_warned and not is_warning_shown() { expect is_in_file(charts[at]) }
-    if is_warning_shown() and theirs is none { expect Fs.free_bytes == 0 }
+    if is_warning_shown() and theirs is none { expect is_disk_full }
     was_warned = is_warning_shown()
 
     expect theirs is none or chart_bytes() == theirs
     if turns[at] is :remove { theirs = none }
+    if turns[at] is :fill_disk | :free_disk { is_disk_full = turns[at] is :fill_disk }
     theirs = play_other_program(turns[at], charts[at]) else theirs
   })
 
@@ -302,7 +326,7 @@ test "whatever other programs do, my chart ends up in its file or printed, and t
     expect is_in_file(mine) and printed_chart() is none
   } else {
     expect code == 1 and printed_chart() == mine
-    expect Fs.free_bytes == 0 or (theirs is not none and not is_in_file(mine))
+    expect is_disk_full or (theirs is not none and not is_in_file(mine))
   }
 
   expect theirs is none or chart_bytes() == theirs
