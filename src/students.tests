@@ -9,6 +9,7 @@ pub const up = "\x1b[A"
 pub const down = "\x1b[B"
 pub const right = "\x1b[C"
 pub const left = "\x1b[D"
+pub const home = "\x1b[H"
 pub const ctrl_c = "\x03"
 
 pub data Student { screen: Screen, session: ui.Session }

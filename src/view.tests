@@ -2,7 +2,7 @@ import ./drawing { Drawing }
 import ./problems
 import ./programs { any_tidy_chart, with_knot }
 import ./sketches { Scribble, at, drawn, scattered, scribbled, sketch }
-import ./students { Student, ctrl_c, down, left, right, up }
+import ./students { Student, ctrl_c, down, home, left, right, up }
 
 fn a_loop() -> Drawing { drawn("Q?A,. A>Q", [at(0, 0), at(0, 1), at(0, 2), at(1, 1)]) }
 
@@ -417,4 +417,34 @@ test "diamonds come apart and join again as their arrows change" {
 
   _ = student.press("n" + right + "aCoat\rc" + left + down.repeat(3) + "\r")
   expect student.steps().count("• Coat") == 2 and not student.steps().contains(" and ")
+}
+
+// Joins a new diamond to the third example's first one, so that their tangle has two arrows.
+fn in_a_hurry() -> Student {
+  var student = Student.new(Drawing.new(), (80, 24))
+  expect student.press("3din a hurry?\rn" + down.repeat(4) + "\r").contains("Tangle: 2 arrows")
+  student
+}
+
+test "an arrow can be drawn to a new box, though that cuts off the tangle that's showing" {
+  var student = in_a_hurry()
+  (key, prompt, first) = each(("a", "What to do:", "1 • mix"), ("d", "question:", "1 if “mix” is"))
+  asking = student.press(home + "c" + right + key)
+  expect asking.contains(prompt) and not asking.lower_ascii().contains("tangle")
+  expect student.press("mix\r").contains("6 unreachable boxes")
+  expect if key == "a" { student.steps() == first } else { student.steps().starts_with(first) }
+}
+
+test "a note on a tangle that an unfinished edit has done away with isn't shown until it's canceled" {
+  var student = in_a_hurry()
+  before = student.press("")
+  for keys in [home + down + "y" + right + "a", "m"] {
+    screen = student.press(keys)
+    expect screen.contains("What to do:") and not screen.lower_ascii().contains("tangle")
+    expect not screen.contains("Press u") and not screen.contains("copy?")
+  }
+
+  after = student.press("\x1b")
+  expect after.cut_text("1 tangle").1 is some(note)
+    and before.contains(note.lines()[1..4].join("\n"))
 }
