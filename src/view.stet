@@ -120,6 +120,11 @@ fn marks_of(app: App) -> Marks {
 }
 
 fn show_notes(app: App) {
+  // Whatever is said is about the chart that's on the screen, even in the middle of an edit.
+  spec shown = app.document.drawing.chart
+  claim before what_is_wrong(focus, _) { focus.chart.value == shown }
+  claim before what_to_do(focus) { focus.chart.value == shown }
+
   report = app.document.report.value
   count = report.notes().size
   is_one_of_several = app.mode is :browsing and count > 1

@@ -1,6 +1,7 @@
+import random
 import ./drawing { Drawing }
 import ./problems
-import ./programs { any_tidy_chart, with_knot }
+import ./programs { any_tidy_chart, with_knot, with_questions, with_stray_arrow }
 import ./sketches { Scribble, at, drawn, scattered, scribbled, sketch }
 import ./students { Student, ctrl_c, down, home, left, right, up }
 
@@ -419,6 +420,13 @@ test "diamonds come apart and join again as their arrows change" {
   expect student.steps().count("• Coat") == 2 and not student.steps().contains(" and ")
 }
 
+// Returns the three rows of the notes' panel, which is the last one on the screen.
+fn note_on(screen: Str) -> List<Text> {
+  rows = screen.lines()
+  top = rows.find_last_where(row => row.starts_with("╭")) else panic("there's no panel")
+  rows[top + 1..top + 4].map(row => Text(row.trim_prefix("│").trim_suffix("│").trim()))
+}
+
 // Joins a new diamond to the third example's first one, so that their tangle has two arrows.
 fn in_a_hurry() -> Student {
   var student = Student.new(Drawing.new(), (80, 24))
@@ -445,6 +453,42 @@ test "a note on a tangle that an unfinished edit has done away with isn't shown 
   }
 
   after = student.press("\x1b")
-  expect after.cut_text("1 tangle").1 is some(note)
-    and before.contains(note.lines()[1..4].join("\n"))
+  expect after.contains("1 tangle") and note_on(after) == note_on(before)
+}
+
+// Returns every note that a student would be shown on opening this drawing afresh.
+fn true_notes(drawing: Drawing) -> List<List<Text>> {
+  var student = Student.new(drawing, (160, 16))
+  count = student.screen.app.document.report.notes().size
+  List.filled_by(count + 1, _ => note_on(student.press("t")))
+}
+
+test "in the middle of any edit, what a note says is true of the chart that's on the screen" {
+  set_time_limit(120s)
+  var shown = 0
+  for seed in 0..120 {
+    var rng = random.new(u64(seed))
+    chart = with_questions(with_knot(any_tidy_chart(u64(seed), seed % 3), u64(seed)), u64(seed))
+    var student = Student.new(scattered(with_stray_arrow(chart, u64(seed)), u64(seed)), (160, 16))
+    for _ in 0..4 {
+      _ = student.press(["t", "t", home, up, down, left, right][rng.below(7)])
+      arrow = "cyn" + [up, down, left, right][rng.below(4)].repeat(6)
+      _ = student.press([arrow + "a", arrow + "d", arrow, "a", "d", "\r", "m"][rng.below(7)])
+      if student.screen.app.mode is :browsing { continue }
+
+      screen = student.press("Z")
+      [fault, advice, _] = note_on(screen) else panic("a note has three rows")
+      if not fault.is_empty() {
+        shown += 1
+        expect true_notes(student.drawing()).any(note => {
+          note[0] == fault and (advice.is_empty() or note[1] == advice)
+        })
+      }
+
+      expect advice.starts_with("Press u") or not screen.contains("copy?")
+      _ = student.press(["\r\x1b", "\x1b"][rng.below(2)])
+    }
+  }
+
+  expect shown > 100
 }
