@@ -23,6 +23,7 @@ None.
     and words.
 13. Printing never creates or changes my chart's file.
 14. When I quit, a chart that has a file is in that file, or else it's printed and the exit code is 1.
+15. A note is true of the chart that's on the screen, even in the middle of an edit.
 
 ## Other rules
 - Diamond B is joined to diamond A if the only arrow to B from a reachable box is one of A's, and
@@ -37,6 +38,8 @@ None.
   that only leads on to another of them has no branch's shade.
 - The note on a tangle of several arrows gives their number and their step. It's shown with the
   cursor on any diamond that they leave, and `t` goes to the first.
+- In the middle of an edit, the note that was showing stays for as long as it's true, and no other
+  takes its place. While a label is typed, it leaves out what to do, and no box is marked "copy?".
 - An "otherwise" that would hold nothing but one choice is written as "otherwise if", unless a
   "go to" leads to that choice. Branches are never swapped to bring that about. Its diamonds are
   shaded as the first "if" is, so the answer that leads to them has no branch's shade.

@@ -4,6 +4,7 @@ import ./document { Document }
 import ./drawing { Drawing, OffTheCanvas, Spot, is_untied }
 import ./examples { Example, is_replaceable }
 import ./focus { Focus, focus_on, refocus }
+import ./report { Note }
 
 pub type Command =
   | step(columns: Int, rows: Int)
@@ -31,8 +32,9 @@ pub type App {
   pub readonly cursor: Spot,
   pub readonly mode: Mode = :browsing,
 
-  // The note that's spelled out. It stands still in the middle of an edit.
-  pub readonly focus: Focus? = none,
+  // The note that's spelled out. It stands still in the middle of an edit, which may make it false,
+  // so it's only given out by `note` and `advice`.
+  focus: Focus? = none,
 
   // Says why the last command couldn't be done.
   pub readonly message: Text = "",
@@ -67,6 +69,27 @@ spec fn App.is_settled(self) -> Bool {
 pub fn App.selected(self) -> Id? { @document.drawing.box_at(@cursor) }
 
 pub fn App.shape(self, id: Id) -> read Shape { @document.drawing.chart.shapes[id] }
+
+// The note to show. An unfinished edit keeps the one that was showing, for as long as that's true.
+pub fn App.note(self) -> read Note? {
+  claim if result is some(note) { @document.report.notes().has(note) }
+
+  focus = try @focus
+  if @document.report.notes().has(focus.note) { focus.note } else { none }
+}
+
+// The note with its offer, unless the chart has changed under it, or its keys would type a label.
+pub fn App.advice(self) -> read Focus? {
+  claim if result is some(focus) { focus.chart.value == @document.drawing.chart }
+  claim if @is_settled() { identical(result, @focus) }
+
+  focus = try @focus
+  if @mode is not :labeling(_) and focus.chart.value == @document.drawing.chart {
+    focus
+  } else {
+    none
+  }
+}
 
 pub fn App.run(edit self, command: Command) {
   // Untying takes the offer that's showing, and leaves fewer tangles and no more unreachable boxes,

@@ -62,8 +62,8 @@ fn browsing(app: App) -> List<Binding> {
     },
     letter('x', :delete, hint_if(kind is some(:action | :diamond | :end), "delete")),
     Binding { key: :delete, command: :delete },
-    letter('t', :next_note, hint_if(app.focus is not none, "next note")),
-    letter('u', :untie, hint_if(app.focus?.offer is not none, "untie")),
+    letter('t', :next_note, hint_if(app.advice() is not none, "next note")),
+    letter('u', :untie, hint_if(app.advice()?.offer is not none, "untie")),
     letter('z', :undo, "undo"),
     letter('Z', :redo, ""),
     Binding { key: :home, command: :go_to_start },

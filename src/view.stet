@@ -114,7 +114,7 @@ fn Screen.run(edit self, command: Command) {
 fn marks_of(app: App) -> Marks {
   Marks {
     cursor: app.cursor,
-    to_copy: app.focus?.offer?.box,
+    to_copy: app.advice()?.offer?.box,
     source: if app.mode is :linking(arrow) { arrow.from } else { none },
   }
 }
@@ -122,23 +122,26 @@ fn marks_of(app: App) -> Marks {
 fn show_notes(app: App) {
   // Whatever is said is about the chart that's on the screen, even in the middle of an edit.
   spec shown = app.document.drawing.chart
-  claim before what_is_wrong(focus, _) { focus.chart.value == shown }
+  claim before what_is_wrong(note, chart, of) {
+    chart == shown and of.is_about(shown) and of.notes().has(note)
+  }
+
   claim before what_to_do(focus) { focus.chart.value == shown }
 
   report = app.document.report.value
   count = report.notes().size
   is_one_of_several = app.mode is :browsing and count > 1
-  place = if is_one_of_several and app.focus is some(focus) {
+  place = if is_one_of_several and app.advice() is some(focus) {
     " (note {focus.position + 1} of {count})"
   } else {
     ""
   }
 
   ui.panel(summary(report) + place, height: :fixed(5), padding: (1, 0), () => {
-    focus = app.focus else return ui.text(welcome(app), style: muted_style)
-    style = if focus.note is :tangle(_) { tangle_style } else { warning_style }
-    ui.styled_text([Run { text: what_is_wrong(focus, report), style }])
-    ui.text(what_to_do(focus))
+    note = app.note() else return ui.text(welcome(app), style: muted_style)
+    style = if note is :tangle(_) { tangle_style } else { warning_style }
+    ui.styled_text([Run { text: what_is_wrong(note, app.document.drawing.chart, report), style }])
+    if app.advice() is some(focus) { ui.text(what_to_do(focus)) }
   })
 }
 

@@ -456,6 +456,14 @@ test "a note on a tangle that an unfinished edit has done away with isn't shown 
   expect after.contains("1 tangle") and note_on(after) == note_on(before)
 }
 
+test "a note that's still true follows its label as that's typed, and names no key meanwhile" {
+  var student = Student.new(in_a_column("A Lost"))
+  fault = "Unreachable: no path from Start leads to “Lost"
+  expect note_on(student.press("t\r")) == [fault + "”.", "", ""]
+  expect note_on(student.press(" box")) == [fault + " box”.", "", ""]
+  expect note_on(student.press("\r"))[1].starts_with("Draw an arrow to it")
+}
+
 // Returns every note that a student would be shown on opening this drawing afresh.
 fn true_notes(drawing: Drawing) -> List<List<Text>> {
   var student = Student.new(drawing, (160, 16))

@@ -2,7 +2,7 @@
 import extra/tui
 import ./chart { Arrow, Chart, Id }
 import ./focus { Focus }
-import ./report { Report }
+import ./report { Note, Report }
 
 // A longer label is cut short, so that the rest of its sentence stays on the screen.
 const max_name_width = 24
@@ -44,9 +44,8 @@ spec fn tally(count: Int, one: [u8], many: [u8]) -> [u8] {
   ", " + decimal_with_commas(count) + " " + if count == 1 { one } else { many }
 }
 
-pub fn what_is_wrong(focus: Focus, report: Report) -> Text {
-  chart = focus.chart.value
-  match focus.note {
+pub fn what_is_wrong(note: Note, chart: Chart, report: Report) -> Text {
+  match note {
     :tangle(tangle) => {
       first = tangle.arrows[0]
       to = box_name(chart, chart.target(first) else panic("a tangled arrow leads somewhere"))
