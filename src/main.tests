@@ -3,7 +3,7 @@ import random
 import sockets { FakeSignals }
 import system { FakeDisk, FakeEnv, FakeLog, FakeStdin, FakeStdout }
 import tasks
-import unix { FakeTerminal, SignalKind }
+import unix { FakeStderr, FakeTerminal, SignalKind }
 import extra/tui
 import ./chart { Arrow }
 import ./examples { Example }
@@ -14,6 +14,7 @@ with Env = FakeEnv { vars: Map(), arguments: ["chart.json"] },
   Fs, Disk, FileInfo, FileControl = FakeDisk.new(),
   Log = FakeLog.new(),
   Signals = FakeSignals.new(),
+  Stderr = FakeStderr.new(),
   Stdin = FakeStdin { input: [], stays_open: true },
   Stdout, Console = FakeStdout.new(),
   Terminal = FakeTerminal.new()
@@ -405,7 +406,7 @@ fn save_as(name: Str, drawing: Drawing) { Fs.files[name] = chart_file.encode(dra
 fn run_command(line: Str) -> u8 {
   (files, changes, keys) = (copy Fs.files, Fs.changes_tried, Stdin.read.calls.size)
   Env.arguments = line.words().map(word => copy word)
-  Stdout.out = []
+  (Stdout.out, Stderr.bytes) = ([], [])
   Terminal.has_set_mode = false
   code = main()
   expect Fs.files == files and Fs.changes_tried == changes
@@ -477,6 +478,54 @@ test "--steps prints nothing for a chart that's only Start and End" {
   drawing.connect(Arrow { from: 0, exit: :next }, drawing.add(:end, at(0, 1)))
   save_as("empty.json", drawing)
   expect run_command("--steps empty.json") == 0 and Stdout.out == "" and Log.lines == []
+}
+
+// Start leads to "boil". Each argument is the box that an arrow leads to, or a dash.
+fn save_sweet_tea(after_boil: Str, if_not_sweet: Str) {
+  text = "boil>{after_boil} sweet?sugar,{if_not_sweet} sugar>drink drink>."
+  var drawing = drawn(text, List.filled_by(6, row => at(0, row)))
+  drawing.relabel(2, "sweet?")
+  save_as("tea.json", drawing)
+}
+
+const missing_no = "Missing exit: “sweet?” has no arrow for no.\n"
+
+test "--steps points out missing exits and unreachable boxes on standard error" {
+  run_as_written()
+  (if_not_sweet, first) = each(("-", missing_no), ("drink", ""))
+  save_sweet_tea("-", if_not_sweet)
+  expect run_command("--steps tea.json") == 0 and Stdout.out == "1 • boil\n" and Log.lines == []
+  expect Stderr.bytes == first + """
+    Unreachable: no path from Start leads to “sweet?”.
+    Unreachable: no path from Start leads to “sugar”.
+    Unreachable: no path from Start leads to “drink”.
+    Unreachable: no path from Start leads to “End”.
+
+    """
+}
+
+test "--steps points out a missing exit that its steps show too" {
+  run_as_written()
+  save_sweet_tea("sweet", "-")
+  expect run_command("--steps tea.json") == 0 and Stderr.bytes == missing_no
+  expect Stdout.out == """
+    1 • boil
+    2 if “sweet?” is yes:
+    3   • sugar
+    4   • drink
+    5 otherwise:
+    6   stuck: no arrow for no
+
+    """
+}
+
+test "--steps points out nothing in a finished chart, even a tangled one" {
+  run_as_written()
+  save_sweet_tea("sweet", "drink")
+  for example in Example.all { save_as("{example.name}_example.json", example.drawing()) }
+  for name in Fs.files.keys() {
+    expect run_command("--steps {name}") == 0 and Stderr.bytes == "" and Log.lines == []
+  }
 }
 
 test "--steps says why if the file is missing, can't be read or isn't a chart" {
