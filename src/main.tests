@@ -7,8 +7,8 @@ import unix { FakeStderr, FakeTerminal, SignalKind }
 import extra/tui
 import ./chart { Arrow }
 import ./examples { Example }
-import ./sketches { at, drawn }
-import ./students { Student, ctrl_c, down, left, right, up }
+import ./sketches { Scribble, at, drawn, scattered, scribbled }
+import ./students { Student, ctrl_c, down, left, right, true_notes, up }
 
 with Env = FakeEnv { vars: Map(), arguments: ["chart.json"] },
   Fs, Disk, FileInfo, FileControl = FakeDisk.new(),
@@ -526,6 +526,40 @@ test "--steps points out nothing in a finished chart, even a tangled one" {
   for name in Fs.files.keys() {
     expect run_command("--steps {name}") == 0 and Stderr.bytes == "" and Log.lines == []
   }
+}
+
+test "--steps points out just what the editor does, in its order, apart from tangles" {
+  run_as_written()
+  set_time_limit(120s)
+  for seed in 0..150 {
+    var rng = random.new(u64(seed))
+    scribbles = List.filled_by(seed % 10, _ => {
+      Scribble { kind: u8(rng.below(256)), first: u8(rng.below(256)), second: u8(rng.below(256)) }
+    })
+
+    drawing = scattered(scribbled(scribbles), u64(seed))
+    save_as("chart.json", drawing)
+    notes =
+      true_notes(drawing).map(rows => rows[0] + "\n").filter(note => not note.starts_with("Tangle"))
+    expect run_command("--steps chart.json") == 0 and Stderr.bytes == notes.join("")
+  }
+}
+
+test "--steps names a box in full, as its steps would, whatever the label holds" {
+  run_as_written()
+  label =
+    each("", "word ".repeat(500), "one\ttwo\n\u{202e}three", "\x1b[31mred", `\n "café" 茶. {x}`)
+  var drawing = drawn("A Q?.,-", List.filled_by(4, row => at(0, row)))
+  for id in [1, 2] { drawing.relabel(id, label) }
+  save_as("chart.json", drawing)
+  expect run_command("--steps chart.json") == 0
+  name = Stdout.out.utf8_lossy().trim_prefix("1 • ").trim_suffix("\n")
+  expect Stderr.bytes == """
+    Missing exit: “{name}” has no arrow for no.
+    Unreachable: no path from Start leads to “{name}”.
+    Unreachable: no path from Start leads to “End”.
+
+    """
 }
 
 test "--steps says why if the file is missing, can't be read or isn't a chart" {

@@ -27,3 +27,17 @@ pub fn Student.frame_after(edit self, keys: Str) -> tui.Frame {
 pub fn Student.press(edit self, keys: Str) -> Text { @frame_after(keys).text() }
 
 pub fn Student.drawing(self) -> Drawing { @screen.app.document.drawing.value }
+
+// Returns the three rows of the notes' panel, which is the last one on the screen.
+pub fn note_on(screen: Str) -> List<Text> {
+  rows = screen.lines()
+  top = rows.find_last_where(row => row.starts_with("╭")) else panic("there's no panel")
+  rows[top + 1..top + 4].map(row => Text(row.trim_prefix("│").trim_suffix("│").trim()))
+}
+
+// Returns every note that a student would be shown on opening this drawing afresh, in order.
+pub fn true_notes(drawing: Drawing) -> List<List<Text>> {
+  var student = Student.new(drawing, (160, 16))
+  count = student.screen.app.document.report.notes().size
+  List.filled_by(count, _ => note_on(student.press("t")))
+}

@@ -3,7 +3,7 @@ import ./drawing { Drawing }
 import ./problems
 import ./programs { any_tidy_chart, with_knot, with_questions, with_stray_arrow }
 import ./sketches { Scribble, at, drawn, scattered, scribbled, sketch }
-import ./students { Student, ctrl_c, down, home, left, right, up }
+import ./students { Student, ctrl_c, down, home, left, note_on, right, true_notes, up }
 
 fn a_loop() -> Drawing { drawn("Q?A,. A>Q", [at(0, 0), at(0, 1), at(0, 2), at(1, 1)]) }
 
@@ -420,13 +420,6 @@ test "diamonds come apart and join again as their arrows change" {
   expect student.steps().count("• Coat") == 2 and not student.steps().contains(" and ")
 }
 
-// Returns the three rows of the notes' panel, which is the last one on the screen.
-fn note_on(screen: Str) -> List<Text> {
-  rows = screen.lines()
-  top = rows.find_last_where(row => row.starts_with("╭")) else panic("there's no panel")
-  rows[top + 1..top + 4].map(row => Text(row.trim_prefix("│").trim_suffix("│").trim()))
-}
-
 // Joins a new diamond to the third example's first one, so that their tangle has two arrows.
 fn in_a_hurry() -> Student {
   var student = Student.new(Drawing.new(), (80, 24))
@@ -462,13 +455,6 @@ test "a note that's still true follows its label as that's typed, and names no k
   expect note_on(student.press("t\r")) == [fault + "”.", "", ""]
   expect note_on(student.press(" box")) == [fault + " box”.", "", ""]
   expect note_on(student.press("\r"))[1].starts_with("Draw an arrow to it")
-}
-
-// Returns every note that a student would be shown on opening this drawing afresh.
-fn true_notes(drawing: Drawing) -> List<List<Text>> {
-  var student = Student.new(drawing, (160, 16))
-  count = student.screen.app.document.report.notes().size
-  List.filled_by(count + 1, _ => note_on(student.press("t")))
 }
 
 test "in the middle of any edit, what a note says is true of the chart that's on the screen" {
