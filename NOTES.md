@@ -7,8 +7,8 @@ None.
 1. The written steps do the same things as my chart, in the same order, whatever I answer. A joined
    question asks nothing that my chart would skip.
 2. Moving a box never changes the text.
-3. Every box that can't be reached, and every diamond that lacks an exit, is pointed out, and
-   nothing else is accused of that.
+3. Every box that can't be reached, and every diamond that lacks an exit, is pointed out, in the
+   editor and when printing, and nothing else is accused of that.
 4. Every arrow that a "go to" stands for is picked out, and no other. A tidy chart has none.
 5. Untying copies one box, leaves fewer tangles and no more unreachable boxes, moves no other box,
    and never changes what my chart does.
@@ -78,8 +78,11 @@ None.
   text. They're printed much as the editor shows them: a tab or a line break's character as a space,
   a mark that sets the direction of text not at all, and any other control character as `?`.
 - `--steps` prints a tangled or unfinished chart as the editor writes it, with its "go to" and "stuck"
-  steps, and exits with 0. It prints no notes, and no `▸` on a step that's jumped to. A level is
-  always two spaces, however deep it is.
+  steps, and exits with 0. It prints no `▸` on a step that's jumped to. A level is always two spaces,
+  however deep it is.
+- Once its steps are out, `--steps` writes a line on standard error for each missing exit, and then
+  for each unreachable box. Each is the first sentence of the editor's note, with its label in full,
+  as in the printed steps. A tangle gets no line.
 - If the steps can't be written out, `--steps` says why and exits with 1. If their reader has gone,
   as after `| head`, it exits quietly with 141, as other commands do.
 - A box that's being moved hops over other boxes.

@@ -11,7 +11,7 @@ import ./app { App }
 import ./chart_file { ChartFile }
 import ./document { Document }
 import ./drawing { Drawing }
-import ./printout { printout }
+import ./printout { printout, warnings }
 import ./view { Saving, Screen }
 
 // Draws a flowchart, and rewrites it as indented steps. With a FILE, the chart is kept there.
@@ -111,6 +111,15 @@ fn print_steps(path: Path) -> u8 {
     }
   }
 
+  // The warnings are those of the same chart, and there are no others.
+  claim after chart_file.decode(_) returned drawing {
+    result != 0 or print_warnings(lines: warnings(drawing.chart)) called
+  }
+
+  claim before io.print_error(line) {
+    any chart_file.decode(_) returned drawing { warnings(drawing.chart).has(line) }
+  }
+
   drawing = chart_file.decode(io.read(path)) catch e {
     return io.report(1, "flowsteps: can't open the chart: {e}")
   }
@@ -120,7 +129,15 @@ fn print_steps(path: Path) -> u8 {
     return io.report(1, "flowsteps: can't print the steps: {e}")
   }
 
+  // On a terminal, these come last so that a long printout can't scroll them away.
+  print_warnings(warnings(drawing.chart))
   0
+}
+
+fn print_warnings(lines: [Text]) {
+  claim every line in lines { io.print_error(text: line) called }
+
+  for line in lines { io.print_error(line) }
 }
 
 fn main() -> u8 {

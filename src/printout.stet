@@ -1,6 +1,10 @@
-// The steps as plain text, to hand in.
-import ./chart { Chart }
+// The steps as plain text, to hand in, and warnings of what's unfinished in them.
+import ./chart { Arrow, Chart, Id }
+import ./problems {
+  is_reachable, missing_count, missing_exits, unreachable_boxes, unreachable_count,
+}
 import ./steps { Line }
+import ./wording { cannot_be_reached, lacks_exit }
 import ./writer { write_steps }
 
 pub fn printout(chart: Chart) -> Text {
@@ -39,6 +43,31 @@ spec fn listing(lines: [Line], count: Int, chart: Chart) -> [u8] {
     + plain(last.step.words(chart)).bytes
     + "\n"
 }
+
+// Returns a line for each missing exit, and then for each unreachable box, as in the editor.
+pub fn warnings(chart: Chart) -> List<Text> {
+  claim every arrow in missing_exits(chart) { result.has(exit_warning(chart, arrow)) }
+  claim every id in 0..chart.shapes.size {
+    is_reachable(chart, id) or result.has(box_warning(chart, id))
+  }
+
+  // There are no others, and each is one line.
+  claim result.size == missing_count(chart) + unreachable_count(chart)
+  claim every line in result {
+    every byte in line.bytes { byte >= ' ' }
+  }
+
+  missing_exits(chart).map(arrow => exit_warning(chart, arrow))
+    + unreachable_boxes(chart).map(id => box_warning(chart, id))
+}
+
+fn exit_warning(chart: Chart, arrow: Arrow) -> Text {
+  plain(lacks_exit(full_name(chart, arrow.from), arrow.exit))
+}
+
+fn box_warning(chart: Chart, id: Id) -> Text { plain(cannot_be_reached(full_name(chart, id))) }
+
+fn full_name(chart: Chart, id: Id) -> Text { "“{chart.shapes[id].title()}”" }
 
 // A label may hold anything, but mustn't break its line or send codes to a terminal. This leaves
 // the words that the screen shows for it.

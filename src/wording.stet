@@ -1,6 +1,6 @@
 // Sentences about a chart's boxes and arrows, and about what's wrong with them.
 import extra/tui
-import ./chart { Arrow, Chart, Id }
+import ./chart { Arrow, Chart, Exit, Id }
 import ./focus { Focus }
 import ./report { Note, Report }
 
@@ -60,11 +60,16 @@ pub fn what_is_wrong(note: Note, chart: Chart, report: Report) -> Text {
       if count == 1 { return "Tangle: {arrow_name(chart, first)} {fault}." }
       "Tangle: {count} arrows from the diamonds of step {report.line_of[first.from] + 1} {fault}."
     }
-    :missing_exit(arrow) =>
-      "Missing exit: {box_name(chart, arrow.from)} has no arrow for {arrow.exit.name}."
-    :unreachable(id) => "Unreachable: no path from Start leads to {box_name(chart, id)}."
+    :missing_exit(arrow) => lacks_exit(box_name(chart, arrow.from), arrow.exit)
+    :unreachable(id) => cannot_be_reached(box_name(chart, id))
   }
 }
+
+pub fn lacks_exit(name: Str, exit: Exit) -> Text {
+  "Missing exit: {name} has no arrow for {exit.name}."
+}
+
+pub fn cannot_be_reached(name: Str) -> Text { "Unreachable: no path from Start leads to {name}." }
 
 pub fn what_to_do(focus: Focus) -> Text {
   match (focus.note, focus.offer) {

@@ -85,6 +85,16 @@ def a_step_that_is_longer_than_a_row_or_a_pipe():
     assert child.wait(TIME_LIMIT) == 141 and child.stderr.read() == b""
 
 
+def warnings_that_are_longer_than_a_pipe():
+    labels = ["word " * 50_000 + "end"] + [f"box {at}" for at in range(2_000)]
+    boxes = [{"kind": "start", "next": 1}, {"kind": "action", "label": "boil"}]
+    boxes += [{"kind": "action", "label": label} for label in labels]
+    with open("lost.json", "w") as file:
+        json.dump({"boxes": [dict(box, column=0, row=row) for row, box in enumerate(boxes)]}, file)
+    warnings = "".join(f"Unreachable: no path from Start leads to “{label}”.\n" for label in labels)
+    assert run("--steps", "lost.json") == (0, "1 • boil\n", warnings)
+
+
 def help_and_mistakes():
     code, words, _ = run("--help")
     assert code == 0 and "--steps" in words
@@ -95,4 +105,5 @@ def help_and_mistakes():
 
 a_file_that_is_open_or_read_only()
 a_step_that_is_longer_than_a_row_or_a_pipe()
+warnings_that_are_longer_than_a_pipe()
 help_and_mistakes()
