@@ -1,5 +1,6 @@
 // Reads the steps off the screen, with their numbers, their stripes and their wrapped rows.
 import random
+import unicode
 import ./models { follow_chart, follow_text }
 import ./printout { printout }
 import ./programs { any_tidy_chart, with_knot, with_questions, with_stray_arrow }
@@ -171,4 +172,21 @@ test "a character that isn't plain text is printed as the screen shows it" {
     shown = as_printed(shown_steps(Student.new(drawing, (40, 24)).press("\t")))
     expect printout(drawing.chart) == shown.words().list().join(" ") + "\n"
   }
+}
+
+fn letters_and_digits(text: Str) -> Text {
+  kept = text.char_list().filter(char => unicode.is_letter(char) or unicode.is_digit(char))
+  kept.map(char => "{char}").join("")
+}
+
+test "a step shows all of a label that has an odd space or a soft hyphen" {
+  label = each(
+    "set oven dial up to 180\u{2009}degrees",
+    "set tem\u{ad}perature to 1800 degrees",
+    "お湯を入れてから3分待つ\u{3000}ふたを開ける",
+  )
+
+  screen = Student.new(Drawing.new(), (80, 24)).press("a{label}\r")
+  panel = screen.lines().filter_map(row => row.cut_text("││").1).join("\n")
+  expect letters_and_digits(panel) == "1" + letters_and_digits(label) and not panel.contains("…")
 }
