@@ -1,5 +1,6 @@
 // Short ways for tests to make charts and steps.
 import random
+import unicode
 import ./chart { Arrow, Chart, Id, Kind }
 import ./drawing { Coordinate, Drawing, Spot }
 import ./questions { Question, Term, Test }
@@ -125,4 +126,36 @@ fn term(word: Str) -> Term {
       :part(Test { diamond: number.abs(), answer: number > 0 })
     }
   }
+}
+
+// Letters of several widths and scripts, then spaces, breaks, marks, controls, emoji and
+// punctuation.
+const letters = "a b W 1 8 0 é 湯 つ ｶ 한 ש क".words().list()
+
+const oddities: List<Char> = (
+  "    \u{a0}\u{1680}\u{2003}\u{2007}\u{2009}\u{202f}\u{205f}\u{3000}"
+    + "\u{ad}\u{ad}\u{200b}\u{2060}\u{feff}\t\t\n\r\u{b}\u{85}\u{2028}"
+    + "\u{301}\u{94d}\u{93e}\u{ff9e}\u{600}\u{200d}\u{fe0f}\u{20e3}\u{200e}\u{202e}\x1b\x00"
+    + "👩🔬❤🇳-/.。(”"
+).char_list()
+
+// Makes a label of so many pieces, some of which are runs of one character.
+pub fn any_label(seed: u64, pieces: Size) -> Text {
+  var rng = random.new(seed), label = ""
+  for _ in 0..pieces {
+    piece: Text = if rng.below(3) == 0 {
+      "{oddities[rng.below(oddities.size)]}"
+    } else {
+      letters[rng.below(letters.size)]
+    }
+
+    label.add(piece.repeat(if rng.below(12) == 0 { 1 + rng.below(30) } else { 1 }))
+  }
+
+  label
+}
+
+pub fn letters_and_digits(text: Str) -> Text {
+  kept = text.char_list().filter(char => unicode.is_letter(char) or unicode.is_digit(char))
+  kept.map(char => "{char}").join("")
 }

@@ -1,11 +1,10 @@
 // Reads the steps off the screen, with their numbers, their stripes and their wrapped rows.
 import random
-import unicode
 import ./models { follow_chart, follow_text }
 import ./printout { printout }
 import ./programs { any_tidy_chart, with_knot, with_questions, with_stray_arrow }
 import ./drawing { Drawing }
-import ./sketches { Scribble, at, drawn, scattered, scribbled }
+import ./sketches { Scribble, any_label, at, drawn, letters_and_digits, scattered, scribbled }
 import ./students { Student, down, up }
 
 data ShownStep { depth: Int, words: Text, is_jumped_to: Bool }
@@ -174,11 +173,6 @@ test "a character that isn't plain text is printed as the screen shows it" {
   }
 }
 
-fn letters_and_digits(text: Str) -> Text {
-  kept = text.char_list().filter(char => unicode.is_letter(char) or unicode.is_digit(char))
-  kept.map(char => "{char}").join("")
-}
-
 test "a step shows all of a label that has an odd space or a soft hyphen" {
   label = each(
     "set oven dial up to 180\u{2009}degrees",
@@ -189,4 +183,19 @@ test "a step shows all of a label that has an odd space or a soft hyphen" {
   screen = Student.new(Drawing.new(), (80, 24)).press("a{label}\r")
   panel = screen.lines().filter_map(row => row.cut_text("││").1).join("\n")
   expect letters_and_digits(panel) == "1" + letters_and_digits(label) and not panel.contains("…")
+}
+
+fn expect_whole_label(label: Str, columns: Int) {
+  var drawing = drawn("Q?A,. A", List.filled_by(4, row => at(0, row)))
+  for id in [1, 2] { drawing.relabel(id, label) }
+  rows = Student.new(drawing, (columns, 120)).press("\t").cut_text("╰").0.lines()[1..].join("\n")
+  wanted = letters_and_digits(label)
+  expect letters_and_digits(rows) == "1if{wanted}isyes2{wanted}" and not rows.contains("…")
+}
+
+test "a step shows every letter and digit of its labels, wherever its rows break" {
+  set_time_limit(120s)
+  for seed in 0..400 {
+    expect_whole_label(any_label(u64(seed), 1 + seed % 50), 26 + seed % 15)
+  }
 }

@@ -2,7 +2,7 @@ import random
 import ./drawing { Drawing }
 import ./problems
 import ./programs { any_tidy_chart, with_knot, with_questions, with_stray_arrow }
-import ./sketches { Scribble, at, drawn, scattered, scribbled, sketch }
+import ./sketches { Scribble, at, drawn, letters_and_digits, scattered, scribbled, sketch }
 import ./students { Student, ctrl_c, down, home, left, note_on, right, true_notes, up }
 
 fn a_loop() -> Drawing { drawn("Q?A,. A>Q", [at(0, 0), at(0, 1), at(0, 2), at(1, 1)]) }
@@ -485,4 +485,15 @@ test "in the middle of any edit, what a note says is true of the chart that's on
   }
 
   expect shown > 100
+}
+
+test "a note shows all of a short label, wherever its rows break" {
+  oddity = each("\u{2009}", "\u{3000}", "\u{ad}", "\t")
+  label = "u{oddity}p to 180{oddity}deg"
+  var drawing = in_a_column("A Lost")
+  drawing.relabel(2, label)
+  for columns in 44..72 {
+    note = note_on(Student.new(drawing, (columns, 16)).press("")).join("")
+    expect letters_and_digits(note).contains("upto180deg")
+  }
 }
