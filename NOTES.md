@@ -72,6 +72,8 @@ None.
 - Deleting an action passes the arrows that led to it on to the next box. Deleting any other box
   erases them.
 - A box shows three rows of its label, and the steps show all of it. An empty label reads "(blank)".
+- A step shows every letter and digit of its labels, whatever else they hold and wherever its rows
+  break. The screen leaves out a soft hyphen, which `--steps` prints as it is.
 - A label that reads like part of a joined question, as `a” is yes and “b` does, is shown and printed
   as it was typed.
 - A label that was pasted, or written into the file by hand, can hold characters that aren't plain

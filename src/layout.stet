@@ -1,6 +1,7 @@
 // Works out the cells that each box and each arrow is drawn on.
 part proofs/layout
 
+import unicode
 import extra/tui
 import ./axis {
   Axis, Span, Stretch, assign_lanes, cells_after, cells_before, keeps_order, span_between,
@@ -8,6 +9,7 @@ import ./axis {
 import ./chart { Arrow, Id, Shape }
 import ./drawing { Drawing, Spot }
 import ./routes { Route, Side, has_arrow, plan_routes }
+import ./wrapping { measurable }
 
 const box_width = 19
 const terminal_width = 11  // of Start and End
@@ -171,10 +173,10 @@ fn Rect.edge(self, side: Side) -> Int {
 }
 
 fn wrap_label(shape: Shape) -> List<Text> {
-  wrapped = tui.wrap([tui.Run { text: shape.title() }], label_width)
+  wrapped = tui.wrap([tui.Run { text: measurable(shape.title()) }], label_width)
   var rows = wrapped.map(runs => runs.map(run => run.text).join(""))
   if rows.size > max_label_rows { rows.push(rows.split_off(max_label_rows - 1).join("")) }
-  rows.map(row => tui.truncate(row.trim(), label_width))
+  rows.map(row => tui.truncate(unicode.trim(row), label_width))
 }
 
 // Takes the spans that each target needs in each channel, and returns its lane there.

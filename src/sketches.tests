@@ -135,7 +135,7 @@ const letters = "a b W 1 8 0 é 湯 つ ｶ 한 ש क".words().list()
 const oddities: List<Char> = (
   "    \u{a0}\u{1680}\u{2003}\u{2007}\u{2009}\u{202f}\u{205f}\u{3000}"
     + "\u{ad}\u{ad}\u{200b}\u{2060}\u{feff}\t\t\n\r\u{b}\u{85}\u{2028}"
-    + "\u{301}\u{94d}\u{93e}\u{ff9e}\u{600}\u{200d}\u{fe0f}\u{20e3}\u{200e}\u{202e}\x1b\x00"
+    + "\u{301}\u{94d}\u{93e}\u{ff9e}\u{1161}\u{11a8}\u{600}\u{200d}\u{fe0f}\u{20e3}\u{200e}\u{202e}\x1b\x00"
     + "👩🔬❤🇳-/.。(”"
 ).char_list()
 
@@ -156,6 +156,9 @@ pub fn any_label(seed: u64, pieces: Size) -> Text {
 }
 
 pub fn letters_and_digits(text: Str) -> Text {
-  kept = text.char_list().filter(char => unicode.is_letter(char) or unicode.is_digit(char))
+  kept = text.char_list().filter(
+    char => (unicode.is_letter(char) or unicode.is_digit(char))
+      and not unicode.is_default_ignorable(char)
+  )
   kept.map(char => "{char}").join("")
 }

@@ -161,7 +161,6 @@ test "moving among the diamonds of a question that's taller than the panel keeps
   expect student.press(down).contains("“q30”")
 }
 
-// The screen may give a tab several spaces.
 test "a character that isn't plain text is printed as the screen shows it" {
   for code in 0..=0x10ffff {
     char = Char.of(u32(code)) else continue
@@ -169,7 +168,7 @@ test "a character that isn't plain text is printed as the screen shows it" {
     var drawing = drawn("A", [at(0, 0), at(0, 1)])
     drawing.relabel(1, "a{char}b")
     shown = as_printed(shown_steps(Student.new(drawing, (40, 24)).press("\t")))
-    expect printout(drawing.chart) == shown.words().list().join(" ") + "\n"
+    expect printout(drawing.chart) == shown
   }
 }
 
@@ -198,4 +197,17 @@ test "a step shows every letter and digit of its labels, wherever its rows break
   for seed in 0..400 {
     expect_whole_label(any_label(u64(seed), 1 + seed % 50), 26 + seed % 15)
   }
+}
+
+test "a step shows letters that have no width, or that are too many for one cell" {
+  expect_whole_label(
+    each(
+      "a \u{1161} \u{11a8}",
+      "\u{600}\u{1161}",
+      "\u{11a8}\u{93e}",
+      "ｶ" + "\u{ff9e}".repeat(30),
+      "क्".repeat(30),
+    ),
+    30,
+  )
 }

@@ -3,12 +3,13 @@ import extra/tui
 import ./chart { Arrow, Chart, Exit, Id }
 import ./focus { Focus }
 import ./report { Note, Report }
+import ./wrapping { measurable }
 
 // A longer label is cut short, so that the rest of its sentence stays on the screen.
 const max_name_width = 24
 
 pub fn box_name(chart: Chart, id: Id) -> Text {
-  "“{tui.truncate(chart.shapes[id].title(), max_name_width)}”"
+  "“{tui.truncate(measurable(chart.shapes[id].title()), max_name_width)}”"
 }
 
 pub fn arrow_name(chart: Chart, arrow: Arrow) -> Text {
