@@ -497,3 +497,20 @@ test "a note shows all of a short label, wherever its rows break" {
     expect letters_and_digits(note).contains("upto180deg")
   }
 }
+
+test "an arrow that only leads on to the next step isn't a tangle" {
+  var student = Student.new(in_a_column("P?C,Q Q?R,B R?A,D A>B B>C C>D D>."))
+  expect student.steps() == """
+    1 if “P” is no:
+    2 │ if “Q” is yes:
+    3 │ │ if “R” is no:
+    4 │ │ │ go to step 8
+    5 │ │ • A
+    6 │ • B
+    7 • C
+    8▸• D
+    """
+  screen = student.press("")
+  expect screen.contains("1 tangle") and screen.contains("Tangle: the no arrow from “R”")
+  expect screen.contains("by copying “D”") and student.press("u").contains("Tidy")
+}
