@@ -37,29 +37,53 @@ pub fn follow_text(text: Str, answers: [Bool]) -> List<Text> {
       seen.extend(asker.labels.first_items(limit - seen.size))
       asked += asker.labels.size
       at = line_after_test(lines, at, keyword.trim(), holds else return seen)
-    } else if words.strip_prefix("go to step ") is some(number) {
-      at = (number.to_int() else panic("{number} isn't a number")) - 1
     } else if words.starts_with("stuck") {
       return seen + ["stuck"]
     } else {
-      at = match words {
-        "stop" => lines.size
-        "repeat:" | "keep repeating:" => at + 1
-        "otherwise:" | "do nothing" => line_after(lines, at)
-        "go back to the top of the loop" => loop_above(lines, at)
-        "leave the loop" => {
-          top = loop_above(lines, at)
-          line_after(
-            lines,
-            if lines[top].trim() == "repeat:" { block_end(lines, top) } else { top },
-          )
-        }
-        else => panic("{words} isn't a step")
-      }
+      at = line_led_to(lines, at)
     }
   }
 
   seen
+}
+
+// Returns whether some "go to" could be passed over, and the same thing be done or asked next.
+pub fn has_needless_go_to(text: Str) -> Bool {
+  lines = text.lines()
+  any at, line in lines {
+    line.trim().starts_with("go to step ")
+      and next_deed(lines, at) == next_deed(lines, line_after(lines, at))
+  }
+}
+
+// Reads on from a line to the first that does or asks something, is stuck, or is past the end.
+fn next_deed(lines: [Str], first: Int) -> Int {
+  var at = first
+  while lines.get(at) is some(line) and not ["•", "“", "stuck"].any(sign => line.contains(sign)) {
+    at = line_led_to(lines, at)
+  }
+
+  at
+}
+
+// Follows a line that neither does nor asks anything.
+fn line_led_to(lines: [Str], at: Int) -> Int {
+  words = lines[at].trim()
+  if words.strip_prefix("go to step ") is some(number) {
+    return (number.to_int() else panic("{number} isn't a number")) - 1
+  }
+
+  match words {
+    "stop" => lines.size
+    "repeat:" | "keep repeating:" => at + 1
+    "otherwise:" | "do nothing" => line_after(lines, at)
+    "go back to the top of the loop" => loop_above(lines, at)
+    "leave the loop" => {
+      top = loop_above(lines, at)
+      line_after(lines, if lines[top].trim() == "repeat:" { block_end(lines, top) } else { top })
+    }
+    else => panic("{words} isn't a step")
+  }
 }
 
 // `labels` are those of the parts that have been asked.

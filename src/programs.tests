@@ -120,6 +120,24 @@ pub fn any_nest_of_loops(seed: u64, size: Int) -> Chart {
   redrawn(chart, seed)
 }
 
+// Draws a column of boxes whose arrows all lead down, most of them not far, so that branches cross.
+pub fn any_chart_with_no_loop(seed: u64, size: Int) -> Chart {
+  var chart = Chart.new(), rng = random.new(seed)
+  for id in 1..=size {
+    _ = chart.add(if rng.below(2) == 0 { :action } else { :diamond }, "b{id}")
+  }
+
+  end = chart.add(:end, "")
+  for from in start_id..end {
+    for at, exit in copy chart.shapes[from].kind.exits {
+      reach = if at == 0 and rng.below(4) > 0 { 1 } else { 1 + rng.below(6) }
+      chart.connect(Arrow { from, exit }, min(from + reach, end))
+    }
+  }
+
+  redrawn(chart, seed)
+}
+
 fn shuffled(chart: Chart, edit rng: random.Rng) -> Chart {
   var ids = List.filled_by(chart.size(), id => Id(id)), shapes = copy chart.shapes
   rng.shuffle(edit ids[1..])

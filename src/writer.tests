@@ -4,9 +4,12 @@ import ./chart { Arrow }
 import ./problems
 import ./steps { parents }
 import ./examples { Example }
-import ./models { follow_chart, follow_text }
+import ./models { follow_chart, follow_text, has_needless_go_to }
 import ./reading { next_lines }
-import ./programs { any_nest_of_loops, any_tidy_chart, with_knot, with_questions, with_stray_arrow }
+import ./programs {
+  any_chart_with_no_loop, any_nest_of_loops, any_tidy_chart, with_knot, with_questions,
+  with_stray_arrow,
+}
 import ./sketches { Scribble, each_chart, scribbled, sketch }
 
 fn text_of(chart: Chart) -> Text {
@@ -368,4 +371,25 @@ test "an otherwise holds a lone choice exactly when a go to leads to that choice
   }
 
   expect kept > 0 and leveled > 0
+}
+
+test "no go to leads just where the reader would go without it" {
+  set_time_limit(120s)
+  for seed in 0..2000 {
+    crossed = any_chart_with_no_loop(u64(seed), 4 + seed % 12)
+    strayed = with_stray_arrow(any_tidy_chart(u64(seed), 1 + seed % 12), u64(seed))
+    nest = any_nest_of_loops(u64(seed), 3 + seed % 12)
+    for chart in [
+      crossed,
+      with_stray_arrow(crossed, u64(seed)),
+      with_questions(strayed, u64(seed)),
+      nest,
+    ] {
+      expect not has_needless_go_to(text_of(chart))
+    }
+  }
+}
+
+test "no go to is needless in any chart" (scribbles: List<Scribble>) {
+  expect not has_needless_go_to(text_of(scribbled(scribbles)))
 }
