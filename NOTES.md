@@ -10,6 +10,7 @@ None.
 3. Every box that can't be reached, and every diamond that lacks an exit, is pointed out, in the
    editor and when printing, and nothing else is accused of that.
 4. Every arrow that a "go to" stands for is picked out, and no other. A tidy chart has none.
+   No "go to" leads just where the reader would go without it.
 5. Untying copies one box, leaves fewer tangles and no more unreachable boxes, moves no other box,
    and never changes what my chart does.
 6. An arrow on the screen leads to the box that I joined it to, and no box hides another.
@@ -36,6 +37,7 @@ None.
   brackets go only around an "and" inside an "or", or the reverse.
 - Each diamond of a joined question has that step's number and shade, and marks that step. An answer
   that only leads on to another of them has no branch's shade.
+- A diamond whose yes and no both jump to one step has one "go to" after it, and they're one tangle.
 - The note on a tangle of several arrows gives their number and their step. It's shown with the
   cursor on any diamond that they leave, and `t` goes to the first.
 - In the middle of an edit, the note that was showing stays for as long as it's true, and no other

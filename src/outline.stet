@@ -4,13 +4,13 @@
 // and at a loop the node that comes after it. That node, and all that it leads to, are reserved
 // while the branches or the loop are arranged. An arrow to a node that's reserved or already placed
 // becomes a jump.
-part way_out, search, plain
+part way_out, search, plain, needless
 
 import graph
 import ./chart { Arrow, Chart, Id, start_id }
 import ./flow { Edge, Flow, Link, Node }
 import ./questions { Test }
-import ./rounds { loop_end, plain_loops_repeat_all }
+import ./rounds { loop_end, loops_go_round, plain_loops_repeat_all }
 import ./writer { lines_of }
 
 pub type Part =
@@ -20,9 +20,24 @@ pub type Part =
   | jump(Jump)
   | missing(Arrow)
 
-pub type Jump = leave_loop | restart_loop | stop | go_to(Node, Arrow)
+pub type Jump = leave_loop | restart_loop | stop | go_to(Node, List<Arrow>)
 
 pub fn outline(chart: Chart) -> List<Part> {
+  arranged = least_tangled(chart)
+  parts = without_needless_go_tos(arranged)
+  if parts == arranged or has_sound_loops(parts, chart) { return parts }
+
+  // A loop was split in two, and the outer one only went round by a needless "go to". The search
+  // never writes a "go to" from one to another of the loops that it splits.
+  without_needless_go_tos(searched(chart, spares_plain_loops: true))
+}
+
+fn has_sound_loops(parts: [Part], chart: Chart) -> Bool {
+  lines = lines_of(parts)
+  loops_go_round(lines) and plain_loops_repeat_all(lines, chart)
+}
+
+fn least_tangled(chart: Chart) -> List<Part> {
   flow = Flow.of(chart)
   first = arrange(flow)
   targets = go_to_targets(first)
@@ -43,9 +58,13 @@ pub fn outline(chart: Chart) -> List<Part> {
 // Rules of thumb give the plainest steps, but can miss a tidy version that a search finds.
 fn improved(take parts: List<Part>, chart: Chart, spares_plain_loops: Bool) -> List<Part> {
   if go_to_targets(parts).is_empty() { return parts }
+  less_tangled(parts, searched(chart, spares_plain_loops))
+}
+
+fn searched(chart: Chart, spares_plain_loops: Bool) -> List<Part> {
   whole = Flow.of(chart, may_split: false)
   plain = if spares_plain_loops { PlainLoops.of(whole) } else { none }
-  less_tangled(parts, arrange(whole, Search.new(whole, plain)))
+  arrange(whole, Search.new(whole, plain))
 }
 
 fn less_tangled(take first: List<Part>, take second: List<Part>) -> List<Part> {
@@ -116,9 +135,9 @@ fn Builder.jump_along(self, edge: Edge, scope: Scope) -> Part? {
   if edge.link == scope.exit { return :jump(:leave_loop) }
   if edge.link == scope.top { return :jump(:restart_loop) }
   match edge.link {
-    :to(node) => if @is_taken[node] { :jump(:go_to(node, edge.arrow)) } else { none }
-    :back(top) => :jump(:go_to(@names[top], edge.arrow))
-    :into_middle(node, _) => :jump(:go_to(node, edge.arrow))
+    :to(node) => if @is_taken[node] { :jump(:go_to(node, [edge.arrow])) } else { none }
+    :back(top) => :jump(:go_to(@names[top], [edge.arrow]))
+    :into_middle(node, _) => :jump(:go_to(node, [edge.arrow]))
     :stop => :jump(:stop)
     :missing => :missing(edge.arrow)
   }

@@ -514,3 +514,21 @@ test "an arrow that only leads on to the next step isn't a tangle" {
   expect screen.contains("1 tangle") and screen.contains("Tangle: the no arrow from “R”")
   expect screen.contains("by copying “D”") and student.press("u").contains("Tidy")
 }
+
+test "a diamond whose answers both jump to one step is one tangle, and u moves them together" {
+  var student = Student.new(in_a_column("P?W,M M>O O?W,Q Q?B,B W?A,. A>B B>W"))
+  expect student.steps() == """
+    1 if “P” is no:
+    2 │ • M
+    3 │ if “O” is no:
+    4 │ │ if “Q” is yes:
+    5 │ │ │ do nothing
+    6 │ │ go to step 9
+    7 while “W” is yes:
+    8 │ • A
+    9▸│ • B
+    """
+  screen = student.press("")
+  expect screen.contains("1 tangle") and screen.contains("Tangle: 2 arrows from")
+  expect student.press("u").contains("Tidy")
+}

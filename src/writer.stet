@@ -32,7 +32,7 @@ fn in_full(step: Step, joins: Joins) -> Step {
     :otherwise_if(question) => :otherwise_if(joins.question(question.first()))
     :while_so(question) => :while_so(joins.question(question.first()))
     :until(question) => :until(joins.question(question.first()))
-    :go_to(line, arrows) => :go_to(line, joins.drawn_arrows(arrows[0]))
+    :go_to(line, arrows) => :go_to(line, arrows.flat_map(arrow => joins.drawn_arrows(arrow)))
     else => step
   }
 }
@@ -76,7 +76,7 @@ fn Page.add_part(edit self, part: Part, depth: Size) {
     :jump(:leave_loop) => @add(:leave_loop, depth)
     :jump(:restart_loop) => @add(:restart_loop, depth)
     :jump(:stop) => @add(:stop, depth)
-    :jump(:go_to(node, arrow)) => @add(:go_to(node, [arrow]), depth)
+    :jump(:go_to(node, arrows)) => @add(:go_to(node, arrows), depth)
     :missing(arrow) => @add(:missing(arrow), depth)
   }
 }

@@ -393,3 +393,21 @@ test "no go to leads just where the reader would go without it" {
 test "no go to is needless in any chart" (scribbles: List<Scribble>) {
   expect not has_needless_go_to(text_of(scribbled(scribbles)))
 }
+
+test "two answers that lead to one step share a go to, even with steps after it" {
+  chart = sketch(
+    "b1?b3,b2 b2>b6 b3?b8,b4 b4?b7,b5 b5?b9,b6 b6>b11 b7?b2,b12 b8>b9 b9?b10,b10 b10?b11,b11 b11>b12 b12>."
+  )
+  expect not has_needless_go_to(text_of(chart))
+  expect text_of(chart).contains("if “b10” is yes:\n  do nothing\ngo to step 19\n• b6")
+}
+
+test "a loop doesn't end by going to the top of one that begins with the same box" {
+  chart = sketch(
+    "b0>b6 b1?b12,b18 b2?b14,b1 b3>b6 b4?b11,b9 b5?b13,b8 b6?b3,b8 b8?b10,b18 b9?b13,b15 b10>b6 "
+      + "b11>b1 b12?b8,b4 b13?b16,b17 b14?b13,b2 b15?b5,. b16>b13 b17>b14 b18>b5"
+  )
+
+  expect not has_needless_go_to(text_of(chart))
+  expect_same_actions(chart, 1, 20)
+}
