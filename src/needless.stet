@@ -34,12 +34,16 @@ fn without_needless_go_tos(parts: [Part], after: [Node] = [], tops: [Node] = [])
   kept.reversed()
 }
 
-// Returns the box that a part begins with, and the tops of any loops that begin with it.
+// Returns the box that a part begins with, and then the tops of any loops that begin with it.
 fn first_nodes(part: Part) -> List<Node> {
   match part {
     :act(id) => [id]
     :choice(test, _, _) => [test.diamond]
-    :repetition(top, body) => [top] + first_nodes(body[0])
+    :repetition(top, body) => {
+      var nodes = first_nodes(body[0])
+      nodes.push(top)
+      nodes
+    }
     :jump(_) | :missing(_) => []
   }
 }

@@ -24,6 +24,7 @@ pub type Jump = leave_loop | restart_loop | stop | go_to(Node, List<Arrow>)
 
 pub fn outline(chart: Chart) -> List<Part> {
   arranged = least_tangled(chart)
+  if go_to_targets(arranged).is_empty() { return arranged }
   parts = without_needless_go_tos(arranged)
   if parts == arranged or has_sound_loops(parts, chart) { return parts }
 
