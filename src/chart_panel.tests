@@ -3,7 +3,7 @@ import ./chart { Arrow, Exit, Id, Kind }
 import ./drawing { Drawing }
 import ./programs { any_tidy_chart, with_knot, with_questions, with_stray_arrow }
 import ./report { Note }
-import ./sketches { Scribble, at, drawn, scattered, scribbled }
+import ./sketches { Scribble, at, drawn, in_a_column, scattered, scribbled }
 import ./students { Student }
 
 // `glyphs` are those from which a line leaves in that direction.
@@ -164,7 +164,7 @@ test "the screen shows a joined question's number on each diamond, and all of a 
 }
 
 test "both arrows from a joined question into a loop are heavy" {
-  chart = drawn("P?B,Q Q?B,W W?A,. A>B B>W", List.filled_by(7, row => at(0, row)))
+  chart = in_a_column("P?B,Q Q?B,W W?A,. A>B B>W")
   var student = Student.new(chart, (100, 50))
   sight = student.look("")
   heavy = [1, 2, 3].flat_map(id => sight.arrows_from(id, :diamond)).filter(shown => shown.is_heavy)
@@ -213,7 +213,7 @@ test "t shows a mark in the corner that says where more boxes are" {
 test "t shows a box that has more arrows beside it or above it than the screen has room for" {
   // Each of 60 actions leads to one of 60 others.
   names = List.filled_by(60, id => "a{id}>b{id}") + List.filled_by(60, id => "b{id}")
-  in_a_column = List.filled_by(121, id => at(0, -id))
+  in_one_column = List.filled_by(121, id => at(0, -id))
   in_two_rows = List.filled_by(121, id => at(id, if id > 60 { 1 } else { 0 }))
-  expect_t_shows_every_note(drawn(names.join(" "), each(in_a_column, in_two_rows)))
+  expect_t_shows_every_note(drawn(names.join(" "), each(in_one_column, in_two_rows)))
 }

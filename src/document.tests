@@ -1,6 +1,6 @@
-import ./sketches { at, drawn }
+import ./sketches { at, drawn, in_a_column }
 
-fn one_box() -> Drawing { drawn("A", [at(0, 0), at(0, 1)]) }
+fn one_box() -> Drawing { in_a_column("A") }
 
 test "several moves that are kept together are undone and redone together" {
   var document = Document.new(one_box())

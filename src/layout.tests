@@ -1,4 +1,6 @@
-import ./sketches { Scribble, any_label, at, drawn, letters_and_digits, scattered, scribbled }
+import ./sketches {
+  Scribble, any_label, at, drawn, in_a_column, letters_and_digits, scattered, scribbled,
+}
 
 type Passage = horizontal | vertical | turn
 
@@ -61,7 +63,7 @@ test "each arrow runs from its box to its target, and only crosses arrows to oth
 test "a box shows every letter and digit of its label, until its third row is full" {
   for seed in 0..2000 {
     label = any_label(u64(seed), 1 + seed % 30)
-    var drawing = drawn("A", [at(0, 0), at(0, 1)])
+    var drawing = in_a_column("A")
     drawing.relabel(1, label)
     rows = Layout.of(drawing).labels[1]
     (shown, wanted) = (letters_and_digits(rows.join("")), letters_and_digits(label))

@@ -7,7 +7,7 @@ import unix { FakeStderr, FakeTerminal, SignalKind }
 import extra/tui
 import ./chart { Arrow }
 import ./examples { Example }
-import ./sketches { Scribble, at, drawn, scattered, scribbled }
+import ./sketches { a_question_of_200_parts, any_scribbles, at, in_a_column, scattered, scribbled }
 import ./students { Student, ctrl_c, down, left, right, true_notes, up }
 
 with Env = FakeEnv { vars: Map(), arguments: ["chart.json"] },
@@ -90,7 +90,7 @@ test "a chart is saved, and opens again" {
 
 // Puts "wake up" and then "eat" in the file, and returns its bytes.
 fn save_morning() -> List<u8> {
-  var morning = drawn("A>eat eat", [at(0, 0), at(0, 1), at(0, 2)])
+  var morning = in_a_column("A>eat eat")
   morning.relabel(1, "wake up")
   Fs.files["chart.json"] = chart_file.encode(morning).into_bytes()
   Fs.files["chart.json"]
@@ -458,12 +458,7 @@ test "--steps lines up numbers of two digits" {
 
 test "--steps prints a question of 200 parts as one line, even on a terminal of 80 columns" {
   run_as_written()
-  names = List.filled_by(200, id => {
-    "q{id + 1}?match,{if id < 199 { "q{id + 2}" } else { "done" }}"
-  })
-
-  spots = List.filled_by(204, row => at(0, row))
-  var drawing = drawn(names.join(" ") + " match>done done>.", spots)
+  var drawing = a_question_of_200_parts()
   for id in 1..=200 { drawing.relabel(id, "q{id}?") }
   save_as("long.json", drawing)
   Terminal.columns = 80
@@ -483,7 +478,7 @@ test "--steps prints nothing for a chart that's only Start and End" {
 // Start leads to "boil". Each argument is the box that an arrow leads to, or a dash.
 fn save_sweet_tea(after_boil: Str, if_not_sweet: Str) {
   text = "boil>{after_boil} sweet?sugar,{if_not_sweet} sugar>drink drink>."
-  var drawing = drawn(text, List.filled_by(6, row => at(0, row)))
+  var drawing = in_a_column(text)
   drawing.relabel(2, "sweet?")
   save_as("tea.json", drawing)
 }
@@ -533,11 +528,7 @@ test "--steps points out just what the editor does, in its order, apart from tan
   set_time_limit(120s)
   for seed in 0..150 {
     var rng = random.new(u64(seed))
-    scribbles = List.filled_by(seed % 10, _ => {
-      Scribble { kind: u8(rng.below(256)), first: u8(rng.below(256)), second: u8(rng.below(256)) }
-    })
-
-    drawing = scattered(scribbled(scribbles), u64(seed))
+    drawing = scattered(scribbled(any_scribbles(edit rng, seed % 10)), u64(seed))
     save_as("chart.json", drawing)
     notes =
       true_notes(drawing).map(rows => rows[0] + "\n").filter(note => not note.starts_with("Tangle"))
@@ -549,7 +540,7 @@ test "--steps names a box in full, as its steps would, whatever the label holds"
   run_as_written()
   label =
     each("", "word ".repeat(500), "one\ttwo\n\u{202e}three", "\x1b[31mred", `\n "café" 茶. {x}`)
-  var drawing = drawn("A Q?.,-", List.filled_by(4, row => at(0, row)))
+  var drawing = in_a_column("A Q?.,-")
   for id in [1, 2] { drawing.relabel(id, label) }
   save_as("chart.json", drawing)
   expect run_command("--steps chart.json") == 0
@@ -612,7 +603,7 @@ test "steps that are printed while the editor saves are those of one whole chart
   simulate(only: [], () => {
     _ = tasks.map([true, false, false], is_editor => if is_editor {
       var mine = copy file
-      mine.save(Frozen.of(drawn("walk", [at(0, 0), at(0, 1)])))
+      mine.save(Frozen.of(in_a_column("walk")))
     } else {
       expect print_steps("chart.json") == 0
     })

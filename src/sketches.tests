@@ -32,6 +32,13 @@ pub fn sketch(text: Str) -> Chart {
 
 pub data Scribble { kind: u8, first: u8, second: u8 }
 
+// For a test that draws its own values.
+pub fn any_scribbles(edit rng: random.Rng, count: Size) -> List<Scribble> {
+  List.filled_by(count, _ => {
+    Scribble { kind: u8(rng.below(256)), first: u8(rng.below(256)), second: u8(rng.below(256)) }
+  })
+}
+
 // Makes any chart at all from generated values. A box's first arrow often leads to the next box, so
 // that most boxes can be reached.
 pub fn scribbled(scribbles: [Scribble]) -> Chart {
@@ -94,6 +101,23 @@ pub fn at(column: Coordinate, row: Coordinate) -> Spot { Spot { column, row } }
 
 pub fn drawn(text: Str, take spots: List<Spot>) -> Drawing {
   Drawing.of(sketch(text), spots) else panic("each box needs a spot")
+}
+
+// Draws a sketch with each box below the one before.
+pub fn in_a_column(text: Str) -> Drawing {
+  drawn(text, List.filled_by(sketch(text).size(), row => at(0, row)))
+}
+
+// A column of so many actions, labeled from b1.
+pub fn actions_in_a_column(count: Size) -> Drawing {
+  names = List.filled_by(count, id => "b{id + 1}>{if id + 1 < count { "b{id + 2}" } else { "-" }}")
+  in_a_column(names.join(" "))
+}
+
+// The diamonds q1 to q200, which ask one question with "or", and then "match" and "done".
+pub fn a_question_of_200_parts() -> Drawing {
+  names = List.filled_by(200, id => "q{id + 1}?match,{if id < 199 { "q{id + 2}" } else { "done" }}")
+  in_a_column(names.join(" ") + " match>done done>.")
 }
 
 // Scatters a chart's boxes over a grid that's only a little larger than they need.

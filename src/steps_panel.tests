@@ -4,7 +4,10 @@ import ./models { follow_chart, follow_text }
 import ./printout { printout }
 import ./programs { any_tidy_chart, with_knot, with_questions, with_stray_arrow }
 import ./drawing { Drawing }
-import ./sketches { Scribble, any_label, at, drawn, letters_and_digits, scattered, scribbled }
+import ./sketches {
+  Scribble, a_question_of_200_parts, any_label, in_a_column, letters_and_digits, scattered,
+  scribbled,
+}
 import ./students { Student, down, up }
 
 data ShownStep { depth: Int, words: Text, is_jumped_to: Bool }
@@ -90,7 +93,7 @@ test "the steps on the screen do what a nearly tidy chart does, and are what's p
 fn a_wordy_column(word_counts: [Int]) -> Drawing {
   count = word_counts.size
   names = List.filled_by(count, id => if id + 1 < count { "b{id}>b{id + 1}" } else { "b{id}?.,-" })
-  var drawing = drawn(names.join(" "), List.filled_by(count + 2, row => at(0, row)))
+  var drawing = in_a_column(names.join(" "))
   for index, words in word_counts {
     drawing.relabel(index + 1, "first{index + 1}. {"word ".repeat(words)}last{index + 1}.")
   }
@@ -130,17 +133,12 @@ test "the cursor's step is wholly in sight, wherever the cursor goes and whateve
   }
 }
 
-fn a_long_question() -> Drawing {
-  names = List.filled_by(200, id => "q{id + 1}?match,{if id < 199 { "q{id + 2}" } else { "done" }}")
-  drawn(names.join(" ") + " match>done done>.", List.filled_by(204, row => at(0, row)))
-}
-
 test "a question of 200 parts is one step, and all of it can be read by paging" {
-  steps = shown_steps(Student.new(a_long_question(), (100, 250)).press("\t"))
+  steps = shown_steps(Student.new(a_question_of_200_parts(), (100, 250)).press("\t"))
   parts = List.filled_by(200, id => "“q{id + 1}” is yes")
   expect steps.map(step => step.words) == ["if {parts.join(" or ")}:", "• match", "• done"]
 
-  var student = Student.new(a_long_question(), (80, 24))
+  var student = Student.new(a_question_of_200_parts(), (80, 24))
   var pages = student.press(each("", down, down + "\t"))
   for _ in 0..20 { pages.add(student.press("\x1b[6~")) }
   for id in 1..=200 { expect pages.contains("“q{id}”") }
@@ -149,14 +147,14 @@ test "a question of 200 parts is one step, and all of it can be read by paging" 
 
 test "moving to another diamond of a question brings its step back, if that was paged away" {
   names = List.filled_by(40, id => "b{id}>b{id + 1}")
-  drawing = drawn("P?Q,. Q?b0,. {names.join(" ")} b40", List.filled_by(45, row => at(0, row)))
+  drawing = in_a_column("P?Q,. Q?b0,. {names.join(" ")} b40")
   var student = Student.new(drawing, (80, 24))
   expect not student.press(down + "\x1b[6~").contains("“Q”")
   expect student.press(down).contains("“Q”")
 }
 
 test "moving among the diamonds of a question that's taller than the panel keeps one's place in it" {
-  var student = Student.new(a_long_question(), (80, 24))
+  var student = Student.new(a_question_of_200_parts(), (80, 24))
   expect student.press(down + "\x1b[6~").contains("“q30”")
   expect student.press(down).contains("“q30”")
 }
@@ -165,7 +163,7 @@ test "a character that isn't plain text is printed as the screen shows it" {
   for code in 0..=0x10ffff {
     char = Char.of(u32(code)) else continue
     if not char.is_unsafe_to_print() { continue }
-    var drawing = drawn("A", [at(0, 0), at(0, 1)])
+    var drawing = in_a_column("A")
     drawing.relabel(1, "a{char}b")
     shown = as_printed(shown_steps(Student.new(drawing, (40, 24)).press("\t")))
     expect printout(drawing.chart) == shown
@@ -185,7 +183,7 @@ test "a step shows all of a label that has an odd space or a soft hyphen" {
 }
 
 fn expect_whole_label(label: Str, columns: Int) {
-  var drawing = drawn("Q?A,. A", List.filled_by(4, row => at(0, row)))
+  var drawing = in_a_column("Q?A,. A")
   for id in [1, 2] { drawing.relabel(id, label) }
   rows = Student.new(drawing, (columns, 120)).press("\t").cut_text("╰").0.lines()[1..].join("\n")
   wanted = letters_and_digits(label)

@@ -2,7 +2,7 @@ import random
 import ./examples { Example }
 import ./models { follow_chart }
 import ./programs { any_nest_of_loops, any_tidy_chart, with_knot, with_questions, with_stray_arrow }
-import ./sketches { Scribble, scribbled, sketch }
+import ./sketches { Scribble, any_scribbles, scribbled, sketch }
 
 fn tangles_in(chart: Chart) -> List<Tangle> { find_tangles(chart, write_steps(chart)) }
 
@@ -130,12 +130,7 @@ test "in a small chart, any tangle gets an offer exactly when one copy would unt
 test "a lone jump into a loop gets an offer whenever any one copy would make the chart tidy" {
   var rng = random.new(7), tried = 0
   for round in 0..20_000 {
-    chart = scribbled(List.filled_by(3 + round % 6, _ => Scribble {
-      kind: u8(rng.below(256)),
-      first: u8(rng.below(256)),
-      second: u8(rng.below(256)),
-    }))
-
+    chart = scribbled(any_scribbles(edit rng, 3 + round % 6))
     [tangle] = tangles_in(chart) else continue
     if tangle.fault is not :enters_loop(_) { continue }
     tried += 1

@@ -2,16 +2,12 @@ import random
 import ./drawing { Drawing }
 import ./problems
 import ./programs { any_tidy_chart, with_knot, with_questions, with_stray_arrow }
-import ./sketches { Scribble, at, drawn, letters_and_digits, scattered, scribbled, sketch }
+import ./sketches {
+  Scribble, actions_in_a_column, at, drawn, in_a_column, letters_and_digits, scattered, scribbled,
+}
 import ./students { Student, ctrl_c, down, home, left, note_on, right, true_notes, up }
 
 fn a_loop() -> Drawing { drawn("Q?A,. A>Q", [at(0, 0), at(0, 1), at(0, 2), at(1, 1)]) }
-
-// A column of so many actions.
-fn a_column(count: Size) -> Drawing {
-  names = List.filled_by(count, id => "b{id + 1}>{if id + 1 < count { "b{id + 2}" } else { "-" }}")
-  drawn(names.join(" "), List.filled_by(count + 1, row => at(0, row)))
-}
 
 test "a new chart has only Start" {
   var student = Student.new()
@@ -27,7 +23,7 @@ test "the steps are beside the chart, and the cursor's box is picked out in both
 }
 
 test "both panels follow the cursor down a long chart" {
-  var student = Student.new(a_column(80))
+  var student = Student.new(actions_in_a_column(80))
   expect student.press("").contains("more ↓")
   screen = student.press(down.repeat(70))
   expect screen.contains("70 • b70") and screen.contains("─ 70 ─") and screen.contains("more ↑↓")
@@ -35,7 +31,7 @@ test "both panels follow the cursor down a long chart" {
 }
 
 test "Page Down scrolls the steps, and Tab gives them the whole screen" {
-  var student = Student.new(a_column(80))
+  var student = Student.new(actions_in_a_column(80))
   expect not student.press("").contains("• b50") and student.press("\x1b[6~").contains("• b50")
   expect not student.press("\t").contains("Chart") and student.press("\t").contains("Chart")
 }
@@ -54,14 +50,14 @@ test "a box that's added to another is joined to it, and its label shows as it's
 }
 
 test "a box that's added in the middle takes over the arrow, and deleting it gives that back" {
-  var student = Student.new(a_column(2))
+  var student = Student.new(actions_in_a_column(2))
   screen = student.press(down + "anew\r")
   expect screen.contains("2 • new") and screen.contains("3 • b2")
   expect student.press("x").contains("2 • b2")
 }
 
 test "Enter edits a label, and Escape puts it back" {
-  var student = Student.new(a_column(1))
+  var student = Student.new(actions_in_a_column(1))
   expect student.press(down + "\rxy").contains("• b1xy")
     and not student.press("\x1b").contains("xy")
   expect student.press("\r\x7f\x7f\r").contains("• (blank)")
@@ -146,7 +142,7 @@ test "a jump into a loop is explained, and u unties it" {
 test "a choice after a plain while is a tangle that u unties, and only the while is shaded" {
   text = "Hot?Blow,Drink Blow>Hot Drink>Rain Rain?Look,Coat Umbrella?Take,Coat Take>Out "
     + "Coat>Out Out>. Look>Umbrella"
-  var student = Student.new(drawn(text, List.filled_by(11, row => at(0, row))))
+  var student = Student.new(in_a_column(text))
   tangled = student.press("")
   expect tangled.contains("1 tangle") and tangled.contains("by copying “Coat”")
 
@@ -174,7 +170,7 @@ test "u takes every offer that's shown, and leaves the other boxes where they we
 }
 
 test "u does nothing where one copy isn't enough" {
-  knot = drawn("P?A,C A>B B>C C>D D>Q Q?A,.", List.filled_by(8, row => at(0, row)))
+  knot = in_a_column("P?A,C A>B B>C C>D D>Q Q?A,.")
   var student = Student.new(knot)
   expect student.press("").contains("No single copy")
   expect student.press("u").contains("No copy is on offer") and student.drawing() == knot
@@ -258,7 +254,7 @@ test "Ctrl-C cancels a new box, and however long it's held, it only asks about q
 }
 
 test "Ctrl-C puts a label back, and closes the help" {
-  var student = Student.new(a_column(2))
+  var student = Student.new(actions_in_a_column(2))
   expect student.press(down + down + "\r\x7f\x7f").contains("2 • (blank)")
   expect student.press(ctrl_c).contains("2 • b2")
   expect student.press("?").contains("move the cursor")
@@ -311,8 +307,7 @@ test "help fits a small screen, and other keys do nothing while it's open" {
 
 test "a line that's nested too deeply to indent shows its depth" {
   names = List.filled_by(30, id => "q{id}?{if id < 29 { "q{id + 1}" } else { "deepest" }},-")
-  var student =
-    Student.new(drawn(names.join(" ") + " deepest", List.filled_by(32, row => at(0, row))))
+  var student = Student.new(in_a_column(names.join(" ") + " deepest"))
   expect student.press(down.repeat(31)).contains("30» • deepest")
 }
 
@@ -328,10 +323,6 @@ test "the README's first chart fits a screen of 80 by 24" {
   screen = student.press("dtoo hot?\rablow on it\rc" + up + "\rn" + right + "adrink it\r")
   expect screen.contains("1 while “too hot?” is yes:") and screen.contains("3 • drink it")
   expect screen.contains("└──┤   blow on it") and screen.contains("drink it     │")
-}
-
-fn in_a_column(text: Str) -> Drawing {
-  drawn(text, List.filled_by(sketch(text).size(), row => at(0, row)))
 }
 
 // Returns the steps as they're shown with the whole screen to themselves.

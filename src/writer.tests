@@ -10,7 +10,7 @@ import ./programs {
   any_chart_with_no_loop, any_nest_of_loops, any_tidy_chart, with_knot, with_questions,
   with_stray_arrow,
 }
-import ./sketches { Scribble, each_chart, scribbled, sketch }
+import ./sketches { Scribble, each_chart, question, scribbled, sketch }
 
 fn text_of(chart: Chart) -> Text {
   write_steps(chart).map(line => "  ".repeat(line.depth) + line.step.words(chart)).join("\n")
