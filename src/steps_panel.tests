@@ -8,13 +8,13 @@ import ./sketches {
   Scribble, a_question_of_200_parts, any_label, in_a_column, letters_and_digits, scattered,
   scribbled,
 }
-import ./students { Student, down, up }
+import ./students { Student, down, step_rows, up }
 
 data ShownStep { depth: Int, words: Text, is_jumped_to: Bool }
 
 fn shown_steps(screen: Str) -> List<ShownStep> {
   var steps = List<ShownStep>()
-  rows = screen.lines()[1..].map(row => row.strip_prefix("│")?.trim_suffix("│") else "")
+  rows = step_rows(screen)
   for row in rows[..rows.find_where(row => row.is_blank()) else rows.size] {
     digits = rows[0].find('1') else panic("the first step has no number")
     number = row[..digits + 1].trim()
@@ -102,7 +102,7 @@ fn a_wordy_column(word_counts: [Int]) -> Drawing {
 }
 
 fn shows_whole_step(screen: Str, id: Int) -> Bool {
-  panel = screen.lines().map(row => row.cut_text("││").1 else row).join("\n")
+  panel = step_rows(screen).join("\n")
   panel.contains("first{id}.") and panel.contains("last{id}.")
 }
 
@@ -178,14 +178,14 @@ test "a step shows all of a label that has an odd space or a soft hyphen" {
   )
 
   screen = Student.new(Drawing.new(), (80, 24)).press("a{label}\r")
-  panel = screen.lines().filter_map(row => row.cut_text("││").1).join("\n")
+  panel = step_rows(screen).join("\n")
   expect letters_and_digits(panel) == "1" + letters_and_digits(label) and not panel.contains("…")
 }
 
 fn expect_whole_label(label: Str, columns: Int) {
   var drawing = in_a_column("Q?A,. A")
   for id in [1, 2] { drawing.relabel(id, label) }
-  rows = Student.new(drawing, (columns, 120)).press("\t").cut_text("╰").0.lines()[1..].join("\n")
+  rows = Student.new(drawing, (columns, 120)).steps()
   wanted = letters_and_digits(label)
   expect letters_and_digits(rows) == "1if{wanted}isyes2{wanted}" and not rows.contains("…")
 }

@@ -28,6 +28,28 @@ pub fn Student.press(edit self, keys: Str) -> Text { @frame_after(keys).text() }
 
 pub fn Student.drawing(self) -> Drawing { @screen.app.document.drawing.value }
 
+// Returns the rows inside the steps' panel, whether or not the chart is beside it.
+pub fn step_rows(screen: Str) -> List<Text> {
+  rows = screen.cut_text("\n╰").0.lines()
+  border = rows[0].char_list().find_last_where(char => char == '╭') else panic("there's no panel")
+  rows[1..].map(row => {
+    // The chart's panel may have letters of any width.
+    var rest = row
+    while tui.display_width(row[..row.size - rest.size]) <= border {
+      rest = rest.cut_text("│").1 else panic("the panel has no border")
+    }
+
+    Text(rest.trim_suffix("│"))
+  })
+}
+
+// Returns the steps as they're shown with the whole screen to themselves.
+pub fn Student.steps(edit self) -> Text {
+  rows = step_rows(@press("\t"))
+  _ = @press("\t")
+  rows.map(row => row.trim()).join("\n").trim()
+}
+
 // Returns the three rows of the notes' panel, which is the last one on the screen.
 pub fn note_on(screen: Str) -> List<Text> {
   rows = screen.lines()

@@ -5,7 +5,7 @@ import ./programs { any_tidy_chart, with_knot, with_questions, with_stray_arrow 
 import ./sketches {
   Scribble, actions_in_a_column, at, drawn, in_a_column, letters_and_digits, scattered, scribbled,
 }
-import ./students { Student, ctrl_c, down, home, left, note_on, right, true_notes, up }
+import ./students { Student, ctrl_c, down, home, left, note_on, right, step_rows, true_notes, up }
 
 fn a_loop() -> Drawing { drawn("Q?A,. A>Q", [at(0, 0), at(0, 1), at(0, 2), at(1, 1)]) }
 
@@ -115,12 +115,12 @@ test "moving boxes never changes the steps on the screen" (
   moves: List<u8>,
 ) {
   var student = Student.new(scattered(scribbled(scribbles.first_items(8)), seed), (80, 40))
-  before = student.press("\t").lines()[..30].join("\n")
+  before = step_rows(student.press("\t"))
   for choice in moves.first_items(30) {
     _ = student.press([up, down, left, right, "m"][choice % 5])
   }
 
-  expect student.press("").lines()[..30].join("\n") == before
+  expect step_rows(student.press("")) == before
 }
 
 fn a_tangle() -> Drawing {
@@ -323,17 +323,6 @@ test "the README's first chart fits a screen of 80 by 24" {
   screen = student.press("dtoo hot?\rablow on it\rc" + up + "\rn" + right + "adrink it\r")
   expect screen.contains("1 while “too hot?” is yes:") and screen.contains("3 • drink it")
   expect screen.contains("└──┤   blow on it") and screen.contains("drink it     │")
-}
-
-// Returns the steps as they're shown with the whole screen to themselves.
-fn Student.steps(edit self) -> Text {
-  rows = @press("\t")
-    .cut_text("╰").0
-    .lines()[1..]
-    .map(row => { Text(row.trim_prefix("│").trim_suffix("│").trim()) })
-
-  _ = @press("\t")
-  rows.join("\n").trim()
 }
 
 test "two arrows of a joined question are one tangle, and u moves them together" {
