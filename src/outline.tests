@@ -1,77 +1,9 @@
 // Draws the charts of random tidy programs, and expects to get tidy programs back.
-import random
-import ./programs { any_tidy_chart, redrawn, with_knot, with_plain_loop, with_stray_arrow }
+import ./programs {
+  any_textbook_chart, any_tidy_chart, redrawn, with_knot, with_plain_loop, with_stray_arrow,
+}
 import ./report { Report }
 import ./sketches { Scribble, scribbled, sketch }
-
-data Targets { end: Id, top: Id? = none, exit: Id? = none }
-
-type Author { chart: Chart, rng: random.Rng, uses_jumps: Bool }
-
-fn Author.action(edit self, next: Id) -> Id {
-  id = @chart.add(:action, "b{@chart.size()}")
-  @chart.connect(Arrow { from: id, exit: :next }, next)
-  id
-}
-
-fn Author.diamond(edit self) -> Id { @chart.add(:diamond, "b{@chart.size()}") }
-
-fn Author.branch(edit self, from: Id, one: Id, other: Id) {
-  is_swapped = @rng.below(2) == 0
-  @chart.connect(Arrow { from, exit: :yes }, if is_swapped { other } else { one })
-  @chart.connect(Arrow { from, exit: :no }, if is_swapped { one } else { other })
-}
-
-// Draws `size` steps that lead to `next`, and returns the first box.
-fn Author.steps(edit self, size: Int, next: Id, targets: Targets) -> Id {
-  if size == 0 { return next }
-  inside = @rng.below(size)
-  rest = @steps(size - 1 - inside, next, targets)
-  form = @rng.below(if @uses_jumps { 6 } else { 4 })
-  if form == 0 { return @action(@steps(inside, rest, targets)) }
-
-  diamond = @diamond()
-  match form {
-    1 => {
-      half = @rng.below(inside + 1)
-      @branch(diamond, @steps(half, rest, targets), @steps(inside - half, rest, targets))
-    }
-    2 => @branch(
-      diamond,
-      @steps(inside, diamond, Targets { ..targets, top: diamond, exit: rest }),
-      rest,
-    )
-    3 => {
-      // This blank box is removed at the end, so that the loop may begin with another loop.
-      top = @chart.add(:action, "")
-      body = @steps(inside, diamond, Targets { ..targets, top, exit: rest })
-      @chart.connect(Arrow { from: top, exit: :next }, body)
-      @branch(diamond, top, rest)
-      return top
-    }
-    else => {
-      jumps = [targets.top, targets.exit, Id.of(targets.end)].filter_map(target => target)
-      var jump = jumps[@rng.below(jumps.size)]
-      for _ in 0..@rng.below(3) { jump = @action(jump) }
-      @branch(diamond, jump, @steps(inside, rest, targets))
-    }
-  }
-
-  diamond
-}
-
-fn tidy_chart(seed: u64, size: Int, uses_jumps: Bool) -> Chart {
-  var author = Author { chart: Chart.new(), rng: random.new(seed), uses_jumps }
-  end = author.chart.add(:end, "")
-  first = author.steps(size, end, Targets { end })
-  author.chart.connect(Arrow { from: 0, exit: :next }, first)
-  while author.chart.shapes.find_where(shape => shape.kind is :action and shape.label == "")
-      is some(blank) {
-    author.chart.remove(blank)
-  }
-
-  author.chart
-}
 
 // A loop's own test becomes its "while" or its "until", so it doesn't count as a jump.
 fn without_loop_test(body: [Part]) -> [Part] {
@@ -95,13 +27,13 @@ fn has_go_to(chart: Chart) -> Bool { jumps_in(outline(chart)).any(jump => jump i
 
 test "a chart of plain choices, whiles and untils is written with no jumps at all" {
   for seed in 0..3000 {
-    expect jumps_in(outline(tidy_chart(u64(seed), seed % 30, uses_jumps: false))) == []
+    expect jumps_in(outline(any_textbook_chart(u64(seed), seed % 30, uses_jumps: false))) == []
   }
 }
 
 test "a chart that also leaves loops, restarts them and stops early needs no go to" {
   for seed in 0..9000 {
-    expect not has_go_to(tidy_chart(u64(seed), seed % 30, uses_jumps: true))
+    expect not has_go_to(any_textbook_chart(u64(seed), seed % 30, uses_jumps: true))
   }
 }
 
@@ -148,7 +80,7 @@ fn can_be_done_twice(id: Id, chart: Chart) -> Bool {
 test "among plain whiles and untils, wherever knots are put, no step that's done once is in a loop" {
   set_time_limit(120s)
   for seed in 0..2000 {
-    var chart = tidy_chart(u64(seed), 1 + seed % 10, uses_jumps: false)
+    var chart = any_textbook_chart(u64(seed), 1 + seed % 10, uses_jumps: false)
     for count in 0..1 + seed % 3 { chart = with_knot(chart, u64(3 * seed + count)) }
     report = Report.of(chart)
     for id, _ in report.line_of {

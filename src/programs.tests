@@ -1,24 +1,25 @@
-// Draws the charts of random tidy programs, of every form that NOTES.md allows: any block may end
-// by leaving its loop, restarting it or stopping. A while or an until is a case of that. About one
-// in 7,000 isn't tidy after all, since it relies on a plain loop's holding what follows it.
+// Draws random charts for tests: those of tidy programs, and those with something wrong.
 import random
 import ./chart { Arrow, Chart, Id, exit_for, start_id }
 
-// Where a block can lead: on to what follows it, to its loop's top, and out of that loop.
-data Targets { next: Id, top: Id? = none, exit: Id? = none }
-
-// `tops` are blank boxes that stand for the tops of loops, until the chart is finished.
-type Programmer { chart: Chart, rng: random.Rng, end: Id, tops: List<Id> = [] }
-
-// The boxes are numbered in a random order.
+// Draws a tidy program of any form that NOTES.md allows, with its boxes in a random order. Any
+// block may end by leaving its loop, restarting it or stopping, and a while or an until is a case
+// of that. About one in 7,000 isn't tidy after all, since it relies on a plain loop's holding what
+// follows it.
 pub fn any_tidy_chart(seed: u64, size: Int) -> Chart {
-  var chart = Chart.new()
-  end = chart.add(:end, "")
-  var programmer = Programmer { chart, rng: random.new(seed), end }
-  first = programmer.block(size, Targets { next: end }, [])
-  programmer.chart.connect(Arrow { from: start_id, exit: :next }, first)
-  for top in reverse programmer.tops.sorted() { programmer.chart.remove(top) }
-  shuffled(programmer.chart, edit programmer.rng)
+  var programmer = Programmer.new(seed)
+  first = programmer.block(size, Targets { next: programmer.end }, [])
+  chart = programmer.finish(first)
+  shuffled(chart, edit programmer.rng)
+}
+
+// Draws a program in which every loop is a while or an until. `any_tidy_chart` seldom does that, so
+// it can't show that such a program comes back with no jumps, and with nothing extra in its loops.
+// With `uses_jumps`, a branch may also leave its loop, restart it or stop.
+pub fn any_textbook_chart(seed: u64, size: Int, uses_jumps: Bool) -> Chart {
+  var programmer = Programmer.new(seed)
+  first = programmer.textbook_block(size, Targets { next: programmer.end }, uses_jumps)
+  programmer.finish(first)
 }
 
 // Returns a chart of the same shape, with other lengths of paths, other sides for yes and no, and
@@ -152,6 +153,39 @@ fn shuffled(chart: Chart, edit rng: random.Rng) -> Chart {
   Chart.of(shapes) else panic("Start is still first")
 }
 
+// Where a block can lead: on to what follows it, to its loop's top, and out of that loop.
+data Targets { next: Id, top: Id? = none, exit: Id? = none }
+
+// `tops` are blank boxes that stand for the tops of loops until the chart is finished, so that a
+// loop may begin with another loop.
+type Programmer { chart: Chart, rng: random.Rng, end: Id, tops: List<Id> = [] }
+
+fn Programmer.new(seed: u64) -> Programmer {
+  var chart = Chart.new()
+  end = chart.add(:end, "")
+  Programmer { chart, rng: random.new(seed), end }
+}
+
+fn Programmer.finish(edit self, first: Id) -> Chart {
+  @chart.connect(Arrow { from: start_id, exit: :next }, first)
+  for top in reverse @tops.sorted() { @chart.remove(top) }
+  @chart
+}
+
+fn Programmer.action(edit self, next: Id) -> Id {
+  id = @chart.add(:action, "b{@chart.size()}")
+  @chart.connect(Arrow { from: id, exit: :next }, next)
+  id
+}
+
+fn Programmer.diamond(edit self) -> Id { @chart.add(:diamond, "b{@chart.size()}") }
+
+fn Programmer.top(edit self) -> Id {
+  top = @chart.add(:action, "")
+  @tops.push(top)
+  top
+}
+
 // Draws at least `size` steps, and returns the first box. They lead to each of `owed`, which is how
 // every box comes to be reached, and every loop to go round.
 fn Programmer.block(edit self, size: Int, targets: Targets, owed: [Id]) -> Id {
@@ -181,14 +215,8 @@ fn Programmer.block(edit self, size: Int, targets: Targets, owed: [Id]) -> Id {
   @choice(inside, Targets { ..targets, next }, shares[0], shares[1])
 }
 
-fn Programmer.action(edit self, next: Id) -> Id {
-  id = @chart.add(:action, "b{@chart.size()}")
-  @chart.connect(Arrow { from: id, exit: :next }, next)
-  id
-}
-
 fn Programmer.choice(edit self, size: Int, targets: Targets, one: [Id], other: [Id]) -> Id {
-  from = @chart.add(:diamond, "b{@chart.size()}")
+  from = @diamond()
   (half, answer) = (@rng.below(size + 1), @rng.below(2) == 0)
   @chart.connect(Arrow { from, exit: exit_for(answer) }, @block(half, targets, one))
   @chart.connect(Arrow { from, exit: exit_for(not answer) }, @block(size - half, targets, other))
@@ -196,12 +224,56 @@ fn Programmer.choice(edit self, size: Int, targets: Targets, one: [Id], other: [
 }
 
 fn Programmer.repetition(edit self, size: Int, exit: Id) -> Id {
-  top = @chart.add(:action, "")
-  @tops.push(top)
+  top = @top()
   var owed: List<Id> = [top, exit, @end, exit]
   owed.truncate(2 + @rng.below(3))
   @rng.shuffle(edit owed)
   first = @block(size, Targets { next: top, top, exit }, owed)
   @chart.connect(Arrow { from: top, exit: :next }, first)
   top
+}
+
+// Draws `size` steps, and returns the first box.
+fn Programmer.textbook_block(edit self, size: Int, targets: Targets, uses_jumps: Bool) -> Id {
+  if size == 0 { return targets.next }
+  inside = @rng.below(size)
+  rest = @textbook_block(size - 1 - inside, targets, uses_jumps)
+  onward = Targets { ..targets, next: rest }
+  form = @rng.below(if uses_jumps { 6 } else { 4 })
+  if form == 0 { return @action(@textbook_block(inside, onward, uses_jumps)) }
+
+  diamond = @diamond()
+  match form {
+    1 => {
+      half = @rng.below(inside + 1)
+      one = @textbook_block(half, onward, uses_jumps)
+      @branch(diamond, one, @textbook_block(inside - half, onward, uses_jumps))
+    }
+    2 => {
+      in_while = Targets { next: diamond, top: diamond, exit: rest }
+      @branch(diamond, @textbook_block(inside, in_while, uses_jumps), rest)
+    }
+    3 => {
+      top = @top()
+      body = @textbook_block(inside, Targets { next: diamond, top, exit: rest }, uses_jumps)
+      @chart.connect(Arrow { from: top, exit: :next }, body)
+      @branch(diamond, top, rest)
+      return top
+    }
+    else => {
+      jumps = [targets.top, targets.exit, Id.of(@end)].filter_map(target => target)
+      var jump = jumps[@rng.below(jumps.size)]
+      for _ in 0..@rng.below(3) { jump = @action(jump) }
+      @branch(diamond, jump, @textbook_block(inside, onward, uses_jumps))
+    }
+  }
+
+  diamond
+}
+
+// Either box may be the one that yes leads to.
+fn Programmer.branch(edit self, from: Id, one: Id, other: Id) {
+  is_swapped = @rng.below(2) == 0
+  @chart.connect(Arrow { from, exit: :yes }, if is_swapped { other } else { one })
+  @chart.connect(Arrow { from, exit: :no }, if is_swapped { one } else { other })
 }
