@@ -1,6 +1,7 @@
 #!/usr/bin/env python3
 """Opens large charts in the built program, edits each, and checks that it's saved and printed."""
-import fcntl, json, os, pty, random, re, select, struct, subprocess, sys, termios, time
+import json, random, re, subprocess, sys, time
+from terminal import PROGRAM, Terminal
 
 BOXES = int(sys.argv[1]) if len(sys.argv) > 1 else 500
 TIME_LIMIT = 50  # seconds for each chart
@@ -79,37 +80,21 @@ def write_chart(path, box_at):
         json.dump({"boxes": boxes}, file)
 
 
-def read_until(terminal, words, deadline):
-    output = b""
-    while words not in output:
-        assert select.select([terminal], [], [], max(deadline - time.time(), 0))[0], "too slow"
-        output += os.read(terminal, 65536)
-
-
 def edit_chart(path):
-    terminal, child_end = pty.openpty()
-    fcntl.ioctl(terminal, termios.TIOCSWINSZ, struct.pack("HHHH", 50, 160, 0, 0))
-    child = subprocess.Popen([os.environ["PROGRAM"], path], stdin=child_end, stdout=child_end)
-    try:
-        start = time.time()
-        read_until(terminal, b"Start", start + TIME_LIMIT)
+    start = time.time()
+    with Terminal(path, columns=160, rows=50, time_limit=TIME_LIMIT) as editor:
+        editor.wait_for("Start")
         opened = time.time()
-        os.write(terminal, b"a@")
-        read_until(terminal, b"@", start + TIME_LIMIT)
+        editor.type("a@")
+        editor.wait_for("@")
         print(f"{path}: opened in {opened - start:.2f}s, two keys in {time.time() - opened:.2f}s")
-        os.write(terminal, b"\rq")
-        while child.poll() is None:
-            assert time.time() < start + TIME_LIMIT, "it didn't quit"
-            if select.select([terminal], [], [], 0.05)[0]:
-                os.read(terminal, 65536)
-        assert child.returncode == 0
-    finally:
-        child.kill()
+        editor.type("\rq")
+        assert editor.wait_for_exit() == 0
 
 
 def print_steps(path):
     start = time.time()
-    steps = subprocess.check_output([os.environ["PROGRAM"], "--steps", path], timeout=TIME_LIMIT).decode()
+    steps = subprocess.check_output([PROGRAM, "--steps", path], timeout=TIME_LIMIT).decode()
     print(f"{path}: printed in {time.time() - start:.2f}s")
     lines = steps.splitlines()
     assert [int(line.split()[0]) for line in lines] == list(range(1, len(lines) + 1))

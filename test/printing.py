@@ -1,8 +1,8 @@
 #!/usr/bin/env python3
 """Runs --steps in the built program, on real files, pipes and terminals."""
-import fcntl, json, os, pty, select, struct, subprocess, termios, time, tty
+import json, os, subprocess
+from terminal import PROGRAM, Terminal
 
-PROGRAM = os.environ["PROGRAM"]
 TIME_LIMIT = 20  # seconds for each wait
 
 
@@ -15,21 +15,6 @@ def run(*arguments):
     os.close(keys)
     os.close(typist)
     return done.returncode, done.stdout.decode(), done.stderr.decode()
-
-
-def start_on_terminal(*arguments):
-    terminal, child_end = pty.openpty()
-    tty.setraw(child_end)
-    fcntl.ioctl(terminal, termios.TIOCSWINSZ, struct.pack("HHHH", 24, 80, 0, 0))
-    return subprocess.Popen([PROGRAM, *arguments], stdin=child_end, stdout=child_end), terminal
-
-
-def read_until(terminal, words):
-    output = b""
-    while words.encode() not in output:
-        assert select.select([terminal], [], [], TIME_LIMIT)[0], f"it didn't show {words}"
-        output += os.read(terminal, 65536)
-    return output.decode(errors="replace")
 
 
 def state_of(path):
@@ -47,25 +32,15 @@ def expect_game_is_printed_and_untouched():
 
 
 def a_file_that_is_open_or_read_only():
-    editor, terminal = start_on_terminal("game.json")
-    try:
-        read_until(terminal, "Start")
-        os.write(terminal, b"2")
-        deadline = time.time() + TIME_LIMIT
-        while not os.path.exists("game.json"):
-            assert time.time() < deadline, "it wasn't saved"
-            time.sleep(0.05)
-        os.write(terminal, b"aunfinished")
-        read_until(terminal, "unfinished")
+    with Terminal("game.json") as editor:
+        editor.wait_for("Start")
+        editor.type("2")
+        editor.read_until(lambda: os.path.exists("game.json"))
+        editor.type("aunfinished")
+        editor.wait_for("unfinished")
         expect_game_is_printed_and_untouched()
-        os.write(terminal, b"\x03q")
-        while editor.poll() is None:
-            assert time.time() < deadline, "it didn't quit"
-            if select.select([terminal], [], [], 0.05)[0]:
-                os.read(terminal, 65536)
-        assert editor.returncode == 0
-    finally:
-        editor.kill()
+        editor.type("\x03q")
+        assert editor.wait_for_exit() == 0
     os.chmod("game.json", 0o444)
     expect_game_is_printed_and_untouched()
 
@@ -77,8 +52,8 @@ def a_step_that_is_longer_than_a_row_or_a_pipe():
         json.dump({"boxes": [start, {"kind": "action", "label": label, "column": 0, "row": 1}]}, file)
     assert run("long.json", "--steps") == (0, f"1 • {label}\n", "")
 
-    child, terminal = start_on_terminal("--steps", "long.json")
-    assert read_until(terminal, "end\n") == f"1 • {label}\n" and child.wait(TIME_LIMIT) == 0
+    with Terminal("--steps", "long.json", is_raw=True) as printer:
+        assert printer.wait_for_exit() == 0 and printer.output() == f"1 • {label}\n"
 
     child = subprocess.Popen([PROGRAM, "--steps", "long.json"], stdout=subprocess.PIPE, stderr=subprocess.PIPE)
     child.stdout.close()
