@@ -7,20 +7,12 @@
 part way_out, search, plain, needless
 
 import graph
-import ./chart { Arrow, Chart, Id, start_id }
+import ./chart { Chart, Id, start_id }
 import ./flow { Edge, Flow, Link, Node }
+import ./page { lines_of }
+import ./parts { Part, go_to_targets }
 import ./questions { Test }
 import ./rounds { loop_end, loops_go_round, plain_loops_repeat_all }
-import ./writer { lines_of }
-
-pub type Part =
-  | act(Id)
-  | choice(Test, if_so: List<Part>, if_not: List<Part>)
-  | repetition(top: Node, body: List<Part>)
-  | jump(Jump)
-  | missing(Arrow)
-
-pub type Jump = leave_loop | restart_loop | stop | go_to(Node, List<Arrow>)
 
 pub fn outline(chart: Chart) -> List<Part> {
   arranged = least_tangled(chart)
@@ -70,15 +62,6 @@ fn searched(chart: Chart, spares_plain_loops: Bool) -> List<Part> {
 
 fn less_tangled(take first: List<Part>, take second: List<Part>) -> List<Part> {
   if go_to_targets(second).size < go_to_targets(first).size { second } else { first }
-}
-
-pub fn go_to_targets(parts: [Part]) -> List<Node> {
-  parts.flat_map(part => match part {
-    :choice(_, if_so, if_not) => go_to_targets(if_so) + go_to_targets(if_not)
-    :repetition(_, body) => go_to_targets(body)
-    :jump(:go_to(node, _)) => [node]
-    :act(_) | :jump(_) | :missing(_) => []
-  })
 }
 
 fn arrange(flow: Flow, take search: Search? = none) -> List<Part> {

@@ -1,4 +1,5 @@
 // Draws the charts of random tidy programs, and expects to get tidy programs back.
+import ./parts { Jump }
 import ./programs {
   any_textbook_chart, any_tidy_chart, redrawn, with_knot, with_plain_loop, with_stray_arrow,
 }
