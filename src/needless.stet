@@ -1,10 +1,11 @@
 // Takes out each "go to" that leads just where the reader would go without it. That depends on what
 // comes to be written next, so it's only known once the steps have been arranged.
-part of outline
+import ./flow { Node }
+import ./parts { Part }
 
 // `after` has the nodes that begin where a reader goes off the end of these parts, and `tops` those
 // of the loops around them that begin where they do.
-fn without_needless_go_tos(parts: [Part], after: [Node] = [], tops: [Node] = []) -> List<Part> {
+pub fn without_needless_go_tos(parts: [Part], after: [Node] = [], tops: [Node] = []) -> List<Part> {
   // This works from the end, so `kept` is backward until it's returned.
   var kept = List<Part>(), next = copy after
   for at, part in reverse parts {

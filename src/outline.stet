@@ -1,70 +1,29 @@
-// Arranges a chart's boxes as nested choices and loops, with each box in one place.
+// Outlines a chart's boxes as nested choices and loops, with each box in one place. A chart may be
+// outlined several times over, and src/arrangement.stet chooses among the results.
 //
 // It follows the arrows from Start. At a diamond it picks the node where the branches meet again,
 // and at a loop the node that comes after it. That node, and all that it leads to, are reserved
 // while the branches or the loop are arranged. An arrow to a node that's reserved or already placed
 // becomes a jump.
-part way_out, search, plain, needless
+part way_out, search
 
 import graph
-import ./chart { Chart, Id, start_id }
+import ./chart { Id, start_id }
 import ./flow { Edge, Flow, Link, Node }
-import ./page { lines_of }
-import ./parts { Part, go_to_targets }
+import ./parts { Part }
+import ./plain { PlainLoops }
 import ./questions { Test }
-import ./rounds { loop_end, loops_go_round, plain_loops_repeat_all }
 
-pub fn outline(chart: Chart) -> List<Part> {
-  arranged = least_tangled(chart)
-  if go_to_targets(arranged).is_empty() { return arranged }
-  parts = without_needless_go_tos(arranged)
-  if parts == arranged or has_sound_loops(parts, chart) { return parts }
+// Ends each loop by the rules of thumb in src/way_out.stet.
+pub fn outline_by_rules(flow: Flow) -> List<Part> { build(flow, search: none) }
 
-  // A loop was split in two, and the outer one only went round by a needless "go to". The search
-  // never writes a "go to" from one to another of the loops that it splits.
-  without_needless_go_tos(searched(chart, spares_plain_loops: true))
+// Ends each loop where src/search.stet finds the fewest "go to"s, but each of `plain` at its own
+// exit. The search splits loops itself, so those of `flow` should be whole.
+pub fn outline_by_search(flow: Flow, take plain: PlainLoops?) -> List<Part> {
+  build(flow, Search.new(flow, plain))
 }
 
-fn has_sound_loops(parts: [Part], chart: Chart) -> Bool {
-  lines = lines_of(parts)
-  loops_go_round(lines) and plain_loops_repeat_all(lines, chart)
-}
-
-fn least_tangled(chart: Chart) -> List<Part> {
-  flow = Flow.of(chart)
-  first = arrange(flow)
-  targets = go_to_targets(first)
-  if targets.is_empty() { return first }
-
-  // A "go to" may be how an inner loop is left, if that begins with the same box as the outer one.
-  second = arrange(Flow.of(chart, gates: Set.of(targets.map(node => flow.first_box(node)))))
-  best = less_tangled(first, second)
-  if flow.loops.is_empty() { return best }
-
-  // Whether a loop is plain may depend on how it's split, so the search has a free hand at first.
-  freest = improved(best, chart, spares_plain_loops: false)
-  if keeps_plain_loops(freest, chart, flow) { return freest }
-  allowed = if keeps_plain_loops(best, chart, flow) { best } else { first }
-  improved(allowed, chart, spares_plain_loops: true)
-}
-
-// Rules of thumb give the plainest steps, but can miss a tidy version that a search finds.
-fn improved(take parts: List<Part>, chart: Chart, spares_plain_loops: Bool) -> List<Part> {
-  if go_to_targets(parts).is_empty() { return parts }
-  less_tangled(parts, searched(chart, spares_plain_loops))
-}
-
-fn searched(chart: Chart, spares_plain_loops: Bool) -> List<Part> {
-  whole = Flow.of(chart, may_split: false)
-  plain = if spares_plain_loops { PlainLoops.of(whole) } else { none }
-  arrange(whole, Search.new(whole, plain))
-}
-
-fn less_tangled(take first: List<Part>, take second: List<Part>) -> List<Part> {
-  if go_to_targets(second).size < go_to_targets(first).size { second } else { first }
-}
-
-fn arrange(flow: Flow, take search: Search? = none) -> List<Part> {
+fn build(flow: Flow, take search: Search?) -> List<Part> {
   var builder = Builder { flow, search, is_taken: List.filled(flow.edges.size, false) }
   builder.block(flow.first_edge(), Scope { follow: :stop })
 }

@@ -20,3 +20,25 @@ pub fn go_to_targets(parts: [Part]) -> List<Node> {
     :act(_) | :jump(_) | :missing(_) => []
   })
 }
+
+// Returns the boxes in the order that they're written.
+pub fn boxes_in(parts: [Part]) -> List<Id> {
+  var boxes = List<Id>()
+  add_boxes(edit boxes, parts)
+  boxes
+}
+
+fn add_boxes(edit boxes: List<Id>, parts: [Part]) {
+  for part in parts {
+    match part {
+      :act(id) => boxes.push(id)
+      :choice(test, if_so, if_not) => {
+        boxes.push(test.diamond)
+        add_boxes(edit boxes, if_so)
+        add_boxes(edit boxes, if_not)
+      }
+      :repetition(_, body) => add_boxes(edit boxes, body)
+      :jump(_) | :missing(_) => {}
+    }
+  }
+}

@@ -1,27 +1,18 @@
-// Keeps what follows a plain loop out of it. A loop is plain if just one arrow leads out of the
-// boxes that it repeats, and every loop among those is plain too.
-part of outline
-
-// Returns whether no plain loop holds a box that it can't repeat. That goes for the loops as
-// they're written, and for those of `flow` too, since making up an inner loop with two ways out is
-// no excuse.
-fn keeps_plain_loops(parts: [Part], chart: Chart, flow: Flow) -> Bool {
-  lines = lines_of(parts)
-  plain = PlainLoops.of(flow)
-  for at, line in lines {
-    if not line.step.opens_loop() { continue }
-    held = lines[at..loop_end(lines, at)].filter_map(inside => inside.step.first_box())
-    top = flow.top_before(held[0])
-    if plain.exits.has(top) and not held.all(id => flow.members(top).has(id)) { return false }
-  }
-
-  plain_loops_repeat_all(lines, chart)
-}
+// Finds a chart's plain loops, so that what follows one can be kept out of it. A loop is plain if
+// just one arrow leads out of the boxes that it repeats, and every loop among those is plain too.
+import graph
+import ./chart { Id }
+import ./flow { Flow, Link, Node }
+import ./parts { Part, boxes_in }
 
 // `exits` has the one way out of each plain loop, and `sources` the boxes that lead to each box.
-type PlainLoops { flow: read Flow, exits: Map<Node, Link> = Map(), sources: List<List<Id>> }
+pub type PlainLoops {
+  flow: read Flow,
+  pub readonly exits: Map<Node, Link> = Map(),
+  sources: List<List<Id>>,
+}
 
-fn PlainLoops.of(flow: Flow) -> PlainLoops {
+pub fn PlainLoops.of(flow: Flow) -> PlainLoops {
   var sources = List.filled(flow.edges.size, List<Id>())
   for from, edges in flow.edges {
     if flow.loop_at(from) is not none { break }
@@ -38,9 +29,24 @@ fn PlainLoops.of(flow: Flow) -> PlainLoops {
   plain
 }
 
+// Returns whether each of these loops is written with none but its own boxes in it.
+pub fn PlainLoops.are_kept_by(self, parts: [Part]) -> Bool {
+  parts.all(part => match part {
+    :choice(_, if_so, if_not) => @are_kept_by(if_so) and @are_kept_by(if_not)
+    :repetition(_, body) => @may_hold(boxes_in(body)) and @are_kept_by(body)
+    :act(_) | :jump(_) | :missing(_) => true
+  })
+}
+
+// Returns whether the loop that begins with the first of these boxes may hold them all.
+fn PlainLoops.may_hold(self, boxes: [Id]) -> Bool {
+  top = @flow.top_before(boxes[0])
+  not @exits.has(top) or boxes.all(id => @flow.members(top).has(id))
+}
+
 // Takes an inner loop that begins with the one at `top`, and holds the boxes that `is_held` picks.
 // Returns its one way out, or none if it isn't plain.
-fn PlainLoops.inner_exit_of(self, top: Node, is_held: fn(Id) -> Bool) -> Link? {
+pub fn PlainLoops.inner_exit_of(self, top: Node, is_held: fn(Id) -> Bool) -> Link? {
   members = @flow.members(top)
   repeated = graph.reachable([@flow.first_box(top)], id => {
     @sources[id].filter(from => members.has(from) and is_held(from))

@@ -1,6 +1,7 @@
 // Checks that every loop in the written steps can go round, and that a plain one holds only what it
-// repeats. It reads them as src/reading.stet does, and shares nothing with the code that writes
-// them.
+// repeats. It reads them as src/reading.stet does, and uses none of the code that writes them.
+// src/writer.stet has it pass the finished steps, and src/arrangement.stet asks it which outlines
+// would pass. So neither would notice a mistake here, which is why this has claims and tests.
 import ./chart { Chart, Id }
 import ./reading { next_lines }
 import ./steps { Line }
@@ -79,7 +80,7 @@ fn arrows_between_steps(lines: [Line], chart: Chart) -> List<(Id, Id)> {
 }
 
 // Returns the first line past a loop. A `repeat` has its `until` in it.
-pub fn loop_end(lines: [Line], top: Size) -> Size {
+fn loop_end(lines: [Line], top: Size) -> Size {
   var end = top + 1
   while end < lines.size and lines[end].depth > lines[top].depth { end += 1 }
   if end < lines.size and lines[top].step is :repeat { end + 1 } else { end }

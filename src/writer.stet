@@ -1,8 +1,8 @@
 // Rewrites a chart as indented steps.
+import ./arrangement { arrange }
 import ./behavior { behave_alike }
 import ./chart { Chart }
 import ./joins { Joins }
-import ./outline
 import ./page { lines_of }
 import ./reading { described_chart, is_faithful, names_right_arrows }
 import ./rounds { loops_can_go_round, loops_go_round, plain_loops_repeat_all }
@@ -15,8 +15,8 @@ pub fn write_steps(chart: Chart) -> List<Line> {
   claim names_right_arrows(result)
 
   joins = Joins.of(chart)
-  lines = lines_of(outline.outline(joins.merged))
-    .map(line => Line { ..line, step: in_full(line.step, joins) })
+  lines =
+    lines_of(arrange(joins.merged)).map(line => Line { ..line, step: in_full(line.step, joins) })
   if not is_faithful(lines, chart) { panic("the steps don't do what the chart does") }
   if not loops_go_round(lines) { panic("the steps have a loop that can't go round") }
   if not plain_loops_repeat_all(lines, chart) { panic("a plain loop holds too much") }

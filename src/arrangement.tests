@@ -1,4 +1,7 @@
 // Draws the charts of random tidy programs, and expects to get tidy programs back.
+import graph
+import ./chart { Id }
+import ./flow { Node }
 import ./parts { Jump }
 import ./programs {
   any_textbook_chart, any_tidy_chart, redrawn, with_knot, with_plain_loop, with_stray_arrow,
@@ -24,11 +27,11 @@ fn jumps_in(parts: [Part]) -> List<Jump> {
   })
 }
 
-fn has_go_to(chart: Chart) -> Bool { jumps_in(outline(chart)).any(jump => jump is :go_to(_, _)) }
+fn has_go_to(chart: Chart) -> Bool { jumps_in(arrange(chart)).any(jump => jump is :go_to(_, _)) }
 
 test "a chart of plain choices, whiles and untils is written with no jumps at all" {
   for seed in 0..3000 {
-    expect jumps_in(outline(any_textbook_chart(u64(seed), seed % 30, uses_jumps: false))) == []
+    expect jumps_in(arrange(any_textbook_chart(u64(seed), seed % 30, uses_jumps: false))) == []
   }
 }
 
@@ -52,7 +55,7 @@ test "a knot in any tidy program costs at most its own go to" {
   set_time_limit(120s)
   for seed in 0..3000 {
     chart = with_knot(any_tidy_chart(u64(seed), seed % 20), u64(seed))
-    expect go_to_targets(outline(chart)).size <= 1
+    expect go_to_targets(arrange(chart)).size <= 1
   }
 }
 
@@ -67,7 +70,7 @@ test "plain loops cost a tidy program no go to, and a knot among them costs at m
   for seed in 0..3000 {
     chart = with_plain_loops(any_tidy_chart(u64(seed), seed % 16), seed)
     expect not has_go_to(chart)
-    expect go_to_targets(outline(with_knot(chart, u64(seed)))).size <= 1
+    expect go_to_targets(arrange(with_knot(chart, u64(seed)))).size <= 1
   }
 }
 
@@ -111,7 +114,7 @@ test "an inner loop may lead back to the top of the outer one, however it's draw
   )
 
   for seed in 0..200 {
-    parts = outline(redrawn(sketch(drawn), u64(seed)))
+    parts = arrange(redrawn(sketch(drawn), u64(seed)))
     expect go_to_targets(parts) == [] and loops_in(parts).size == loops
   }
 }
@@ -131,7 +134,7 @@ test "where such a chart needs a go to, that's the only one, and it's the way ba
   )
 
   for seed in 0..200 {
-    parts = outline(redrawn(sketch(drawn), u64(seed)))
+    parts = arrange(redrawn(sketch(drawn), u64(seed)))
     [target] = go_to_targets(parts) else panic("seed {seed} doesn't have one go to")
     expect loops_in(parts).size == loops and loops_in(parts).any(((top, _)) => top == target)
   }
@@ -155,7 +158,7 @@ fn can_finish(parts: [Part]) -> Bool {
 }
 
 fn expect_loops_go_round(chart: Chart) {
-  for (top, body) in loops_in(outline(chart)) {
+  for (top, body) in loops_in(arrange(chart)) {
     expect can_finish(body) or takes(body, :restart_loop) or go_to_targets(body).has(top)
   }
 }
