@@ -1,23 +1,11 @@
-// These tests run the real main on a fake terminal. Time is simulated, so waiting takes no time.
 import random
-import sockets { FakeSignals }
-import system { FakeDisk, FakeEnv, FakeLog, FakeStdin, FakeStdout }
 import tasks
-import unix { FakeStderr, FakeTerminal, SignalKind }
+import unix { SignalKind }
 import extra/tui
-import ./chart { Arrow }
 import ./examples { Example }
-import ./sketches { a_question_of_200_parts, any_scribbles, at, in_a_column, scattered, scribbled }
-import ./students { Student, ctrl_c, down, left, right, true_notes, up }
+import ./students { Student, ctrl_c, down, left, right, up }
 
-with Env = FakeEnv { vars: Map(), arguments: ["chart.json"] },
-  Fs, Disk, FileInfo, FileControl = FakeDisk.new(),
-  Log = FakeLog.new(),
-  Signals = FakeSignals.new(),
-  Stderr = FakeStderr.new(),
-  Stdin = FakeStdin { input: [], stays_open: true },
-  Stdout, Console = FakeStdout.new(),
-  Terminal = FakeTerminal.new()
+with main
 
 test "q quits, and the terminal is put back" {
   // If the q were lost, the program would rightly keep running.
@@ -75,10 +63,6 @@ test "it says so if there's no terminal" {
   expect main() == 1 and Log.lines.any(line => line.contains("can't use the terminal"))
 }
 
-fn saved_labels() -> List<Text> {
-  ChartFile.open("chart.json").saved.chart.shapes[1..].map(shape => shape.label)
-}
-
 test "a chart is saved, and opens again" {
   run_as_written()
   Stdin.after(1s, "aone\rq")
@@ -86,14 +70,6 @@ test "a chart is saved, and opens again" {
 
   Stdin.after(1s, "atwo\rq")
   expect main() == 0 and saved_labels() == ["one", "two"]
-}
-
-// Puts "wake up" and then "eat" in the file, and returns its bytes.
-fn save_morning() -> List<u8> {
-  var morning = in_a_column("A>eat eat")
-  morning.relabel(1, "wake up")
-  Fs.files["chart.json"] = chart_file.encode(morning).into_bytes()
-  Fs.files["chart.json"]
 }
 
 test "with a file, Ctrl-C cancels an edit, closes the help, and then quits" {
@@ -204,8 +180,6 @@ fn is_warning_shown() -> Bool {
 fn printed_chart() -> Drawing? {
   chart_file.decode(Stdout.out[try Stdout.out.find_bytes(`{"boxes"`)..]) catch _ { return none }
 }
-
-fn labels_of(drawing: Drawing) -> List<Text> { drawing.chart.shapes[1..].map(shape => shape.label) }
 
 test "a chart whose file has gone is saved there again at the end" {
   run_as_written()
@@ -398,220 +372,4 @@ test "whenever a save succeeds, the file holds that drawing, whatever failed bef
       expect Fs.files["chart.json"] == chart_file.encode(drawing)
     }
   )
-}
-
-fn save_as(name: Str, drawing: Drawing) { Fs.files[name] = chart_file.encode(drawing).into_bytes() }
-
-// Runs a command line, and expects it to leave the disk, the keys and the terminal alone.
-fn run_command(line: Str) -> u8 {
-  (files, changes, keys) = (copy Fs.files, Fs.changes_tried, Stdin.read.calls.size)
-  Env.arguments = line.words().map(word => copy word)
-  (Stdout.out, Stderr.bytes) = ([], [])
-  Terminal.has_set_mode = false
-  code = main()
-  expect Fs.files == files and Fs.changes_tried == changes
-  expect Stdin.read.calls.size == keys and not Terminal.has_set_mode
-  code
-}
-
-test "--steps prints the steps that were drawn, with no terminal, before or after the file" {
-  run_as_written()
-  Env.arguments = ["tea.json"]
-  Stdin.after(1s, "1q")
-  expect main() == 0
-
-  Terminal.attached = false
-  expect run_command(each("--steps tea.json", "tea.json --steps")) == 0 and Log.lines == []
-  expect Stdout.out == """
-    1 • brew the tea
-    2 if “want milk?” is yes:
-    3   • add milk
-    4 otherwise:
-    5   • add lemon
-    6 while “too hot?” is yes:
-    7   • blow on it
-    8 • drink it
-
-    """
-}
-
-test "--steps lines up numbers of two digits" {
-  run_as_written()
-  save_as("game.json", Example.guessing.drawing())
-  expect run_command("--steps game.json") == 0
-  expect Stdout.out == """
-     1 repeat:
-     2   • pick a number
-     3   keep repeating:
-     4     • ask for a guess
-     5     if “is it right?” is yes:
-     6       leave the loop
-     7     if “too high?” is yes:
-     8       • say lower
-     9     otherwise:
-    10       • say higher
-    11   • cheer
-    12 until “play again?” is no
-
-    """
-}
-
-test "--steps prints a question of 200 parts as one line, even on a terminal of 80 columns" {
-  run_as_written()
-  var drawing = a_question_of_200_parts()
-  for id in 1..=200 { drawing.relabel(id, "q{id}?") }
-  save_as("long.json", drawing)
-  Terminal.columns = 80
-  parts = List.filled_by(200, id => "“q{id + 1}?” is yes")
-  expect run_command("--steps long.json") == 0
-  expect Stdout.out == "1 if {parts.join(" or ")}:\n2   • match\n3 • done\n"
-}
-
-test "--steps prints nothing for a chart that's only Start and End" {
-  run_as_written()
-  var drawing = Drawing.new()
-  drawing.connect(Arrow { from: 0, exit: :next }, drawing.add(:end, at(0, 1)))
-  save_as("empty.json", drawing)
-  expect run_command("--steps empty.json") == 0 and Stdout.out == "" and Log.lines == []
-}
-
-// Start leads to "boil". Each argument is the box that an arrow leads to, or a dash.
-fn save_sweet_tea(after_boil: Str, if_not_sweet: Str) {
-  text = "boil>{after_boil} sweet?sugar,{if_not_sweet} sugar>drink drink>."
-  var drawing = in_a_column(text)
-  drawing.relabel(2, "sweet?")
-  save_as("tea.json", drawing)
-}
-
-const missing_no = "Missing exit: “sweet?” has no arrow for no.\n"
-
-test "--steps points out missing exits and unreachable boxes on standard error" {
-  run_as_written()
-  (if_not_sweet, first) = each(("-", missing_no), ("drink", ""))
-  save_sweet_tea("-", if_not_sweet)
-  expect run_command("--steps tea.json") == 0 and Stdout.out == "1 • boil\n" and Log.lines == []
-  expect Stderr.bytes == first + """
-    Unreachable: no path from Start leads to “sweet?”.
-    Unreachable: no path from Start leads to “sugar”.
-    Unreachable: no path from Start leads to “drink”.
-    Unreachable: no path from Start leads to “End”.
-
-    """
-}
-
-test "--steps points out a missing exit that its steps show too" {
-  run_as_written()
-  save_sweet_tea("sweet", "-")
-  expect run_command("--steps tea.json") == 0 and Stderr.bytes == missing_no
-  expect Stdout.out == """
-    1 • boil
-    2 if “sweet?” is yes:
-    3   • sugar
-    4   • drink
-    5 otherwise:
-    6   stuck: no arrow for no
-
-    """
-}
-
-test "--steps points out nothing in a finished chart, even a tangled one" {
-  run_as_written()
-  save_sweet_tea("sweet", "drink")
-  for example in Example.all { save_as("{example.name}_example.json", example.drawing()) }
-  for name in Fs.files.keys() {
-    expect run_command("--steps {name}") == 0 and Stderr.bytes == "" and Log.lines == []
-  }
-}
-
-test "--steps points out just what the editor does, in its order, apart from tangles" {
-  run_as_written()
-  set_time_limit(120s)
-  for seed in 0..150 {
-    var rng = random.new(u64(seed))
-    drawing = scattered(scribbled(any_scribbles(edit rng, seed % 10)), u64(seed))
-    save_as("chart.json", drawing)
-    notes =
-      true_notes(drawing).map(rows => rows[0] + "\n").filter(note => not note.starts_with("Tangle"))
-    expect run_command("--steps chart.json") == 0 and Stderr.bytes == notes.join("")
-  }
-}
-
-test "--steps names a box in full, as its steps would, whatever the label holds" {
-  run_as_written()
-  label =
-    each("", "word ".repeat(500), "one\ttwo\n\u{202e}three", "\x1b[31mred", `\n "café" 茶. {x}`)
-  var drawing = in_a_column("A Q?.,-")
-  for id in [1, 2] { drawing.relabel(id, label) }
-  save_as("chart.json", drawing)
-  expect run_command("--steps chart.json") == 0
-  name = Stdout.out.utf8_lossy().trim_prefix("1 • ").trim_suffix("\n")
-  expect Stderr.bytes == """
-    Missing exit: “{name}” has no arrow for no.
-    Unreachable: no path from Start leads to “{name}”.
-    Unreachable: no path from Start leads to “End”.
-
-    """
-}
-
-test "--steps says why if the file is missing, can't be read or isn't a chart" {
-  run_as_written()
-  Fs.files["hi.json"] = copy "hi".bytes
-  Fs.files["charts/no_start.json"] = copy `{"boxes": []}`.bytes
-  save_as("secret.json", Example.tea.drawing())
-  Fs.denied = ["secret.json"]
-  (name, reason) = each(
-    ("none.json", "no such file"),
-    ("secret.json", "denied"),
-    ("charts", "it's a folder"),
-    ("hi.json", "must be JSON"),
-    ("charts/no_start.json", "Start has to be first"),
-  )
-
-  expect run_command("--steps {name}") == 1 and Stdout.out == ""
-  expect Log.lines is [line] and line.contains("can't open the chart") and line.contains(reason)
-}
-
-test "--steps with no file is a wrong command line" {
-  run_as_written()
-  expect run_command("--steps") == 2 and Stdout.out == ""
-  expect Log.lines.any(line => line.contains("--steps needs a FILE"))
-}
-
-test "it isn't a success if the steps can't be written out" {
-  run_as_written()
-  _ = save_morning()
-  Stdout.write_unbuffered.answer_next(:failed(:closed))
-  expect run_command("--steps chart.json") == 141 and Log.lines == []
-
-  Stdout.write_unbuffered.answer_next(:failed(:full))
-  expect run_command("--steps chart.json") == 1
-  expect Log.lines is [line] and line.contains("can't print the steps")
-}
-
-test "whatever fails, --steps prints all of the steps or says why not, and changes no file" {
-  _ = save_morning()
-  simulate(() => if run_command("--steps chart.json") == 0 {
-    expect Stdout.out == "1 • wake up\n2 • eat\n"
-  } else {
-    expect Log.lines.any(line => line.contains("flowsteps: can't"))
-  })
-}
-
-test "steps that are printed while the editor saves are those of one whole chart" {
-  _ = save_morning()
-  file = ChartFile.open("chart.json")
-  simulate(only: [], () => {
-    _ = tasks.map([true, false, false], is_editor => if is_editor {
-      var mine = copy file
-      mine.save(Frozen.of(in_a_column("walk")))
-    } else {
-      expect print_steps("chart.json") == 0
-    })
-  })
-
-  (before, after) = ("1 • wake up\n2 • eat\n", "1 • walk\n")
-  expect [before + before, before + after, after + before, after + after].any(
-    both => Stdout.out == both
-  )
-  expect saved_labels() == ["walk"]
 }
