@@ -6,7 +6,8 @@ import ./chart_file { ChartFile }
 import ./drawing { Drawing }
 import ./examples { Example }
 import ./main { print_steps_of, run_command, save_as, save_morning, saved_labels }
-import ./sketches { a_question_of_200_parts, any_scribbles, at, in_a_column, scattered, scribbled }
+import ./samples { a_question_of_200_parts }
+import ./sketches { any_scribbles, at, in_a_column, scattered, scribbled }
 import ./students { true_notes }
 
 with main

@@ -108,18 +108,6 @@ pub fn in_a_column(text: Str) -> Drawing {
   drawn(text, List.filled_by(sketch(text).size(), row => at(0, row)))
 }
 
-// A column of so many actions, labeled from b1.
-pub fn actions_in_a_column(count: Size) -> Drawing {
-  names = List.filled_by(count, id => "b{id + 1}>{if id + 1 < count { "b{id + 2}" } else { "-" }}")
-  in_a_column(names.join(" "))
-}
-
-// The diamonds q1 to q200, which ask one question with "or", and then "match" and "done".
-pub fn a_question_of_200_parts() -> Drawing {
-  names = List.filled_by(200, id => "q{id + 1}?match,{if id < 199 { "q{id + 2}" } else { "done" }}")
-  in_a_column(names.join(" ") + " match>done done>.")
-}
-
 // Scatters a chart's boxes over a grid that's only a little larger than they need.
 pub fn scattered(take chart: Chart, seed: u64) -> Drawing {
   var rng = random.new(seed)

@@ -4,10 +4,8 @@ import ./models { follow_chart, follow_text }
 import ./printout { printout }
 import ./programs { any_tidy_chart, with_knot, with_questions, with_stray_arrow }
 import ./drawing { Drawing }
-import ./sketches {
-  Scribble, a_question_of_200_parts, any_label, in_a_column, letters_and_digits, scattered,
-  scribbled,
-}
+import ./samples { a_question_of_200_parts }
+import ./sketches { Scribble, any_label, in_a_column, letters_and_digits, scattered, scribbled }
 import ./students { Student, down, step_rows, up }
 
 data ShownStep { depth: Int, words: Text, is_jumped_to: Bool }

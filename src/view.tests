@@ -2,12 +2,9 @@ import random
 import ./drawing { Drawing }
 import ./problems
 import ./programs { any_tidy_chart, with_knot, with_questions, with_stray_arrow }
-import ./sketches {
-  Scribble, actions_in_a_column, at, drawn, in_a_column, letters_and_digits, scattered, scribbled,
-}
-import ./students { Student, ctrl_c, down, home, left, note_on, right, step_rows, true_notes, up }
-
-fn a_loop() -> Drawing { drawn("Q?A,. A>Q", [at(0, 0), at(0, 1), at(0, 2), at(1, 1)]) }
+import ./samples { a_loop, a_tangle, actions_in_a_column }
+import ./sketches { Scribble, at, drawn, in_a_column, letters_and_digits, scattered, scribbled }
+import ./students { Student, down, home, left, note_on, right, step_rows, true_notes, up }
 
 test "a new chart has only Start" {
   var student = Student.new()
@@ -123,10 +120,6 @@ test "moving boxes never changes the steps on the screen" (
   expect step_rows(student.press("")) == before
 }
 
-fn a_tangle() -> Drawing {
-  drawn("P?Q,B Q?A,. A>B B>Q", [at(0, 0), at(0, 1), at(0, 2), at(0, 3), at(0, 4), at(-1, 2)])
-}
-
 test "a jump into a loop is explained, and u unties it" {
   var student = Student.new(a_tangle())
   tangled = student.press("")
@@ -229,60 +222,6 @@ test "whatever keys are pressed, the screen counts what's wrong, and undo leads 
   _ = student.press("\x1b")
   expect student.press("z".repeat(61)).contains("nothing to undo")
     and student.drawing() == a_tangle()
-}
-
-test "q asks first if a chart would be lost" {
-  var student = Student.new(a_loop())
-  expect student.press("q").contains("will be lost")
-    and not student.press("n").contains("will be lost")
-  expect not student.session.has_quit()
-  _ = student.press("qy")
-  expect student.session.has_quit()
-}
-
-test "Ctrl-C cancels a new box, and however long it's held, it only asks about quitting" {
-  var student = Student.new()
-  screen = student.press("awake up\raea" + ctrl_c)
-  expect screen.contains("1 • wake up") and screen.count("•") == 1 and not screen.contains("Quit?")
-  expect student.press(ctrl_c.repeat(3)).contains("Quit?")
-
-  kept = student.press("n")
-  expect kept.contains("1 • wake up") and not kept.contains("Quit?")
-  expect not student.session.has_quit()
-  _ = student.press(ctrl_c + "y")
-  expect student.session.has_quit()
-}
-
-test "Ctrl-C puts a label back, and closes the help" {
-  var student = Student.new(actions_in_a_column(2))
-  expect student.press(down + down + "\r\x7f\x7f").contains("2 • (blank)")
-  expect student.press(ctrl_c).contains("2 • b2")
-  expect student.press("?").contains("move the cursor")
-  screen = student.press(ctrl_c)
-  expect not screen.contains("move the cursor") and not screen.contains("Quit?")
-}
-
-test "Ctrl-C is Esc in an edit or the help, nothing at the question, and otherwise q" (
-  choices: List<u8>,
-  has_file: Bool,
-) {
-  keys =
-    [up, down, right, "\r", "\x1b", "\t", ctrl_c, ctrl_c] + "a d c n m x z 1 ? q".words().list()
-  var student = Student.new(Drawing.new(), (80, 24)), other = Student.new(Drawing.new(), (80, 24))
-  if has_file {
-    (student.screen.saving, other.screen.saving) = (:saved, :saved)
-  }
-
-  var screen = other.press("")
-  for choice in choices.first_items(40) {
-    key = keys[choice % keys.size]
-    is_busy = screen.contains("move the cursor") or other.screen.app.mode is not :browsing
-    in_its_place = if screen.contains("Quit?") { "" } else if is_busy { "\x1b" } else { "q" }
-    screen = other.press(if key == ctrl_c { in_its_place } else { key })
-    expect student.press(key) == screen and student.drawing() == other.drawing()
-    expect student.session.has_quit() == other.session.has_quit()
-    if other.session.has_quit() { break }
-  }
 }
 
 test "the examples open one after another, but never over the student's own work" {
