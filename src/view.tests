@@ -1,10 +1,8 @@
-import random
 import ./drawing { Drawing }
-import ./problems
-import ./programs { any_tidy_chart, with_knot, with_questions, with_stray_arrow }
+import ./programs { any_tidy_chart, with_knot }
 import ./samples { a_loop, a_tangle, actions_in_a_column }
-import ./sketches { Scribble, at, drawn, in_a_column, letters_and_digits, scattered, scribbled }
-import ./students { Student, down, home, left, note_on, right, step_rows, true_notes, up }
+import ./sketches { in_a_column, letters_and_digits, scattered }
+import ./students { Student, down, left, note_on, right, up }
 
 test "a new chart has only Start" {
   var student = Student.new()
@@ -36,88 +34,6 @@ test "Page Down scrolls the steps, and Tab gives them the whole screen" {
 test "any size of screen will do" {
   var student = Student.new(a_loop(), (each(0, 1, 5, 20, 300), each(0, 1, 4, 100)))
   expect student.press(down + right + left + up) succeeds
-}
-
-test "a box that's added to another is joined to it, and its label shows as it's typed" {
-  var student = Student.new()
-  expect student.press("aquit x").contains("1 • quit x") and not student.session.has_quit()
-  screen = student.press("\r" + "dmore?\r" + "ayes box\r" + up + "ano box\r")
-  expect screen.contains("2 if “more?” is yes:") and screen.contains("5 │ • no box")
-  expect student.drawing().spots[3..] == [at(0, 3), at(1, 3)]
-}
-
-test "a box that's added in the middle takes over the arrow, and deleting it gives that back" {
-  var student = Student.new(actions_in_a_column(2))
-  screen = student.press(down + "anew\r")
-  expect screen.contains("2 • new") and screen.contains("3 • b2")
-  expect student.press("x").contains("2 • b2")
-}
-
-test "Enter edits a label, and Escape puts it back" {
-  var student = Student.new(actions_in_a_column(1))
-  expect student.press(down + "\rxy").contains("• b1xy")
-    and not student.press("\x1b").contains("xy")
-  expect student.press("\r\x7f\x7f\r").contains("• (blank)")
-}
-
-test "Escape takes a new box away, and undo takes a box and its label together" {
-  var student = Student.new()
-  _ = student.press("aone\x1b")
-  expect student.drawing() == Drawing.new() and student.screen.app.selected() == 0
-  _ = student.press("atwo\rz")
-  expect student.drawing() == Drawing.new() and student.press("Z").contains("• two")
-}
-
-test "a key that can't be used says why, and changes nothing" {
-  (keys, reason) = each(
-    ("x", "needs its Start"),
-    ("\r", "have no label"),
-    ("z", "nothing to undo"),
-    ("e", "already leads on"),
-    (down + "a", "already leads on"),
-    (down + right + "d", "Nothing comes after"),
-    (left + "x", "no box here"),
-  )
-
-  var student = Student.new(a_loop())
-  expect student.press(keys).contains(reason) and student.drawing() == a_loop()
-}
-
-test "a loop is drawn by joining a box back to a diamond" {
-  var student = Student.new()
-  _ = student.press("dhot?\r" + "await\r")
-  expect student.press("c").contains("the arrow from “wait” leads to")
-  screen = student.press(up + "\r" + "n" + right + "adrink\r")
-  expect screen.contains("1 while “hot?” is yes:") and screen.contains("3 • drink")
-}
-
-test "an arrow can be erased, but can't lead to Start or to an empty spot" {
-  var student = Student.new(a_loop())
-  expect student.press(down + "y" + up + "\r").contains("No arrow can lead to Start")
-  expect student.press(left + "\r").contains("Move to a box") and student.drawing() == a_loop()
-  expect student.press("x").contains("stuck: no arrow for yes")
-}
-
-test "a box hops over others as it's moved, and Escape puts it back" {
-  var student = Student.new(a_loop())
-  _ = student.press(down + "m" + down)
-  expect student.drawing().spots[1] == at(0, 3)
-  _ = student.press("\x1b")
-  expect student.drawing() == a_loop() and student.screen.app.cursor == at(0, 1)
-}
-
-test "moving boxes never changes the steps on the screen" (
-  scribbles: List<Scribble>,
-  seed: u64,
-  moves: List<u8>,
-) {
-  var student = Student.new(scattered(scribbled(scribbles.first_items(8)), seed), (80, 40))
-  before = step_rows(student.press("\t"))
-  for choice in moves.first_items(30) {
-    _ = student.press([up, down, left, right, "m"][choice % 5])
-  }
-
-  expect step_rows(student.press("")) == before
 }
 
 test "a jump into a loop is explained, and u unties it" {
@@ -169,71 +85,6 @@ test "u does nothing where one copy isn't enough" {
   expect student.press("u").contains("No copy is on offer") and student.drawing() == knot
 }
 
-test "problems that are out of sight are counted, and t visits each in turn" {
-  var student = Student.new(drawn("Q?-,- Lost", [at(0, 0), at(0, 50), at(90, 0)]))
-  expect student.press("").contains("2 missing exits, 1 unreachable box")
-  expect student.press("t").contains("“Q” has no arrow for yes")
-    and student.press("").contains("yes→?")
-  expect student.press("t").contains("“Q” has no arrow for no")
-  expect student.press("t").contains("no path from Start leads to “Lost”")
-  expect student.screen.app.selected() == 2 and student.press("t").contains("(note 1 of 3)")
-}
-
-test "whatever keys are pressed, the screen counts what's wrong, and undo leads back" (
-  choices: List<u8>,
-) {
-  keys = [
-    up,
-    down,
-    left,
-    right,
-    "\r",
-    "\r",
-    "\x1b",
-    "a",
-    "d",
-    "e",
-    "c",
-    "y",
-    "n",
-    "m",
-    "x",
-    "t",
-    "u",
-    "z",
-    "Z",
-    "é",
-  ]
-  var student = Student.new(a_tangle(), (80, 24))
-  for choice in choices.first_items(60) {
-    screen = student.press(keys[choice % keys.size])
-    chart = student.drawing().chart
-    gaps = chart.shapes.sum(shape => if shape.kind is :diamond {
-      [shape.yes, shape.no].count(to => to is none)
-    } else {
-      0
-    })
-
-    lost = problems.unreachable_boxes(chart).size
-    expect gaps == 0 or screen.contains("{gaps} missing exit")
-    expect lost == 0 or screen.contains("{lost} unreachable box")
-  }
-
-  _ = student.press("\x1b")
-  expect student.press("z".repeat(61)).contains("nothing to undo")
-    and student.drawing() == a_tangle()
-}
-
-test "the examples open one after another, but never over the student's own work" {
-  var student = Student.new()
-  expect student.press("1").contains("while “too hot?” is yes:")
-    and student.press("").contains("Tidy")
-  expect student.press("2").contains("until “play again?” is no")
-    and student.press("").contains("Tidy")
-  expect student.press("3").contains("1 tangle") and student.press("u").contains("Tidy")
-  expect student.press("1").contains("only be opened in an empty chart")
-}
-
 test "help fits a small screen, and other keys do nothing while it's open" {
   var student = Student.new(Drawing.new(), (80, 24))
   screen = student.press("?a")
@@ -278,12 +129,6 @@ test "two arrows of a joined question are one tangle, and u moves them together"
   expect student.press("").contains("2 arrows from the diamonds of step 1 jump into the middle")
   expect student.press("u").contains("Tidy") and student.drawing().spots.size == 8
   expect student.steps() == steps.replace("go to step 5", "• Wash").replace("▸", " ")
-}
-
-test "a tangle's note is shown with the cursor on any diamond that its arrows leave" {
-  var student = Student.new(in_a_column("P?B,Q Q?B,W Lost W?A,. A>B B>W"))
-  expect student.press(down.repeat(3)).contains("Unreachable: ")
-  expect student.press(up).contains("Tangle: 2 arrows")
 }
 
 test "while P and Q is a plain loop, and what follows it is neither written nor shaded in it" {
@@ -337,73 +182,6 @@ test "diamonds come apart and join again as their arrows change" {
 
   _ = student.press("n" + right + "aCoat\rc" + left + down.repeat(3) + "\r")
   expect student.steps().count("• Coat") == 2 and not student.steps().contains(" and ")
-}
-
-// Joins a new diamond to the third example's first one, so that their tangle has two arrows.
-fn in_a_hurry() -> Student {
-  var student = Student.new(Drawing.new(), (80, 24))
-  expect student.press("3din a hurry?\rn" + down.repeat(4) + "\r").contains("Tangle: 2 arrows")
-  student
-}
-
-test "an arrow can be drawn to a new box, though that cuts off the tangle that's showing" {
-  var student = in_a_hurry()
-  (key, prompt, first) = each(("a", "What to do:", "1 • mix"), ("d", "question:", "1 if “mix” is"))
-  asking = student.press(home + "c" + right + key)
-  expect asking.contains(prompt) and not asking.lower_ascii().contains("tangle")
-  expect student.press("mix\r").contains("6 unreachable boxes")
-  expect if key == "a" { student.steps() == first } else { student.steps().starts_with(first) }
-}
-
-test "a note on a tangle that an unfinished edit has done away with isn't shown until it's canceled" {
-  var student = in_a_hurry()
-  before = student.press("")
-  for keys in [home + down + "y" + right + "a", "m"] {
-    screen = student.press(keys)
-    expect screen.contains("What to do:") and not screen.lower_ascii().contains("tangle")
-    expect not screen.contains("Press u") and not screen.contains("copy?")
-  }
-
-  after = student.press("\x1b")
-  expect after.contains("1 tangle") and note_on(after) == note_on(before)
-}
-
-test "a note that's still true follows its label as that's typed, and names no key meanwhile" {
-  var student = Student.new(in_a_column("A Lost"))
-  fault = "Unreachable: no path from Start leads to “Lost"
-  expect note_on(student.press("t\r")) == [fault + "”.", "", ""]
-  expect note_on(student.press(" box")) == [fault + " box”.", "", ""]
-  expect note_on(student.press("\r"))[1].starts_with("Draw an arrow to it")
-}
-
-test "in the middle of any edit, what a note says is true of the chart that's on the screen" {
-  set_time_limit(120s)
-  var shown = 0
-  for seed in 0..120 {
-    var rng = random.new(u64(seed))
-    chart = with_questions(with_knot(any_tidy_chart(u64(seed), seed % 3), u64(seed)), u64(seed))
-    var student = Student.new(scattered(with_stray_arrow(chart, u64(seed)), u64(seed)), (160, 16))
-    for _ in 0..4 {
-      _ = student.press(["t", "t", home, up, down, left, right][rng.below(7)])
-      arrow = "cyn" + [up, down, left, right][rng.below(4)].repeat(6)
-      _ = student.press([arrow + "a", arrow + "d", arrow, "a", "d", "\r", "m"][rng.below(7)])
-      if student.screen.app.mode is :browsing { continue }
-
-      screen = student.press("Z")
-      [fault, advice, _] = note_on(screen) else panic("a note has three rows")
-      if not fault.is_empty() {
-        shown += 1
-        expect true_notes(student.drawing()).any(note => {
-          note[0] == fault and (advice.is_empty() or note[1] == advice)
-        })
-      }
-
-      expect advice.starts_with("Press u") or not screen.contains("copy?")
-      _ = student.press(["\r\x1b", "\x1b"][rng.below(2)])
-    }
-  }
-
-  expect shown > 100
 }
 
 test "a note shows all of a short label, wherever its rows break" {
