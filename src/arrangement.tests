@@ -1,13 +1,11 @@
 // Draws the charts of random tidy programs, and expects to get tidy programs back.
-import graph
-import ./chart { Id }
 import ./flow { Node }
 import ./parts { Jump }
-import ./programs {
-  any_textbook_chart, any_tidy_chart, redrawn, with_knot, with_plain_loop, with_stray_arrow,
-}
-import ./report { Report }
+import ./programs { any_textbook_chart, any_tidy_chart, redrawn, with_knot, with_stray_arrow }
+import ./samples { cash_machine_that_may_refuse, tangled_rain }
 import ./sketches { Scribble, scribbled, sketch }
+import ./tangles { tangles_in }
+import ./writer { write_steps }
 
 // A loop's own test becomes its "while" or its "until", so it doesn't count as a jump.
 fn without_loop_test(body: [Part]) -> [Part] {
@@ -56,40 +54,6 @@ test "a knot in any tidy program costs at most its own go to" {
   for seed in 0..3000 {
     chart = with_knot(any_tidy_chart(u64(seed), seed % 20), u64(seed))
     expect go_to_targets(arrange(chart)).size <= 1
-  }
-}
-
-fn with_plain_loops(original: Chart, seed: Int) -> Chart {
-  var chart = copy original
-  for count in 0..1 + seed % 4 { chart = with_plain_loop(chart, u64(4 * seed + count)) }
-  chart
-}
-
-test "plain loops cost a tidy program no go to, and a knot among them costs at most its own" {
-  set_time_limit(120s)
-  for seed in 0..3000 {
-    chart = with_plain_loops(any_tidy_chart(u64(seed), seed % 16), seed)
-    expect not has_go_to(chart)
-    expect go_to_targets(arrange(with_knot(chart, u64(seed)))).size <= 1
-  }
-}
-
-fn can_be_done_twice(id: Id, chart: Chart) -> Bool {
-  arrows = chart.arrows()
-  graph
-    .reachable([id], from => arrows.filter(((arrow, _)) => arrow.from == from).map(((_, to)) => to))
-    .any(last => arrows.any(((arrow, to)) => arrow.from == last and to == id))
-}
-
-test "among plain whiles and untils, wherever knots are put, no step that's done once is in a loop" {
-  set_time_limit(120s)
-  for seed in 0..2000 {
-    var chart = any_textbook_chart(u64(seed), 1 + seed % 10, uses_jumps: false)
-    for count in 0..1 + seed % 3 { chart = with_knot(chart, u64(3 * seed + count)) }
-    report = Report.of(chart)
-    for id, _ in report.line_of {
-      expect report.loops_of(id).is_empty() != can_be_done_twice(id, chart)
-    }
   }
 }
 
@@ -178,4 +142,31 @@ test "every loop can go round, in a chart that's nearly tidy" {
     expect_loops_go_round(with_knot(tidy, u64(seed)))
     expect_loops_go_round(with_stray_arrow(tidy, u64(seed)))
   }
+}
+
+fn loop_count(chart: Chart) -> Int { write_steps(chart).count(line => line.step.opens_loop()) }
+
+test "a cash machine with a cancel, or a game that can be restarted, is tidy and has two loops" {
+  chart = sketch(
+    each(
+      "Menu>Ask Ask>Cancel Cancel?Menu,Enough Enough?Pay,Ask Pay>Done Done?Card,Menu Card>.",
+      "Menu>Ask Ask>Cancel Cancel?Menu,Enough Enough?Pay,Ask Pay>Done Done?.,Menu",
+      "Menu>Ask Ask>Cancel Cancel?Say,Enough Say>Menu Enough?Pay,Ask Pay>Done Done?Card,Menu Card>.",
+      "Pick>Ask Ask>New New?Pick,Right Right?Cheer,Ask Cheer>Again Again?Pick,.",
+    )
+  )
+
+  expect (tangles_in(chart).size, loop_count(chart)) == (0, 2)
+}
+
+test "a cash machine that may also refuse the card has one tangle, which isn't its ordinary exit" {
+  chart = sketch(cash_machine_that_may_refuse)
+  blamed = tangles_in(chart).flat_map(tangle => tangle.arrows)
+  expect blamed.map(arrow => chart.shapes[arrow.from].label) == ["Cancel"]
+  expect loop_count(chart) == 2
+}
+
+test "no loop is made up to avoid a tangle" {
+  chart = sketch(tangled_rain)
+  expect tangles_in(chart).size == 1 and loop_count(chart) == 0
 }

@@ -1,8 +1,13 @@
 import random
+import extra/term_ui as ui
 import ./chart { Kind }
-import ./programs { any_tidy_chart, with_questions, with_stray_arrow }
+import ./programs { any_nest_of_loops, any_tidy_chart, with_knot, with_questions, with_stray_arrow }
 import ./questions { Term }
-import ./sketches { Scribble, each_chart, question, scribbled, sketch }
+import ./samples { joined_rain }
+import ./sketches { Scribble, each_chart, in_a_column, question, scribbled, sketch }
+import ./steps { Step }
+import ./students { Student, down, left, right }
+import ./writer { expect_each_box_once, expect_same_actions, text_of, write_steps, written }
 
 // Returns what box 1 asks for its yes.
 fn first_question(drawn: Str) -> Question {
@@ -134,4 +139,85 @@ test "brackets are only ever around an and inside an or, or the reverse" {
         | (some(:either), some(:both))
     }
   }
+}
+
+fn Step.outline(self, chart: Chart) -> Text {
+  words = @words(chart)
+  first = (@question() else return words).first()
+  "{words.cut_text("“").0.cut('(').0}{first}"
+}
+
+test "a joined question is one step, and its opposite swaps yes with no, and and with or" {
+  var chart =
+    sketch("By4?By100,Common By100?By400,Leap By400?Leap,Common Leap>Print Common>Print Print>.")
+  expect text_of(chart) == """
+    if “By4” is yes and (“By100” is no or “By400” is yes):
+      • Leap
+    otherwise:
+      • Common
+    • Print
+    """
+  chart.remove(4)
+  expect text_of(chart) == """
+    if “By4” is no or (“By100” is yes and “By400” is no):
+      • Common
+    • Print
+    """
+}
+
+test "a range check is one loop" {
+  expect written("Ask>Below Below?Ask,Above Above?Ask,Record Record>.")
+    == "repeat:\n  • Ask\nuntil “Below” is no and “Above” is no\n• Record"
+}
+
+test "the text of a chart with joined questions does what the chart does, and has each box once" {
+  set_time_limit(120s)
+  for seed in 0..2000 {
+    tidy = with_questions(any_tidy_chart(u64(seed), 1 + seed % 8), u64(seed))
+    nest = with_questions(any_nest_of_loops(u64(seed), 3 + seed % 8), u64(seed))
+    for chart in [tidy, nest, with_stray_arrow(tidy, u64(seed))] {
+      expect_same_actions(chart, u64(seed), 4)
+      expect_each_box_once(chart)
+    }
+  }
+}
+
+test "making a diamond into a joined question changes only its own step, and not that step's yes" {
+  set_time_limit(120s)
+  for seed in 0..2000 {
+    tidy = any_tidy_chart(u64(seed), 1 + seed % 8)
+    for chart in [with_knot(tidy, u64(seed)), any_nest_of_loops(u64(seed), 3 + seed % 8)] {
+      longer = with_questions(chart, u64(seed))
+      expect write_steps(longer).map(line => (line.depth, line.step.outline(longer)))
+        == write_steps(chart).map(line => (line.depth, line.step.outline(chart)))
+    }
+  }
+}
+
+test "two diamonds are one step, which the cursor marks from either" {
+  var student = Student.new(in_a_column(joined_rain + each("", " Old>Umbrella")), (160, 36))
+  expect student.steps() == """
+    1 if “Rain” is yes and “Umbrella” is yes:
+    2 │ • Take
+    3 otherwise:
+    4 │ • Coat
+    5 • Out
+    """
+  expect student.press("").count("─ 1 ─") == 2
+  for _ in 0..2 {
+    marked = ui.highlighted_text(student.frame_after(down))
+    expect marked.contains("“Rain”") and marked.contains("“Umbrella”")
+  }
+}
+
+test "diamonds come apart and join again as their arrows change" {
+  var student = Student.new(in_a_column(joined_rain))
+  _ = student.press(down + down + "nx")
+  expect student.steps().starts_with("1 if “Rain” is yes:\n2 │ if “Umbrella” is yes:")
+  expect student.steps().contains("stuck")
+  expect student.press("z").contains("Tidy") and student.steps().contains(" and ")
+  expect student.drawing() == in_a_column(joined_rain)
+
+  _ = student.press("n" + right + "aCoat\rc" + left + down.repeat(3) + "\r")
+  expect student.steps().count("• Coat") == 2 and not student.steps().contains(" and ")
 }

@@ -19,3 +19,11 @@ pub fn a_question_of_200_parts() -> Drawing {
   names = List.filled_by(200, id => "q{id + 1}?match,{if id < 199 { "q{id + 2}" } else { "done" }}")
   in_a_column(names.join(" ") + " match>done done>.")
 }
+
+// Two diamonds that are joined into one question.
+pub const joined_rain = "Rain?Umbrella,Coat Umbrella?Take,Coat Take>Out Coat>Out Out>."
+
+// An action between the two keeps them apart, so the box that they share makes a tangle.
+pub const tangled_rain = "Rain?Look,Coat Look>Umbrella Umbrella?Take,Coat Take>Out Coat>Out Out>."
+
+pub const cash_machine_that_may_refuse = "Ok?Menu,Card Menu>Ask Ask>Cancel Cancel?Menu,Enough Enough?Pay,Ask Pay>Done Done?Card,Menu Card>."

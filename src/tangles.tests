@@ -36,3 +36,5 @@ test "a joined question's arrows to one box are one tangle" {
   expect tangles_of("P?B,Q Q?W,B W?A,. A>B B>W") == [("P yes, Q no", :enters_loop(entered))]
   expect tangles_of("P?Q,W Q?W,B W?A,. A>B B>W") == [("Q no", :enters_loop(entered))]
 }
+
+pub fn tangles_in(chart: Chart) -> List<Tangle> { find_tangles(chart, write_steps(chart)) }

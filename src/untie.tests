@@ -2,9 +2,10 @@ import random
 import ./examples { Example }
 import ./models { follow_chart }
 import ./programs { any_nest_of_loops, any_tidy_chart, with_knot, with_questions, with_stray_arrow }
-import ./sketches { Scribble, any_scribbles, scribbled, sketch }
-
-fn tangles_in(chart: Chart) -> List<Tangle> { find_tangles(chart, write_steps(chart)) }
+import ./samples { a_tangle, cash_machine_that_may_refuse, tangled_rain }
+import ./sketches { Scribble, any_scribbles, in_a_column, scattered, scribbled, sketch }
+import ./students { Student }
+import ./tangles { tangles_in }
 
 // Returns the label of the box that's offered for the chart's first tangle.
 fn offered(drawn: Str) -> Text? {
@@ -28,6 +29,11 @@ test "two jumps to the same box share one copy" {
 
 test "an action that two branches share is copied" {
   expect offered("P?M,B M>Q Q?A,B A>Z B>Z Z") == "B"
+  expect offered(tangled_rain) == "Coat"
+}
+
+test "a cash machine's way back to its menu is untied by copying the menu" {
+  expect offered(cash_machine_that_may_refuse) == "Menu"
 }
 
 test "a branch that skips two shared actions is given its own copy of the last box" {
@@ -140,36 +146,6 @@ test "a lone jump into a loop gets an offer whenever any one copy would make the
   expect tried > 500
 }
 
-fn loops_in(chart: Chart) -> Int { write_steps(chart).count(line => line.step.opens_loop()) }
-
-test "a cash machine with a cancel, or a game that can be restarted, is tidy and has two loops" {
-  chart = sketch(
-    each(
-      "Menu>Ask Ask>Cancel Cancel?Menu,Enough Enough?Pay,Ask Pay>Done Done?Card,Menu Card>.",
-      "Menu>Ask Ask>Cancel Cancel?Menu,Enough Enough?Pay,Ask Pay>Done Done?.,Menu",
-      "Menu>Ask Ask>Cancel Cancel?Say,Enough Say>Menu Enough?Pay,Ask Pay>Done Done?Card,Menu Card>.",
-      "Pick>Ask Ask>New New?Pick,Right Right?Cheer,Ask Cheer>Again Again?Pick,.",
-    )
-  )
-
-  expect (tangles_in(chart).size, loops_in(chart)) == (0, 2)
-}
-
-test "a cash machine that may also refuse the card has one tangle, which isn't its ordinary exit" {
-  drawn = "Ok?Menu,Card Menu>Ask Ask>Cancel Cancel?Menu,Enough Enough?Pay,Ask Pay>Done "
-    + "Done?Card,Menu Card>."
-  chart = sketch(drawn)
-  blamed = tangles_in(chart).flat_map(tangle => tangle.arrows)
-  expect blamed.map(arrow => chart.shapes[arrow.from].label) == ["Cancel"]
-  expect loops_in(chart) == 2 and offered(drawn) == "Menu"
-}
-
-test "no loop is made up to avoid a tangle" {
-  drawn = "Rain?Look,Coat Look>Have Have?Take,Coat Take>Out Coat>Out Out>."
-  expect tangles_in(sketch(drawn)).size == 1 and loops_in(sketch(drawn)) == 0
-  expect offered(drawn) == "Coat"
-}
-
 test "the third example has one tangle, which a copy unties" {
   chart = Example.dishes.drawing().chart
   [tangle] = tangles_in(chart) else panic("it should have one tangle")
@@ -208,4 +184,54 @@ test "an offer moves all of a tangle's arrows, or none of them" {
   }
 
   expect several > 50
+}
+
+test "a jump into a loop is explained, and u unties it" {
+  var student = Student.new(a_tangle())
+  tangled = student.press("")
+  expect tangled.contains("the no arrow from “P” jumps into the middle of a loop, at “B”.")
+  expect tangled.contains("Press u to untie it by copying “B”.") and tangled.contains("copy?")
+  expect tangled.contains("go to step 5") and tangled.contains("5▸│ • B")
+
+  untied = student.press("u")
+  expect untied.contains("Tidy") and untied.count("• B") == 2 and not untied.contains("go to")
+  expect student.press("z").contains("1 tangle") and student.drawing() == a_tangle()
+}
+
+// The claims about untying would hold if no offer were ever taken.
+test "u takes every offer that's shown, and leaves the other boxes where they were" {
+  var taken = 0
+  for seed in 0..60 {
+    before = scattered(with_knot(any_tidy_chart(u64(seed), seed % 8), u64(seed)), u64(seed))
+    var student = Student.new(before, (80, 24))
+    if not student.press("").contains("Press u to untie") { continue }
+    taken += 1
+    expect student.press("u").contains("Tidy")
+    expect student.drawing().spots[..student.drawing().spots.size - 1] == before.spots
+  }
+
+  expect taken > 30
+}
+
+test "u does nothing where one copy isn't enough" {
+  knot = in_a_column("P?A,C A>B B>C C>D D>Q Q?A,.")
+  var student = Student.new(knot)
+  expect student.press("").contains("No single copy")
+  expect student.press("u").contains("No copy is on offer") and student.drawing() == knot
+}
+
+test "two arrows of a joined question are one tangle, and u moves them together" {
+  drawing = in_a_column("Holding?Wash,Sink Sink?Wash,Left Left?Pick,. Pick>Wash Wash>Left")
+  var student = Student.new(drawing, (80, 24))
+  steps = """
+    1 if “Holding” is yes or “Sink” is yes:
+    2 │ go to step 5
+    3 while “Left” is yes:
+    4 │ • Pick
+    5▸│ • Wash
+    """
+  expect student.steps() == steps and student.press("").contains("1 tangle")
+  expect student.press("").contains("2 arrows from the diamonds of step 1 jump into the middle")
+  expect student.press("u").contains("Tidy") and student.drawing().spots.size == 8
+  expect student.steps() == steps.replace("go to step 5", "• Wash").replace("▸", " ")
 }

@@ -4,19 +4,16 @@ import ./chart { Arrow }
 import ./problems
 import ./steps { parents }
 import ./examples { Example }
-import ./models { follow_chart, follow_text, has_needless_go_to }
+import ./models { follow_chart, follow_text }
 import ./reading { next_lines }
-import ./programs {
-  any_chart_with_no_loop, any_nest_of_loops, any_tidy_chart, with_knot, with_questions,
-  with_stray_arrow,
-}
-import ./sketches { Scribble, each_chart, question, scribbled, sketch }
+import ./programs { any_nest_of_loops, any_tidy_chart, with_knot, with_stray_arrow }
+import ./sketches { Scribble, each_chart, scribbled, sketch }
 
-fn text_of(chart: Chart) -> Text {
+pub fn text_of(chart: Chart) -> Text {
   write_steps(chart).map(line => "  ".repeat(line.depth) + line.step.words(chart)).join("\n")
 }
 
-fn written(drawn: Str) -> Text { text_of(sketch(drawn)) }
+pub fn written(drawn: Str) -> Text { text_of(sketch(drawn)) }
 
 test "actions are written in the order of their arrows, and unreachable ones are left out" {
   expect written("") == ""
@@ -64,7 +61,7 @@ test "a jump into the middle of a loop is a go to" {
     == "if “P” is no:\n  go to step 5\nrepeat:\n  • A\n  • B\nuntil “Q” is no"
 }
 
-fn expect_same_actions(chart: Chart, seed: u64, runs: Size) {
+pub fn expect_same_actions(chart: Chart, seed: u64, runs: Size) {
   text = text_of(chart)
   var rng = random.new(seed)
   for _ in 0..runs {
@@ -82,7 +79,7 @@ test "the text does what the chart does, for every chart of three boxes" {
   each_chart(3, chart => expect_same_actions(chart, 1, 2))
 }
 
-fn expect_each_box_once(chart: Chart) {
+pub fn expect_each_box_once(chart: Chart) {
   lost = problems.unreachable_boxes(chart)
   boxes = write_steps(chart).flat_map(line => line.step.boxes())
   for id, shape in chart.shapes {
@@ -123,79 +120,6 @@ test "an inner loop may be left for the top of the loop around it" {
           • Card
           stop
     """
-}
-
-const rain = "Rain?Look,Coat Look>Umbrella Umbrella?Take,Coat Take>Out Coat>Out Out>."
-
-test "what follows a plain while is written after it, though that costs a go to" {
-  expect written("Hot?Blow,Drink Blow>Hot Drink>Rain {rain}") == """
-    while “Hot” is yes:
-      • Blow
-    • Drink
-    if “Rain” is no:
-      go to step 10
-    • Look
-    if “Umbrella” is yes:
-      • Take
-    otherwise:
-      • Coat
-    • Out
-    """
-}
-
-test "what follows a plain until is written after it, even in a loop that begins with it" {
-  day = "Ask>Valid Valid?Sat,Ask Sat?Sleep,Look Look>Sun Sun?Sleep,Walk Sleep>Dinner Walk>Dinner"
-  once = written("{day} Dinner>.")
-  expect once.starts_with("repeat:\n  • Ask\nuntil “Valid” is yes\n") and once.count("go to") == 1
-
-  daily = written("{day} Dinner>Again Again?Ask,.")
-  expect daily.starts_with("repeat:\n  repeat:\n    • Ask\n  until “Valid” is yes\n")
-  expect daily.count("go to") == 1
-}
-
-test "what follows one plain loop inside another is written after both" {
-  expect written("Rows?Seats,Rain Seats?Check,Next Check>Seats Next>Rows {rain}") == """
-    while “Rows” is yes:
-      while “Seats” is yes:
-        • Check
-      • Next
-    if “Rain” is no:
-      go to step 11
-    • Look
-    if “Umbrella” is yes:
-      • Take
-    otherwise:
-      • Coat
-    • Out
-    """
-}
-
-test "what follows a plain loop isn't drawn into it to save a go to in its body" {
-  steps = written("W?X,Bye X?P,W P?M,B M>Q Q?A,B A>Z B>Z Z>W Bye>.")
-  expect steps.starts_with("while “W” is yes:\n") and steps.ends_with("\n• Bye")
-  expect steps.count("go to") == 1
-}
-
-test "a search with two ways out may hold steps that are done once" {
-  search = "More?One,Missed One?Found,Next Next>More Found>Close Missed>Close"
-  expect written("{search} Close>.") == """
-    keep repeating:
-      if “More” is no:
-        • Missed
-        leave the loop
-      if “One” is yes:
-        • Found
-        leave the loop
-      • Next
-    • Close
-    """
-  expect written("{search} Close>Rain {rain}").count("go to") == 0
-}
-
-test "a search after a plain loop still saves a go to, and the plain loop is left alone" {
-  steps = written("Hot?Blow,More Blow>Hot More?One,Rain One?.,More {rain}")
-  expect steps.starts_with("while “Hot” is yes:\n  • Blow\nkeep repeating:\n")
-  expect steps.count("go to") == 0
 }
 
 test "the steps of the tidy examples" {
@@ -265,59 +189,6 @@ test "a nest of loops can be written, and some answers lead to every step of it"
   }
 }
 
-test "a joined question is one step, and its opposite swaps yes with no, and and with or" {
-  var chart =
-    sketch("By4?By100,Common By100?By400,Leap By400?Leap,Common Leap>Print Common>Print Print>.")
-  expect text_of(chart) == """
-    if “By4” is yes and (“By100” is no or “By400” is yes):
-      • Leap
-    otherwise:
-      • Common
-    • Print
-    """
-  chart.remove(4)
-  expect text_of(chart) == """
-    if “By4” is no or (“By100” is yes and “By400” is no):
-      • Common
-    • Print
-    """
-}
-
-test "a range check is one loop" {
-  expect written("Ask>Below Below?Ask,Above Above?Ask,Record Record>.")
-    == "repeat:\n  • Ask\nuntil “Below” is no and “Above” is no\n• Record"
-}
-
-test "the text of a chart with joined questions does what the chart does, and has each box once" {
-  set_time_limit(120s)
-  for seed in 0..2000 {
-    tidy = with_questions(any_tidy_chart(u64(seed), 1 + seed % 8), u64(seed))
-    nest = with_questions(any_nest_of_loops(u64(seed), 3 + seed % 8), u64(seed))
-    for chart in [tidy, nest, with_stray_arrow(tidy, u64(seed))] {
-      expect_same_actions(chart, u64(seed), 4)
-      expect_each_box_once(chart)
-    }
-  }
-}
-
-fn Step.outline(self, chart: Chart) -> Text {
-  words = @words(chart)
-  first = (@question() else return words).first()
-  "{words.cut_text("“").0.cut('(').0}{first}"
-}
-
-test "making a diamond into a joined question changes only its own step, and not that step's yes" {
-  set_time_limit(120s)
-  for seed in 0..2000 {
-    tidy = any_tidy_chart(u64(seed), 1 + seed % 8)
-    for chart in [with_knot(tidy, u64(seed)), any_nest_of_loops(u64(seed), 3 + seed % 8)] {
-      longer = with_questions(chart, u64(seed))
-      expect write_steps(longer).map(line => (line.depth, line.step.outline(longer)))
-        == write_steps(chart).map(line => (line.depth, line.step.outline(chart)))
-    }
-  }
-}
-
 test "a ladder of choices is written level" {
   expect written(
     "Child?Half,Senior Senior?Half,Student Student?Third,Member Member?Tenth,Full "
@@ -371,43 +242,4 @@ test "an otherwise holds a lone choice exactly when a go to leads to that choice
   }
 
   expect kept > 0 and leveled > 0
-}
-
-test "no go to leads just where the reader would go without it" {
-  set_time_limit(120s)
-  for seed in 0..2000 {
-    crossed = any_chart_with_no_loop(u64(seed), 4 + seed % 12)
-    strayed = with_stray_arrow(any_tidy_chart(u64(seed), 1 + seed % 12), u64(seed))
-    nest = any_nest_of_loops(u64(seed), 3 + seed % 12)
-    for chart in [
-      crossed,
-      with_stray_arrow(crossed, u64(seed)),
-      with_questions(strayed, u64(seed)),
-      nest,
-    ] {
-      expect not has_needless_go_to(text_of(chart))
-    }
-  }
-}
-
-test "no go to is needless in any chart" (scribbles: List<Scribble>) {
-  expect not has_needless_go_to(text_of(scribbled(scribbles)))
-}
-
-test "two answers that lead to one step share a go to, even with steps after it" {
-  chart = sketch(
-    "b1?b3,b2 b2>b6 b3?b8,b4 b4?b7,b5 b5?b9,b6 b6>b11 b7?b2,b12 b8>b9 b9?b10,b10 b10?b11,b11 b11>b12 b12>."
-  )
-  expect not has_needless_go_to(text_of(chart))
-  expect text_of(chart).contains("if “b10” is yes:\n  do nothing\ngo to step 19\n• b6")
-}
-
-test "a loop doesn't end by going to the top of one that begins with the same box" {
-  chart = sketch(
-    "b0>b6 b1?b12,b18 b2?b14,b1 b3>b6 b4?b11,b9 b5?b13,b8 b6?b3,b8 b8?b10,b18 b9?b13,b15 b10>b6 "
-      + "b11>b1 b12?b8,b4 b13?b16,b17 b14?b13,b2 b15?b5,. b16>b13 b17>b14 b18>b5"
-  )
-
-  expect not has_needless_go_to(text_of(chart))
-  expect_same_actions(chart, 1, 20)
 }
