@@ -1,6 +1,4 @@
-import ./sketches {
-  Scribble, any_label, at, drawn, in_a_column, letters_and_digits, scattered, scribbled,
-}
+import ./sketches { Scribble, at, drawn, scattered, scribbled }
 
 type Passage = horizontal | vertical | turn
 
@@ -57,19 +55,6 @@ test "each arrow runs from its box to its target, and only crosses arrows to oth
 
       others.push((wire.target, passage))
     }
-  }
-}
-
-test "a box shows every letter and digit of its label, until its third row is full" {
-  for seed in 0..2000 {
-    label = any_label(u64(seed), 1 + seed % 30)
-    var drawing = in_a_column("A")
-    drawing.relabel(1, label)
-    rows = Layout.of(drawing).labels[1]
-    (shown, wanted) = (letters_and_digits(rows.join("")), letters_and_digits(label))
-    expect shown == wanted
-      or (wanted.starts_with(shown) and rows is [_, _, last] and last.ends_with("…"))
-    expect not rows.first_items(2).any(row => row.contains("…"))
   }
 }
 

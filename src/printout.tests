@@ -26,12 +26,6 @@ test "joined questions, ladders and any label are printed in the editor's words"
     """
 }
 
-test "a label that reads like part of a joined question is printed as it was typed" {
-  var chart = sketch("Q?A,. A")
-  chart.relabel(1, "a” is yes and “b")
-  expect printout(chart) == "1 if “a” is yes and “b” is yes:\n2   • A\n"
-}
-
 test "numbers are padded to the width of the last one" {
   (count, first) = each((9, "1"), (10, " 1"), (99, " 1"), (100, "  1"))
   names = List.filled_by(count, id => "b{id}>{if id + 1 < count { "b{id + 1}" } else { "." }}")
@@ -55,18 +49,4 @@ test "tangles and missing exits are printed as steps, with no marks or notes" {
     5   • wash it
 
     """
-}
-
-test "a label can't break its line, forge a step or color the text" {
-  var chart = sketch("Q?A,. A")
-  chart.relabel(1, "one\ttwo\u{2028}\u{202e}three")
-  chart.relabel(2, "\x1b[31mred\n3 • forged")
-  expect printout(chart) == "1 if “one two three” is yes:\n2   • ?[31mred 3 • forged\n"
-}
-
-test "any other label is printed as it was typed" {
-  label = each("two  spaces", "│ 3» ▸", "e\u{301}\u{a0}שלום", "👩\u{200d}🔬", `\n {x} "y"`)
-  var chart = sketch("A")
-  chart.relabel(1, label)
-  expect printout(chart) == "1 • {label}\n"
 }

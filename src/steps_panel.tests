@@ -5,12 +5,12 @@ import ./printout { printout }
 import ./programs { any_tidy_chart, with_knot, with_questions, with_stray_arrow }
 import ./drawing { Drawing }
 import ./samples { a_question_of_200_parts }
-import ./sketches { Scribble, any_label, in_a_column, letters_and_digits, scattered, scribbled }
+import ./sketches { Scribble, in_a_column, scattered, scribbled }
 import ./students { Student, down, step_rows, up }
 
-data ShownStep { depth: Int, words: Text, is_jumped_to: Bool }
+pub data ShownStep { depth: Int, words: Text, is_jumped_to: Bool }
 
-fn shown_steps(screen: Str) -> List<ShownStep> {
+pub fn shown_steps(screen: Str) -> List<ShownStep> {
   var steps = List<ShownStep>()
   rows = step_rows(screen)
   for row in rows[..rows.find_where(row => row.is_blank()) else rows.size] {
@@ -37,7 +37,7 @@ fn shown_steps(screen: Str) -> List<ShownStep> {
 }
 
 // Lays out what's on the screen as `--steps` should print it.
-fn as_printed(steps: [ShownStep]) -> Text {
+pub fn as_printed(steps: [ShownStep]) -> Text {
   var text = ""
   for at, step in steps {
     var number = "{at + 1}"
@@ -157,53 +157,8 @@ test "moving among the diamonds of a question that's taller than the panel keeps
   expect student.press(down).contains("“q30”")
 }
 
-test "a character that isn't plain text is printed as the screen shows it" {
-  for code in 0..=0x10ffff {
-    char = Char.of(u32(code)) else continue
-    if not char.is_unsafe_to_print() { continue }
-    var drawing = in_a_column("A")
-    drawing.relabel(1, "a{char}b")
-    shown = as_printed(shown_steps(Student.new(drawing, (40, 24)).press("\t")))
-    expect printout(drawing.chart) == shown
-  }
-}
-
-test "a step shows all of a label that has an odd space or a soft hyphen" {
-  label = each(
-    "set oven dial up to 180\u{2009}degrees",
-    "set tem\u{ad}perature to 1800 degrees",
-    "お湯を入れてから3分待つ\u{3000}ふたを開ける",
-  )
-
-  screen = Student.new(Drawing.new(), (80, 24)).press("a{label}\r")
-  panel = step_rows(screen).join("\n")
-  expect letters_and_digits(panel) == "1" + letters_and_digits(label) and not panel.contains("…")
-}
-
-fn expect_whole_label(label: Str, columns: Int) {
-  var drawing = in_a_column("Q?A,. A")
-  for id in [1, 2] { drawing.relabel(id, label) }
-  rows = Student.new(drawing, (columns, 120)).steps()
-  wanted = letters_and_digits(label)
-  expect letters_and_digits(rows) == "1if{wanted}isyes2{wanted}" and not rows.contains("…")
-}
-
-test "a step shows every letter and digit of its labels, wherever its rows break" {
-  set_time_limit(120s)
-  for seed in 0..400 {
-    expect_whole_label(any_label(u64(seed), 1 + seed % 50), 26 + seed % 15)
-  }
-}
-
-test "a step shows letters that have no width, or that are too many for one cell" {
-  expect_whole_label(
-    each(
-      "a \u{1161} \u{11a8}",
-      "\u{600}\u{1161}",
-      "\u{11a8}\u{93e}",
-      "ｶ" + "\u{ff9e}".repeat(30),
-      "क्".repeat(30),
-    ),
-    30,
-  )
+test "a line that's nested too deeply to indent shows its depth" {
+  names = List.filled_by(30, id => "q{id}?{if id < 29 { "q{id + 1}" } else { "deepest" }},-")
+  var student = Student.new(in_a_column(names.join(" ") + " deepest"))
+  expect student.press(down.repeat(31)).contains("30» • deepest")
 }

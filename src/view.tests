@@ -1,7 +1,6 @@
 import ./drawing { Drawing }
 import ./samples { a_loop, actions_in_a_column }
-import ./sketches { in_a_column, letters_and_digits }
-import ./students { Student, down, left, note_on, right, up }
+import ./students { Student, down, left, right, up }
 
 test "a new chart has only Start" {
   var student = Student.new()
@@ -45,33 +44,9 @@ test "help fits a small screen, and other keys do nothing while it's open" {
     and student.drawing() == Drawing.new()
 }
 
-test "a line that's nested too deeply to indent shows its depth" {
-  names = List.filled_by(30, id => "q{id}?{if id < 29 { "q{id + 1}" } else { "deepest" }},-")
-  var student = Student.new(in_a_column(names.join(" ") + " deepest"))
-  expect student.press(down.repeat(31)).contains("30» • deepest")
-}
-
-test "any label can be shown" (label: Text) {
-  var drawing = a_loop()
-  drawing.relabel(1, label)
-  var student = Student.new(drawing, (60, 20))
-  expect student.press(down + "\r\r").contains("Tidy")
-}
-
 test "the README's first chart fits a screen of 80 by 24" {
   var student = Student.new(Drawing.new(), (80, 24))
   screen = student.press("dtoo hot?\rablow on it\rc" + up + "\rn" + right + "adrink it\r")
   expect screen.contains("1 while “too hot?” is yes:") and screen.contains("3 • drink it")
   expect screen.contains("└──┤   blow on it") and screen.contains("drink it     │")
-}
-
-test "a note shows all of a short label, wherever its rows break" {
-  oddity = each("\u{2009}", "\u{3000}", "\u{ad}", "\t")
-  label = "u{oddity}p to 180{oddity}deg"
-  var drawing = in_a_column("A Lost")
-  drawing.relabel(2, label)
-  for columns in 44..72 {
-    note = note_on(Student.new(drawing, (columns, 16)).press("")).join("")
-    expect letters_and_digits(note).contains("upto180deg")
-  }
 }
