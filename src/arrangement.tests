@@ -27,6 +27,40 @@ fn jumps_in(parts: [Part]) -> List<Jump> {
 
 fn has_go_to(chart: Chart) -> Bool { jumps_in(arrange(chart)).any(jump => jump is :go_to(_, _)) }
 
+// Returns each loop's top and body.
+fn loops_in(parts: [Part]) -> List<(Node, List<Part>)> {
+  parts.flat_map(part => match part {
+    :choice(_, if_so, if_not) => loops_in(if_so) + loops_in(if_not)
+    :repetition(top, body) => [(top, body)] + loops_in(body)
+    :act(_) | :jump(_) | :missing(_) => []
+  })
+}
+
+// Returns whether these steps take the jump, other than in a loop of their own. It needn't be their
+// last step, since a "go to" may lead to those after it.
+fn takes(parts: [Part], jump: Jump) -> Bool {
+  parts.any(
+    part => part is :choice(_, if_so, if_not) and (takes(if_so, jump) or takes(if_not, jump))
+  ) or any at, part in parts { part == Part.jump(jump) and can_finish(parts[..at]) }
+}
+
+fn can_finish(parts: [Part]) -> Bool {
+  match parts {
+    [] | [.., :act(_)] => true
+    [.., :choice(_, if_so, if_not)] => can_finish(if_so) or can_finish(if_not)
+    [.., :repetition(_, body)] => takes(body, :leave_loop)
+    else => false
+  }
+}
+
+fn expect_loops_go_round(chart: Chart) {
+  for (top, body) in loops_in(arrange(chart)) {
+    expect can_finish(body) or takes(body, :restart_loop) or go_to_targets(body).has(top)
+  }
+}
+
+fn loop_count(chart: Chart) -> Int { write_steps(chart).count(line => line.step.opens_loop()) }
+
 test "a chart of plain choices, whiles and untils is written with no jumps at all" {
   for seed in 0..3000 {
     expect jumps_in(arrange(any_textbook_chart(u64(seed), seed % 30, uses_jumps: false))) == []
@@ -55,15 +89,6 @@ test "a knot in any tidy program costs at most its own go to" {
     chart = with_knot(any_tidy_chart(u64(seed), seed % 20), u64(seed))
     expect go_to_targets(arrange(chart)).size <= 1
   }
-}
-
-// Returns each loop's top and body.
-fn loops_in(parts: [Part]) -> List<(Node, List<Part>)> {
-  parts.flat_map(part => match part {
-    :choice(_, if_so, if_not) => loops_in(if_so) + loops_in(if_not)
-    :repetition(top, body) => [(top, body)] + loops_in(body)
-    :act(_) | :jump(_) | :missing(_) => []
-  })
 }
 
 // The cancel is asked about first, last, or at the inner loop's top. In the last two, the inner
@@ -104,29 +129,6 @@ test "where such a chart needs a go to, that's the only one, and it's the way ba
   }
 }
 
-// Returns whether these steps take the jump, other than in a loop of their own. It needn't be their
-// last step, since a "go to" may lead to those after it.
-fn takes(parts: [Part], jump: Jump) -> Bool {
-  parts.any(
-    part => part is :choice(_, if_so, if_not) and (takes(if_so, jump) or takes(if_not, jump))
-  ) or any at, part in parts { part == Part.jump(jump) and can_finish(parts[..at]) }
-}
-
-fn can_finish(parts: [Part]) -> Bool {
-  match parts {
-    [] | [.., :act(_)] => true
-    [.., :choice(_, if_so, if_not)] => can_finish(if_so) or can_finish(if_not)
-    [.., :repetition(_, body)] => takes(body, :leave_loop)
-    else => false
-  }
-}
-
-fn expect_loops_go_round(chart: Chart) {
-  for (top, body) in loops_in(arrange(chart)) {
-    expect can_finish(body) or takes(body, :restart_loop) or go_to_targets(body).has(top)
-  }
-}
-
 test "every loop can go round" (scribbles: List<Scribble>) {
   expect_loops_go_round(scribbled(scribbles))
 }
@@ -143,8 +145,6 @@ test "every loop can go round, in a chart that's nearly tidy" {
     expect_loops_go_round(with_stray_arrow(tidy, u64(seed)))
   }
 }
-
-fn loop_count(chart: Chart) -> Int { write_steps(chart).count(line => line.step.opens_loop()) }
 
 test "a cash machine with a cancel, or a game that can be restarted, is tidy and has two loops" {
   chart = sketch(

@@ -139,6 +139,30 @@ fn expect_shown_chart_matches(drawing: Drawing) {
   expect warnings.size == expected.size and expected.all(note => warnings.has(note))
 }
 
+// The screen is the smallest that README.md allows.
+fn expect_t_shows_every_note(take drawing: Drawing) {
+  var student = Student.new(drawing, (80, 24)), seen = Set<Size>()
+  notes = student.screen.app.document.report.notes()
+  for _ in notes {
+    sight = student.look("t")
+    position = student.screen.app.advice()?.position else panic("no note is showing")
+    (note, screen) = (notes[position], student.press(""))
+    expect seen.add(position)
+    expect notes.size == 1 or screen.contains("(note {position + 1} of {notes.size})")
+    if note is :tangle(tangle) {
+      expect screen.contains("Tangle: ") and sight.has_whole_box(tangle.arrows[0].from)
+    } else {
+      expect sight.has_whole_box(note.box()) and sight.warnings_on(note.box()).has(note)
+    }
+  }
+}
+
+fn Sight.has_whole_box(self, id: Id) -> Bool {
+  box = @boxes[id]
+  (right, bottom) = (@cells[0].find('╮') else 0, @cells.find_where(row => row[0] == '╰') else 0)
+  0 < box.left and box.right < right and 0 < box.top and box.bottom < bottom
+}
+
 test "the screen shows each arrow, step number and problem, and no others" (
   scribbles: List<Scribble>,
   seed: u64,
@@ -176,30 +200,6 @@ test "a tangle is heavy even if its target is just below it" {
   var student = Student.new(drawn("P?M,B Q?A,B A>Z B>Z Z M>Q", spots))
   screen = student.press("")
   expect screen.contains("1 tangle") and screen.chars.any(glyph => glyph is '┰' | '┃' | '━')
-}
-
-// The screen is the smallest that README.md allows.
-fn expect_t_shows_every_note(take drawing: Drawing) {
-  var student = Student.new(drawing, (80, 24)), seen = Set<Size>()
-  notes = student.screen.app.document.report.notes()
-  for _ in notes {
-    sight = student.look("t")
-    position = student.screen.app.advice()?.position else panic("no note is showing")
-    (note, screen) = (notes[position], student.press(""))
-    expect seen.add(position)
-    expect notes.size == 1 or screen.contains("(note {position + 1} of {notes.size})")
-    if note is :tangle(tangle) {
-      expect screen.contains("Tangle: ") and sight.has_whole_box(tangle.arrows[0].from)
-    } else {
-      expect sight.has_whole_box(note.box()) and sight.warnings_on(note.box()).has(note)
-    }
-  }
-}
-
-fn Sight.has_whole_box(self, id: Id) -> Bool {
-  box = @boxes[id]
-  (right, bottom) = (@cells[0].find('╮') else 0, @cells.find_where(row => row[0] == '╰') else 0)
-  0 < box.left and box.right < right and 0 < box.top and box.bottom < bottom
 }
 
 test "t brings each problem's mark into sight" (scribbles: List<Scribble>, seed: u64) {

@@ -15,48 +15,6 @@ fn first_question(drawn: Str) -> Question {
   Joins.of(chart).question(Test { diamond: 1, answer: true })
 }
 
-test "a diamond after a yes is joined by and, and one after a no by or" {
-  expect first_question("P?Q,B Q?A,B A B") == question("1 and 2")
-  expect first_question("P?Q,B Q?B,A A B") == question("1 and -2")
-  expect first_question("P?A,Q Q?A,B A B") == question("1 or 2")
-  expect first_question("P?A,Q Q?B,A A B") == question("1 or -2")
-}
-
-test "the box that they share may be an End, or the first diamond itself" {
-  expect first_question(each("P?Q,. Q?A,. A", "P?Q,P Q?A,P A")) == question("1 and 2")
-}
-
-test "a pair is joined again on either side, with brackets only where the words differ" {
-  expect first_question("P?Q,B Q?R,B R?A,B A B") == question("1 and 2 and 3")
-  expect first_question("P?Q,B Q?R,A R?A,B A B") == question("1 and ( -2 or 3 )")
-  expect first_question("P?R,Q Q?R,B R?A,B A B") == question("( 1 or 2 ) and 3")
-  expect first_question("P?Q,R Q?A,R R?S,B S?A,B A B") == question("( 1 and 2 ) or ( 3 and 4 )")
-}
-
-test "a second arrow to a diamond keeps it apart, unless that's from an unreachable box" {
-  expect first_question("P?Q,B Q?A,B A>Q B") == question("1")
-  expect first_question("P?Q,B Q?A,B A B Lost>Q") == question("1 and 2")
-}
-
-test "a diamond isn't joined if it lacks an exit, leads to one box or can't be reached" {
-  chart = sketch(
-    each("P?Q,B Q?-,B B", "P?Q,- Q?A,- A", "P?Q,B Q?B,B B", "P?Q,Q Q?Q,B B", "A P?Q,B Q?A,B B")
-  )
-
-  expect Joins.of(chart).merged == chart
-}
-
-test "another End, or another box with the same words, won't do" {
-  var chart = sketch("P?Q,- Q?A,- A")
-  kind = each(Kind.end, Kind.action)
-  for from in [1, 2] {
-    to = chart.add(kind, "same")
-    chart.connect(Arrow { from, exit: :no }, to)
-  }
-
-  expect Joins.of(chart).merged == chart
-}
-
 // A slow model of the rule. A group is a box, or diamonds in the order of asking, with an entry in
 // `targets` for each of its arrows.
 data Group { boxes: List<Id>, targets: List<Id> }
@@ -99,6 +57,67 @@ fn expect_joined_by_the_rule(chart: Chart, seed: u64) {
   expect found.sorted() == wanted.sorted()
 }
 
+// Returns the first "and" or "or" after this position, or before it, that's at its own level.
+fn word_beside(terms: [Term], from: Int, step: Int) -> Term? {
+  var at = from + step, depth = 0
+  while depth >= 0 and terms.get(at) is some(term) {
+    if depth == 0 and term is :both | :either { return term }
+    if term is :open { depth += step }
+    if term is :close { depth -= step }
+    at += step
+  }
+
+  none
+}
+
+fn Step.outline(self, chart: Chart) -> Text {
+  words = @words(chart)
+  first = (@question() else return words).first()
+  "{words.cut_text("“").0.cut('(').0}{first}"
+}
+
+test "a diamond after a yes is joined by and, and one after a no by or" {
+  expect first_question("P?Q,B Q?A,B A B") == question("1 and 2")
+  expect first_question("P?Q,B Q?B,A A B") == question("1 and -2")
+  expect first_question("P?A,Q Q?A,B A B") == question("1 or 2")
+  expect first_question("P?A,Q Q?B,A A B") == question("1 or -2")
+}
+
+test "the box that they share may be an End, or the first diamond itself" {
+  expect first_question(each("P?Q,. Q?A,. A", "P?Q,P Q?A,P A")) == question("1 and 2")
+}
+
+test "a pair is joined again on either side, with brackets only where the words differ" {
+  expect first_question("P?Q,B Q?R,B R?A,B A B") == question("1 and 2 and 3")
+  expect first_question("P?Q,B Q?R,A R?A,B A B") == question("1 and ( -2 or 3 )")
+  expect first_question("P?R,Q Q?R,B R?A,B A B") == question("( 1 or 2 ) and 3")
+  expect first_question("P?Q,R Q?A,R R?S,B S?A,B A B") == question("( 1 and 2 ) or ( 3 and 4 )")
+}
+
+test "a second arrow to a diamond keeps it apart, unless that's from an unreachable box" {
+  expect first_question("P?Q,B Q?A,B A>Q B") == question("1")
+  expect first_question("P?Q,B Q?A,B A B Lost>Q") == question("1 and 2")
+}
+
+test "a diamond isn't joined if it lacks an exit, leads to one box or can't be reached" {
+  chart = sketch(
+    each("P?Q,B Q?-,B B", "P?Q,- Q?A,- A", "P?Q,B Q?B,B B", "P?Q,Q Q?Q,B B", "A P?Q,B Q?A,B B")
+  )
+
+  expect Joins.of(chart).merged == chart
+}
+
+test "another End, or another box with the same words, won't do" {
+  var chart = sketch("P?Q,- Q?A,- A")
+  kind = each(Kind.end, Kind.action)
+  for from in [1, 2] {
+    to = chart.add(kind, "same")
+    chart.connect(Arrow { from, exit: :no }, to)
+  }
+
+  expect Joins.of(chart).merged == chart
+}
+
 test "diamonds are joined as the rule joins them, in whatever order it's applied" (
   scribbles: List<Scribble>,
   seed: u64,
@@ -115,19 +134,6 @@ test "diamonds are joined by the rule in every chart of three boxes, and beside 
   }
 }
 
-// Returns the first "and" or "or" after this position, or before it, that's at its own level.
-fn word_beside(terms: [Term], from: Int, step: Int) -> Term? {
-  var at = from + step, depth = 0
-  while depth >= 0 and terms.get(at) is some(term) {
-    if depth == 0 and term is :both | :either { return term }
-    if term is :open { depth += step }
-    if term is :close { depth -= step }
-    at += step
-  }
-
-  none
-}
-
 test "brackets are only ever around an and inside an or, or the reverse" {
   for seed in 0..2000 {
     chart = with_questions(sketch("P?A,B A B"), u64(seed))
@@ -139,12 +145,6 @@ test "brackets are only ever around an and inside an or, or the reverse" {
         | (some(:either), some(:both))
     }
   }
-}
-
-fn Step.outline(self, chart: Chart) -> Text {
-  words = @words(chart)
-  first = (@question() else return words).first()
-  "{words.cut_text("“").0.cut('(').0}{first}"
 }
 
 test "a joined question is one step, and its opposite swaps yes with no, and and with or" {

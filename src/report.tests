@@ -1,6 +1,14 @@
 import ./chart { exit_for }
 import ./sketches { Scribble, scribbled, sketch }
 
+fn Report.answer_shades(self, from: Id) -> (Shade?, Shade?) {
+  (@shade_of_answer(Arrow { from, exit: :yes }), @shade_of_answer(Arrow { from, exit: :no }))
+}
+
+const yes_shade = some(Shade.of_branch(true, false))
+
+const no_shade = some(Shade.of_branch(false, false))
+
 test "tangles come first among the notes, then missing exits, then unreachable boxes" {
   notes = Report.of(sketch("P?A,B A>B B>Q Q?A,- Lost")).notes()
   expect notes is [:tangle(_), :missing_exit(_), :unreachable(_)]
@@ -56,13 +64,6 @@ test "an answer has its branch's shade, even if that branch has no box" {
     Shade.of_branch(false, false),
   ]
 }
-
-fn Report.answer_shades(self, from: Id) -> (Shade?, Shade?) {
-  (@shade_of_answer(Arrow { from, exit: :yes }), @shade_of_answer(Arrow { from, exit: :no }))
-}
-
-const yes_shade = some(Shade.of_branch(true, false))
-const no_shade = some(Shade.of_branch(false, false))
 
 test "in a joined question, an answer has the shade of the branch that it settles on, if any" {
   report = Report.of(sketch("P?Q,B Q?B,A A>Z B>Z Z"))

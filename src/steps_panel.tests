@@ -70,22 +70,6 @@ fn expect_shown_steps_match(take chart: Chart, seed: u64) {
   expect printout(wordy) == as_printed(steps)
 }
 
-test "the steps on the screen do what the chart does, and are what's printed" (
-  scribbles: List<Scribble>,
-  seed: u64,
-) {
-  expect_shown_steps_match(scribbled(scribbles.first_items(20)), seed)
-}
-
-test "the steps on the screen do what a nearly tidy chart does, and are what's printed" {
-  set_time_limit(120s)
-  for seed in 0..100 {
-    tidy = any_tidy_chart(u64(seed), 1 + seed % 14)
-    expect_shown_steps_match(with_stray_arrow(with_knot(tidy, u64(seed)), u64(seed)), u64(seed))
-    expect_shown_steps_match(with_questions(any_tidy_chart(u64(seed), 3), u64(seed)), u64(seed))
-  }
-}
-
 // A column of actions that ends in a diamond with a missing exit, which is where `t` goes. Each
 // label has so many words between a first and a last one of its own.
 fn a_wordy_column(word_counts: [Int]) -> Drawing {
@@ -102,6 +86,22 @@ fn a_wordy_column(word_counts: [Int]) -> Drawing {
 fn shows_whole_step(screen: Str, id: Int) -> Bool {
   panel = step_rows(screen).join("\n")
   panel.contains("first{id}.") and panel.contains("last{id}.")
+}
+
+test "the steps on the screen do what the chart does, and are what's printed" (
+  scribbles: List<Scribble>,
+  seed: u64,
+) {
+  expect_shown_steps_match(scribbled(scribbles.first_items(20)), seed)
+}
+
+test "the steps on the screen do what a nearly tidy chart does, and are what's printed" {
+  set_time_limit(120s)
+  for seed in 0..100 {
+    tidy = any_tidy_chart(u64(seed), 1 + seed % 14)
+    expect_shown_steps_match(with_stray_arrow(with_knot(tidy, u64(seed)), u64(seed)), u64(seed))
+    expect_shown_steps_match(with_questions(any_tidy_chart(u64(seed), 3), u64(seed)), u64(seed))
+  }
 }
 
 test "t brings its box's step into sight, even if the steps above that one are wrapped" {

@@ -10,6 +10,8 @@ fn tangles_of(drawn: Str) -> List<(Text, Fault)> {
   })
 }
 
+pub fn tangles_in(chart: Chart) -> List<Tangle> { find_tangles(chart, write_steps(chart)) }
+
 test "a tidy chart has no tangles" { expect tangles_of("P?A,Q A>Q Q?P,.") == [] }
 
 test "an arrow into the middle of a loop is picked out" {
@@ -36,5 +38,3 @@ test "a joined question's arrows to one box are one tangle" {
   expect tangles_of("P?B,Q Q?W,B W?A,. A>B B>W") == [("P yes, Q no", :enters_loop(entered))]
   expect tangles_of("P?Q,W Q?W,B W?A,. A>B B>W") == [("Q no", :enters_loop(entered))]
 }
-
-pub fn tangles_in(chart: Chart) -> List<Tangle> { find_tangles(chart, write_steps(chart)) }

@@ -15,6 +15,48 @@ fn offered(drawn: Str) -> Text? {
   chart.shapes[offer.box].label
 }
 
+// Returns the chart with each box copied in turn, for every choice of the arrows that lead to it.
+fn every_copy(chart: Chart) -> List<Chart> {
+  var copies = List<Chart>()
+  for box in 1..chart.size() {
+    entering = chart.arrows().filter(((_, to)) => to == box).map(((arrow, _)) => arrow)
+    for choice in 1..(1 << entering.size) {
+      var arrows = List<Arrow>()
+      for at, arrow in entering {
+        if ((choice >> at) & 1) == 1 { arrows.push(arrow) }
+      }
+
+      copies.push(untied(chart, Offer { box, arrows }))
+    }
+  }
+
+  copies
+}
+
+fn can_one_copy_tidy(chart: Chart) -> Bool {
+  every_copy(chart).any(after => tangles_in(after).is_empty())
+}
+
+// A copy whose own arrow is a tangle has only moved the trouble along, and one that leaves its
+// original out of reach has only replaced that.
+fn expect_offer_wherever_a_copy_helps(chart: Chart) {
+  tangles = tangles_in(chart)
+  is_crowded = chart.arrows().group_by(((_, to)) => to).any((_, arrows) => arrows.size > 6)
+  if tangles.is_empty() or is_crowded { return }
+
+  lost = problems.unreachable_boxes(chart)
+  outcomes = every_copy(chart)
+    .filter(after => problems.unreachable_boxes(after) == lost)
+    .map(after => tangles_in(after))
+    .filter(left => left.size < tangles.size)
+    .map(left => left.flat_map(tangle => tangle.arrows))
+    .filter(left => left.all(arrow => arrow.from < chart.size()))
+  for tangle in tangles {
+    expect (offer_for(chart, write_steps(chart), tangle) is not none)
+      == outcomes.any(left => not left.any(arrow => tangle.arrows.has(arrow)))
+  }
+}
+
 test "a jump to a loop's last box is untied by copying that box" {
   expect offered("P?Q,B Q?A,. A>B B>Q") == "B"
 }
@@ -71,48 +113,6 @@ test "taking an offer leaves fewer tangles and the same actions" (
     after = untied(chart, offer_for(chart, lines, tangle) else continue)
     expect tangles_in(after).size < tangles.size
     expect follow_chart(after, answers) == follow_chart(chart, answers)
-  }
-}
-
-// Returns the chart with each box copied in turn, for every choice of the arrows that lead to it.
-fn every_copy(chart: Chart) -> List<Chart> {
-  var copies = List<Chart>()
-  for box in 1..chart.size() {
-    entering = chart.arrows().filter(((_, to)) => to == box).map(((arrow, _)) => arrow)
-    for choice in 1..(1 << entering.size) {
-      var arrows = List<Arrow>()
-      for at, arrow in entering {
-        if ((choice >> at) & 1) == 1 { arrows.push(arrow) }
-      }
-
-      copies.push(untied(chart, Offer { box, arrows }))
-    }
-  }
-
-  copies
-}
-
-fn can_one_copy_tidy(chart: Chart) -> Bool {
-  every_copy(chart).any(after => tangles_in(after).is_empty())
-}
-
-// A copy whose own arrow is a tangle has only moved the trouble along, and one that leaves its
-// original out of reach has only replaced that.
-fn expect_offer_wherever_a_copy_helps(chart: Chart) {
-  tangles = tangles_in(chart)
-  is_crowded = chart.arrows().group_by(((_, to)) => to).any((_, arrows) => arrows.size > 6)
-  if tangles.is_empty() or is_crowded { return }
-
-  lost = problems.unreachable_boxes(chart)
-  outcomes = every_copy(chart)
-    .filter(after => problems.unreachable_boxes(after) == lost)
-    .map(after => tangles_in(after))
-    .filter(left => left.size < tangles.size)
-    .map(left => left.flat_map(tangle => tangle.arrows))
-    .filter(left => left.all(arrow => arrow.from < chart.size()))
-  for tangle in tangles {
-    expect (offer_for(chart, write_steps(chart), tangle) is not none)
-      == outcomes.any(left => not left.any(arrow => tangle.arrows.has(arrow)))
   }
 }
 

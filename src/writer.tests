@@ -15,6 +15,32 @@ pub fn text_of(chart: Chart) -> Text {
 
 pub fn written(drawn: Str) -> Text { text_of(sketch(drawn)) }
 
+pub fn expect_same_actions(chart: Chart, seed: u64, runs: Size) {
+  text = text_of(chart)
+  var rng = random.new(seed)
+  for _ in 0..runs {
+    answers = List.filled_by(25, _ => rng.below(2) == 0)
+    expect follow_text(text, answers) == follow_chart(chart, answers)
+  }
+}
+
+pub fn expect_each_box_once(chart: Chart) {
+  lost = problems.unreachable_boxes(chart)
+  boxes = write_steps(chart).flat_map(line => line.step.boxes())
+  for id, shape in chart.shapes {
+    is_written = shape.kind is :action | :diamond and not lost.has(id)
+    expect boxes.count(box => box == id) == if is_written { 1 } else { 0 }
+  }
+}
+
+// A reader who's sent to a choice's second branch passes over its "otherwise".
+fn expect_every_step_is_reached(chart: Chart) {
+  lines = write_steps(chart)
+  next = next_lines(lines)
+  reached = graph.reachable([Size(0)], at => next.get(at) else [])
+  for at, line in lines { expect reached.has(at) or line.step is :otherwise }
+}
+
 test "actions are written in the order of their arrows, and unreachable ones are left out" {
   expect written("") == ""
   expect written("A>C B>. C>B D>A") == "• A\n• C\n• B"
@@ -61,15 +87,6 @@ test "a jump into the middle of a loop is a go to" {
     == "if “P” is no:\n  go to step 5\nrepeat:\n  • A\n  • B\nuntil “Q” is no"
 }
 
-pub fn expect_same_actions(chart: Chart, seed: u64, runs: Size) {
-  text = text_of(chart)
-  var rng = random.new(seed)
-  for _ in 0..runs {
-    answers = List.filled_by(25, _ => rng.below(2) == 0)
-    expect follow_text(text, answers) == follow_chart(chart, answers)
-  }
-}
-
 test "the text does what the chart does" (scribbles: List<Scribble>, seed: u64) {
   expect_same_actions(scribbled(scribbles), seed, 10)
 }
@@ -77,15 +94,6 @@ test "the text does what the chart does" (scribbles: List<Scribble>, seed: u64) 
 test "the text does what the chart does, for every chart of three boxes" {
   set_time_limit(120s)
   each_chart(3, chart => expect_same_actions(chart, 1, 2))
-}
-
-pub fn expect_each_box_once(chart: Chart) {
-  lost = problems.unreachable_boxes(chart)
-  boxes = write_steps(chart).flat_map(line => line.step.boxes())
-  for id, shape in chart.shapes {
-    is_written = shape.kind is :action | :diamond and not lost.has(id)
-    expect boxes.count(box => box == id) == if is_written { 1 } else { 0 }
-  }
 }
 
 test "each box that can be reached is written once" (scribbles: List<Scribble>) {
@@ -168,14 +176,6 @@ test "a loop's only exit is written once, even if it's a go to from a loop insid
   expect_same_actions(chart, 1, 20)
   expect write_steps(chart).count(line => line.step.arrows().has(Arrow { from: 9, exit: :yes }))
     == 1
-}
-
-// A reader who's sent to a choice's second branch passes over its "otherwise".
-fn expect_every_step_is_reached(chart: Chart) {
-  lines = write_steps(chart)
-  next = next_lines(lines)
-  reached = graph.reachable([Size(0)], at => next.get(at) else [])
-  for at, line in lines { expect reached.has(at) or line.step is :otherwise }
 }
 
 test "some answers lead to every step" (scribbles: List<Scribble>) {
