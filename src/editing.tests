@@ -1,8 +1,11 @@
 // What the keys do to a chart.
+import ./chart_file
 import ./drawing { Drawing }
+import ./examples { Example }
+import ./main { edit_in_turns, save_as, screen_text }
 import ./problems
 import ./samples { a_loop, a_tangle, actions_in_a_column }
-import ./sketches { Scribble, at, scattered, scribbled }
+import ./sketches { Scribble, at, drawn, scattered, scribbled }
 import ./students { Student, down, left, right, step_rows, up }
 
 test "a box that's added to another is joined to it, and its label shows as it's typed" {
@@ -95,6 +98,32 @@ test "a key that can't be used says why, and changes nothing" {
 
   var student = Student.new(a_loop())
   expect student.press(keys).contains(reason) and student.drawing() == a_loop()
+}
+
+test "a key that can't be used on the tea example says why, and leaves its file alone" with main {
+  run_as_written()
+  save_as("chart.json", Example.tea.drawing())
+  before = Fs.files["chart.json"]
+  (keys, reason) = each(
+    ("t", "Nothing is wrong with this chart."),
+    ("u", "There's no tangle to untie."),
+    ("Z", "There's nothing to redo."),
+    ("y", "Only a diamond has yes and no. Press c to draw this box's arrow."),
+    (down + down + "c", "A diamond has two arrows. Press y for its yes, or n for its no."),
+    ("c" + down + "a", "Move to an empty spot for a new box, or press Enter to use this one."),
+  )
+
+  code =
+    edit_in_turns([keys, "\x1b"], turn => if turn == 0 { expect screen_text().contains(reason) })
+
+  expect code == 0 and Fs.files["chart.json"] == before
+}
+
+test "a label is trimmed, Delete deletes a box, and m drops the box that it picked up" with main {
+  run_as_written()
+  Stdin.after(1s, "a  one  \r" + "atwo\r" + "\x1b[3~" + up + "m" + right + "m" + "q")
+  expect main.main() == 0
+  expect chart_file.decode(Fs.files["chart.json"]) == drawn("one", [at(0, 0), at(1, 1)])
 }
 
 test "whatever keys are pressed, the screen counts what's wrong, and undo leads back" (

@@ -2,7 +2,9 @@
 // simulated, so waiting takes no time.
 import sockets { FakeSignals }
 import system { FakeDisk, FakeEnv, FakeLog, FakeStdin, FakeStdout }
+import tasks
 import unix { FakeStderr, FakeTerminal }
+import extra/tui
 import ./sketches { in_a_column }
 
 with Env = FakeEnv { vars: Map(), arguments: ["chart.json"] },
@@ -42,6 +44,31 @@ pub fn run_command(line: Str) -> u8 {
   expect Fs.files == files and Fs.changes_tried == changes
   expect Stdin.read.calls.size == keys and not Terminal.has_set_mode
   code
+}
+
+// Types each turn's keys, a second apart, and then q. Once a turn has had time to be saved,
+// `after_turn` may look at the screen, or play another program.
+pub fn edit_in_turns(turns: [Str], after_turn: fn(Size)) -> u8 {
+  for turn, keys in turns + ["q"] {
+    if not keys.is_empty() { Stdin.after(1s * turn + 100ms, keys) }
+  }
+
+  (_, code) = tasks.all(
+    () => for turn in 0..turns.size {
+      _ = tasks.sleep(1s)
+      after_turn(turn)
+    },
+    () => main(),
+  )
+
+  code
+}
+
+// The text on the terminal now. Once the editor has ended, that's no longer its screen.
+pub fn screen_text() -> Text {
+  var screen = tui.Pane.new(80, 24, 0)
+  _ = screen.push(Stdout.out)
+  screen.frame(0).text()
 }
 
 // Does what `--steps` does, without the command line that tasks would have to share.

@@ -22,6 +22,14 @@ test "problems that are out of sight are counted, and t visits each in turn" {
   expect student.screen.app.selected() == 2 and student.press("t").contains("(note 1 of 3)")
 }
 
+test "the note on a jump out of two loops says that it isn't to what follows the loop" {
+  var drawing = in_a_column("P?Q,Z Q?R,B R?Z,A A>Q B>P Z>.")
+  for at, label in ["P?", "Q?", "R?"] { drawing.relabel(at + 1, label) }
+  note = note_on(Student.new(drawing, (80, 24)).press("")).first_items(2).join(" ")
+  expect note
+    == "Tangle: the yes arrow from “R?” jumps out of a loop to “Z”, which isn't what comes after that loop."
+}
+
 test "a tangle's note is shown with the cursor on any diamond that its arrows leave" {
   var student = Student.new(in_a_column("P?B,Q Q?B,W Lost W?A,. A>B B>W"))
   expect student.press(down.repeat(3)).contains("Unreachable: ")

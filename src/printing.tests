@@ -8,7 +8,7 @@ import ./examples { Example }
 import ./main { print_steps_of, run_command, save_as, save_morning, saved_labels }
 import ./samples { a_question_of_200_parts }
 import ./sketches { any_scribbles, at, in_a_column, scattered, scribbled }
-import ./students { true_notes }
+import ./students { Student, note_on, true_notes }
 
 with main
 
@@ -149,6 +149,17 @@ test "--steps names a box in full, as its steps would, whatever the label holds"
     Unreachable: no path from Start leads to “End”.
 
     """
+}
+
+test "--steps names a box in full, though the editor's note cuts it short" {
+  run_as_written()
+  drawing = in_a_column("boil>. abcdefghijklmnopqrstuvwxyz")
+  expect note_on(Student.new(drawing, (80, 24)).press(""))[0]
+    == "Unreachable: no path from Start leads to “abcdefghijklmnopqrstuvw…”."
+
+  save_as("chart.json", drawing)
+  expect run_command("--steps chart.json") == 0 and Stdout.out == "1 • boil\n"
+  expect Stderr.bytes == "Unreachable: no path from Start leads to “abcdefghijklmnopqrstuvwxyz”.\n"
 }
 
 test "--steps says why if the file is missing, can't be read or isn't a chart" {

@@ -23,6 +23,18 @@ test "q asks first if a chart would be lost" {
   expect student.session.has_quit()
 }
 
+test "q closes the help without asking about quitting, and Esc dismisses that question" {
+  var student = Student.new(Drawing.new(), (80, 24))
+  chart = student.press("aone\r")
+  expect chart.contains("Chart (not being saved)") and chart.contains("1 • one")
+  for key in ["q", "?"] {
+    expect student.press("?").contains("move the cursor") and student.press(key) == chart
+  }
+
+  expect student.press("q").contains("Quit?") and student.press("\x1b") == chart
+  expect not student.session.has_quit()
+}
+
 // The chart is put in each state that a key can meet, and the signal ends a run that goes on.
 test "no key but y at the question ends the program while a scratch chart would be lost" {
   run_as_written()

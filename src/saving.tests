@@ -1,34 +1,17 @@
 // However the editor ends, and whatever other programs do, a chart is in its file or is printed.
 import io
 import random
-import tasks
 import unix { SignalKind }
-import extra/tui
 import ./chart_file
 import ./drawing { Drawing }
 import ./examples { Example }
-import ./main { labels_of, run_command, save_as, save_morning, saved_labels }
+import ./main {
+  edit_in_turns, labels_of, run_command, save_as, save_morning, saved_labels, screen_text,
+}
+import ./sketches { in_a_column }
 import ./students { Student, ctrl_c, down, left, right, up }
 
 with main
-
-// Types each turn's keys, a second apart, and then q. Once a turn has had time to be saved,
-// `after_turn` may look at the screen, or play another program.
-fn edit_in_turns(turns: [Str], after_turn: fn(Size)) -> u8 {
-  for turn, keys in turns + ["q"] {
-    if not keys.is_empty() { Stdin.after(1s * turn + 100ms, keys) }
-  }
-
-  (_, code) = tasks.all(
-    () => for turn in 0..turns.size {
-      _ = tasks.sleep(1s)
-      after_turn(turn)
-    },
-    () => main.main(),
-  )
-
-  code
-}
 
 fn remove_chart() {
   io.remove("chart.json") catch e { panic("{e}") }
@@ -44,11 +27,7 @@ fn printed_chart() -> Drawing? {
   chart_file.decode(Stdout.out[try Stdout.out.find_bytes(`{"boxes"`)..]) catch _ { return none }
 }
 
-fn is_warning_shown() -> Bool {
-  var screen = tui.Pane.new(80, 24, 0)
-  _ = screen.push(Stdout.out)
-  screen.frame(0).text().contains("Not saved")
-}
+fn is_warning_shown() -> Bool { screen_text().contains("Not saved") }
 
 // A turn's keys are pressed by the student, and the rest is done by another program.
 table Turn     | keys: Str {
@@ -102,6 +81,17 @@ fn expect_only_finished_edits_are_kept(keys: [Str], signal: SignalKind?, is_disk
   } else {
     expect Fs.files["chart.json"] == finished
   }
+}
+
+// Saves "mine", begins to type "half", and then meddles with the file and sends SIGTERM.
+fn terminate_in_an_edit(meddle: fn()) {
+  Signals.after(2050ms, :term)
+  _ = edit_in_turns(["amine\r", "ahalf"], turn => if turn == 1 {
+    expect saved_labels() == ["mine"] and screen_text().contains("half")
+    meddle()
+  })
+
+  expect Signals.exit_signal == :term
 }
 
 test "a chart is saved, and opens again" {
@@ -202,6 +192,30 @@ test "a chart whose file was replaced is printed at the end, and z leaves the wa
 
   expect code == 1 and printed_chart() is some(printed) and labels_of(printed) == ["mine"]
   expect Fs.files["chart.json"] == chart_file.encode(Example.tea.drawing())
+}
+
+test "a signal in the middle of an edit saves the finished chart again if its file has gone" {
+  run_as_written()
+  terminate_in_an_edit(() => remove_chart())
+  expect run_command("--steps chart.json") == 0 and Stdout.out == "1 • mine\n"
+}
+
+test "a signal in the middle of an edit prints the finished chart if its file was replaced" {
+  run_as_written()
+  terminate_in_an_edit(() => save_as("chart.json", Example.tea.drawing()))
+  expect printed_chart() is some(printed) and labels_of(printed) == ["mine"]
+  expect Fs.files["chart.json"] == chart_file.encode(Example.tea.drawing())
+}
+
+test "a version of my chart that couldn't be saved is still mine, whoever puts it in the file" {
+  run_as_written()
+  code = edit_in_turns(["aone\r", "atwo\r", "athree\r", ""], turn => {
+    expect is_warning_shown() == (turn is 1 | 2)
+    if turn == 0 { save_as("chart.json", Example.tea.drawing()) }
+    if turn == 2 { save_as("chart.json", in_a_column("one>two two")) }
+  })
+
+  expect code == 0 and saved_labels() == ["one", "two", "three"]
 }
 
 test "a file that holds my chart is neither written nor locked at the end, however it's laid out" {
