@@ -32,7 +32,7 @@ pub fn labels_of(drawing: Drawing) -> List<Text> {
   drawing.chart.shapes[1..].map(shape => shape.label)
 }
 
-pub fn saved_labels() -> List<Text> { labels_of(ChartFile.open("chart.json").saved.value) }
+pub fn saved_labels() -> List<Text> { labels_of(Saver.open("chart.json").1) }
 
 // Runs a command line, and expects it to leave the disk, the keys and the terminal alone.
 pub fn run_command(line: Str) -> u8 {

@@ -8,11 +8,11 @@ import screen_io { ScreenIo }
 import terminal
 import extra/term_ui as ui
 import ./app { App }
-import ./chart_file { ChartFile }
-import ./document { Document }
+import ./chart_file
 import ./drawing { Drawing }
 import ./printout { printout, warnings }
-import ./view { Saving, Screen }
+import ./saver { Saver }
+import ./view { Screen }
 
 // Draws a flowchart, and rewrites it as indented steps. With a FILE, the chart is kept there.
 data Options {
@@ -24,21 +24,9 @@ Options is cli.Cli { file as "FILE" }
 
 // How long the program has to finish after a signal such as SIGTERM.
 const time_to_stop = 5s
-const save_interval = 250ms
 
-type State { screen: Screen, file: ChartFile? }
-
-// After a failure the student can go on drawing. The save is tried again until it succeeds, even if
-// the edit has been undone, and nothing else takes the warning away.
-fn autosave(edit state: State) {
-  edit file = state.file else return
-  kept = state.screen.app.document.kept
-  is_due = kept != file.saved or state.screen.saving is :failed(_)
-  if is_due and ui.every("save", save_interval) {
-    state.screen.saving = :saved
-    file.save(kept) catch e { state.screen.saving = :failed("{e}") }
-  }
-}
+// A scratch chart has no saver.
+type State { screen: Screen, saver: Saver? }
 
 // Takes over the terminal, runs the view until it ends, and then puts the terminal back.
 fn run_on_screen(edit state: State) -> ui.Ending {
@@ -46,8 +34,8 @@ fn run_on_screen(edit state: State) -> ui.Ending {
   ui_options = ui.Options { uses_mouse: false, uses_alt: false }
   (ending, received) = terminal.full_screen(time_to_stop, screen => with ScreenIo = screen.io() {
     ui.run(edit state, ui_options, (edit draft, edit provider) => with ui.View = edit provider {
-      autosave(edit draft)
-      view.show(edit draft.screen)
+      if edit draft.saver is some(saver) { saver.autosave(draft.screen.app.document) }
+      view.show(edit draft.screen, draft.saver.map(saver => saver.status()) else :off)
     })
   })
 
@@ -63,38 +51,31 @@ fn exit_code(ending: ui.Ending) -> u8 {
   }
 }
 
+fn open_editor(path: Path?) -> State {
+  named = path else return State { screen: Screen { app: App.new(Drawing.new()) }, saver: none }
+  (saver, drawing) = Saver.open(named)
+  State { screen: Screen { app: App.new(drawing) }, saver }
+}
+
 fn run_editor(path: Path?) -> u8 {
-  var file: ChartFile? = none
-  if path is some(named) {
-    file = ChartFile.open(named) catch e {
-      return io.report(1, "flowsteps: can't open the chart: {e}")
-    }
+  var state = open_editor(path) catch e {
+    return io.report(1, "flowsteps: can't open the chart: {e}")
   }
 
-  drawing = if file is some(opened) { opened.saved.value } else { Drawing.new() }
-  saving: Saving = if file is none { :off } else { :saved }
-  var state = State { screen: Screen { app: App.new(drawing), saving }, file }
   var code = (exit_code(run_on_screen(edit state))) catch e {
     io.report(1, "flowsteps: can't use the terminal: {e}")
   }
 
   // The student's finished work is saved however the screen ended.
   document = state.screen.app.document
-  if edit state.file is some(opened) {
-    save_at_end(edit opened, document) catch e {
+  if edit state.saver is some(saver) {
+    saver.save_at_end(document) catch e {
       Console.print(chart_file.encode(document.kept.value))
       code = io.report(1, "flowsteps: can't save the chart, so it's printed above: {e}")
     }
   }
 
   code
-}
-
-// Another program may have removed or replaced the file, so even a chart that wasn't edited is
-// saved.
-fn save_at_end(edit file: ChartFile, document: Document) {
-  if document.is_untouched() and file.is_unmade() { return }
-  file.save(document.kept)
 }
 
 // Unlike the editor, this doesn't take a missing file for a new chart.

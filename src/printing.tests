@@ -2,11 +2,11 @@
 import random
 import tasks
 import ./chart { Arrow }
-import ./chart_file { ChartFile }
 import ./drawing { Drawing }
 import ./examples { Example }
 import ./main { print_steps_of, run_command, save_as, save_morning, saved_labels }
 import ./samples { a_question_of_200_parts }
+import ./saver { Saver }
 import ./sketches { any_scribbles, at, in_a_column, scattered, scribbled }
 import ./students { Student, note_on, true_notes }
 
@@ -208,10 +208,10 @@ test "whatever fails, --steps prints all of the steps or says why not, and chang
 
 test "steps that are printed while the editor saves are those of one whole chart" {
   _ = save_morning()
-  file = ChartFile.open("chart.json")
+  saver = Saver.open("chart.json").0
   simulate(only: [], () => {
     _ = tasks.map([true, false, false], is_editor => if is_editor {
-      var mine = copy file
+      var mine = copy saver
       mine.save(Frozen.of(in_a_column("walk")))
     } else {
       expect print_steps_of("chart.json") == 0

@@ -103,9 +103,7 @@ test "Ctrl-C is Esc in an edit or the help, nothing at the question, and otherwi
   keys =
     [up, down, right, "\r", "\x1b", "\t", ctrl_c, ctrl_c] + "a d c n m x z 1 ? q".words().list()
   var student = Student.new(Drawing.new(), (80, 24)), other = Student.new(Drawing.new(), (80, 24))
-  if has_file {
-    (student.screen.saving, other.screen.saving) = (:saved, :saved)
-  }
+  if has_file { (student.saving, other.saving) = (:on, :on) }
 
   var screen = other.press("")
   for choice in choices.first_items(40) {

@@ -3,6 +3,7 @@ import extra/term_ui as ui
 import extra/tui
 import ./app { App }
 import ./drawing { Drawing }
+import ./saver { Saving }
 import ./view { Screen, show }
 
 pub const up = "\x1b[A"
@@ -12,7 +13,7 @@ pub const left = "\x1b[D"
 pub const home = "\x1b[H"
 pub const ctrl_c = "\x03"
 
-pub data Student { screen: Screen, session: ui.Session }
+pub data Student { screen: Screen, session: ui.Session, saving: Saving = :off }
 
 pub fn Student.new(take drawing: Drawing = Drawing.new(), size: (Int, Int) = (100, 36)) -> Student {
   Student { screen: Screen { app: App.new(drawing) }, session: ui.Session.new(size) }
@@ -20,7 +21,7 @@ pub fn Student.new(take drawing: Drawing = Drawing.new(), size: (Int, Int) = (10
 
 pub fn Student.frame_after(edit self, keys: Str) -> tui.Frame {
   @session.send_keys(keys, uses_alt: false)
-  @session.render((edit provider) => with ui.View = edit provider { show(edit @screen) })
+  @session.render((edit provider) => with ui.View = edit provider { show(edit @screen, @saving) })
 }
 
 // Returns the text on the screen after these keys are typed.

@@ -10,6 +10,7 @@ import ./keys { bindings }
 import ./layout { Point }
 import ./palette { accent_style, muted_style, tangle_style, warning_style }
 import ./picture { Marks }
+import ./saver { Saving }
 import ./steps_panel
 import ./wording { arrow_name, summary, what_is_wrong, what_to_do }
 
@@ -20,27 +21,24 @@ pub data Screen {
   origin: Point? = none,
   hides_chart: Bool = false,
   draft: Text = "",
-  saving: Saving = :off,
   is_leaving: Bool = false,
   shows_help: Bool = false,
 }
 
-pub type Saving = off | saved | failed(Text)
-
 // This runs again after every key, so it changes the editor only inside a handler.
-pub fn show(edit screen: Screen) {
+pub fn show(edit screen: Screen, saving: Saving) {
   // The library quits at any Ctrl-C that isn't taken, so it's taken ahead of every dialog and
   // input.
   ui.intercept_keys(event => {
     is_ctrl_c = event is :key(:char('c'), :ctrl)
-    if is_ctrl_c { screen.back_out() }
+    if is_ctrl_c { screen.back_out(saving) }
     is_ctrl_c
   })
 
   ui.row(height: :fill, () => {
     if not screen.hides_chart {
       ui.panel(
-        if screen.saving is :off { "Chart (not being saved)" } else { "Chart" },
+        if saving is :off { "Chart (not being saved)" } else { "Chart" },
         width: :weighted(5),
         () => {
           chart_panel.show(screen.app.document, marks_of(screen.app), edit screen.origin)
@@ -52,7 +50,7 @@ pub fn show(edit screen: Screen) {
   })
 
   show_notes(screen.app)
-  if screen.saving is :failed(reason) { ui.label("Not saved: {reason}", style: tangle_style) }
+  if saving is :failed(reason) { ui.label("Not saved: {reason}", style: tangle_style) }
   show_prompt(edit screen.app, edit screen.draft)
   if screen.app.mode is :browsing and ui.is_pressed(:char('?'), help: "help") {
     screen.shows_help = true
@@ -63,7 +61,9 @@ pub fn show(edit screen: Screen) {
   }
 
   if ui.is_pressed(:tab) { screen.hides_chart = not screen.hides_chart }
-  if screen.app.mode is :browsing and ui.is_pressed(:char('q'), help: "quit") { screen.leave() }
+  if screen.app.mode is :browsing and ui.is_pressed(:char('q'), help: "quit") {
+    screen.leave(saving)
+  }
 
   // The keys on offer change with the cursor, and a fixed height keeps the panels from jumping.
   ui.column(height: :fixed(2), () => ui.key_help())
@@ -72,20 +72,20 @@ pub fn show(edit screen: Screen) {
 }
 
 // Closes the help, cancels an edit, or else leaves. It never answers the question about leaving.
-fn Screen.back_out(edit self) {
+fn Screen.back_out(edit self, saving: Saving) {
   if @is_leaving { return }
   if @shows_help {
     @shows_help = false
   } else if @app.mode is not :browsing {
     @run(:cancel)
   } else {
-    @leave()
+    @leave(saving)
   }
 }
 
 // Asks first if a chart would be lost.
-fn Screen.leave(edit self) {
-  if @saving is :off and not is_replaceable(@app.document.kept.value) {
+fn Screen.leave(edit self, saving: Saving) {
+  if saving is :off and not is_replaceable(@app.document.kept.value) {
     @is_leaving = true
   } else {
     ui.quit()
