@@ -1,21 +1,24 @@
 // Works out the cells that each box and each arrow is drawn on.
 part proofs/layout
 
-import unicode
-import extra/tui
 import ./axis {
   Axis, Span, Stretch, assign_lanes, cells_after, cells_before, keeps_order, span_between,
 }
-import ./chart { Arrow, Id, Shape }
+import ./chart { Arrow, Id }
 import ./drawing { Drawing, Spot }
+import ./labels { box_rows }
 import ./routes { Route, Side, has_arrow, plan_routes }
-import ./wrapping { measurable }
 
 const box_width = 19
+
 const terminal_width = 11  // of Start and End
+
 const label_width = box_width - 4
+
 const max_label_rows = 3
+
 const margin = 2  // on each side of a box
+
 const lane_width = 2
 
 // A row has an arrowhead, and a box with one row of text.
@@ -39,6 +42,7 @@ pub type Layout {
 
 // The arrows to one box share a lane beside each column, and one in the gap above that box.
 type SideLanes = Map<(Int, Side, Id), Size>
+
 type GapLanes = Map<Id, Size>
 
 pub fn Layout.of(drawing: Drawing) -> Layout {
@@ -57,7 +61,7 @@ pub fn Layout.of(drawing: Drawing) -> Layout {
   }
 
   routes = plan_routes(drawing)
-  labels = drawing.chart.shapes.map(shape => wrap_label(shape))
+  labels = drawing.chart.shapes.map(shape => box_rows(shape, label_width, max_label_rows))
   side_lanes = assign_side_lanes(routes)
   columns = column_axis(side_lanes)
   gap_lanes = assign_gap_lanes(routes, columns, side_lanes)
@@ -170,13 +174,6 @@ pub fn Rect.inset(self, cells: Int) -> Rect {
 
 fn Rect.edge(self, side: Side) -> Int {
   if side is :left { @left } else { @right }
-}
-
-fn wrap_label(shape: Shape) -> List<Text> {
-  wrapped = tui.wrap([tui.Run { text: measurable(shape.title()) }], label_width)
-  var rows = wrapped.map(runs => runs.map(run => run.text).join(""))
-  if rows.size > max_label_rows { rows.push(rows.split_off(max_label_rows - 1).join("")) }
-  rows.map(row => tui.truncate(unicode.trim(row), label_width))
 }
 
 // Takes the spans that each target needs in each channel, and returns its lane there.

@@ -1,5 +1,6 @@
 // The steps as plain text, to hand in, and warnings of what's unfinished in them.
 import ./chart { Arrow, Chart, Id }
+import ./labels { printable, printed_name }
 import ./problems {
   is_reachable, missing_count, missing_exits, unreachable_boxes, unreachable_count,
 }
@@ -24,7 +25,7 @@ pub fn printout(chart: Chart) -> Text {
     invariant every byte in text.bytes { byte >= ' ' or byte == '\n' }
 
     number = "{at + 1}".pad_start(number_width)
-    row = "{number} {"  ".repeat(line.depth)}{plain(line.step.words(chart))}"
+    row = "{number} {"  ".repeat(line.depth)}{printable(line.step.words(chart))}"
     prove every byte in row.bytes { byte >= ' ' }
     prove row.bytes.count(byte => byte == '\n') == 0
     text.add("{row}\n")
@@ -40,7 +41,7 @@ spec fn listing(lines: [Line], count: Int, chart: Chart) -> [u8] {
     + signed_decimal(lines.size).pad_start(signed_decimal(count).size, ' ')
     + " "
     + "  ".bytes.repeat(last.depth)
-    + plain(last.step.words(chart)).bytes
+    + printable(last.step.words(chart)).bytes
     + "\n"
 }
 
@@ -62,36 +63,7 @@ pub fn warnings(chart: Chart) -> List<Text> {
 }
 
 fn exit_warning(chart: Chart, arrow: Arrow) -> Text {
-  plain(lacks_exit(full_name(chart, arrow.from), arrow.exit))
+  lacks_exit(printed_name(chart.shapes[arrow.from]), arrow.exit)
 }
 
-fn box_warning(chart: Chart, id: Id) -> Text { plain(cannot_be_reached(full_name(chart, id))) }
-
-fn full_name(chart: Chart, id: Id) -> Text { "“{chart.shapes[id].title()}”" }
-
-// A label may hold anything, but mustn't break its line or send codes to a terminal. This leaves
-// the words that the screen shows for it.
-fn plain(words: Str) -> Text {
-  claim every byte in result.bytes { byte >= ' ' }
-  claim result == words or words.chars.remaining().any(char => char.is_unsafe_to_print())
-
-  var text = ""
-  for char in words.chars {
-    invariant words.chars.remaining().any(each => each.is_unsafe_to_print())
-      or (text.bytes + _rest.bytes == words.bytes)
-
-    if not char.is_unsafe_to_print() {
-      text.push_char(char)
-    } else if char.is_space() {
-      text.push(' ')
-    } else if not is_direction_mark(char) {
-      text.push('?')
-    }
-  }
-
-  text
-}
-
-fn is_direction_mark(char: Char) -> Bool {
-  Int(char) is 0x61c | 0x200e | 0x200f | 0x202a..=0x202e | 0x2066..=0x2069
-}
+fn box_warning(chart: Chart, id: Id) -> Text { cannot_be_reached(printed_name(chart.shapes[id])) }

@@ -2,11 +2,11 @@
 import extra/term_ui as ui
 import extra/tui { Run, Style }
 import ./chart { Chart, Id }
+import ./labels
 import ./palette { muted_style, shaded, tangle_badge, tangle_style, warning_badge }
 import ./report { Report }
 import ./sense { reads_as }
 import ./steps { Phrase, spelled }
-import ./wrapping
 
 const indent_width = 2
 
@@ -70,7 +70,7 @@ fn rows_of(
   columns: Int,
 ) -> List<List<Run>> {
   // The step's words are wrapped into rows, of which only the first has its number.
-  claim before wrapping.wrap(runs, _) { reads_as(text_of(runs), report.lines[at].step, chart) }
+  claim before labels.wrap(runs, _, _) { reads_as(text_of(runs), report.lines[at].step, chart) }
   claim every index, row in result {
     row.size > 0
       and number_in(row[0].text.bytes) == if index == 0 { signed_decimal(at + 1) } else { [] }
@@ -94,7 +94,7 @@ fn rows_of(
   is_jumped_to =
     report.tangles.any(tangle => report.lines[tangle.line].step is :go_to(to, _) and to == at)
   var rows = List<List<Run>>()
-  for index, row in wrapping.wrap(words, room) {
+  for index, row in labels.wrap(words, room) {
     number = if index == 0 { "{at + 1}" } else { "" }
     mark = if index == 0 and is_jumped_to { "▸" } else { " " }
     label = Run {

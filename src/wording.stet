@@ -1,20 +1,12 @@
 // Sentences about a chart's boxes and arrows, and about what's wrong with them.
-import extra/tui
-import ./chart { Arrow, Chart, Exit, Id }
+import ./chart { Arrow, Chart, Exit }
 import ./focus { Focus }
+import ./labels { short_name }
 import ./report { Note, Report }
-import ./wrapping { measurable }
-
-// A longer label is cut short, so that the rest of its sentence stays on the screen.
-const max_name_width = 24
-
-pub fn box_name(chart: Chart, id: Id) -> Text {
-  "“{tui.truncate(measurable(chart.shapes[id].title()), max_name_width)}”"
-}
 
 pub fn arrow_name(chart: Chart, arrow: Arrow) -> Text {
   kind = if arrow.exit is :next { "arrow" } else { "{arrow.exit.name} arrow" }
-  "the {kind} from {box_name(chart, arrow.from)}"
+  "the {kind} from {short_name(chart.shapes[arrow.from])}"
 }
 
 // Counts each kind of note, so that none is overlooked while another is spelled out.
@@ -49,7 +41,8 @@ pub fn what_is_wrong(note: Note, chart: Chart, report: Report) -> Text {
   match note {
     :tangle(tangle) => {
       first = tangle.arrows[0]
-      to = box_name(chart, chart.target(first) else panic("a tangled arrow leads somewhere"))
+      target = chart.target(first) else panic("a tangled arrow leads somewhere")
+      to = short_name(chart.shapes[target])
       count = tangle.arrows.size
       (jump, cut) = if count == 1 { ("jumps", "cuts") } else { ("jump", "cut") }
       fault = match tangle.fault {
@@ -61,8 +54,8 @@ pub fn what_is_wrong(note: Note, chart: Chart, report: Report) -> Text {
       if count == 1 { return "Tangle: {arrow_name(chart, first)} {fault}." }
       "Tangle: {count} arrows from the diamonds of step {report.line_of[first.from] + 1} {fault}."
     }
-    :missing_exit(arrow) => lacks_exit(box_name(chart, arrow.from), arrow.exit)
-    :unreachable(id) => cannot_be_reached(box_name(chart, id))
+    :missing_exit(arrow) => lacks_exit(short_name(chart.shapes[arrow.from]), arrow.exit)
+    :unreachable(id) => cannot_be_reached(short_name(chart.shapes[id]))
   }
 }
 
@@ -74,7 +67,8 @@ pub fn cannot_be_reached(name: Str) -> Text { "Unreachable: no path from Start l
 
 pub fn what_to_do(focus: Focus) -> Text {
   match (focus.note, focus.offer) {
-    (_, some(offer)) => "Press u to untie it by copying {box_name(focus.chart.value, offer.box)}."
+    (_, some(offer)) =>
+      "Press u to untie it by copying {short_name(focus.chart.shapes[offer.box])}."
     (:tangle(_), none) => "No single copy was found that unties it, so it's written as a “go to”."
     (:missing_exit(arrow), none) =>
       "Press {if arrow.exit is :yes { "y" } else { "n" }} on that diamond to draw one."
