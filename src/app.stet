@@ -100,8 +100,8 @@ pub fn App.run(edit self, command: Command) {
 
   claim if command is :next_note and (old self).is_settled() { went_to_note(self, old self) }
 
-  // An arrow that's being drawn is joined to the box under the cursor.
-  claim if command is :confirm { joined_arrow(self, old self) }
+  // An arrow that's being drawn is connected to the box under the cursor.
+  claim if command is :confirm { connected_arrow(self, old self) }
 
   // The drawing that gets saved never takes in an edit that's under way or canceled.
   claim if command is :cancel or (@mode is not :browsing and command is not :undo | :redo) {
@@ -142,7 +142,7 @@ spec fn went_to_note(after: App, before: App) -> Bool {
     and now.position == (was.position + step) % before.document.report.notes().size
 }
 
-spec fn joined_arrow(after: App, before: App) -> Bool {
+spec fn connected_arrow(after: App, before: App) -> Bool {
   (:linking(arrow), some(to)) = (before.mode, before.selected()) else return true
   to == start_id
     or is_connected(after.document.drawing.chart, before.document.drawing.chart, arrow, to)
@@ -165,7 +165,7 @@ fn App.settle(edit self) {
 }
 
 fn App.perform(edit self, command: Command) {
-  claim if command is :confirm { joined_arrow(self, old self) }
+  claim if command is :confirm { connected_arrow(self, old self) }
   claim if command is :next_note and (old self).is_settled() { went_to_note(self, old self) }
   claim if command is :step(_, _) | :pick_up { identical(@document.report, old @document.report) }
   claim if command is :untie and (old self).is_settled() {
@@ -220,7 +220,7 @@ fn App.step(edit self, columns: Int, rows: Int) {
 }
 
 fn App.confirm(edit self) {
-  claim joined_arrow(self, old self)
+  claim connected_arrow(self, old self)
 
   if @mode is :linking(_) {
     to = @selected() else return refuse("Move to a box, or press a, d or e to put a new one here.")
@@ -232,7 +232,7 @@ fn App.confirm(edit self) {
 }
 
 // On an empty spot, the new box goes there, and takes any arrow that's being drawn. On a box, it
-// goes below and is joined to that box.
+// goes below and is connected to that box.
 fn App.add(edit self, kind: Kind) {
   if @mode is :linking(_) and @selected() is not none {
     refuse("Move to an empty spot for a new box, or press Enter to use this one.")

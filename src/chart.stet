@@ -75,7 +75,7 @@ pub fn Chart.size(self) -> Size { @shapes.size }
 pub fn Chart.target(self, arrow: Arrow) -> Id? { @shapes[arrow.from].target(arrow.exit) }
 
 // Says that this arrow has been drawn, and leads to this box.
-pub spec fn Chart.joins(self, arrow: Arrow, to: Id) -> Bool {
+pub spec fn Chart.connects(self, arrow: Arrow, to: Id) -> Bool {
   @shapes.get(arrow.from) is some(shape)
     and shape.kind.exits.has(arrow.exit)
     and shape.target(arrow.exit) == to
@@ -83,10 +83,10 @@ pub spec fn Chart.joins(self, arrow: Arrow, to: Id) -> Bool {
 
 // Returns every arrow that has been drawn, and the box that it leads to.
 pub fn Chart.arrows(self) -> List<(Arrow, Id)> {
-  claim every found in result { @joins(found.0, found.1) }
+  claim every found in result { @connects(found.0, found.1) }
   claim every arrow: Arrow {
     every to: Id {
-      if @joins(arrow, to) { result.has((arrow, to)) }
+      if @connects(arrow, to) { result.has((arrow, to)) }
     }
   }
 
@@ -97,7 +97,7 @@ pub fn Chart.arrows(self) -> List<(Arrow, Id)> {
         every to: Id {
           is_done =
             arrow.from < from or (arrow.from == from and shape.kind.exits[..at].has(arrow.exit))
-          if @joins(arrow, to) and is_done { arrows.has((arrow, to)) }
+          if @connects(arrow, to) and is_done { arrows.has((arrow, to)) }
         }
       }
 

@@ -45,7 +45,7 @@ fn Sight.box_at(self, point: Point) -> Id? {
   @boxes.find_where(box => box.overlaps(Rect.between(point, point)))
 }
 
-// Returns each box that's pointed at by the line from here, or by any line that's joined to it.
+// Returns each box that's pointed at by the line from here, or by any line that merges with it.
 fn Sight.boxes_pointed_at(self, start: Point, first: Heading) -> Set<Id> {
   var found = Set<Id>(), seen = Set<Point>(), waiting: List<(Point, Heading)> = [(start, first)]
   while waiting.pop() is some((from, heading)) {

@@ -8,7 +8,7 @@ import ./samples { a_loop, a_tangle, actions_in_a_column }
 import ./sketches { Scribble, at, drawn, scattered, scribbled }
 import ./students { Student, down, left, right, step_rows, up }
 
-test "a box that's added to another is joined to it, and its label shows as it's typed" {
+test "a box that's added to another is connected to it, and its label shows as it's typed" {
   var student = Student.new()
   expect student.press("aquit x").contains("1 • quit x") and not student.session.has_quit()
   screen = student.press("\r" + "dmore?\r" + "ayes box\r" + up + "ano box\r")
@@ -38,7 +38,7 @@ test "Escape takes a new box away, and undo takes a box and its label together" 
   expect student.drawing() == Drawing.new() and student.press("Z").contains("• two")
 }
 
-test "a loop is drawn by joining a box back to a diamond" {
+test "a loop is drawn by connecting a box back to a diamond" {
   var student = Student.new()
   _ = student.press("dhot?\r" + "await\r")
   expect student.press("c").contains("the arrow from “wait” leads to")

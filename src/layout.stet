@@ -51,7 +51,7 @@ pub fn Layout.of(drawing: Drawing) -> Layout {
   // Each arrow has a wire, which runs to its own target, and there are no others.
   claim every arrow: Arrow {
     every to: Id {
-      drawing.chart.joins(arrow, to)
+      drawing.chart.connects(arrow, to)
         == any wire in result.wires { wire.arrow == arrow and wire.target == to }
     }
   }

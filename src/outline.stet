@@ -94,20 +94,20 @@ fn Builder.add_choice(
   no: Edge,
   scope: Scope,
 ) -> Edge? {
-  join = @join_of(yes, no, scope)
-  reserved = @reserve(join)
-  inner = Scope { ..scope, follow: join else scope.follow }
+  meeting = @meeting_of(yes, no, scope)
+  reserved = @reserve(meeting)
+  inner = Scope { ..scope, follow: meeting else scope.follow }
   if_yes = @block(yes, inner)
   if_no = @block(no, inner)
   @release(reserved)
   parts.append(choice_parts(yes.arrow.from, if_yes, if_no))
-  Edge { ..yes, link: try join }
+  Edge { ..yes, link: try meeting }
 }
 
 // Returns the first free node that both branches lead to, unless it begins a run of actions that
-// they only sometimes share, as in "if P and Q, do A, and otherwise B". Joining after such a run
+// they only sometimes share, as in "if P and Q, do A, and otherwise B". Meeting after such a run
 // puts the blame on an arrow into B, and not on the harmless one that leads on from A.
-fn Builder.join_of(self, yes: Edge, no: Edge, scope: Scope) -> Link? {
+fn Builder.meeting_of(self, yes: Edge, no: Edge, scope: Scope) -> Link? {
   (after_yes, after_no) = (@free_after(yes.link), @free_after(no.link))
   first = try after_yes.intersection(after_no).keys().min_by(node => @flow.ranks[node])
   before = after_yes.union(after_no).difference(@free_after(:to(first)))

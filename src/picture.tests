@@ -49,7 +49,7 @@ test "a tangle's line is heavy, and problems are named on their boxes" {
   expect drawing.count("yes→?") == 1 and drawing.count("no→?") == 1
 }
 
-test "where arrows cross, they don't join" {
+test "where arrows cross, they don't merge" {
   drawing = picture_of("A>D B>C C D", [at(0, 1), at(1, 1), at(0, 2), at(1, 2)]).text()
   expect drawing.contains("─│─") and not drawing.contains("┼")
 }

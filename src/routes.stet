@@ -36,7 +36,7 @@ pub fn plan_routes(drawing: Drawing) -> List<Route> {
   claim are_sound(result, drawing)
   claim every arrow: Arrow {
     every to: Id {
-      if drawing.chart.joins(arrow, to) { has_arrow(result, arrow) }
+      if drawing.chart.connects(arrow, to) { has_arrow(result, arrow) }
     }
   }
 
@@ -220,7 +220,7 @@ fn is_between(value: Int, one: Int, other: Int) -> Bool {
 
 // Says that the route is for one of the drawing's arrows, and has the spots of its two boxes.
 pub spec fn Route.is_of(self, drawing: Drawing) -> Bool {
-  drawing.chart.joins(@arrow, @target)
+  drawing.chart.connects(@arrow, @target)
     and drawing.spots.get(@arrow.from) == @from
     and drawing.spots.get(@target) == @to
 }

@@ -6,7 +6,7 @@ fn courses(text: Str, spots: [Spot]) -> List<Course> {
   routes.sorted_by(route => (route.arrow.from, Int(route.arrow.exit))).map(route => route.course)
 }
 
-test "a choice fans out by a corner, and joins again from below" {
+test "a choice fans out by a corner, and meets again from below" {
   expect courses("Q?A,B A>C B>C C", [at(0, 0), at(0, 1), at(1, 1), at(0, 2)])
     == [:down, :corner(:right), :down, :down]
 }

@@ -3,7 +3,7 @@
 //
 // A node dominates those that can only be reached through it, which are said to be under it. Tidy
 // steps write those together, so all that's left to choose is where each loop ends. A price counts
-// "go to"s. One of 0 is exact, and any other is an estimate, since `join_of` places the blame.
+// "go to"s. One of 0 is exact, and any other is an estimate, since `meeting_of` places the blame.
 part of outline
 
 // In a tie, an arrow back to the top of an outer loop is blamed, and not that loop's own exit.
@@ -192,11 +192,11 @@ fn Search.ending_from(edit self, node: Node, wider: Scope) -> Ending {
 
 // The nodes where a diamond's branches meet are written after it, one after another.
 fn Search.box_price(edit self, node: Node, scope: Scope) -> Int {
-  joins = @children(node).filter(child => @arrivals[child] > 1 and scope.exit != Link.to(child))
+  meetings = @children(node).filter(child => @arrivals[child] > 1 and scope.exit != Link.to(child))
   var price = 0, inner = scope
-  for join in reverse joins.sorted_by(join => @flow.ranks[join]) {
-    price += @price(join, inner)
-    inner.follow = :to(join)
+  for meeting in reverse meetings.sorted_by(meeting => @flow.ranks[meeting]) {
+    price += @price(meeting, inner)
+    inner.follow = :to(meeting)
   }
 
   for edge in @flow.edges[node] {

@@ -1,5 +1,5 @@
 // The part of the canvas that's on the screen. It takes the canvas's own coordinates, leaves out
-// what's out of sight, and joins lines where they meet.
+// what's out of sight, and merges lines where they meet.
 import extra/tui { Frame, Style }
 import ./layout { Point, Rect }
 import ./palette { shaded }
@@ -12,7 +12,7 @@ pub type Sheet {
   words: List<(Point, Text, Style)> = [],
 }
 
-// Lines of one `group` join where they meet, and others cross. A heavy one stands out with no
+// Lines of one `group` merge where they meet, and others cross. A heavy one stands out with no
 // color.
 pub data Pen { group: Int, style: Style, is_heavy: Bool = false }
 

@@ -3,7 +3,7 @@
 part of outline
 
 // An edge that may have to be written as a "go to". One that only leads to another exit's boxes
-// isn't certain to be, since a choice inside the loop may join the two.
+// isn't certain to be, since the two may meet after a choice inside the loop.
 data Clash { edge: Edge, is_certain: Bool }
 
 // Returns none if the loop is best written with nothing after it.
