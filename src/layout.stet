@@ -1,12 +1,11 @@
 // Works out the cells that each box and each arrow is drawn on.
 part proofs/layout
 
-import ./axis {
-  Axis, Span, Stretch, assign_lanes, cells_after, cells_before, keeps_order, span_between,
-}
+import ./axis { Axis, Stretch, cells_after, cells_before, keeps_order }
 import ./chart { Arrow, Id }
 import ./drawing { Drawing, Spot }
 import ./labels { box_rows }
+import ./lanes { share_lanes, span_between }
 import ./routes { Route, Side, has_arrow, plan_routes }
 
 const box_width = 19
@@ -174,22 +173,6 @@ pub fn Rect.inset(self, cells: Int) -> Rect {
 
 fn Rect.edge(self, side: Side) -> Int {
   if side is :left { @left } else { @right }
-}
-
-// Takes the spans that each target needs in each channel, and returns its lane there.
-fn share_lanes<C: Key + Copy + Owned>(needs: [(C, Id, Span)]) -> List<(C, Id, Size)> {
-  var channels = Map<C, Map<Id, Span>>(), lanes = List<(C, Id, Size)>()
-  for (channel, target, span) in needs {
-    edit shared = channels.get_or_insert(channel, Map()).get_or_insert(target, span)
-    shared = shared.with_span(span)
-  }
-
-  for channel, spans in channels {
-    targets = spans.keys()
-    for at, lane in assign_lanes(spans.values()) { lanes.push((channel, targets[at], lane)) }
-  }
-
-  lanes
 }
 
 fn assign_side_lanes(routes: [Route]) -> SideLanes {
