@@ -33,7 +33,7 @@ pub type App {
   pub readonly mode: Mode = :browsing,
 
   // The note that's spelled out. It stands still in the middle of an edit, which may make it false,
-  // so it's only given out by `note` and `advice`.
+  // so it's only given out by `note`, `note_position` and `advice`.
   focus: Focus? = none,
 
   // Says why the last command couldn't be done.
@@ -78,7 +78,13 @@ pub fn App.note(self) -> read Note? {
   if @document.report.notes().has(focus.note) { focus.note } else { none }
 }
 
-// The note with its offer, unless the chart has changed under it, or its keys would type a label.
+// Where that note is among the chart's notes. They aren't numbered in the middle of an edit.
+pub fn App.note_position(self) -> Size? {
+  if @mode is :browsing { @focus?.position } else { none }
+}
+
+// What to do about the note, with any copy that's on offer. There's none if the chart has changed
+// under the note, or if the keys that it names would type a label.
 pub fn App.advice(self) -> read Focus? {
   claim if result is some(focus) { focus.chart.value == @document.drawing.chart }
   claim if @is_settled() { identical(result, @focus) }

@@ -145,7 +145,7 @@ fn expect_t_shows_every_note(take drawing: Drawing) {
   notes = student.screen.app.document.report.notes()
   for _ in notes {
     sight = student.look("t")
-    position = student.screen.app.advice()?.position else panic("no note is showing")
+    position = student.screen.app.note_position() else panic("no note is showing")
     (note, screen) = (notes[position], student.press(""))
     expect seen.add(position)
     expect notes.size == 1 or screen.contains("(note {position + 1} of {notes.size})")

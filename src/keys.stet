@@ -62,7 +62,7 @@ fn browsing(app: App) -> List<Binding> {
     },
     letter('x', :delete, hint_if(kind is some(:action | :diamond | :end), "delete")),
     Binding { key: :delete, command: :delete },
-    letter('t', :next_note, hint_if(app.advice() is not none, "next note")),
+    letter('t', :next_note, hint_if(app.document.report.note_count() > 0, "next note")),
     letter('u', :untie, hint_if(app.advice()?.offer is not none, "untie")),
     letter('z', :undo, "undo"),
     letter('Z', :redo, ""),

@@ -22,6 +22,13 @@ test "problems that are out of sight are counted, and t visits each in turn" {
   expect student.screen.app.selected() == 2 and student.press("t").contains("(note 1 of 3)")
 }
 
+test "t is hinted at only if there's a note, and notes aren't numbered in an edit" {
+  expect not Student.new(in_a_column("A")).press("").contains("next note")
+  var student = Student.new(in_a_column("A Lost Stray"))
+  expect student.press("").contains("next note") and student.press("").contains("(note 1 of 2)")
+  expect not student.press("c").contains("(note")
+}
+
 test "the note on a jump out of two loops says that it isn't to what follows the loop" {
   var drawing = in_a_column("P?Q,Z Q?R,B R?Z,A A>Q B>P Z>.")
   for at, label in ["P?", "Q?", "R?"] { drawing.relabel(at + 1, label) }

@@ -91,6 +91,12 @@ pub fn Report.notes(self) -> List<Note> {
     + @unreachable.map(id => Note.unreachable(id))
 }
 
+pub fn Report.note_count(self) -> Int {
+  claim result == @notes().size
+
+  @tangles.size + @missing.size + @unreachable.size
+}
+
 // The box that a note is about, or the first of them.
 pub fn Note.box(self) -> Id {
   match self {

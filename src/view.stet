@@ -129,10 +129,9 @@ fn show_notes(app: App) {
   claim before what_to_do(focus) { focus.chart.value == shown }
 
   report = app.document.report.value
-  count = report.notes().size
-  is_one_of_several = app.mode is :browsing and count > 1
-  place = if is_one_of_several and app.advice() is some(focus) {
-    " (note {focus.position + 1} of {count})"
+  count = report.note_count()
+  place = if count > 1 and app.note_position() is some(position) {
+    " (note {position + 1} of {count})"
   } else {
     ""
   }
