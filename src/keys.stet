@@ -1,10 +1,14 @@
-// What each key does.
+// What each key does in the editor. A dialog has the keys that close it, and the library's widgets
+// have those that edit a label and that scroll the steps.
+import extra/term_ui as ui
 import extra/tui { Key }
 import ./app { App, Command }
 import ./examples { Example }
+import ./saver { Saving }
+import ./screen { Screen }
 
 // A key with a `hint` is listed at the foot of the screen.
-pub data Binding { key: Key, command: Command, hint: Text = "" }
+data Binding { key: Key, command: Command, hint: Text = "" }
 
 const movement: List<Binding> = [
   Binding { key: :left, command: :step(-1, 0) },
@@ -21,7 +25,33 @@ const new_boxes: List<Binding> = [
 
 const cancel = Binding { key: :escape, command: :cancel, hint: "cancel" }
 
-pub fn bindings(app: App) -> List<Binding> {
+// The library quits at any Ctrl-C that isn't taken, so call this ahead of every dialog and input.
+pub fn take_ctrl_c(edit screen: Screen, saving: Saving) {
+  ui.intercept_keys(event => {
+    is_ctrl_c = event is :key(:char('c'), :ctrl)
+    if is_ctrl_c { screen.back_out(saving) }
+    is_ctrl_c
+  })
+}
+
+// The hints are listed in the order that their keys are asked about.
+pub fn take_others(edit screen: Screen, saving: Saving) {
+  if screen.app.mode is :browsing and ui.is_pressed(:char('?'), help: "help") {
+    screen.shows_help = true
+  }
+
+  for binding in bindings(screen.app) {
+    if ui.is_pressed(binding.key, help: binding.hint) { screen.run(binding.command) }
+  }
+
+  if ui.is_pressed(:tab) { screen.hides_chart = not screen.hides_chart }
+  if screen.app.mode is :browsing and ui.is_pressed(:char('q'), help: "quit") {
+    screen.leave(saving)
+  }
+}
+
+// The keys that act on the chart.
+fn bindings(app: App) -> List<Binding> {
   // `t` and `u` are there whenever no edit is under way, and never while the notes stand still.
   claim if app.mode is :browsing {
     result.any(binding => binding.key == :char('t') and binding.command is :next_note)

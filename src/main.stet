@@ -12,7 +12,8 @@ import ./chart_file
 import ./drawing { Drawing }
 import ./printout { printout, warnings }
 import ./saver { Saver }
-import ./view { Screen }
+import ./screen { Screen }
+import ./view
 
 // Draws a flowchart, and rewrites it as indented steps. With a FILE, the chart is kept there.
 data Options {

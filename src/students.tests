@@ -4,7 +4,8 @@ import extra/tui
 import ./app { App }
 import ./drawing { Drawing }
 import ./saver { Saving }
-import ./view { Screen, show }
+import ./screen { Screen }
+import ./view { show }
 
 pub const up = "\x1b[A"
 pub const down = "\x1b[B"

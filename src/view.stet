@@ -1,40 +1,22 @@
 // The whole screen: the chart, its steps beside it, what's wrong with it, and the keys.
 import extra/term_ui as ui
 import extra/tui { Run }
-import ./app { App, Command }
+import ./app { App }
 import ./chart { Id }
 import ./chart_panel
-import ./examples { Example, is_replaceable }
+import ./examples { Example }
 import ./help
-import ./keys { bindings }
-import ./layout { Point }
+import ./keys
 import ./palette { accent_style, muted_style, tangle_style, warning_style }
 import ./picture { Marks }
 import ./saver { Saving }
+import ./screen { Screen }
 import ./steps_panel
 import ./wording { arrow_name, summary, what_is_wrong, what_to_do }
 
-// The editor, and how it's being looked at. `draft` is a label as it's typed, with any spaces at
-// its ends.
-pub data Screen {
-  app: App,
-  origin: Point? = none,
-  hides_chart: Bool = false,
-  draft: Text = "",
-  is_leaving: Bool = false,
-  shows_help: Bool = false,
-}
-
 // This runs again after every key, so it changes the editor only inside a handler.
 pub fn show(edit screen: Screen, saving: Saving) {
-  // The library quits at any Ctrl-C that isn't taken, so it's taken ahead of every dialog and
-  // input.
-  ui.intercept_keys(event => {
-    is_ctrl_c = event is :key(:char('c'), :ctrl)
-    if is_ctrl_c { screen.back_out(saving) }
-    is_ctrl_c
-  })
-
+  keys.take_ctrl_c(edit screen, saving)
   ui.row(height: :fill, () => {
     if not screen.hides_chart {
       ui.panel(
@@ -52,44 +34,12 @@ pub fn show(edit screen: Screen, saving: Saving) {
   show_notes(screen.app)
   if saving is :failed(reason) { ui.label("Not saved: {reason}", style: tangle_style) }
   show_prompt(edit screen.app, edit screen.draft)
-  if screen.app.mode is :browsing and ui.is_pressed(:char('?'), help: "help") {
-    screen.shows_help = true
-  }
-
-  for binding in bindings(screen.app) {
-    if ui.is_pressed(binding.key, help: binding.hint) { screen.run(binding.command) }
-  }
-
-  if ui.is_pressed(:tab) { screen.hides_chart = not screen.hides_chart }
-  if screen.app.mode is :browsing and ui.is_pressed(:char('q'), help: "quit") {
-    screen.leave(saving)
-  }
+  keys.take_others(edit screen, saving)
 
   // The keys on offer change with the cursor, and a fixed height keeps the panels from jumping.
   ui.column(height: :fixed(2), () => ui.key_help())
   if screen.shows_help and help.show() { screen.shows_help = false }
   if screen.is_leaving { ask_before_leaving(edit screen) }
-}
-
-// Closes the help, cancels an edit, or else leaves. It never answers the question about leaving.
-fn Screen.back_out(edit self, saving: Saving) {
-  if @is_leaving { return }
-  if @shows_help {
-    @shows_help = false
-  } else if @app.mode is not :browsing {
-    @run(:cancel)
-  } else {
-    @leave(saving)
-  }
-}
-
-// Asks first if a chart would be lost.
-fn Screen.leave(edit self, saving: Saving) {
-  if saving is :off and not is_replaceable(@app.document.kept.value) {
-    @is_leaving = true
-  } else {
-    ui.quit()
-  }
 }
 
 fn ask_before_leaving(edit screen: Screen) {
@@ -104,11 +54,6 @@ fn ask_before_leaving(edit screen: Screen) {
 
     ui.key_help()
   })
-}
-
-fn Screen.run(edit self, command: Command) {
-  @app.run(command)
-  if @app.mode is :labeling(id) { @draft = @app.shape(id).label }
 }
 
 fn marks_of(app: App) -> Marks {
