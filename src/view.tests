@@ -50,3 +50,19 @@ test "the README's first chart fits a screen of 80 by 24" {
   expect screen.contains("1 while “too hot?” is yes:") and screen.contains("3 • drink it")
   expect screen.contains("└──┤   blow on it") and screen.contains("drink it     │")
 }
+
+test "the README's tangle reads as it's shown there, and u unties it" {
+  var student = Student.new(Drawing.new(), (80, 24))
+  _ = student.press("3")
+  steps = """
+    1 if “holding a dish?” is yes:
+    2 │ go to step 5
+    3 while “any dirty ones?” is yes:
+    4 │ • pick one up
+    5▸│ • wash it
+    """
+  expect student.steps() == steps and student.press("u").contains("Tidy")
+  expect student.steps() == steps.replace("go to step 5", "• wash it").replace("▸", " ")
+  _ = student.press("qy")
+  expect student.session.has_quit()
+}
