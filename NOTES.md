@@ -79,9 +79,9 @@ None.
   takes its place. While a label is typed, it leaves out what to do, and no box is marked "copy?".
 - **Labels** lose any spaces at their ends as they're typed, and an empty one reads "(blank)". A box
   shows three rows of its label, and a note 24 columns. A step or a printed warning shows every letter
-  and digit, even if they read like part of a question. Wherever it's shown, a tab or a line break's
-  character is a space, a mark that sets the direction of text is left out, and any other control
-  character is `?`. The screen also leaves out a soft hyphen, which `--steps` prints.
+  and digit, even if they read like part of a question. In print, much as on the screen, a tab or a
+  line break's character is a space, a mark that sets the direction of text is left out, and any other
+  control character is `?`. Only the screen leaves out a soft hyphen.
 
 ### Files and quitting
 - **Saving.** A file is touched only if it's named on the command line. It's saved soon after each
