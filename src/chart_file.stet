@@ -17,7 +17,6 @@ data SavedBox {
 }
 
 SavedChart is Json { is_saved = true }
-
 SavedBox is Json
 
 pub table Problem | message: LogLine {

@@ -17,11 +17,9 @@ const max_name_width = 24
 // A row never breaks inside a grapheme, and a cell keeps only 16 of its characters. No real word or
 // emoji has one that's larger than this.
 const max_grapheme_chars = 12
-
 const max_grapheme_width = 8
 
 const soft_hyphen = "\u{ad}"
-
 const zero_width_space = "\u{200b}"
 
 // A Korean vowel or final has no width, so one that's by itself needs this to be drawn on.

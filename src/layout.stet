@@ -9,15 +9,10 @@ import ./lanes { share_lanes, span_between }
 import ./routes { Route, Side, has_arrow, plan_routes }
 
 const box_width = 19
-
 const terminal_width = 11  // of Start and End
-
 const label_width = box_width - 4
-
 const max_label_rows = 3
-
 const margin = 2  // on each side of a box
-
 const lane_width = 2
 
 // A row has an arrowhead, and a box with one row of text.
@@ -41,7 +36,6 @@ pub type Layout {
 
 // The arrows to one box share a lane beside each column, and one in the gap above that box.
 type SideLanes = Map<(Int, Side, Id), Size>
-
 type GapLanes = Map<Id, Size>
 
 pub fn Layout.of(drawing: Drawing) -> Layout {

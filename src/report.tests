@@ -6,7 +6,6 @@ fn Report.answer_shades(self, from: Id) -> (Shade?, Shade?) {
 }
 
 const yes_shade = some(Shade.of_branch(true, false))
-
 const no_shade = some(Shade.of_branch(false, false))
 
 test "tangles come first among the notes, then missing exits, then unreachable boxes" {

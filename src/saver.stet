@@ -16,6 +16,7 @@ type FileState =
   | unmade
   // The file held this drawing when it was last looked at.
   | saved(Frozen<Drawing>)
+  // The last save failed before it had changed anything.
   | refused(reason: Text)
   // The file may read back correctly and still not be on the disk, so it has to be written again.
   | in_doubt(reason: Text)
@@ -25,7 +26,7 @@ pub type Saver {
   state: FileState,
 
   // The only contents that may be overwritten: what the file was opened or last written with, and
-  // each version that there's been a try at saving since. Such a version is the student's own
+  // each version that `save` has been given since. Such a version is the student's own
   // however it got there, whether by a write that seemed to fail or from another program.
   own_versions: List<List<u8>>,
 }
