@@ -46,7 +46,8 @@ def a_file_that_is_open_or_read_only():
 
 
 def a_step_that_is_longer_than_a_row_or_a_pipe():
-    label = "word " * 50_000 + "end"
+    # The program enlarges its pipe, and would be right to succeed if it all fitted before that's closed.
+    label = "word " * 250_000 + "end"
     start = {"kind": "start", "column": 0, "row": 0, "next": 1}
     with open("long.json", "w") as file:
         json.dump({"boxes": [start, {"kind": "action", "label": label, "column": 0, "row": 1}]}, file)
